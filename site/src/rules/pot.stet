@@ -1,0 +1,96 @@
+// The inside of a tapered pot, and how to find any one of its four measures from the other three.
+// Lengths are in millimeters, here and everywhere else.
+import math { pi }
+
+pub const min_span = 10.0
+pub const max_span = 2000.0
+pub const min_liters = 0.01
+pub const max_liters = 5000.0
+
+// A height or a diameter.
+pub type Span = F64 where min_span <= it <= max_span
+pub type Liters = F64 where min_liters <= it <= max_liters
+
+pub data Pot { height: Span, base: Span, mouth: Span }
+
+// The three measures that are known. Each case is named for the one that isn't.
+pub type Question =
+  | capacity(Pot)
+  | height(liters: Liters, base: Span, mouth: Span)
+  | base(liters: Liters, height: Span, mouth: Span)
+  | mouth(liters: Liters, height: Span, base: Span)
+
+// The missing measure would have to be outside the range of a Span.
+pub type Unsolvable = too_small | too_large
+
+const cubic_mm_per_liter = 1e6
+
+pub fn liters_in(height: F64, base: F64, mouth: F64) -> F64 {
+  pi * height * (base * base + base * mouth + mouth * mouth) / 12.0 / cubic_mm_per_liter
+}
+
+pub fn Pot.liters(self) -> F64 { liters_in(@height, @base, @mouth) }
+
+// What the pot holds when it's filled to `level` above its base.
+pub fn Pot.liters_up_to(self, level: F64) -> F64 {
+  liters_in(level, @base, @base + (@mouth - @base) * level / @height)
+}
+
+pub fn solve(question: Question) -> Pot {
+  // The three measures that were given are never changed.
+  claim if succeeds {
+    match question {
+      :capacity(pot) => identical(result, pot)
+      :height(_, base, mouth) => result.base == base and result.mouth == mouth
+      :base(_, height, mouth) => result.height == height and result.mouth == mouth
+      :mouth(_, height, base) => result.height == height and result.base == base
+    }
+  }
+
+  match question {
+    :capacity(pot) => pot
+    :height(liters, base, mouth) => Pot {
+      height: to_span(height_for(liters, base, mouth)),
+      base,
+      mouth,
+    }
+    :base(liters, height, mouth) => Pot {
+      height,
+      base: to_span(other_end(liters, height, mouth)),
+      mouth,
+    }
+    :mouth(liters, height, base) => Pot {
+      height,
+      base,
+      mouth: to_span(other_end(liters, height, base)),
+    }
+  }
+}
+
+fn height_for(liters: Liters, base: Span, mouth: Span) -> F64 {
+  claim (liters_in(result, base, mouth) - liters).abs() <= 1e-6
+
+  liters / liters_in(1.0, base, mouth)
+}
+
+// The diameter of one end, given the other's. It's the larger root of the volume's quadratic.
+fn other_end(liters: Liters, height: Span, end: Span) -> F64 {
+  claim if succeeds { (liters_in(height, result, end) - liters).abs() <= 1e-6 }
+
+  // It's refused only if the pot would hold enough with that end closed to a point.
+  claim if fails { liters_in(height, 0.0, end) >= liters - 1e-6 }
+
+  squares = liters * cubic_mm_per_liter * 12.0 / (pi * height)
+  if squares <= end * end { fail Unsolvable.too_small }
+  (squares - 0.75 * end * end).sqrt() - end / 2.0
+}
+
+// A solved length is rounded to the tenth of a millimeter that the page shows. So the patterns are
+// for the very pot that it describes, and two diameters that read the same are the same.
+fn to_span(exact: F64) -> Span {
+  claim if succeeds and 0.0 <= exact <= 1e9 { (result - exact).abs() <= 0.050001 }
+
+  rounded = (exact * 10.0).round() / 10.0
+  if rounded > max_span { fail Unsolvable.too_large }
+  Span.of(rounded) else fail Unsolvable.too_small
+}
