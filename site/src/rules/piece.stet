@@ -1,0 +1,76 @@
+// The shape of a piece of copper, with and without its allowances.
+import math
+import ./band { Band }
+import ./geometry { Point }
+import ./pot { Span }
+import ./wall { Thickness, Wall }
+
+pub const max_allowance = 50.0
+
+pub type Allowance = F64 where 0.0 <= it <= max_allowance
+
+// `seam` goes on both sides of every seam, `flange` round the base and the spout's root, and `rim`
+// on the mouth.
+pub data Allowances { seam: Allowance, flange: Allowance, rim: Allowance }
+
+// `net` is the outline that the finished pot has, and `blank` is the one that's cut.
+pub data Piece { net: List<Point>, blank: List<Point> }
+
+pub fn rectangle(width: F64, height: F64) -> List<Point> {
+  half = width / 2.0
+  [
+    Point { x: -half, y: 0.0 }, Point { x: half, y: 0.0 },
+    Point { x: half, y: height }, Point { x: -half, y: height },
+  ]
+}
+
+pub fn panel(band: Band, allowances: Allowances) -> Piece {
+  Allowances { seam, rim, .. } = allowances
+  if band.is_straight() {
+    return Piece {
+      net: rectangle(band.base_length, band.slant),
+      blank: rectangle(band.base_length + 2.0 * seam, band.slant + rim),
+    }
+  }
+
+  base_edge = band.arc(0.0)
+  Piece {
+    net: base_edge + band.arc(band.slant).reversed(),
+    blank: band.extended(base_edge, seam)
+      + band.extended(band.arc(band.slant + rim), seam).reversed(),
+  }
+}
+
+pub fn disc(radius: F64, flange: Allowance) -> Piece {
+  Piece { net: circle(radius), blank: circle(radius + flange) }
+}
+
+fn circle(radius: F64) -> List<Point> {
+  quarter = math.tau / 4.0
+  steps = 4 * geometry.steps_along(radius * quarter, quarter, geometry.outline_tolerance)
+  geometry.trace_path(0.0, math.tau, steps, angle => geometry.direction(angle).times(radius))
+}
+
+// Four corners, joined by two level sides and two upright ones, with no rounding error at all.
+spec fn is_rectangle(outline: [Point]) -> Bool {
+  outline.size == 4
+    and identical(outline[0].y, outline[1].y)
+    and identical(outline[1].x, outline[2].x)
+    and identical(outline[2].y, outline[3].y)
+    and identical(outline[3].x, outline[0].x)
+}
+
+// Equal top and bottom diameters give a true rectangle, however many panels there are.
+pub proof fn equal_ends_give_rectangles(
+  diameter: Span,
+  height: Span,
+  thickness: Thickness,
+  count: Int,
+  allowances: Allowances,
+) {
+  require 1 <= count <= 1000
+
+  spec body =
+    panel(Wall.around(diameter, diameter, height, thickness).unrolled().divided(count), allowances)
+  claim is_rectangle(body.net) and is_rectangle(body.blank)
+}
