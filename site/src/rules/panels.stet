@@ -1,0 +1,55 @@
+// Dividing a body into the fewest equal panels that each fit the sheet.
+import math { pi, tau }
+import ./band { Band }
+import ./piece { Allowances }
+import ./sheet { Placement, Sheet }
+
+// Panels get narrower but no shorter, so a wall that's too tall for the sheet never fits, and the
+// search has to stop somewhere.
+pub const max_panels = 100
+
+pub type Count = Int where 1 <= it <= max_panels
+
+pub data Division { count: Count, placement: Placement }
+
+pub fn divide(body: Band, allowances: Allowances, sheet: Sheet) -> Division? {
+  claim match result {
+    some(division) => identical(
+      place_panel(body, division.count, allowances, sheet),
+      some(division.placement),
+    ) and every fewer in 1..division.count { place_panel(body, fewer, allowances, sheet) is none }
+    none => every count in 1..=max_panels { place_panel(body, count, allowances, sheet) is none }
+  }
+
+  // Nobody is told to cut a panel that hangs over the edge of their sheet.
+  claim if result is some(division) {
+    every point in division.placement.outline { sheet.covers(point) }
+  }
+
+  for count in 1..=max_panels {
+    if place_panel(body, count, allowances, sheet) is some(placement) {
+      return Division { count, placement }
+    }
+  }
+
+  none
+}
+
+fn place_panel(body: Band, count: Count, allowances: Allowances, sheet: Sheet) -> Placement? {
+  claim if result is some(placed) {
+    every point in placed.outline { sheet.covers(point) }
+  }
+
+  band = body.divided(count)
+  if seams_collide(band, allowances) { return none }
+  sheet.place(piece.panel(band, allowances).blank)
+}
+
+// A very shallow pot unrolls to nearly a whole ring. Its two seam allowances may then need the same
+// copper, so that no sheet could give it in one piece.
+pub fn seams_collide(band: Band, allowances: Allowances) -> Bool {
+  gap = tau - band.sweep().abs()
+  if gap >= pi { return false }
+  inner_radius = min(band.radius_at(0.0), band.radius_at(band.slant + allowances.rim))
+  allowances.seam > inner_radius * (gap / 2.0).tan()
+}

@@ -1,0 +1,69 @@
+// Whether a blank can be cut from a sheet, at any angle.
+import math { pi }
+import ./geometry { Bounds, Point }
+
+pub const min_side = 50.0
+pub const max_side = 6000.0
+
+pub type Side = F64 where min_side <= it <= max_side
+
+// A sheet lies with a corner at the origin, and its length along the x axis.
+pub data Sheet { length: Side, width: Side }
+
+// A blank as it lies on the sheet, after being turned by `angle` radians.
+pub data Placement { angle: F64, outline: List<Point> }
+
+// A blank that's exactly the sheet's size mustn't be refused for a rounding error.
+const slack = 1e-6
+
+pub fn Sheet.covers(self, point: Point) -> Bool {
+  -slack <= point.x <= @length + slack and -slack <= point.y <= @width + slack
+}
+
+// Finds a way to lay the blank on the sheet, and prefers one that's square to its edges.
+pub fn Sheet.place(self, blank: [Point]) -> Placement? {
+  claim if result is some(placed) {
+    every point in placed.outline { @covers(point) }
+  }
+
+  for angle in [0.0, pi / 2.0] {
+    if @place_at(blank, angle) is some(placed) { return placed }
+  }
+
+  @place_at(blank, try @first_angle_that_fits(blank))
+}
+
+fn Sheet.place_at(self, blank: [Point], angle: F64) -> Placement? {
+  claim if result is some(placed) {
+    every point in placed.outline { @covers(point) }
+  }
+
+  turned = geometry.turned(blank, angle)
+  outline = geometry.moved(turned, Bounds.of(turned).corner().times(-1.0))
+  if not outline.all(point => @covers(point)) { return none }
+  Placement { angle, outline }
+}
+
+// This turns the blank as a person would. While two of its points overhang opposite edges, no angle
+// can fit until those two have come in, so it jumps to there. It thus skips no angle that fits.
+fn Sheet.first_angle_that_fits(self, blank: [Point]) -> F64? {
+  var angle = 0.0
+  while angle < pi {
+    jump = max(turn_to_fit(blank, angle, @length), turn_to_fit(blank, angle - pi / 2.0, @width))
+    if jump == 0.0 { return angle }
+    angle += jump
+  }
+
+  none
+}
+
+// How much further the blank has to turn from `angle`, for its leftmost and rightmost points to be
+// no more than `room` apart along the x axis.
+fn turn_to_fit(blank: [Point], angle: F64, room: F64) -> F64 {
+  turned = geometry.turned(blank, angle)
+  left = turned.min_by(point => point.x) else return 0.0
+  right = turned.max_by(point => point.x) else return 0.0
+  span = right.minus(left)
+  if span.x <= room + slack / 2.0 { return 0.0 }
+  (room / left.distance_to(right)).acos() - span.y.atan2(span.x)
+}
