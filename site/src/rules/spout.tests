@@ -1,0 +1,90 @@
+import math { pi }
+import ./geometry { Bounds, path_length }
+
+const allowances = Allowances { seam: 4.0, flange: 6.0, rim: 8.0 }
+const drum = Wall { base_radius: 50.0, mouth_radius: 50.0, height: 200.0 }
+const pipe = Spout { root: 27.0, tip: 27.0, length: 80.0, cut_angle: 45.0, level: 100.0 }
+
+fn fit_to(body: Wall, spout: Spout) -> Fitted { fit(spout, body, 1.0, allowances) }
+
+fn line_length(fitted: Fitted, step: Int) -> F64 {
+  fitted.root_edge[step].distance_to(fitted.tip_edge[step])
+}
+
+// The pipe's middle radius is 14. At 45°, its top is 14 shorter than its axis and its underside 14
+// longer. At its sides, the wall has fallen away by 50 - √(50² - 14²) = 2, which is 2√2 along it.
+test "a slanted pipe is cut to the curve of the wall" {
+  fitted = fit_to(drum, pipe)
+  expect line_length(fitted, 0).is_near(66.0, 1e-9)
+  expect line_length(fitted, 90).is_near(80.0 + 2.0 * 2.0.sqrt(), 1e-9)
+  expect line_length(fitted, 180).is_near(94.0, 1e-9)
+  expect Bounds.of(fitted.hole).height().is_near(28.0 * 2.0.sqrt(), 1e-9)
+  expect Bounds.of(fitted.hole).width().is_near(100.0 * 0.28.asin(), 1e-9)
+  expect Bounds.of(fitted.piece.blank).width().is_near(28.0 * pi + 8.0, 1e-9)
+  expect Bounds.of(fitted.piece.blank).height().is_near(100.0, 1e-9)
+  expect fitted.spill_level().is_near(100.0 + 66.0 / 2.0.sqrt(), 1e-9)
+}
+
+test "the cut angle is measured from the wall, which may lean" {
+  leaning = Wall { base_radius: 200.0, mouth_radius: 50.0, height: 200.0 }
+  fitted = fit_to(leaning, Spout { ..pipe, cut_angle: 0.0 })
+  expect line_length(fitted, 0).is_near(80.0, 1e-9) and line_length(fitted, 180).is_near(80.0, 1e-9)
+
+  // The wall leans 3 in 4, so the tip is 48 higher than the root, and the lip is 11.2 below that.
+  expect fitted.spill_level().is_near(136.8, 1e-9)
+  expect Bounds.of(fitted.hole).center().y.is_near(125.0, 1e-9)
+}
+
+test "a spout that points down spills at its hole" {
+  flaring = Wall { base_radius: 50.0, mouth_radius: 200.0, height: 200.0 }
+  expect fit_to(flaring, Spout { ..pipe, cut_angle: 0.0 }).spill_level().is_near(88.8, 1e-9)
+}
+
+test "a spout that can't be joined is refused" {
+  expect fit_to(drum, Spout { ..pipe, tip: 28.0 }) fails Misfit.flares
+  expect fit_to(drum, Spout { ..pipe, tip: 5.0, length: 20.0 }) fails Misfit.too_tapered
+  expect fit_to(drum, Spout { ..pipe, root: 100.0, tip: 100.0 }) fails Misfit.misses_wall
+  expect fit_to(drum, Spout { ..pipe, length: 14.0 }) fails Misfit.too_short
+  expect fit_to(drum, Spout { ..pipe, level: 19.0 }) fails Misfit.below_base
+  expect fit_to(drum, Spout { ..pipe, level: 181.0 }) fails Misfit.above_mouth
+  expect fit_to(drum, Spout { ..pipe, level: 900.0 }) fails Misfit.above_mouth
+}
+
+test "the root lies on the wall, and matches the hole step for step" (
+  base: u8,
+  mouth: u8,
+  root: u8,
+  tip: u8,
+  length: u8,
+  angle: u8,
+  level: u8,
+) {
+  body = Wall { base_radius: 20.0 + F64(base), mouth_radius: 20.0 + F64(mouth), height: 300.0 }
+  spout = Spout {
+    root: 8.0 + F64(root % 40) + F64(tip % 30),
+    tip: 8.0 + F64(root % 40),
+    length: 60.0 + F64(length),
+    cut_angle: F64(angle % 76),
+    level: 80.0 + F64(level % 140),
+  }
+
+  fitted = fit_to(body, spout) catch _ { return }
+
+  expect path_length(fitted.root_edge).is_near(path_length(fitted.hole), 0.02)
+  expect line_length(fitted, 0).is_near(line_length(fitted, steps), 1e-9)
+  for step, line in fitted.lines {
+    expect line.root.x.hypot(line.root.y).is_near(body.radius_at(line.root.z), 1e-6)
+    expect line_length(fitted, step).is_near(line.tip.minus(line.root).length(), 1e-6)
+  }
+
+  for step in 0..steps {
+    expect path_length(fitted.root_edge[step..step + 2])
+      .is_near(path_length(fitted.hole[step..step + 2]), 0.005)
+  }
+}
+
+test "a spout that would swallow the mouth is refused" {
+  lid = Wall { base_radius: 300.0, mouth_radius: 5.0, height: 10.0 }
+  wide = Spout { root: 100.0, tip: 100.0, length: 80.0, cut_angle: 0.0, level: 9.5 }
+  expect fit_to(lid, wide) fails Misfit.misses_wall
+}
