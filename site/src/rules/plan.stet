@@ -1,0 +1,141 @@
+// Everything that's worked out from an order: the pot, its pieces, their weight and their joins.
+import math { pi }
+import ./band { Band }
+import ./geometry { Point, area, path_length }
+import ./panels { Division }
+import ./piece { Allowances, Piece }
+import ./pot { Pot, Question }
+import ./sheet { Sheet }
+import ./spout { Fitted, Misfit, Spout }
+import ./wall { Thickness, Wall }
+
+// Copper's density is 8.96 g/cm³.
+const grams_per_cubic_mm = 0.00896
+
+pub data Order {
+  question: Question,
+  thickness: Thickness,
+  spout: Spout?,
+  allowances: Allowances,
+  sheet: Sheet,
+  compass_reach: F64,
+}
+
+// Why there's no plan at all.
+pub type Refusal = unsolvable(pot.Unsolvable) | rim_too_wide
+
+// A spout that doesn't fit, or a body that no sheet of this size can give, still leaves a plan, so
+// that the smith can see what to change.
+pub data Plan {
+  order: Order,
+  pot: Pot,
+  wall: Wall,
+  division: Division?,
+  spout: Fitted?,
+  misfit: Misfit?,
+}
+
+pub fn make(order: Order) -> Plan {
+  solved = pot.solve(order.question) catch why { fail Refusal.unsolvable(why) }
+  wall = Wall.around(solved.base, solved.mouth, solved.height, order.thickness)
+  body = wall.unrolled()
+  if body.length_at(body.slant + order.allowances.rim) <= 0.0 { fail Refusal.rim_too_wide }
+
+  division = panels.divide(body, order.allowances, order.sheet)
+  var plan = Plan { order, pot: solved, wall, division, spout: none, misfit: none }
+  if order.spout is some(wanted) {
+    plan.spout = spout.fit(wanted, wall, order.thickness, order.allowances) catch misfit {
+      return Plan { ..plan, misfit }
+    }
+  }
+
+  plan
+}
+
+// A body that can't be divided is shown whole.
+pub fn Plan.panel_count(self) -> Int { @division?.count else 1 }
+
+pub fn Plan.panel_band(self) -> Band { @wall.unrolled().divided(@panel_count()) }
+
+// The hole is in the middle of one panel. If it's wider than that, it's cut after they're joined.
+pub fn Plan.hole_crosses_seams(self) -> Bool {
+  fitted = @spout else return false
+  fitted.lines.any(line => line.root.y.atan2(line.root.x).abs() >= pi / F64(@panel_count()))
+}
+
+pub table Kind | label: Str {
+  body         | "Body"
+  base         | "Base"
+  spout        | "Spout"
+}
+
+// `grams` is for all `count` of them, with their allowances and without the spout's hole.
+pub data Part { kind: Kind, count: Int, piece: Piece, grams: F64 }
+
+pub fn Plan.parts(self) -> List<Part> {
+  allowances = @order.allowances
+  hole_area = @spout.map(fitted => area(fitted.hole)) else 0.0
+  var parts: List<Part> = [
+    @part(:body, @panel_count(), piece.panel(@panel_band(), allowances), hole_area),
+    @part(:base, 1, piece.disc(@wall.base_radius, allowances.flange), 0.0),
+  ]
+  if @spout is some(fitted) { parts.push(@part(:spout, 1, fitted.piece, 0.0)) }
+  parts
+}
+
+fn Plan.part(self, kind: Kind, count: Int, shape: Piece, cut_away: F64) -> Part {
+  copper = (area(shape.blank) * F64(count) - cut_away) * @order.thickness
+  Part { kind, count, piece: shape, grams: copper * grams_per_cubic_mm }
+}
+
+pub fn Plan.grams(self) -> F64 { @parts().sum(part => part.grams) }
+
+// The base and the spout aren't divided, so the sheet may be too small for them.
+pub fn Plan.oversized(self) -> List<Kind> {
+  @parts()
+    .filter(part => part.kind != :body and @order.sheet.place(part.piece.blank) is none)
+    .map(part => part.kind)
+}
+
+// What the pot holds before it runs out of the spout, if that's less than it holds to the brim.
+pub data Spill { level: F64, liters: F64 }
+
+pub fn Plan.spill(self) -> Spill? {
+  level = (try @spout).spill_level()
+  if level >= @pot.height { return none }
+  Spill { level, liters: @pot.liters_up_to(level) }
+}
+
+// Two edges that meet. Each is measured along its own flat outline, before allowances.
+pub data Join { name: Text, first: F64, second: F64 }
+
+pub fn Plan.joins(self) -> List<Join> {
+  band = @panel_band()
+  var joins: List<Join> = [
+    Join {
+      name: "Body to base",
+      first: path_length(band.arc(0.0)) * F64(@panel_count()),
+      second: path_length(piece.disc(@wall.base_radius, 0.0).net),
+    },
+    side_seam("Body seam", band.arc(0.0), band.arc(band.slant)),
+  ]
+  if @spout is some(fitted) {
+    joins.push(Join {
+      name: "Spout to hole",
+      first: path_length(fitted.root_edge),
+      second: path_length(fitted.hole),
+    })
+
+    joins.push(side_seam("Spout seam", fitted.root_edge, fitted.tip_edge))
+  }
+
+  joins
+}
+
+fn side_seam(name: Str, low: [Point], high: [Point]) -> Join {
+  Join {
+    name,
+    first: low[0].distance_to(high[0]),
+    second: low[low.size - 1].distance_to(high[high.size - 1]),
+  }
+}
