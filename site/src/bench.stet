@@ -1,0 +1,41 @@
+// The page's state: the order that's being typed, and the plan that it gives.
+import ./examples
+import ./words
+import ./rules/form { Field, Form, Measure, Problem }
+import ./rules/plan { Plan }
+
+type Outcome = ready(Plan) | stuck(Problem)
+
+pub var entries = examples.ewer()
+
+// Typing "150" passes through "1", which is no pot. The plan from before stays on the page, marked
+// as out of date, so that it doesn't jump about.
+var earlier_plan: Plan? = none
+
+live outcome = outcome_of(@entries)
+
+pub live problem: Problem? = if @outcome is :stuck(found) { found } else { none }
+pub live current_plan: Plan? = if @outcome is :ready(ready) { ready } else { none }
+pub live shown_plan: Plan? = if @outcome is :ready(ready) { ready } else { @earlier_plan }
+
+fn outcome_of(typed: Form) -> Outcome {
+  :ready(typed.plan() catch found { return :stuck(found) })
+}
+
+fn change(make_change: fn(edit Form)) {
+  @earlier_plan = @shown_plan
+  make_change(edit @entries)
+}
+
+pub fn set_text(field: Field, text: Str) { change(it => it.texts[field] = text) }
+
+pub fn set_has_spout(has_spout: Bool) { change(it => it.has_spout = has_spout) }
+
+// The measure that was being solved becomes an entry, so the pot stays as it is.
+pub fn solve_for(unknown: Measure) {
+  answer = @current_plan.map(solved => words.measure(@entries.unknown, solved.pot))
+  change(it => {
+    if answer is some(text) { it.texts[it.unknown.field] = text }
+    it.unknown = unknown
+  })
+}

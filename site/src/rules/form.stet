@@ -1,0 +1,117 @@
+// The order as it's typed, and how it's read.
+import json { Json }
+import ./piece { Allowances, max_allowance }
+import ./plan { Order, Plan }
+import ./pot { Pot, Question, max_liters, max_span, min_liters, min_span }
+import ./sheet { Sheet, max_side, min_side }
+import ./spout { Spout }
+import ./wall { max_thickness, min_thickness }
+
+pub table Field | label: Str      | unit: Str | low: F64      | high: F64 {
+  capacity      | "Capacity"      | "L"       | min_liters    | max_liters
+  height        | "Height"        | "mm"      | min_span      | max_span
+  base          | "Base"          | "mm"      | min_span      | max_span
+  mouth         | "Mouth"         | "mm"      | min_span      | max_span
+  spout_root    | "Bore at root"  | "mm"      | 4.0           | 300.0
+  spout_tip     | "Bore at tip"   | "mm"      | 4.0           | 300.0
+  spout_length  | "Spout length"  | "mm"      | 10.0          | 1000.0
+  spout_level   | "Above base"    | "mm"      | 1.0           | max_span
+  cut_angle     | "Cut angle"     | "°"       | 0.0           | 75.0
+  thickness     | "Thickness"     | "mm"      | min_thickness | max_thickness
+  sheet_length  | "Sheet length"  | "mm"      | min_side      | max_side
+  sheet_width   | "Sheet width"   | "mm"      | min_side      | max_side
+  compass_reach | "Compass reach" | "mm"      | 10.0          | 5000.0
+  seam          | "Seam"          | "mm"      | 0.0           | max_allowance
+  flange        | "Flange"        | "mm"      | 0.0           | max_allowance
+  rim           | "Rim"           | "mm"      | 0.0           | max_allowance
+}
+
+// Any three of these give the fourth.
+pub table Measure | field: Field {
+  capacity        | :capacity
+  height          | :height
+  base            | :base
+  mouth           | :mouth
+}
+
+pub fn Measure.of(self, solved: Pot) -> F64 {
+  match self {
+    :capacity => solved.liters()
+    :height => solved.height
+    :base => solved.base
+    :mouth => solved.mouth
+  }
+}
+
+pub table unknown_in(question: Question) -> Measure {
+  :capacity(_)     => :capacity
+  :height(_, _, _) => :height
+  :base(_, _, _)   => :base
+  :mouth(_, _, _)  => :mouth
+}
+
+pub data Form { unknown: Measure, has_spout: Bool, texts: Map<Field, Text> }
+pub Form is Json
+
+pub fn Form.text(self, field: Field) -> Text { @texts.get(field) else "" }
+
+// A Turkish smith writes one and a half as 1,5, so either decimal mark will do.
+pub fn read_number(text: Str, field: Field) -> F64? {
+  claim if result is some(number) { field.low <= number <= field.high }
+
+  number = try text.trim().replace(",", ".").to_float()
+  if field.low <= number <= field.high { number } else { none }
+}
+
+// Why the form gives no plan.
+pub type Problem = unreadable(Field) | refused(plan.Refusal)
+
+pub fn Form.plan(self) -> Plan {
+  order = @order()
+  plan.make(order) catch refusal { fail Problem.refused(refusal) }
+}
+
+fn Form.number(self, field: Field) -> F64 {
+  claim if succeeds { field.low <= result <= field.high }
+
+  read_number(@text(field), field) else fail Problem.unreadable(field)
+}
+
+// The unknown measure isn't read, and nor are the spout's fields if there's no spout.
+fn Form.order(self) -> Order {
+  Order {
+    question: @question(),
+    spout: if @has_spout { @spout() } else { none },
+    thickness: @number(:thickness),
+    sheet: Sheet { length: @number(:sheet_length), width: @number(:sheet_width) },
+    compass_reach: @number(:compass_reach),
+    allowances: Allowances { seam: @number(:seam), flange: @number(:flange), rim: @number(:rim) },
+  }
+}
+
+fn Form.question(self) -> Question {
+  match @unknown {
+    :capacity =>
+      :capacity(Pot { height: @number(:height), base: @number(:base), mouth: @number(:mouth) })
+    :height => :height(@number(:capacity), @number(:base), @number(:mouth))
+    :base => :base(@number(:capacity), @number(:height), @number(:mouth))
+    :mouth => :mouth(@number(:capacity), @number(:height), @number(:base))
+  }
+}
+
+fn Form.spout(self) -> Spout {
+  Spout {
+    root: @number(:spout_root),
+    tip: @number(:spout_tip),
+    length: @number(:spout_length),
+    level: @number(:spout_level),
+    cut_angle: @number(:cut_angle),
+  }
+}
+
+expect read_number(" 1,5 ", :capacity) == 1.5
+expect read_number("10", :height) == 10.0
+
+expect ["", "9.9", "2000.1", "-20", "tall", "NaN", "1,2,3"].all(
+  text => read_number(text, :height) is none
+)

@@ -1,0 +1,57 @@
+// The plan's main figures, and anything in it that needs the smith's attention.
+import ../words
+import ../rules/form { unknown_in }
+import ../rules/panels { max_panels, seams_collide }
+import ../rules/plan { Plan }
+
+pub view Figures(plan: Plan) {
+  live unknown = unknown_in(plan.order.question)
+
+  <dl class="figures">
+    <div class="solved">
+      <dt>{@unknown.field.label}</dt>
+      <dd>"{words.measure(@unknown, plan.pot)} {@unknown.field.unit}"</dd>
+    </div>
+    <div>
+      <dt>
+        if plan.misfit is none { "Copper" } else { "Copper, without the spout" }
+      </dt>
+      <dd>{words.weight(plan.grams())}</dd>
+    </div>
+    <div>
+      <dt>"Body"</dt>
+      <dd>
+        match plan.division?.count {
+          none => "Won't fit"
+          some(1) => "One piece"
+          some(count) => "{count} panels"
+        }
+      </dd>
+    </div>
+  </dl>
+}
+
+pub view Warnings(plan: Plan) {
+  <div class="warnings" role="status">
+    if plan.misfit is some(misfit) {
+      <p class="alert danger">"The spout can't be fitted. {words.misfit(misfit)}"</p>
+    }
+    if plan.division is none {
+      <p class="alert danger">
+        "The body won't fit this sheet, even in {max_panels} panels. Its wall is {words.mm(plan.wall.slant() + plan.order.allowances.rim)} long with the rim, so it needs a larger sheet."
+      </p>
+    } else if seams_collide(plan.wall.unrolled(), plan.order.allowances) {
+      <p class="alert">
+        "This body is so nearly a whole ring that, in one piece, its seam allowances would overlap."
+      </p>
+    }
+    for kind in plan.oversized() {
+      <p class="alert danger">"The {kind.name} won't fit this sheet, so it needs a larger one."</p>
+    }
+    if plan.spill() is some(spill) {
+      <p class="alert warning">
+        "It will run out of the spout at {words.liters(spill.liters)}, which is {words.mm(plan.pot.height - spill.level)} below the mouth. To fill it to the brim, make the spout longer, higher or steeper."
+      </p>
+    }
+  </div>
+}

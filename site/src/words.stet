@@ -1,0 +1,51 @@
+// How numbers and problems are put to the smith.
+import ./rules/form { Field, Measure, Problem }
+import ./rules/pot { Pot, max_span, min_span }
+import ./rules/spout { Misfit }
+
+// A length to a tenth of a millimeter, without its unit. Adding zero turns -0.0 into 0.0.
+pub fn tenths(length: F64) -> Text { (length.round_to(1) + 0.0).to_fixed(1) }
+
+pub fn mm(length: F64) -> Text { "{tenths(length)} mm" }
+pub fn size(width: F64, height: F64) -> Text { "{tenths(width)} × {mm(height)}" }
+pub fn liters(amount: F64) -> Text { "{amount.to_fixed(3)} L" }
+pub fn degrees(radians: F64) -> Text { "{tenths(radians.to_degrees())}°" }
+
+pub fn weight(grams: F64) -> Text {
+  if grams < 999.5 { "{grams.to_fixed(0)} g" } else { "{(grams / 1000.0).to_fixed(2)} kg" }
+}
+
+// One of the pot's measures, without its unit.
+pub fn measure(which: Measure, pot: Pot) -> Text {
+  if which == :capacity { pot.liters().to_fixed(3) } else { tenths(which.of(pot)) }
+}
+
+// A number without a needless ".0".
+pub fn plain(number: F64) -> Text {
+  if number == number.round() { number.to_fixed(0) } else { "{number}" }
+}
+
+pub fn range(field: Field) -> Text { "{plain(field.low)} to {plain(field.high)}" }
+
+pub fn problem(found: Problem, unknown: Measure) -> Text {
+  name = unknown.name
+  match found {
+    :unreadable(field) => "{field.label} needs a number from {range(field)}."
+    :refused(:unsolvable(:too_small)) => "To hold so little, the {name} would have to be under {plain(min_span)} mm. Ask for more, or make the other two smaller."
+    :refused(:unsolvable(:too_large)) => "To hold so much, the {name} would have to be over {plain(max_span)} mm. Ask for less, or make the other two larger."
+    :refused(:rim_too_wide) =>
+      "The rim's allowance would close up so small a mouth. Make the rim narrower."
+  }
+}
+
+pub table misfit(found: Misfit) -> Str {
+  :flares      => "Its tip is wider than its root."
+  :too_tapered => "It tapers too sharply. Make it longer, or widen its tip."
+  :misses_wall => "Part of it would miss the pot. Narrow its root, or lessen the cut angle."
+  :too_short   => "The cut would run off its tip. Make it longer, or lessen the cut angle."
+  :below_base  => "Its hole would run into the base. Set it higher, or lessen the cut angle."
+  :above_mouth => "Its hole would run into the mouth. Set it lower, or lessen the cut angle."
+}
+
+expect tenths(-0.01) == "0.0"
+expect weight(999.4) == "999 g" and weight(999.6) == "1.00 kg"
