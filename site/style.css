@@ -49,6 +49,42 @@ h1 { font-size: 1.9rem; line-height: 1.15 }
 .problem { position: sticky; top: 1rem; z-index: 2; align-self: start; grid-area: 1 / 1; box-shadow: 0 6px 24px #0003 }
 .results { grid-area: 1 / 1 }
 
+/* Drawings */
+
+.bench { color: var(--chalk); background: var(--bench); border-radius: 10px; color-scheme: dark; overflow: hidden }
+.bench svg[role="img"] { display: block; width: 100%; height: auto }
+.bench figure { margin: 0; min-width: 0 }
+.bench .zoomable-frame { background: none; border: 0 }
+
+.overview { display: grid; grid-template-columns: minmax(0, 400fr) minmax(0, 640fr) }
+
+.overview figcaption {
+  display: flex;
+  gap: 1rem;
+  align-items: center;
+  min-height: 3.25rem;
+  margin: 0;
+  padding: 0 1.25rem;
+  border-top: 1px solid #fff2;
+  color: inherit;
+  font-size: 0.85rem;
+}
+
+.key::before { content: ""; display: inline-block; width: 0.8em; height: 0.8em; margin-right: 0.45em; border-radius: 2px }
+.key.net::before { background: var(--copper) }
+.key.blank::before { background: var(--allowance) }
+
+.bench :is(polygon, polyline) { stroke-linejoin: round }
+.bench text { fill: var(--chalk); font-size: 14px; text-anchor: middle; dominant-baseline: central }
+polygon.blank { fill: var(--allowance); stroke: #e9a87c; stroke-width: 0.6 }
+polygon.net { fill: var(--copper) }
+polygon.hole { fill: var(--bench); stroke: #e9a87c; stroke-width: 0.6 }
+.rule { fill: none; stroke: var(--patina); stroke-width: 1.1 }
+
+@media (width < 68rem) {
+  .overview { grid-template-columns: minmax(0, 1fr) }
+}
+
 @media (width < 52rem) {
   .page { grid-template-columns: minmax(0, 1fr); padding: 1rem 0.85rem 2rem }
 }

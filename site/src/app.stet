@@ -3,6 +3,7 @@ import site
 import ./bench
 import ./words
 import ./views/order_form { OrderForm }
+import ./views/pieces { Pieces }
 import ./views/summary { Figures, Warnings }
 
 const config = site.Config { base: "./" }
@@ -27,6 +28,9 @@ view Results() {
   if bench.shown_plan is some(plan) {
     <div class="results" inert={bench.problem is not none}>
       <Figures plan={plan}/>
+      <section class="bench overview" aria-label="The pot and its pieces">
+        <Pieces plan={plan}/>
+      </section>
       <Warnings plan={plan}/>
     </div>
   }

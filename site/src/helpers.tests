@@ -1,4 +1,5 @@
 import test_tabs { BrowserTab, css, open_tab }
+import ./rules/geometry { Point }
 
 pub fn fill(tab: BrowserTab, entries: [(Str, Str)]) {
   for (label, text) in entries { tab.type(label, text) }
@@ -26,3 +27,17 @@ pub fn open_bowl() -> BrowserTab {
   fill(tab, [("Height", "120"), ("Base", "118"), ("Mouth", "298"), ("Thickness", "2.5")])
   tab
 }
+
+// The corners of a polygon, in the units of its picture.
+pub fn corners(tab: BrowserTab, selector: Str) -> List<Point> {
+  read_points(tab.attribute(css(selector), "points") else panic("it has no points"))
+}
+
+pub fn read_points(text: Str) -> List<Point> {
+  text.split(' ').list().map(pair => {
+    (x, some(y)) = pair.cut(',') else panic("a point has two numbers")
+    Point { x: number(x), y: number(y) }
+  })
+}
+
+pub fn number(text: Str) -> F64 { text.to_float() else panic("that isn't a number") }

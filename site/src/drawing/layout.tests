@@ -1,0 +1,17 @@
+import ../examples
+
+fn are_apart(a: Bounds, b: Bounds) -> Bool {
+  a.right < b.left or b.right < a.left or a.top < b.bottom or b.top < a.bottom
+}
+
+test "every piece is laid out once, and no two touch" (length: u8, width: u8) {
+  var entries = examples.ewer()
+  entries.texts[:sheet_length] = "{170 + Int(length)}"
+  entries.texts[:sheet_width] = "{50 + Int(width)}"
+  ewer = entries.plan()
+
+  boxes =
+    lay_out(ewer, 1.5).groups.flat_map(group => group.pieces).map(laid => Bounds.of(laid.blank))
+  expect boxes.size == ewer.panel_count() + 2
+  for i, box in boxes { expect boxes[..i].all(other => are_apart(box, other)) }
+}

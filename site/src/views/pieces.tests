@@ -1,0 +1,43 @@
+import test_tabs { css }
+import ../helpers { corners, fill, open_bowl, open_can }
+import ../rules/geometry { Bounds }
+
+with test_tabs
+
+test "a straight pot is drawn as a rectangle, at the same scale as its other pieces" {
+  tab = open_can()
+  net = corners(tab, "[data-part=body] .net")
+  expect net.size == 4 and net[0].y == net[1].y and net[1].x == net[2].x
+
+  scale = Bounds.of(net).height() / 200.0
+  for (selector, wide, high) in [
+    ("[data-part=body] .net", 314.16, 200.0),
+    ("[data-part=body] .blank", 324.16, 208.0),
+    ("[data-part=body] .hole", 28.38, 39.6),
+    ("[data-part=base] .net", 100.0, 100.0),
+    ("[data-part=base] .blank", 112.0, 112.0),
+    ("[data-part=spout] .net", 87.96, 94.0),
+    ("[data-part=spout] .blank", 97.96, 100.0),
+  ] {
+    drawn = Bounds.of(corners(tab, selector))
+    expect (drawn.width() / scale).is_near(wide, 0.05)
+      and (drawn.height() / scale).is_near(high, 0.05)
+  }
+
+  expect tab.texts(css(".scale-bar text")) == ["100 mm"]
+  bar = tab.attribute(css(".scale-bar path"), "d") else ""
+  expect helpers.number(bar.split(' ').list()[3][1..]).is_near(20.0 + 100.0 * scale, 0.05)
+}
+
+test "every panel is drawn, and only one has the hole" {
+  tab = open_can()
+  fill(tab, [("Sheet length", "210"), ("Sheet width", "120")])
+  expect tab.texts(css("[data-part] text")) == ["Body × 3", "Base", "Spout"]
+  expect tab.count(css("[data-part=body] .blank")) == 3 and tab.count(css(".pieces .hole")) == 1
+}
+
+test "a pot with no spout has no hole" {
+  tab = open_bowl()
+  expect tab.texts(css("[data-part] text")) == ["Body", "Base"]
+  expect tab.count(css(".pieces .hole")) == 0
+}
