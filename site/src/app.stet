@@ -4,6 +4,7 @@ import ./bench
 import ./words
 import ./views/order_form { OrderForm }
 import ./views/pieces { Pieces }
+import ./views/portrait { Portrait }
 import ./views/summary { Figures, Warnings }
 
 const config = site.Config { base: "./" }
@@ -29,6 +30,7 @@ view Results() {
     <div class="results" inert={bench.problem is not none}>
       <Figures plan={plan}/>
       <section class="bench overview" aria-label="The pot and its pieces">
+        <Portrait plan={plan}/>
         <Pieces plan={plan}/>
       </section>
       <Warnings plan={plan}/>

@@ -16,3 +16,11 @@ pub fn Vector.times(self, factor: F64) -> Vector {
 pub fn Vector.dot(self, other: Vector) -> F64 { @x * other.x + @y * other.y + @z * other.z }
 pub fn Vector.length(self) -> F64 { @dot(self).sqrt() }
 pub fn Vector.unit(self) -> Vector { @times(1.0 / @length()) }
+
+pub fn Vector.cross(self, other: Vector) -> Vector {
+  Vector {
+    x: @y * other.z - @z * other.y,
+    y: @z * other.x - @x * other.z,
+    z: @x * other.y - @y * other.x,
+  }
+}

@@ -39,6 +39,8 @@ input[type="range"] { width: 100%; margin-top: 1.85rem }
 .segmented button { flex: auto; padding-inline: 0.3rem; font-size: 0.85rem }
 .segmented [aria-pressed="true"] { background: var(--primary); color: var(--primary-foreground) }
 
+.answer { display: grid; grid-template-columns: 1fr }
+
 .answer-box {
   display: flex;
   align-items: center;
