@@ -80,6 +80,14 @@ polygon.blank { fill: var(--allowance); stroke: #e9a87c; stroke-width: 0.6 }
 polygon.net { fill: var(--copper) }
 polygon.hole { fill: var(--bench); stroke: #e9a87c; stroke-width: 0.6 }
 .rule { fill: none; stroke: var(--patina); stroke-width: 1.1 }
+polygon.sheet { fill: #ffffff14; stroke: #fff5 }
+
+/* Figures and steps */
+
+.note { margin: 0; color: var(--muted-foreground); font-size: 0.85rem }
+.numbers { font-size: 0.9rem; font-variant-numeric: tabular-nums }
+.numbers :is(td, th) { height: auto; padding: 0.22rem 0.55rem }
+.numbers th { white-space: normal }
 
 @media (width < 68rem) {
   .overview { grid-template-columns: minmax(0, 1fr) }

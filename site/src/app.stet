@@ -2,6 +2,7 @@
 import site
 import ./bench
 import ./words
+import ./views/cut_list { CutList }
 import ./views/order_form { OrderForm }
 import ./views/pieces { Pieces }
 import ./views/portrait { Portrait }
@@ -34,6 +35,7 @@ view Results() {
         <Pieces plan={plan}/>
       </section>
       <Warnings plan={plan}/>
+      <CutList plan={plan}/>
     </div>
   }
 }

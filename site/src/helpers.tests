@@ -41,3 +41,10 @@ pub fn read_points(text: Str) -> List<Point> {
 }
 
 pub fn number(text: Str) -> F64 { text.to_float() else panic("that isn't a number") }
+
+// The rows of the tables in a card, with their cells joined by bars.
+pub fn rows(tab: BrowserTab, card: Str, label: Str) -> List<Text> {
+  table = "#{card} table[aria-label='{label}']"
+  cells = tab.texts(css("{table} tbody td")).filter(cell => not cell.is_empty())
+  cells.chunks(tab.count(css("{table} thead th"))).map(row => row.join(" | "))
+}

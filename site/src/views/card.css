@@ -1,0 +1,26 @@
+.job {
+  display: grid;
+  grid-template-columns: minmax(0, 5fr) minmax(0, 6fr);
+  gap: 0.7rem 1.5rem;
+  align-items: start;
+  padding: 1rem 1.1rem 1.1rem;
+  background: var(--panel);
+  border: 1px solid var(--rule);
+  border-radius: 10px;
+  break-inside: avoid;
+}
+
+header { grid-column: 1 / -1; display: flex; flex-wrap: wrap; gap: 0 0.8rem; align-items: baseline }
+h2 { font-size: 1.35rem }
+.method { color: var(--muted-foreground) }
+.diagram { border-radius: 6px }
+.details { display: grid; grid-template-columns: minmax(0, 1fr); gap: 0.8rem }
+
+@media screen and (width >= 68rem) {
+  .diagram { position: sticky; top: 0.75rem }
+}
+
+@media screen and (width < 68rem) {
+  .job { grid-template-columns: minmax(0, 1fr); padding-inline: 0.8rem }
+  .diagram { max-width: 34rem }
+}

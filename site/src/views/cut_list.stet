@@ -1,0 +1,87 @@
+// What to cut, how a panel lies on the sheet, and the edges that meet.
+import math { pi }
+import ./card { Card, frame_for }
+import ./number_table { NumberTable }
+import ./shapes { Dimension }
+import ../words
+import ../drawing/frame { Frame }
+import ../rules/geometry { Bounds, Point }
+import ../rules/piece
+import ../rules/plan { Join, Part, Plan }
+import ../rules/sheet { Sheet }
+
+pub view CutList(plan: Plan) {
+  live frame = frame_for(corners_of(plan.order.sheet))
+
+  <Card title="Cut list" method={how_it_lies(plan)} id="cut-list">
+    view diagram() {
+      <SheetOutline frame={@frame} sheet={plan.order.sheet}/>
+      if plan.division is some(division) {
+        <polygon class="net" points={@frame.points(division.placement.outline)}/>
+      }
+    }
+    <NumberTable
+      label="Pieces"
+      headings={["Piece", "Cut", "Size with allowances", "Weight"]}
+      rows={plan.parts().map(part_row)}
+    />
+    <NumberTable
+      label="Joins"
+      headings={["Join", "Edge length", "Mismatch"]}
+      rows={plan.joins().map(join_row)}
+    />
+    <p class="note">
+      "Both edges of each join are measured on the flat patterns, before allowances. The weight counts the allowances, but not the spout's hole or the offcuts."
+    </p>
+  </Card>
+}
+
+view SheetOutline(frame: Frame, sheet: Sheet) {
+  live corners = corners_of(sheet).map(corner => frame.at(corner))
+  live (down, left) = (Point { x: 0.0, y: 12.0 }, Point { x: -12.0, y: 0.0 })
+
+  <polygon class="sheet" points={frame.points(corners_of(sheet))}/>
+  <Dimension
+    from={@corners[0].plus(@down)}
+    to={@corners[1].plus(@down)}
+    label={words.plain(sheet.length)}
+    beside={13.0}
+  />
+  <Dimension
+    from={@corners[0].plus(@left)}
+    to={@corners[3].plus(@left)}
+    label={words.plain(sheet.width)}
+    beside={-13.0}
+  />
+}
+
+fn corners_of(sheet: Sheet) -> List<Point> {
+  geometry.moved(piece.rectangle(sheet.length, sheet.width), Point {
+    x: sheet.length / 2.0,
+    y: 0.0,
+  })
+}
+
+fn how_it_lies(plan: Plan) -> Text {
+  division = plan.division else return "The body doesn't fit the sheet."
+  subject = if division.count == 1 { "The body" } else { "Each panel" }
+  angle = division.placement.angle
+  if angle == 0.0 { return "{subject} fits the sheet." }
+  if angle == pi / 2.0 { return "{subject} fits the sheet crosswise." }
+  "{subject} fits the sheet when it's turned by {words.degrees(angle)}."
+}
+
+fn part_row(part: Part) -> List<Text> {
+  bounds = Bounds.of(part.piece.blank)
+  size = if part.kind == :base {
+    "Ø {words.mm(bounds.width())}"
+  } else {
+    words.size(bounds.width(), bounds.height())
+  }
+
+  [part.kind.label, "{part.count}", size, words.weight(part.grams)]
+}
+
+fn join_row(join: Join) -> List<Text> {
+  [join.name, words.mm(join.first), words.mm((join.first - join.second).abs())]
+}

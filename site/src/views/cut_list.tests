@@ -1,0 +1,44 @@
+import test_tabs { css }
+import ../helpers { corners, fill, open_bowl, open_can, rows }
+
+with test_tabs
+
+test "the cut list has each piece's size and weight" {
+  tab = open_can()
+  expect rows(tab, "cut-list", "Pieces") == [
+    "Body | 1 | 324.2 × 208.0 mm | 596 g",
+    "Base | 1 | Ø 112.0 mm | 88 g",
+    "Spout | 1 | 98.0 × 100.0 mm | 75 g",
+  ]
+  fill(tab, [("Sheet length", "210"), ("Sheet width", "200")])
+  expect rows(tab, "cut-list", "Pieces")[0] == "Body | 2 | 167.1 × 208.0 mm | 615 g"
+  expect tab.is_visible("Each panel fits the sheet crosswise.")
+}
+
+// The hole's edge was worked out apart from this program, as the length of a curve in space.
+test "the joins match, however many panels there are" {
+  tab = open_can()
+  joins: List<Text> = [
+    "Body to base | 314.2 mm | 0.0 mm",
+    "Body seam | 200.0 mm | 0.0 mm",
+    "Spout to hole | 107.5 mm | 0.0 mm",
+    "Spout seam | 66.0 mm | 0.0 mm",
+  ]
+  expect rows(tab, "cut-list", "Joins") == joins
+  fill(tab, [("Sheet length", "210"), ("Sheet width", "120")])
+  expect rows(tab, "cut-list", "Joins") == joins
+  expect rows(open_bowl(), "cut-list", "Joins")
+    == ["Body to base | 377.0 mm | 0.0 mm", "Body seam | 150.0 mm | 0.0 mm"]
+}
+
+test "a body that only fits aslant is drawn that way, inside the sheet" {
+  tab = open_can()
+  tab.click("Has a spout")
+  fill(tab, [("Height", "40"), ("Sheet length", "270"), ("Sheet width", "270")])
+
+  // 324.16 cos θ + 48 sin θ comes down to 270 at 42.9°.
+  expect tab.is_visible("The body fits the sheet when it's turned by 42.9°.")
+  (stock, body) = (Bounds.of(corners(tab, ".sheet")), corners(tab, "#cut-list .net"))
+  expect body.all(p => stock.left <= p.x <= stock.right and stock.bottom <= p.y <= stock.top)
+  expect (body[0].distance_to(body[1]) / stock.width() * 270.0).is_near(324.16, 0.05)
+}
