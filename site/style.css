@@ -81,8 +81,23 @@ polygon.net { fill: var(--copper) }
 polygon.hole { fill: var(--bench); stroke: #e9a87c; stroke-width: 0.6 }
 .rule { fill: none; stroke: var(--patina); stroke-width: 1.1 }
 polygon.sheet { fill: #ffffff14; stroke: #fff5 }
+.axis { stroke-dasharray: 10 3 2 3 }
+.chord { fill: none; stroke: var(--chalk); stroke-width: 1.5; stroke-dasharray: 4 3 }
+.pivot { fill: var(--patina) }
+.marks circle { fill: var(--chalk); stroke: var(--bench); stroke-width: 0.8 }
+.marks text { font-size: 12px; paint-order: stroke; stroke: var(--bench); stroke-width: 2.5; stroke-linejoin: round }
 
 /* Figures and steps */
+
+.settings { display: grid; grid-template-columns: repeat(auto-fit, minmax(7rem, 1fr)); gap: 0.5rem; margin: 0 }
+.settings div { padding: 0.45rem 0.65rem; border-radius: var(--radius); background: var(--paper) }
+.settings dt { color: var(--muted-foreground); font-size: 0.8rem }
+.settings dd { margin: 0; font-size: 1.15rem; font-weight: 650; white-space: nowrap }
+
+.steps { display: grid; gap: 0.35rem; margin: 0; padding-left: 1.4rem }
+.steps li { margin: 0 }
+.steps li::marker { color: var(--primary-text); font-weight: 700 }
+.steps b { white-space: nowrap }
 
 .note { margin: 0; color: var(--muted-foreground); font-size: 0.85rem }
 .numbers { font-size: 0.9rem; font-variant-numeric: tabular-nums }

@@ -2,6 +2,7 @@
 import site
 import ./bench
 import ./words
+import ./views/body_card { BodyCard }
 import ./views/cut_list { CutList }
 import ./views/order_form { OrderForm }
 import ./views/pieces { Pieces }
@@ -36,6 +37,7 @@ view Results() {
       </section>
       <Warnings plan={plan}/>
       <CutList plan={plan}/>
+      <BodyCard plan={plan}/>
     </div>
   }
 }

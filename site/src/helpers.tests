@@ -48,3 +48,7 @@ pub fn rows(tab: BrowserTab, card: Str, label: Str) -> List<Text> {
   cells = tab.texts(css("{table} tbody td")).filter(cell => not cell.is_empty())
   cells.chunks(tab.count(css("{table} thead th"))).map(row => row.join(" | "))
 }
+
+// The figures in a card's steps, and in its boxes of compass settings.
+pub fn step_figures(tab: BrowserTab, card: Str) -> List<Text> { tab.texts(css("#{card} .steps b")) }
+pub fn settings(tab: BrowserTab, card: Str) -> List<Text> { tab.texts(css("#{card} .settings dd")) }

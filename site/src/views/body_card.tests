@@ -1,0 +1,51 @@
+import test_tabs { css }
+import ../helpers { fill, open_bowl, open_can, rows, settings, step_figures }
+
+with test_tabs
+
+test "equal diameters are marked as a rectangle" {
+  tab = open_can()
+  expect tab.is_visible("A true rectangle")
+  expect step_figures(tab, "body") == ["314.2 × 200.0 mm", "372.4 mm", "5.0 mm", "8.0 mm"]
+  fill(tab, [("Sheet length", "210"), ("Sheet width", "200")])
+  expect tab.texts(css("#body h2")) == ["Body, in 2 panels"]
+  expect step_figures(tab, "body") == ["157.1 × 200.0 mm", "254.3 mm", "5.0 mm", "8.0 mm", "2"]
+}
+
+test "a mouth that's solved to the base's size is a rectangle too" {
+  tab = open_can()
+  tab.click("Find mouth")
+  expect tab.value("Capacity") == "1.540" and tab.is_visible("A true rectangle")
+}
+
+test "a bowl gets compass settings, which are stepped along its longer arc" {
+  tab = open_bowl()
+  expect settings(tab, "body") == ["100.0 mm", "250.0 mm", "258.0 mm", "227.0 mm"]
+  expect step_figures(tab, "body") == ["twice", "216.0°", "5.0 mm", "8.0 mm"]
+  expect tab.has_text(css("#body .steps"), "Mark 0 on the mouth arc")
+
+  fill(tab, [("Base", "298"), ("Mouth", "118")])
+  expect settings(tab, "body") == ["250.0 mm", "100.0 mm", "92.0 mm", "227.0 mm"]
+  expect tab.has_text(css("#body .steps"), "Mark 0 on the base arc")
+}
+
+test "the settings are for one panel" {
+  tab = open_bowl()
+  fill(tab, [("Sheet length", "450"), ("Sheet width", "220")])
+  expect settings(tab, "body") == ["100.0 mm", "250.0 mm", "258.0 mm", "227.0 mm"]
+  expect step_figures(tab, "body") == ["once", "108.0°", "5.0 mm", "8.0 mm", "2"]
+}
+
+// The corners are 108° round the ring, so the baseline is 77.3 below its center.
+test "an arc that's beyond the compass gets offsets" {
+  tab = open_bowl()
+  tab.type("Compass reach", "255")
+  expect tab.is_visible("By offsets, as a radius of 258.0 mm is beyond your compass")
+  expect settings(tab, "body").is_empty()
+  offsets = rows(tab, "body", "Body offsets")
+  expect offsets.size == 23
+  expect offsets[0] == "0 | 0.0 | 177.3 | 0.0 | 327.3"
+  expect offsets[11] == "11 | 80.9 | 136.0 | 202.3 | 224.2"
+  expect offsets[22] == "22 | 95.1 | 46.4 | 237.8 | 0.0"
+  expect step_figures(tab, "body")[0] == "336.1 mm"
+}
