@@ -77,13 +77,16 @@ h1 { font-size: 1.9rem; line-height: 1.15 }
 .bench :is(polygon, polyline) { stroke-linejoin: round }
 .bench text { fill: var(--chalk); font-size: 14px; text-anchor: middle; dominant-baseline: central }
 polygon.blank { fill: var(--allowance); stroke: #e9a87c; stroke-width: 0.6 }
-polygon.net { fill: var(--copper) }
+polygon.net, rect.wall { fill: var(--copper) }
 polygon.hole { fill: var(--bench); stroke: #e9a87c; stroke-width: 0.6 }
 .rule { fill: none; stroke: var(--patina); stroke-width: 1.1 }
 polygon.sheet { fill: #ffffff14; stroke: #fff5 }
 .axis { stroke-dasharray: 10 3 2 3 }
 .chord { fill: none; stroke: var(--chalk); stroke-width: 1.5; stroke-dasharray: 4 3 }
 .pivot { fill: var(--patina) }
+.ray { fill: none; stroke: #0005; stroke-width: 0.6 }
+#hole .marks text { fill: #2b1408; stroke: none; font-weight: 600 }
+.on-copper { --patina: #2b1408; --chalk: #2b1408; font-weight: 600 }
 .marks circle { fill: var(--chalk); stroke: var(--bench); stroke-width: 0.8 }
 .marks text { font-size: 12px; paint-order: stroke; stroke: var(--bench); stroke-width: 2.5; stroke-linejoin: round }
 

@@ -2,11 +2,13 @@
 import site
 import ./bench
 import ./words
+import ./views/base_card { BaseCard }
 import ./views/body_card { BodyCard }
 import ./views/cut_list { CutList }
 import ./views/order_form { OrderForm }
 import ./views/pieces { Pieces }
 import ./views/portrait { Portrait }
+import ./views/spout_cards { HoleCard, SpoutCard }
 import ./views/summary { Figures, Warnings }
 
 const config = site.Config { base: "./" }
@@ -38,6 +40,11 @@ view Results() {
       <Warnings plan={plan}/>
       <CutList plan={plan}/>
       <BodyCard plan={plan}/>
+      <BaseCard plan={plan}/>
+      if plan.spout is some(fitted) {
+        <SpoutCard plan={plan} fitted={fitted}/>
+        <HoleCard plan={plan} fitted={fitted}/>
+      }
     </div>
   }
 }

@@ -81,7 +81,7 @@ view ByCompass(title: Str, plan: Plan, band: Band, panel: Piece, compass: Compas
       <Marks
         frame={@frame}
         points={@walk}
-        beside={if band.sweep() > 0.0 { marks.above } else { marks.below }}
+        beside={if band.sweep() > 0.0 { :above } else { :below }}
       />
       <circle class="pivot" cx={@frame.at(@center).x} cy={@frame.at(@center).y} r="4"/>
     }
@@ -123,12 +123,12 @@ view ByOffsets(title: Str, plan: Plan, band: Band, panel: Piece, offsets: Offset
       <Marks
         frame={@frame}
         points={offsets.stations.map(it => it.low.plus(@origin))}
-        beside={marks.below}
+        beside={:below}
       />
       <Marks
         frame={@frame}
         points={offsets.stations.map(it => it.high.plus(@origin))}
-        beside={marks.above}
+        beside={:above}
       />
     }
     <ol class="steps">

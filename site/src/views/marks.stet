@@ -13,31 +13,37 @@ pub view Axes(frame: Frame, outline: [Point], baseline: F64) {
   />
 }
 
-// A dot at each point and its mirror image. Their numbers go `beside` the ones on the right.
-pub view Marks(frame: Frame, points: [Point], beside: Point) {
+// Where a mark's number goes.
+pub type Beside = above | below | away_from(Point)
+
+// A dot at each point and at its mirror image. Those on the right are numbered.
+pub view Marks(frame: Frame, points: [Point], beside: Beside) {
   live dots = points.map(point => frame.at(point))
+  live labels = @dots.map(dot => dot.plus(heading(beside, dot, frame).times(13.0)))
 
   <g class="marks">
     for i, dot in @dots key i {
       <circle cx={dot.x} cy={dot.y} r="2.2"/>
       <circle cx={2.0 * frame.origin.x - dot.x} cy={dot.y} r="2.2"/>
     }
-    for i in numbered(@dots) {
-      <text x={@dots[i].x + beside.x} y={@dots[i].y + beside.y}>{i}</text>
-    }
+    for i in uncrowded(@labels) { <text x={@labels[i].x} y={@labels[i].y}>{i}</text> }
   </g>
 }
 
-// Where dots are crowded, only some have room for a number.
-fn numbered(dots: [Point]) -> List<Int> {
-  var chosen = List<Int>()
-  for i, dot in dots {
-    if chosen.all(other => dots[other].distance_to(dot) >= 19.0) { chosen.push(i) }
+fn heading(beside: Beside, dot: Point, frame: Frame) -> Point {
+  match beside {
+    :above => Point { x: 0.0, y: -1.0 }
+    :below => Point { x: 0.0, y: 1.0 }
+    :away_from(point) => dot.minus(frame.at(point)).times(1.0 / dot.distance_to(frame.at(point)))
+  }
+}
+
+// The labels that there's room for. The first and the last matter most.
+fn uncrowded(labels: [Point]) -> List<Int> {
+  var chosen: List<Int> = [0]
+  for i in reverse 1..labels.size {
+    if chosen.all(other => labels[other].distance_to(labels[i]) >= 16.0) { chosen.push(i) }
   }
 
   chosen
 }
-
-pub const above = Point { x: 0.0, y: -12.0 }
-pub const below = Point { x: 0.0, y: 13.0 }
-pub const to_the_right = Point { x: 13.0, y: 0.0 }

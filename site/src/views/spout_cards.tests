@@ -1,0 +1,41 @@
+import test_tabs { css }
+import ../helpers { fill, open_can, rows, step_figures }
+
+with test_tabs
+
+// The spout is 28π round, and its lines are 94, 80 + 2√2 and 66 long.
+test "the spout's offsets go from its underside to its seam" {
+  tab = open_can()
+  offsets = rows(tab, "spout", "Spout offsets")
+  expect offsets.size == 13
+  expect offsets[0] == "0 | 0.0 | 0.0 | 0.0 | 94.0"
+  expect offsets[6] == "6 | 22.0 | 11.2 | 22.0 | 94.0"
+  expect offsets[12] == "12 | 44.0 | 28.0 | 44.0 | 94.0"
+  expect step_figures(tab, "spout") == ["5.0 mm", "6.0 mm"]
+}
+
+// The hole reaches 14√2 below and above the spout's axis. At its sides it's 2 lower than that.
+test "the hole's offsets are from the base edge" {
+  tab = open_can()
+  offsets = rows(tab, "hole", "Hole offsets")
+  expect [offsets[0], offsets[6], offsets[12]]
+    == ["0 | 0.0 | 80.2", "6 | 14.2 | 98.0", "12 | 0.0 | 119.8"]
+  expect tab.texts(css("#hole .method")) == ["28.4 × 39.6 mm"]
+}
+
+test "a hole that's wider than a panel isn't drawn on one" {
+  tab = open_can()
+  fill(tab, [("Sheet length", "300"), ("Sheet width", "60")])
+  expect tab.has_text(css("#hole"), "Only one panel has the hole.")
+  expect tab.count(css(".pieces .hole")) == 1
+  fill(tab, [("Bore at root", "60"), ("Cut angle", "0")])
+  expect tab.has_text(css("#hole"), "The hole is wider than a panel")
+  expect tab.count(css(".pieces .hole")) == 0
+}
+
+test "a spout that can't be fitted has no pattern" {
+  tab = open_can()
+  expect tab.count(css("#spout, #hole")) == 2
+  tab.type("Above base", "199")
+  expect tab.count(css("#spout, #hole")) == 0
+}
