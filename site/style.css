@@ -55,6 +55,8 @@ h1 { font-size: 1.9rem; line-height: 1.15 }
 .bench svg[role="img"] { display: block; width: 100%; height: auto }
 .bench figure { margin: 0; min-width: 0 }
 .bench .zoomable-frame { background: none; border: 0 }
+.bench button { background: #ffffff1a; color: var(--chalk) }
+.bench button:hover { background: #ffffff30 }
 
 .overview { display: grid; grid-template-columns: minmax(0, 400fr) minmax(0, 640fr) }
 

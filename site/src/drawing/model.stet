@@ -2,7 +2,7 @@
 //
 // Every solid here is convex, so it's enough to paint the facets that face away and then those that
 // face us.
-import math { tau }
+import ./bending { Bending }
 import ../rules/geometry { Bounds, Point }
 import ../rules/plan { Plan }
 import ../rules/space { Vector }
@@ -12,12 +12,14 @@ import ../rules/spout { Line }
 pub data Facet { corners: List<Point>, light: F64, faces_us: Bool, starts_panel: Bool = false }
 
 pub data Model {
-  base: List<Point>,
   wall: List<Facet>,
-  mouth: List<Point>,
+  base_edge: List<Point>,
+  mouth_edge: List<Point>,
   hole: List<Point>,
   spout: List<Facet>,
   lip: List<Point>,
+  // The base and the spout fade away, from 1 to 0, as the wall starts to open.
+  fittings: F64,
 }
 
 const wall_facets = 120
@@ -26,67 +28,63 @@ const wall_facets = 120
 const turn = 1.15
 pub const look_down = 0.26
 
-pub fn model(plan: Plan) -> Model {
-  lines = plan.spout?.lines else []
+// `opened` runs from 0 for the finished pot to 1 for its wall laid flat, and seen face on.
+pub fn model(plan: Plan, opened: F64) -> Model {
+  camera = Camera { turn: turn * (1.0 - opened), look_down: look_down * (1.0 - opened) }
+  bending = Bending(plan.wall, opened)
+  wall = wall_lines(plan, bending).map(line => camera.line(line))
+  spout_lines = plan.spout?.lines else []
+  spout = spout_lines.map(line => camera.line(line))
+  per_panel = facets_per_panel(plan)
   Model {
-    base: ring(plan.wall.base_radius, 0.0),
-    wall: wall_of(plan),
-    mouth: ring(plan.wall.mouth_radius, plan.wall.height),
-    hole: lines.map(line => flat(seen(line.root))),
-    spout: spout_of(lines),
-    lip: lines.map(line => flat(seen(line.tip))),
+    wall: List.filled_by(wall.size - 1, i => Facet {
+      ..facet(wall[i], wall[i + 1]),
+      starts_panel: i % per_panel == 0,
+    }),
+    base_edge: wall.map(line => flat(line.root)),
+    mouth_edge: wall.map(line => flat(line.tip)),
+    hole: spout_lines.map(line => flat(camera.point(bending.moved(line.root)))),
+    spout: List.filled_by(spout.size / 6, i => facet(spout[i * 6], spout[i * 6 + 6])),
+    lip: spout.map(line => flat(line.tip)),
+    fittings: max(0.0, 1.0 - opened * 6.0),
   }
 }
 
+// The spout's share of the picture shrinks as it fades, so that the wall doesn't jump.
+pub fn Model.bounds(self) -> Bounds {
+  middle = Bounds.of(@base_edge + @mouth_edge).center()
+  lip = @lip.map(point => middle.plus(point.minus(middle).times(@fittings)))
+  Bounds.of(@base_edge + @mouth_edge + lip)
+}
+
+type Camera { turn: F64, look_down: F64 }
+
 // The result has x to the right, y up and z toward us.
-fn seen(point: Vector) -> Vector {
-  toward = point.x * turn.cos() - point.y * turn.sin()
+fn Camera.point(self, point: Vector) -> Vector {
+  toward = point.x * @turn.cos() - point.y * @turn.sin()
   Vector {
-    x: point.x * turn.sin() + point.y * turn.cos(),
-    y: point.z * look_down.cos() - toward * look_down.sin(),
-    z: point.z * look_down.sin() + toward * look_down.cos(),
+    x: point.x * @turn.sin() + point.y * @turn.cos(),
+    y: point.z * @look_down.cos() - toward * @look_down.sin(),
+    z: point.z * @look_down.sin() + toward * @look_down.cos(),
   }
 }
+
+fn Camera.line(self, line: Line) -> Line { Line { root: @point(line.root), tip: @point(line.tip) } }
 
 fn flat(point: Vector) -> Point { Point { x: point.x, y: point.y } }
 
-fn on_circle(radius: F64, level: F64, across: F64) -> Vector {
-  seen(Vector { x: radius * (across * tau).cos(), y: radius * (across * tau).sin(), z: level })
-}
+fn facets_per_panel(plan: Plan) -> Int { wall_facets.ceil_div(plan.panel_count()) }
 
-fn ring(radius: F64, level: F64) -> List<Point> {
-  geometry.trace_path(0.0, 1.0, wall_facets, across => flat(on_circle(radius, level, across)))
-}
-
-// The spout is in the middle of a panel.
-fn wall_of(plan: Plan) -> List<Facet> {
+// The wall opens at the seam that's furthest from the spout, which is in the middle of a panel.
+fn wall_lines(plan: Plan, bending: Bending) -> List<Line> {
   panels = plan.panel_count()
-  per_panel = wall_facets.ceil_div(panels)
+  count = panels * facets_per_panel(plan)
   start = -(F64(panels / 2) + 0.5) / F64(panels)
-  edges = List.filled_by(panels * per_panel + 1, i => {
-    across = start + F64(i) / F64(panels * per_panel)
-    Line {
-      root: on_circle(plan.wall.base_radius, 0.0, across),
-      tip: on_circle(plan.wall.mouth_radius, plan.wall.height, across),
-    }
-  })
-
-  List.filled_by(edges.size - 1, i => Facet {
-    ..facet(edges[i], edges[i + 1]),
-    starts_panel: i % per_panel == 0,
+  List.filled_by(count + 1, i => {
+    across = start + F64(i) / F64(count)
+    Line { root: bending.at(across, 0.0), tip: bending.at(across, plan.wall.height) }
   })
 }
-
-fn spout_of(lines: [Line]) -> List<Facet> {
-  var facets = List<Facet>()
-  for i in 6..lines.size by 6 {
-    facets.push(facet(seen_line(lines[i - 6]), seen_line(lines[i])))
-  }
-
-  facets
-}
-
-fn seen_line(line: Line) -> Line { Line { root: seen(line.root), tip: seen(line.tip) } }
 
 fn facet(left: Line, right: Line) -> Facet {
   normal = right.root.minus(left.root).cross(left.tip.minus(left.root)).unit()
@@ -102,5 +100,3 @@ fn shine(normal: Vector) -> F64 {
   echo = (-((normal.x - 0.78) / 0.11).powi(2)).exp()
   0.08 + 0.52 * glow * glow + 0.36 * streak + 0.2 * echo
 }
-
-pub fn Model.bounds(self) -> Bounds { Bounds.of(@base + @mouth + @lip) }

@@ -3,4 +3,6 @@
 .seam { fill: none; stroke: #f3d58a; stroke-width: 1.5; stroke-dasharray: 5 2; opacity: 0.75 }
 .lip { fill: none; stroke: #f0b68c; stroke-width: 3 }
 .lip.thin { stroke-width: 1.2 }
-.solder { fill: #2c140a; stroke: #d9b16e; stroke-width: 3.5 }
+.opening { fill: var(--bench); stroke: #e0b273; stroke-width: 2.5 }
+button { min-width: 5rem }
+input { flex: 1; min-width: 0; max-width: 14rem }

@@ -9,27 +9,76 @@ import ../rules/plan { Plan }
 const width = 400.0
 const height = 480.0
 
-pub view Portrait(plan: Plan) {
-  live solid = model.model(plan)
-  live fitted = Frame.around(@solid.bounds(), width, height, 38.0, 56.0)
+// How long the wall takes to open all the way.
+const unroll_ms = 2200.0
 
-  // The height's line is on the left, so the pot moves over to make room.
-  live frame = Frame { ..@fitted, origin: @fitted.origin.plus(Point { x: 14.0, y: 0.0 }) }
+pub view Portrait(plan: Plan) {
+  var percent_open = 0.0
+
+  action play(target: F64) {
+    restart if running
+
+    if Window.matches_media("(prefers-reduced-motion: reduce)") {
+      @percent_open = target
+      return
+    }
+
+    from = @percent_open
+    started = await Window.next_frame()
+    while @percent_open != target {
+      progress = (await Window.next_frame() - started) / unroll_ms
+      eased = progress * progress * (3.0 - 2.0 * progress)
+      @percent_open = if progress >= 1.0 { target } else { from + (target - from) * eased }
+    }
+  }
 
   <figure class="portrait">
-    <svg viewBox="0 0 {width} {height}" role="img" aria-label="The finished pot">
-      <polygon class="floor" points={@frame.points(@solid.base)}/>
-      <Facets frame={@frame} facets={@solid.wall} class="wall"/>
-      <polyline class="lip" points={@frame.points(@solid.mouth)}/>
-      if plan.spout is not none {
-        <polygon class="solder" points={@frame.points(@solid.hole)}/>
+    <Picture plan={plan} opened={@percent_open / 100.0}/>
+    <figcaption>
+      <button class="small" on.click={play(if @percent_open < 50.0 { 100.0 } else { 0.0 })}>
+        if @percent_open < 50.0 { "Unroll" } else { "Roll up" }
+      </button>
+      <input
+        type="range"
+        aria-label="How far it's unrolled"
+        min="0"
+        max="100"
+        step="any"
+        value={edit @percent_open}
+        on.input={play.stop()}
+      />
+    </figcaption>
+  </figure>
+}
+
+view Picture(plan: Plan, opened: F64) {
+  live solid = model.model(plan, opened)
+  live fitted = Frame.around(@solid.bounds(), width, height, 20.0 + 18.0 * @solid.fittings, 64.0)
+
+  // The height's line is on the left, so the pot moves over to make room.
+  live frame = Frame {
+    ..@fitted,
+    origin: @fitted.origin.plus(Point { x: 14.0 * @solid.fittings, y: 0.0 }),
+  }
+
+  <svg viewBox="0 0 {width} {height}" role="img" aria-label="The finished pot">
+    <polygon class="floor" points={@frame.points(@solid.base_edge)} opacity={@solid.fittings}/>
+    <Facets frame={@frame} facets={@solid.wall} class="wall"/>
+    <polyline class="lip" points={@frame.points(@solid.mouth_edge)}/>
+    if plan.spout is not none {
+      <polygon class="opening" points={@frame.points(@solid.hole)}/>
+    }
+    if plan.spout is not none and @solid.fittings > 0.0 {
+      <g opacity={@solid.fittings}>
         <Facets frame={@frame} facets={@solid.spout} class="spout"/>
         <polyline class="lip thin" points={@frame.points(@solid.lip)}/>
-      }
-      <Measures plan={plan} solid={@solid} frame={@frame}/>
-    </svg>
-    <figcaption>"Holds {words.liters(plan.pot.liters())} to the brim"</figcaption>
-  </figure>
+      </g>
+    }
+    if opened == 0.0 { <Measures plan={plan} solid={@solid} frame={@frame}/> }
+    <text class="capacity" x={width / 2.0} y={height - 16.0}>
+      "Holds {words.liters(plan.pot.liters())} to the brim"
+    </text>
+  </svg>
 }
 
 view Facets(frame: Frame, facets: [Facet], ...g) {
@@ -55,8 +104,8 @@ view Facets(frame: Frame, facets: [Facet], ...g) {
 }
 
 view Measures(plan: Plan, solid: Model, frame: Frame) {
-  live base = Bounds.of(solid.base.map(point => frame.at(point)))
-  live mouth = Bounds.of(solid.mouth.map(point => frame.at(point)))
+  live base = Bounds.of(solid.base_edge.map(point => frame.at(point)))
+  live mouth = Bounds.of(solid.mouth_edge.map(point => frame.at(point)))
 
   // The picture's y runs down, so here a `top` is the lower edge.
   live below = @base.top + 16.0

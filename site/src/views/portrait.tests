@@ -1,4 +1,4 @@
-import test_tabs { css, open_tab }
+import test_tabs { css, wait }
 import ../helpers { corners, fill, open_bowl, open_can }
 
 with test_tabs
@@ -18,4 +18,38 @@ test "the pot shows its spout, and a seam for each panel" {
   expect tab.count(css(".portrait .spout")) == 1 and tab.count(css(".portrait .seam")) == 1
   fill(tab, [("Sheet length", "210"), ("Sheet width", "120")])
   expect tab.count(css(".portrait .seam")) == 3
+}
+
+fn wall_shape(tab: test_tabs.BrowserTab) -> F64 {
+  edge = Bounds.of(corners(tab, ".floor"))
+  edge.width() / (edge.center().y - Bounds.of(corners(tab, ".lip:not(.thin)")).center().y)
+}
+
+test "the pot unrolls to its pattern, and rolls up again" {
+  tab = open_can()
+  tab.set_frame_rate(4)
+  tab.click("Unroll")
+  wait(3s)
+  expect wall_shape(tab).is_near(314.16 / 200.0, 0.001)
+  expect tab.count(css(".portrait .spout, .measures")) == 0
+  tab.click("Roll up")
+  wait(3s)
+  expect tab.count(css(".portrait .spout, .measures")) == 2
+}
+
+test "taking the slider stops the unrolling" {
+  tab = open_can()
+  tab.set_frame_rate(4)
+  tab.click("Unroll")
+  wait(1s)
+  tab.type("How far it's unrolled", "20")
+  wait(3s)
+  expect tab.value("How far it's unrolled") == "20"
+}
+
+test "with reduced motion, it unrolls at once" {
+  tab = open_can()
+  tab.set_reduced_motion(true)
+  tab.click("Unroll")
+  expect tab.value("How far it's unrolled") == "100"
 }
