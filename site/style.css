@@ -39,6 +39,10 @@ body { background: var(--paper) }
   justify-content: space-between;
 }
 
+.examples { display: flex; flex-wrap: wrap; gap: 0.4rem; align-items: center; font-size: 0.87rem }
+.examples button { background: var(--panel); border: 1px solid var(--rule); border-radius: 99px }
+.examples button:hover { border-color: var(--primary) }
+
 h1 { font-size: 1.9rem; line-height: 1.15 }
 
 .page > main, .results { display: grid; grid-template-columns: minmax(0, 1fr); gap: 1rem; padding: 0 }

@@ -1,6 +1,8 @@
 // A calculator that unrolls a tapered copper pot and its spout into flat patterns.
 import site
+import widgets/toasts
 import ./bench
+import ./examples { Example }
 import ./words
 import ./views/base_card { BaseCard }
 import ./views/body_card { BodyCard }
@@ -20,9 +22,20 @@ view Page() {
         <h1>"Flat Pattern for a Pot"</h1>
         <p>"Give any three measures. Get the fourth, and every piece to cut."</p>
       </hgroup>
+      <Examples/>
     </header>
     <OrderForm/>
     <main><Results/></main>
+    <toasts.ToastList/>
+  </div>
+}
+
+view Examples() {
+  <div class="examples" role="group" aria-label="Examples">
+    <span class="muted">"Start from"</span>
+    for example in Example.all {
+      <button class="small" on.click={bench.start_from(example)}>{example.label}</button>
+    }
   </div>
 }
 

@@ -1,12 +1,18 @@
 // The page's state: the order that's being typed, and the plan that it gives.
-import ./examples
+import storage
+import widgets/toasts
+import ./examples { Example }
 import ./words
 import ./rules/form { Field, Form, Measure, Problem }
 import ./rules/plan { Plan }
 
 type Outcome = ready(Plan) | stuck(Problem)
 
-pub var entries = examples.ewer()
+live saved = storage.slot("order", examples.first_form())
+
+// A tab starts from the order that was saved last, and then goes its own way, so that two pots can
+// be compared.
+pub var entries = @saved.value
 
 // Typing "150" passes through "1", which is no pot. The plan from before stays on the page, marked
 // as out of date, so that it doesn't jump about.
@@ -25,6 +31,7 @@ fn outcome_of(typed: Form) -> Outcome {
 fn change(make_change: fn(edit Form)) {
   @earlier_plan = @shown_plan
   make_change(edit @entries)
+  @saved.set(@entries)
 }
 
 pub fn set_text(field: Field, text: Str) { change(it => it.texts[field] = text) }
@@ -33,9 +40,19 @@ pub fn set_has_spout(has_spout: Bool) { change(it => it.has_spout = has_spout) }
 
 // The measure that was being solved becomes an entry, so the pot stays as it is.
 pub fn solve_for(unknown: Measure) {
-  answer = @current_plan.map(solved => words.measure(@entries.unknown, solved.pot))
+  answer = @shown_plan.map(solved => words.measure(@entries.unknown, solved.pot))
   change(it => {
     if answer is some(text) { it.texts[it.unknown.field] = text }
     it.unknown = unknown
   })
+}
+
+pub action start_from(example: Example) {
+  overlap if running
+
+  before = @entries
+  change(it => example.fill_in(edit it))
+  if @entries != before and await toasts.show_with_button("Started from {example.label}", "Undo") {
+    change(it => it = copy before)
+  }
 }

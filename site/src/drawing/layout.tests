@@ -5,7 +5,7 @@ fn are_apart(a: Bounds, b: Bounds) -> Bool {
 }
 
 test "every piece is laid out once, and no two touch" (length: u8, width: u8) {
-  var entries = examples.ewer()
+  var entries = examples.first_form()
   entries.texts[:sheet_length] = "{170 + Int(length)}"
   entries.texts[:sheet_width] = "{50 + Int(width)}"
   ewer = entries.plan()
