@@ -53,6 +53,10 @@ h1 { font-size: 1.9rem; line-height: 1.15 }
 .problem { position: sticky; top: 1rem; z-index: 2; align-self: start; grid-area: 1 / 1; box-shadow: 0 6px 24px #0003 }
 .results { grid-area: 1 / 1 }
 
+.headline { display: flex; flex-wrap: wrap; gap: 0.75rem 2rem; align-items: center; justify-content: space-between }
+.take-away { display: flex; gap: 0.5rem }
+.printed-order { display: none }
+
 /* Drawings */
 
 .bench { color: var(--chalk); background: var(--bench); border-radius: 10px; color-scheme: dark; overflow: hidden }
@@ -113,10 +117,28 @@ polygon.sheet { fill: #ffffff14; stroke: #fff5 }
 .numbers :is(td, th) { height: auto; padding: 0.22rem 0.55rem }
 .numbers th { white-space: normal }
 
-@media (width < 68rem) {
+@media screen and (width < 68rem) {
   .overview { grid-template-columns: minmax(0, 1fr) }
 }
 
-@media (width < 52rem) {
+@media screen and (width < 52rem) {
   .page { grid-template-columns: minmax(0, 1fr); padding: 1rem 0.85rem 2rem }
+}
+
+@media print {
+  :root {
+    --font-size: 12px;
+    --paper: white;
+    --panel: white;
+    --bench: white;
+    --chalk: black;
+    --copper: #f6dcc8;
+    --allowance: #dfa57f;
+    --patina: #0b6b5a;
+  }
+
+  .page { display: block; padding: 0 }
+  .page :is(.order, .examples, .take-away, .masthead p, .portrait figcaption, .bench button) { display: none }
+  .printed-order { display: block; margin: 0 }
+  polygon:is(.blank, .hole, .sheet) { stroke: black }
 }

@@ -12,6 +12,7 @@ import ./views/pieces { Pieces }
 import ./views/portrait { Portrait }
 import ./views/spout_cards { HoleCard, SpoutCard }
 import ./views/summary { Figures, Warnings }
+import ./views/take_away { PrintedOrder, TakeAway }
 
 const config = site.Config { base: "./" }
 
@@ -45,7 +46,11 @@ view Results() {
   }
   if bench.shown_plan is some(plan) {
     <div class="results" inert={bench.problem is not none}>
-      <Figures plan={plan}/>
+      <div class="headline">
+        <Figures plan={plan}/>
+        <TakeAway plan={plan}/>
+      </div>
+      <PrintedOrder plan={plan}/>
       <section class="bench overview" aria-label="The pot and its pieces">
         <Portrait plan={plan}/>
         <Pieces plan={plan}/>
