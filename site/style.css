@@ -46,8 +46,8 @@ body { background: var(--paper) }
 h1 { font-size: 1.9rem; line-height: 1.15 }
 
 .page > main, .results { display: grid; grid-template-columns: minmax(0, 1fr); gap: 1rem; padding: 0 }
-.page > main { position: relative }
-.results[inert] { opacity: 0.3; filter: grayscale(1) }
+.results[inert] > * { opacity: 0.3; filter: grayscale(1) }
+.results[inert] .headline { visibility: hidden }
 
 /* A problem floats over the stale plan, so that nothing moves while a number is half typed. */
 .problem { position: sticky; top: 1rem; z-index: 2; align-self: start; grid-area: 1 / 1; box-shadow: 0 6px 24px #0003 }
@@ -117,12 +117,28 @@ polygon.sheet { fill: #ffffff14; stroke: #fff5 }
 .numbers :is(td, th) { height: auto; padding: 0.22rem 0.55rem }
 .numbers th { white-space: normal }
 
-@media screen and (width < 68rem) {
+@media screen and ((width < 38rem) or (52rem <= width < 64rem)) {
   .overview { grid-template-columns: minmax(0, 1fr) }
+  .portrait svg[role="img"] { max-height: 22rem }
+}
+
+/* On a phone the drawings shrink, so their words grow, and the zoom buttons get a strip of their own. */
+@media screen and (width < 38rem) {
+  .bench text { font-size: 17px }
+  .bench .marks text { font-size: 14px }
+  .pieces text { font-size: 21px }
+  .pieces svg[role="img"] { padding-bottom: 2.25rem }
 }
 
 @media screen and (width < 52rem) {
   .page { grid-template-columns: minmax(0, 1fr); padding: 1rem 0.85rem 2rem }
+
+  /* In one column, the pictures come before the form, and the cards after it. */
+  .page > main, .results { display: contents }
+  .masthead, .headline, .overview { order: -1 }
+  .problem { position: fixed; inset: 0.5rem 0.5rem auto; grid-area: auto }
+  .examples { flex-wrap: nowrap; max-width: 100%; overflow-x: auto; white-space: nowrap }
+  .examples button { flex: none }
 }
 
 @media print {

@@ -98,3 +98,11 @@ test "the slider and the field set the same cut angle" {
   tab.type("Cut angle", "41")
   expect tab.value("Cut angle slider") == "41"
 }
+
+test "the page fits a phone, and opens on the pot's picture" {
+  set_time_limit(120s)
+  tab = open_tab("/")
+  tab.resize(360, 740)
+  expect not tab.overflows_horizontally(css("html"))
+  expect tab.bounding_box(css(".portrait")).y < 400.0
+}

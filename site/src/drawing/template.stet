@@ -12,7 +12,11 @@ pub fn svg(plan: Plan) -> Text {
   laid = lay_out(plan, 1.4)
   width = (laid.bounds.width() + 2.0 * margin).ceil()
   height = (laid.bounds.height() + 2.0 * margin).ceil()
-  frame = Frame { scale: 1.0, origin: Point { x: margin - laid.bounds.left, y: margin + laid.bounds.top } }
+  frame = Frame {
+    scale: 1.0,
+    origin: Point { x: margin - laid.bounds.left, y: margin + laid.bounds.top },
+  }
+
   groups = laid.groups.map(group => draw(group, frame))
   file: Html = """
     <svg xmlns="http://www.w3.org/2000/svg" width="{width}mm" height="{height}mm" viewBox="0 0 {width} {height}" fill="none" stroke-width="0.2">

@@ -22,7 +22,7 @@ pub view CutList(plan: Plan) {
     }
     <NumberTable
       label="Pieces"
-      headings={["Piece", "Cut", "Size with allowances", "Weight"]}
+      headings={["Piece", "Count", "Size with allowances", "Weight"]}
       rows={plan.parts().map(part_row)}
     />
     <NumberTable

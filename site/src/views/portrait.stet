@@ -53,7 +53,7 @@ pub view Portrait(plan: Plan) {
 
 view Picture(plan: Plan, opened: F64) {
   live solid = model.model(plan, opened)
-  live fitted = Frame.around(@solid.bounds(), width, height, 20.0 + 18.0 * @solid.fittings, 64.0)
+  live fitted = Frame.around(@solid.bounds(), width, height, 20.0 + 18.0 * @solid.fittings, 70.0)
 
   // The height's line is on the left, so the pot moves over to make room.
   live frame = Frame {
@@ -75,10 +75,13 @@ view Picture(plan: Plan, opened: F64) {
       </g>
     }
     if opened == 0.0 { <Measures plan={plan} solid={@solid} frame={@frame}/> }
-    <text class="capacity" x={width / 2.0} y={height - 16.0}>
-      "Holds {words.liters(plan.pot.liters())} to the brim"
-    </text>
+    <text class="capacity" x={width / 2.0} y={height - 16.0}>{holding(plan)}</text>
   </svg>
+}
+
+fn holding(plan: Plan) -> Text {
+  spill = plan.spill() else return "Holds {words.liters(plan.pot.liters())} to the brim"
+  "Holds only {words.liters(spill.liters)} before the spout runs"
 }
 
 view Facets(frame: Frame, facets: [Facet], ...g) {
@@ -86,7 +89,7 @@ view Facets(frame: Frame, facets: [Facet], ...g) {
     for faces_us in [false, true] {
       for i, facet in facets key i {
         if facet.faces_us == faces_us {
-          (hue, lightness) = (14.0 + 15.0 * facet.light, 14.0 + 64.0 * facet.light)
+          (hue, lightness) = (14.0 + 15.0 * facet.light, 14.0 + 70.0 * facet.light)
           <polygon
             class="facet"
             points={frame.points(facet.corners)}

@@ -53,3 +53,10 @@ test "with reduced motion, it unrolls at once" {
   tab.click("Unroll")
   expect tab.value("How far it's unrolled") == "100"
 }
+
+test "the picture says what the pot really holds" {
+  tab = open_can()
+  expect tab.texts(css(".capacity")) == ["Holds only 1.129 L before the spout runs"]
+  tab.type("Spout length", "160")
+  expect tab.texts(css(".capacity")) == ["Holds 1.540 L to the brim"]
+}

@@ -4,4 +4,10 @@ dd { margin: 0; font: 600 1.75rem/1.15 var(--font-heading); font-variant-numeric
 .solved dd { color: var(--primary-text) }
 
 .warnings { display: grid; gap: 0.5rem }
+.warnings p { margin: 0 }
 .warnings:empty { display: none }
+
+@media (width < 30rem) {
+  .figures { column-gap: 1.4rem }
+  dd { font-size: 1.45rem }
+}
