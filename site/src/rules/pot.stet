@@ -47,6 +47,26 @@ pub fn solve(question: Question) -> Pot {
     }
   }
 
+  // The customer gets what they ordered: the exact answer is within 0.06 mm of the one that's
+  // given.
+  claim if succeeds and question is :height(liters, base, mouth) {
+    liters_in(result.height - 0.06, base, mouth)
+      <= liters
+      <= liters_in(result.height + 0.06, base, mouth)
+  }
+
+  claim if succeeds and question is :base(liters, height, mouth) {
+    liters_in(height, result.base - 0.06, mouth)
+      <= liters
+      <= liters_in(height, result.base + 0.06, mouth)
+  }
+
+  claim if succeeds and question is :mouth(liters, height, base) {
+    liters_in(height, result.mouth - 0.06, base)
+      <= liters
+      <= liters_in(height, result.mouth + 0.06, base)
+  }
+
   match question {
     :capacity(pot) => pot
     :height(liters, base, mouth) => Pot {

@@ -40,15 +40,17 @@ pub view SpoutCard(plan: Plan, fitted: Fitted) {
 
 pub view HoleCard(plan: Plan, fitted: Fitted) {
   live bounds = Bounds.of(fitted.hole)
-  live foot = [Point { x: @bounds.left, y: 0.0 }, Point { x: @bounds.right, y: 0.0 }]
-  live frame = frame_for(fitted.hole + @foot)
+
+  // The diagram reaches from the top of the hole down to the base edge.
+  live extent = [Point { x: @bounds.left, y: 0.0 }, Point { x: @bounds.right, y: @bounds.top }]
+  live frame = frame_for(@extent)
   live points = mark_hole(fitted)
 
   <Card title="Hole for the spout" method={words.size(@bounds.width(), @bounds.height())} id="hole">
     view diagram() {
       <rect class="wall" width="100%" height={@frame.origin.y}/>
       <polygon class="hole" points={@frame.points(fitted.hole)}/>
-      <Axes frame={@frame} outline={fitted.hole + @foot} baseline={0.0}/>
+      <Axes frame={@frame} outline={@extent} baseline={0.0}/>
       <Marks frame={@frame} points={@points} beside={:away_from(@bounds.center())}/>
       <text x={@frame.origin.x} y={@frame.origin.y + 22.0}>"Middle of the base edge"</text>
     }
