@@ -106,3 +106,10 @@ test "the page fits a phone, and opens on the pot's picture" {
   expect not tab.overflows_horizontally(css("html"))
   expect tab.bounding_box(css(".portrait")).y < 400.0
 }
+
+test "clicking and typing at random breaks nothing" {
+  set_time_limit(120s)
+  tab = open_tab("/")
+  tab.set_frame_rate(4)
+  tab.run_random_steps(60)
+}
