@@ -1,4 +1,4 @@
-import test_tabs
+import test_tabs { css }
 import ../helpers { open_can, rows, settings, step_figures }
 
 with test_tabs
@@ -6,6 +6,7 @@ with test_tabs
 test "the base is swung with the compass, or measured if that's too small" {
   tab = open_can()
   expect settings(tab, "base") == ["50.0 mm", "56.0 mm"]
+  expect tab.texts(css("#base .dimension text")) == ["50.0"]
   tab.type("Compass reach", "55")
   expect tab.is_visible("By offsets, as a radius of 56.0 mm is beyond your compass")
   expect step_figures(tab, "base") == ["6.0 mm"]

@@ -7,6 +7,7 @@ test "equal diameters are marked as a rectangle" {
   tab = open_can()
   expect tab.is_visible("A true rectangle")
   expect step_figures(tab, "body") == ["314.2 × 200.0 mm", "372.4 mm", "5.0 mm", "8.0 mm"]
+  expect tab.texts(css("#body .dimension text")) == ["314.2", "200.0"]
   fill(tab, [("Sheet length", "210"), ("Sheet width", "200")])
   expect tab.texts(css("#body h2")) == ["Body, in 2 panels"]
   expect step_figures(tab, "body") == ["157.1 × 200.0 mm", "254.3 mm", "5.0 mm", "8.0 mm", "2"]

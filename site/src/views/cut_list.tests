@@ -13,6 +13,7 @@ test "the cut list has each piece's size and weight" {
   fill(tab, [("Sheet length", "210"), ("Sheet width", "200")])
   expect rows(tab, "cut-list", "Pieces")[0] == "Body | 2 | 167.1 × 208.0 mm | 615 g"
   expect tab.is_visible("Each panel fits the sheet crosswise.")
+  expect tab.texts(css("#cut-list .dimension text")) == ["210", "200"]
 }
 
 // The hole's edge was worked out apart from this program, as the length of a curve in space.

@@ -41,3 +41,14 @@ test "a pot with no spout has no hole" {
   expect tab.texts(css("[data-part] text")) == ["Body", "Base"]
   expect tab.count(css(".pieces .hole")) == 0
 }
+
+test "the hole is drawn on the center line, at the spout's level" {
+  tab = open_can()
+  tab.type("Above base", "60")
+  body = Bounds.of(corners(tab, "[data-part=body] .net"))
+  hole = Bounds.of(corners(tab, ".pieces .hole")).center()
+  expect hole.x.is_near(body.center().x, 0.02)
+
+  // The picture's y runs down, so the base edge is at `top`.
+  expect ((body.top - hole.y) / body.height() * 200.0).is_near(60.0, 0.05)
+}
