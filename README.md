@@ -24,10 +24,11 @@ It's written in Stet, whose pages are experimental. It has no server, and has on
 | Joined edges match before allowances. | The lengths that the panels are drawn from add up to the circles of the base and the mouth. | That the drawn edges match, to 0.05 mm: body to base, side to side, and the spout's root to its hole. The page also measures both edges of each join, and shows the difference. |
 | Equal diameters give a true rectangle. | Every panel then has exactly four corners, with level and upright sides, with or without allowances. | That it's drawn and downloaded that way. |
 | A body is divided into the fewest equal panels that fit. | The count is the least, up to 100, for which the search finds a place on the sheet. That the placed outline is inside the sheet is checked on every call. | That the outline is the panel's, and that the search misses no angle, by comparing it with trying every half degree. |
-| An arc that's too large gets offsets. | The body and the base get compass settings just when all their radii are within reach. | The settings and the offsets themselves. |
+| An arc that's too large gets offsets. | A tapered body and the base get compass settings just when all their radii are within reach. | The settings and the offsets themselves. |
 
-The weights, the spout's shape, the level at which it spills, and all that the page shows are only
-tested, mostly against answers that were worked out by hand. No pot has been made from these patterns.
+The weights, the spout's shape, the level at which it spills, the way that the form feeds these rules,
+and all that the page shows are only tested, mostly against answers that were worked out by hand.
+No pot has been made from these patterns.
 
 ## What the brief left open
 
