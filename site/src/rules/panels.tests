@@ -1,4 +1,6 @@
-import ./geometry { Bounds, Point }
+import random
+import ./geometry { Point }
+import ./outline { crosses_itself }
 import ./wall { Wall }
 
 const no_allowances = Allowances { seam: 0.0, flange: 0.0, rim: 0.0 }
@@ -39,15 +41,56 @@ test "a ring whose seam allowances would overlap is cut in two" {
   expect count_for(dish, allowances, 1000.0, 1000.0) == 2
 }
 
-// The least that the blank overhangs the sheet, when it's tried at every half degree.
-fn least_overhang(blank: [Point], sheet: Sheet) -> F64 {
-  var least = F64.infinity()
+// This wall's slant is 130 and its radius changes by 120, so its inner edge has a radius of 65 and
+// the ring has a gap of 360° / 13. The allowances meet when each is 65 tan(180° / 13) = 16.02 wide.
+// If that inner edge is the mouth, a rim of 8 brings it in to 57, and they meet at 14.05.
+test "the allowances meet at the ring's inner edge, be that the base or the rim" {
+  widening = Wall { base_radius: 60.0, mouth_radius: 180.0, height: 50.0 }.unrolled()
+  expect count_for(widening, Allowances { ..allowances, seam: 16.0 }, 1000.0, 1000.0) == 1
+  expect count_for(widening, Allowances { ..allowances, seam: 16.1 }, 1000.0, 1000.0) == 2
+
+  narrowing = Wall { base_radius: 180.0, mouth_radius: 60.0, height: 50.0 }.unrolled()
+  expect count_for(narrowing, Allowances { ..allowances, seam: 14.0 }, 1000.0, 1000.0) == 1
+  expect count_for(narrowing, Allowances { ..allowances, seam: 14.1 }, 1000.0, 1000.0) == 2
+}
+
+test "on a large sheet, a shallow pot is divided just when its blank would cross itself" (
+  seed: u32,
+) {
+  set_time_limit(120s)
+  var rng = random.new(seed)
+  (small, large) = (40.0 + 60.0 * rng.float(), 150.0 + 150.0 * rng.float())
+  height = 10.0 + 110.0 * rng.float()
+  with_these = Allowances { seam: 50.0 * rng.float(), flange: 0.0, rim: 15.0 * rng.float() }
+  for (base, mouth) in [(small, large), (large, small)] {
+    body = Wall.around(base, mouth, height, 1.0).unrolled()
+    overlaps = crosses_itself(piece.panel(body, with_these).blank)
+    expect count_for(body, with_these, 6000.0, 6000.0) == if overlaps { 2 } else { 1 }
+  }
+}
+
+// Whether the blank lies on the sheet at any multiple of half a degree.
+fn fits_by_trial(blank: [Point], sheet: Sheet) -> Bool {
   for step in 0..360 {
-    bounds = Bounds.of(geometry.turned(blank, (F64(step) / 2.0).to_radians()))
-    least = min(least, max(bounds.width() - sheet.length, bounds.height() - sheet.width))
+    angle = (F64(step) / 2.0).to_radians()
+    (cos, sin) = (angle.cos(), angle.sin())
+    if extent(blank, cos, sin) <= sheet.length and extent(blank, -sin, cos) <= sheet.width {
+      return true
+    }
   }
 
-  least
+  false
+}
+
+// How long the blank is in the direction (x, y).
+fn extent(blank: [Point], x: F64, y: F64) -> F64 {
+  var least = F64.infinity(), most = -F64.infinity()
+  for point in blank {
+    along = point.x * x + point.y * y
+    (least, most) = (min(least, along), max(most, along))
+  }
+
+  most - least
 }
 
 test "the panel that's placed is the real one, and trying every angle finds no fewer" (
@@ -60,18 +103,30 @@ test "the panel that's placed is the real one, and trying every angle finds no f
   set_time_limit(120s)
   body = Wall.around(30.0 + F64(base), 30.0 + F64(mouth), 10.0 + F64(height), 1.0).unrolled()
   sheet = Sheet { length: 250.0 + F64(length), width: 120.0 + F64(width) }
-  division = divide(body, allowances, sheet) else return
+  division = divide(body, allowances, sheet) else {
+    expect not fits_by_trial(piece.panel(body.divided(100), allowances).blank, sheet)
+    return
+  }
 
   blank = piece.panel(body.divided(division.count), allowances).blank
+  expect not crosses_itself(blank)
+
+  // Two points that are apart fix all the rest.
   placed = division.placement.outline
   expect placed.size == blank.size
   for i, point in placed {
-    expect point.distance_to(placed[0]).is_near(blank[i].distance_to(blank[0]), 1e-6)
+    for fixed in [0, blank.size / 2] {
+      expect point.distance_to(placed[fixed]).is_near(blank[i].distance_to(blank[fixed]), 1e-6)
+    }
   }
 
   for fewer in 1..division.count {
-    band = body.divided(fewer)
-    expect seams_collide(band, allowances)
-      or least_overhang(piece.panel(band, allowances).blank, sheet) > 0.0
+    larger = piece.panel(body.divided(fewer), allowances).blank
+    expect not fits_by_trial(larger, sheet) or crosses_itself(larger)
   }
+}
+
+test "a body can be divided into as many as 100 panels, and no more" {
+  expect count_for(straight(5000.0, 2000.0), no_allowances, 2000.0, 50.0) == 100
+  expect count_for(straight(5001.0, 2000.0), no_allowances, 2000.0, 50.0) is none
 }
