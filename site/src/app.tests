@@ -91,6 +91,21 @@ test "a sheet that's too small is pointed out" {
   expect warnings(tab)[1] == "The base won't fit this sheet, so it needs a larger one."
 }
 
+test "a spout that's too long for the sheet is pointed out" {
+  tab = open_can()
+  fill(tab, [("Sheet length", "400"), ("Sheet width", "210"), ("Spout length", "500")])
+  expect warnings(tab) == ["The spout won't fit this sheet, so it needs a larger one."]
+}
+
+test "a body that's divided for its overlapping seams says so" {
+  tab = open_bowl()
+  fill(tab, [("Base", "358"), ("Mouth", "118"), ("Height", "50"), ("Seam", "13")])
+  expect figures(tab)[2] == "One piece" and warnings(tab).is_empty()
+  tab.type("Seam", "15")
+  expect figures(tab)[2] == "2 panels"
+  expect warnings(tab).size == 1 and warnings(tab)[0].contains("seam allowances would overlap")
+}
+
 test "the slider and the field set the same cut angle" {
   tab = open_tab("/")
   tab.type("Cut angle slider", "20")

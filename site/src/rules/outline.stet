@@ -4,6 +4,37 @@
 // the pieces, so that they can judge it.
 import ./geometry { Point }
 
+// Whether the point is inside the outline, or no further than `tolerance` from it.
+pub fn contains(outline: [Point], point: Point, tolerance: F64) -> Bool {
+  var is_inside = false
+  var start = outline.last() else return false
+  for end in outline {
+    // Each edge that passes to the right of the point takes it in or out.
+    if (start.y > point.y) != (end.y > point.y)
+        and (leftness(start, end, point) > 0.0) == (end.y > start.y) {
+      is_inside = not is_inside
+    }
+
+    start = end
+  }
+
+  if is_inside { return true }
+  for end in outline {
+    if distance_to_edge(point, start, end) <= tolerance { return true }
+    start = end
+  }
+
+  false
+}
+
+fn distance_to_edge(point: Point, start: Point, end: Point) -> F64 {
+  (run, rise) = (end.x - start.x, end.y - start.y)
+  (x, y) = (point.x - start.x, point.y - start.y)
+  squared = run * run + rise * rise
+  along = if squared == 0.0 { 0.0 } else { ((x * run + y * rise) / squared).clamp(0.0, 1.0) }
+  (x - along * run).hypot(y - along * rise)
+}
+
 // Whether two of its edges cross, so that it would need some of its copper twice.
 pub fn crosses_itself(outline: [Point]) -> Bool {
   for i, start in outline {
@@ -33,4 +64,18 @@ test "a bow tie crosses itself, wherever it starts, and a square doesn't" (start
   bow_tie = [0, 2, 1, 3]
   expect crosses_itself(List.filled_by(4, i => corners[bow_tie[(i + Int(start)) % 4]]))
   expect not crosses_itself(corners)
+}
+
+test "an L contains its arms and its edges, but not the corner between them" {
+  ell = [(0.0, 0.0), (4.0, 0.0), (4.0, 1.0), (1.0, 1.0), (1.0, 4.0), (0.0, 4.0)].map(
+    ((x, y)) => Point { x, y }
+  )
+  for outline in [ell, ell.reversed()] {
+    expect [(3.0, 0.5), (0.5, 3.0), (0.5, 1.0), (4.0, 1.0), (2.0, 1.09)].all(
+      ((x, y)) => contains(outline, Point { x, y }, 0.1)
+    )
+    expect not [(2.0, 2.0), (2.0, 1.11), (-1.0, 1.0), (5.0, 0.0)].any(
+      ((x, y)) => contains(outline, Point { x, y }, 0.1)
+    )
+  }
 }

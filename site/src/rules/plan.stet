@@ -92,6 +92,13 @@ pub fn Plan.grams(self) -> F64 { @parts().sum(part => part.grams) }
 
 // The base and the spout aren't divided, so the sheet may be too small for them.
 pub fn Plan.oversized(self) -> List<Kind> {
+  // The smith is told of each one that has no place on the sheet, and of nothing else.
+  claim every part in @parts() {
+    result.has(part.kind) == (part.kind != :body and @order.sheet.place(part.piece.blank) is none)
+  }
+
+  claim if @spout is none { not result.has(:spout) }
+
   @parts()
     .filter(part => part.kind != :body and @order.sheet.place(part.piece.blank) is none)
     .map(part => part.kind)

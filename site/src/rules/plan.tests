@@ -1,3 +1,6 @@
+import ./helpers { plan_from }
+import ./outline { contains }
+
 const pipe = Spout { root: 27.0, tip: 27.0, length: 80.0, cut_angle: 45.0, level: 100.0 }
 
 // The middle of this pot's wall is 100 across, and that of its spout is 28.
@@ -48,6 +51,54 @@ test "a small sheet is too small for the base, and its panels for the hole" {
   expect plan.panel_count() == 7 and plan.hole_crosses_seams()
   expect plan.oversized() == [Kind.base]
   expect not make(can).hole_crosses_seams() and make(can).oversized().is_empty()
+}
+
+// The base's blank is 112 across. The spout's is 98 wide, and 20 longer than the spout.
+test "the base and the spout are each reported when they're too large for the sheet" {
+  expect oversized_on(112.0, 80.0).is_empty()
+  expect oversized_on(111.9, 80.0) == [Kind.base]
+  expect oversized_on(120.0, 100.0).is_empty()
+  expect oversized_on(120.0, 100.1) == [Kind.spout]
+  expect oversized_on(111.9, 100.0) == [Kind.base, Kind.spout]
+}
+
+fn oversized_on(side: F64, spout_length: F64) -> List<Kind> {
+  spout = Spout { ..pipe, length: spout_length }
+  make(Order { ..can, spout, sheet: Sheet { length: side, width: side } }).oversized()
+}
+
+// Each of six panels reaches 30° from its middle, which on this wall is 25 to the side. So it's
+// just as wide as the hole for a pipe that's 50 across the middle of its thickness.
+test "a hole that's only just wider than its panel crosses the seams" {
+  for (bore, crosses) in [(48.9, false), (49.1, true)] {
+    plan = make(Order {
+      ..can,
+      spout: Spout { ..pipe, root: bore, tip: bore },
+      sheet: Sheet { length: 208.0, width: 63.0 },
+    })
+
+    expect plan.panel_count() == 6 and plan.hole_crosses_seams() == crosses
+  }
+}
+
+test "a hole is said to cross the seams just when it doesn't lie within its panel" (seed: u32) {
+  set_time_limit(120s)
+  plan = plan_from(seed)
+  fitted = plan.spout else return
+  panel = plan.parts()[0].piece.net
+  is_within = fitted.hole.all(point => contains(panel, point, geometry.outline_tolerance))
+  expect plan.hole_crosses_seams() == not is_within
+}
+
+test "the plans that these tests draw are of every kind" {
+  set_time_limit(120s)
+  plans = List.filled_by(100, seed => plan_from(u32(seed)))
+  expect plans.count(plan => plan.spout is not none) > 50
+  expect plans.count(plan => plan.panel_count() > 1) > 30
+  expect plans.any(plan => plan.hole_crosses_seams())
+  expect plans.any(plan => plan.division is none)
+  expect plans.any(plan => plan.misfit is not none)
+  expect plans.any(plan => plan.panel_band().is_straight())
 }
 
 test "a rim that would reach past the ring's center is refused" {

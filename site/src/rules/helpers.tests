@@ -1,0 +1,49 @@
+import random
+import ./piece { Allowances }
+import ./plan { Order, Plan }
+import ./pot { Pot }
+import ./sheet { Sheet }
+import ./spout { Spout }
+
+// A plan from anywhere in the form's ranges. Unlike a generated Order, it often has a spout that
+// fits, and a sheet that's near the size of its pieces.
+pub fn plan_from(seed: u32) -> Plan {
+  var rng = random.new(seed)
+  loop {
+    order = draw_order(() => rng.float())
+    return plan.make(order) catch :rim_too_wide { continue }
+  }
+}
+
+fn draw_order(draw: fn() -> F64) -> Order {
+  (height, base) = (between(10.0, 2000.0, draw()), between(10.0, 2000.0, draw()))
+  mouth = if draw() < 0.2 { base } else { between(10.0, 2000.0, draw()) }
+  root = between(4.0, min(300.0, height), draw())
+  largest = max(50.0, max(height, max(base, mouth)))
+  Order {
+    question: :capacity(Pot { height, base, mouth }),
+    thickness: between(0.1, 6.0, draw()),
+    spout: Spout {
+      root,
+      tip: between(4.0, root, draw()),
+      length: between(2.5 * root, 1000.0, draw()),
+      cut_angle: between(1.0, 76.0, draw()) - 1.0,
+      level: height * between(0.3, 0.7, draw()),
+    },
+    allowances: Allowances {
+      seam: between(1.0, 51.0, draw()) - 1.0,
+      flange: between(1.0, 51.0, draw()) - 1.0,
+      rim: between(1.0, 51.0, draw()) - 1.0,
+    },
+    sheet: Sheet {
+      length: between(largest, 3.0 * largest, draw()),
+      width: between(50.0, 2.0 * largest, draw()),
+    },
+    compass_reach: between(10.0, 5000.0, draw()),
+  }
+}
+
+// Small numbers are as likely as large ones, and each end of the range comes up one time in twelve.
+fn between(low: F64, high: F64, share: F64) -> F64 {
+  (low * (high / low).pow(1.2 * share - 0.1)).clamp(low, high)
+}
