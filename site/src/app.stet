@@ -12,9 +12,12 @@ import ./views/pieces { Pieces }
 import ./views/portrait { Portrait }
 import ./views/spout_cards { HoleCard, SpoutCard }
 import ./views/summary { Figures, Warnings }
-import ./views/take_away { PrintedOrder, TakeAway }
+import ./views/take_away { PrintedOrder, TakeAway, download }
 
 const config = site.Config { base: "./" }
+
+// No handler can give out a file without the check that `download` makes.
+claim never uses Files.download except [download]
 
 view Page() {
   <div class="page">

@@ -1,4 +1,5 @@
 import ../examples
+import ../rules/helpers { plan_from }
 
 fn are_apart(a: Bounds, b: Bounds) -> Bool {
   a.right < b.left or b.right < a.left or a.top < b.bottom or b.top < a.bottom
@@ -14,4 +15,14 @@ test "every piece is laid out once, and no two touch" (length: u8, width: u8) {
     lay_out(ewer, 1.5).groups.flat_map(group => group.pieces).map(laid => Bounds.of(laid.blank))
   expect boxes.size == ewer.panel_count() + 2
   for i, box in boxes { expect boxes[..i].all(other => are_apart(box, other)) }
+}
+
+test "no two pieces touch, whatever the pot and the shape of the space" (seed: u32) {
+  set_time_limit(120s)
+  plan = plan_from(seed)
+  for shape in [0.2, 1.4, 8.0] {
+    pieces = lay_out(plan, shape).groups.flat_map(group => group.pieces)
+    boxes = pieces.map(laid => Bounds.of(laid.blank))
+    for i, box in boxes { expect boxes[..i].all(other => are_apart(box, other)) }
+  }
 }

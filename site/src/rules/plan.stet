@@ -52,6 +52,10 @@ pub fn make(order: Order) -> Plan {
   plan
 }
 
+// Whether every piece has a pattern to cut. A base or a spout that's too large for the sheet still
+// has one, since it would be the same on a larger sheet.
+pub fn Plan.is_whole(self) -> Bool { @division is not none and @misfit is none }
+
 // A body that can't be divided is shown whole.
 pub fn Plan.panel_count(self) -> Int { @division?.count else 1 }
 

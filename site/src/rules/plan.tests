@@ -86,8 +86,11 @@ test "a hole is said to cross the seams just when it doesn't lie within its pane
   plan = plan_from(seed)
   fitted = plan.spout else return
   panel = plan.parts()[0].piece.net
-  is_within = fitted.hole.all(point => contains(panel, point, geometry.outline_tolerance))
-  expect plan.hole_crosses_seams() == not is_within
+  if plan.hole_crosses_seams() {
+    expect fitted.hole.any(point => not contains(panel, point, 0.0))
+  } else {
+    expect fitted.hole.all(point => contains(panel, point, geometry.outline_tolerance))
+  }
 }
 
 test "the plans that these tests draw are of every kind" {

@@ -6,19 +6,22 @@ import ../drawing/template
 import ../rules/plan { Plan }
 
 pub view TakeAway(plan: Plan) {
-  // A plan with a piece missing, or too large to cut, would only waste copper.
-  live is_whole = plan.misfit is none and plan.division is not none
-
   <div class="take-away">
     <button on.click={Window.print()}><Icon name={icons.printer}/>"Print"</button>
-    <button
-      class="primary"
-      disabled={not @is_whole}
-      on.click={Files.download(File([template.svg(plan)], "pot-pattern.svg"))}
-    >
+    <button class="primary" disabled={not plan.is_whole()} on.click={download(plan)}>
       <Icon name={icons.download}/>"Full-size SVG"
     </button>
   </div>
+}
+
+pub fn download(plan: Plan) {
+  // A file with the spout missing, or a body that fits no sheet, would only waste copper.
+  claim Files.download.calls.size
+    == if plan.division is none or plan.misfit is not none { 0 } else { 1 }
+
+  if plan.is_whole() {
+    Files.download(File([template.svg(plan)], "pot-pattern.svg"))
+  }
 }
 
 // A printout has no form, so it says here what the drawings leave out.

@@ -1,13 +1,8 @@
 import test_tabs { css }
-import ../helpers { fill, open_can, read_points }
+import ../helpers { attribute_in, fill, open_can, read_points }
 import ../rules/geometry { Bounds }
 
 with test_tabs
-
-fn attribute_in(line: Str, name: Str) -> Text {
-  (_, some(rest)) = line.cut_text(" {name}=\"") else panic("there's no such attribute")
-  rest.cut('"').0
-}
 
 test "the file has every line to cut, in true millimeters" {
   tab = open_can()
@@ -32,10 +27,44 @@ test "the file has every line to cut, in true millimeters" {
   expect cuts.all(cut => cut.bottom > 0.0 and cut.top < helpers.number(height))
 }
 
+test "the file has each finished outline to scribe, and a straight pot's is a rectangle" {
+  tab = open_can()
+  fill(tab, [("Sheet length", "210"), ("Sheet width", "200")])
+  tab.click("Full-size SVG")
+  scribed = tab.downloads()[0]
+    .text()
+    .lines()
+    .filter(line => line.contains("blue"))
+    .map(line => read_points(attribute_in(line, "points")))
+  expect scribed.map(Bounds.of).map(box => words.size(box.width(), box.height()))
+    == ["157.1 × 200.0 mm", "157.1 × 200.0 mm", "100.0 × 100.0 mm", "88.0 × 94.0 mm"]
+  for panel in scribed[..2] {
+    expect panel.size == 4 and panel[0].y == panel[1].y and panel[2].y == panel[3].y
+    expect panel[1].x == panel[2].x and panel[3].x == panel[0].x
+  }
+}
+
 test "there's no file for a plan that can't be cut" {
   tab = open_can()
   tab.type("Above base", "1")
   expect tab.is_disabled("Full-size SVG")
+}
+
+test "there's no file for a body that fits no sheet, until the sheet is larger" {
+  tab = open_can()
+  fill(tab, [("Sheet length", "140"), ("Sheet width", "140")])
+  expect helpers.figures(tab)[2] == "Won't fit" and tab.is_disabled("Full-size SVG")
+  tab.type("Sheet length", "208")
+  tab.click("Full-size SVG")
+  expect tab.downloads().size == 1
+}
+
+test "a base that needs a larger sheet is still in the file" {
+  tab = open_can()
+  fill(tab, [("Sheet length", "208"), ("Sheet width", "110")])
+  expect helpers.warnings(tab)[0] == "The base won't fit this sheet, so it needs a larger one."
+  tab.click("Full-size SVG")
+  expect tab.downloads()[0].text().contains(`<g id="base">`)
 }
 
 test "a printout has the order in words, in place of the form" {

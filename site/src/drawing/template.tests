@@ -1,0 +1,65 @@
+import ../helpers { attribute_in, number, read_points }
+import ../rules/helpers as orders
+import ../rules/plan { Part }
+
+data Polygon { group: Text, color: Text, points: List<Point> }
+
+fn polygons_in(file: Str) -> List<Polygon> {
+  var polygons = List<Polygon>(), group = ""
+  for line in file.lines() {
+    if line.starts_with("<g ") { group = attribute_in(line, "id") }
+    if line.starts_with("<polygon ") {
+      points = read_points(attribute_in(line, "points"))
+      polygons.push(Polygon { group, color: attribute_in(line, "stroke"), points })
+    }
+  }
+
+  polygons
+}
+
+// What the plan says to draw, with each line in its own piece's coordinates.
+fn lines_of(plan: Plan, part: Part, is_first: Bool) -> List<Polygon> {
+  group = part.kind.name
+  var lines: List<Polygon> = [
+    Polygon { group, color: "blue", points: part.piece.net },
+    Polygon { group, color: "black", points: part.piece.blank },
+  ]
+  if plan.spout is some(fitted)
+      and part.kind == :body
+      and is_first
+      and not plan.hole_crosses_seams() {
+    lines.push(Polygon { group, color: "black", points: fitted.hole })
+  }
+
+  lines
+}
+
+test "the file has the plan's own outlines, point for point, and nothing else" (seed: u32) {
+  set_time_limit(120s)
+  plan = orders.plan_from(seed)
+  file = svg(plan)
+  [_, _, width, height] = attribute_in(file, "viewBox").split(' ').list().map(number) else {
+    panic("a view box has four numbers")
+  }
+
+  var unread = polygons_in(file).reversed()
+  for part in plan.parts() {
+    for i in 0..part.count {
+      // A piece's lines all move together, and the file's y runs down.
+      (from, to) = (part.piece.net[0], unread[unread.size - 1].points[0])
+      for wanted in lines_of(plan, part, i == 0) {
+        drawn = unread.pop() else panic("a line is missing")
+        expect (drawn.group, drawn.color, drawn.points.size)
+          == (wanted.group, wanted.color, wanted.points.size)
+        for at, point in drawn.points {
+          // The file rounds this point and the first by up to 0.005 each.
+          expect (point.x - to.x).is_near(wanted.points[at].x - from.x, 0.0101)
+          expect (to.y - point.y).is_near(wanted.points[at].y - from.y, 0.0101)
+          expect 0.0 < point.x < width and 0.0 < point.y < height
+        }
+      }
+    }
+  }
+
+  expect unread.is_empty()
+}
