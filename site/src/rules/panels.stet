@@ -23,7 +23,7 @@ pub fn divide(body: Band, allowances: Allowances, sheet: Sheet) -> Division? {
 
   // Nobody is told to cut a panel that hangs over the edge of their sheet.
   claim if result is some(division) {
-    every point in division.placement.outline { sheet.covers(point) }
+    sheet.holds(piece.panel(body.divided(division.count), allowances).blank, division.placement)
   }
 
   for count in 1..=max_panels {
@@ -37,7 +37,7 @@ pub fn divide(body: Band, allowances: Allowances, sheet: Sheet) -> Division? {
 
 fn place_panel(body: Band, count: Count, allowances: Allowances, sheet: Sheet) -> Placement? {
   claim if result is some(placed) {
-    every point in placed.outline { sheet.covers(point) }
+    sheet.holds(piece.panel(body.divided(count), allowances).blank, placed)
   }
 
   band = body.divided(count)

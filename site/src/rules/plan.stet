@@ -7,7 +7,7 @@ import ./piece { Allowances, Piece }
 import ./pot { Pot, Question }
 import ./sheet { Sheet }
 import ./spout { Fitted, Misfit, Spout }
-import ./wall { Thickness, Wall }
+import ./wall { Thickness, Wall, top_edge_is_open }
 
 // Copper's density is 8.96 g/cm³.
 const grams_per_cubic_mm = 0.00896
@@ -26,30 +26,56 @@ pub type Refusal = unsolvable(pot.Unsolvable) | rim_too_wide
 
 // A spout that doesn't fit, or a body that no sheet of this size can give, still leaves a plan, so
 // that the smith can see what to change.
-pub data Plan {
-  order: Order,
-  pot: Pot,
-  wall: Wall,
-  division: Division?,
-  spout: Fitted?,
-  misfit: Misfit?,
+pub type Plan {
+  pub readonly order: Order,
+  pub readonly pot: Pot,
+  pub readonly wall: Wall,
+  pub readonly division: Division?,
+  pub readonly spout: Fitted?,
+  pub readonly misfit: Misfit?,
 }
+  // The pot is the answer to the order's question, and the wall goes round that pot.
+  claim pot.solve(@order.question) returns solved and identical(@pot, solved)
+  claim identical(@wall, Wall.around(@pot.base, @pot.mouth, @pot.height, @order.thickness))
 
-pub fn make(order: Order) -> Plan {
-  solved = pot.solve(order.question) catch why { fail Refusal.unsolvable(why) }
-  wall = Wall.around(solved.base, solved.mouth, solved.height, order.thickness)
-  body = wall.unrolled()
-  if body.length_at(body.slant + order.allowances.rim) <= 0.0 { fail Refusal.rim_too_wide }
+  // The division is of that wall, with the order's own allowances and sheet.
+  claim identical(@division, panels.divide(@wall.unrolled(), @order.allowances, @order.sheet))
 
-  division = panels.divide(body, order.allowances, order.sheet)
-  var plan = Plan { order, pot: solved, wall, division, spout: none, misfit: none }
-  if order.spout is some(wanted) {
-    plan.spout = spout.fit(wanted, wall, order.thickness, order.allowances) catch misfit {
-      return Plan { ..plan, misfit }
+  // A spout that was ordered is fitted to that wall, or else the plan says why it isn't.
+  claim match @order.spout {
+    none => @spout is none and @misfit is none
+    some(wanted) => match @spout {
+      some(fitted) => @misfit is none
+        and identical(fitted, spout.fit(wanted, @wall, @order.thickness, @order.allowances))
+      none => @misfit is not none
+        and not (spout.fit(wanted, @wall, @order.thickness, @order.allowances) returns _)
     }
   }
 
-  plan
+pub fn make(order: Order) -> Plan {
+  claim if succeeds { identical(result.order, order) }
+
+  // A pot that can be solved isn't refused, unless it narrows to a mouth that its rim could fill.
+  claim if pot.solve(order.question) returns found
+      and (found.mouth >= found.base or found.mouth >= 2.0 * order.allowances.rim + 0.1) {
+    succeeds
+  }
+
+  solved = pot.solve(order.question) catch why { fail Refusal.unsolvable(why) }
+  wall = Wall.around(solved.base, solved.mouth, solved.height, order.thickness)
+  body = wall.unrolled()
+  proof top_edge_is_open(wall, order.allowances.rim)
+  if body.length_at(body.slant + order.allowances.rim) <= 0.0 { fail Refusal.rim_too_wide }
+
+  division = panels.divide(body, order.allowances, order.sheet)
+  var fitted: Fitted? = none
+  if order.spout is some(wanted) {
+    fitted = spout.fit(wanted, wall, order.thickness, order.allowances) catch misfit {
+      return Plan { order, pot: solved, wall, division, spout: none, misfit }
+    }
+  }
+
+  Plan { order, pot: solved, wall, division, spout: fitted, misfit: none }
 }
 
 // Whether every piece has a pattern to cut. A base or a spout that's too large for the sheet still
@@ -77,6 +103,23 @@ pub table Kind | label: Str {
 pub data Part { kind: Kind, count: Int, piece: Piece, grams: F64 }
 
 pub fn Plan.parts(self) -> List<Part> {
+  claim result.size == if @spout is none { 2 } else { 3 }
+  claim result[0].kind == :body and result[1].kind == :base and result[1].count == 1
+  claim identical(
+    result[0].piece,
+    piece.panel(@wall.unrolled().divided(result[0].count), @order.allowances),
+  )
+  claim identical(result[1].piece, piece.disc(@wall.base_radius, @order.allowances.flange))
+  claim if @spout is some(fitted) {
+    result[2].kind == :spout and result[2].count == 1 and identical(result[2].piece, fitted.piece)
+  }
+
+  // The panel that the smith is told to cut is the one that was found to fit their sheet.
+  claim if @division is some(division) {
+    result[0].count == division.count
+      and @order.sheet.holds(result[0].piece.blank, division.placement)
+  }
+
   allowances = @order.allowances
   hole_area = @spout.map(fitted => area(fitted.hole)) else 0.0
   var parts: List<Part> = [

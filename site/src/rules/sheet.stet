@@ -10,21 +10,34 @@ pub type Side = F64 where min_side <= it <= max_side
 // A sheet lies with a corner at the origin, and its length along the x axis.
 pub data Sheet { length: Side, width: Side }
 
-// A blank as it lies on the sheet, after being turned by `angle` radians.
-pub data Placement { angle: F64, outline: List<Point> }
+// A blank as it lies on the sheet, after being turned by `angle` radians and moved by `shift`.
+pub data Placement { angle: F64, shift: Point, outline: List<Point> }
+
+// The placement has every point of this blank, only turned and moved, and each is on the sheet.
+pub spec fn Sheet.holds(self, blank: [Point], placed: Placement) -> Bool {
+  (cos, sin) = (placed.angle.cos(), placed.angle.sin())
+  placed.outline.size == blank.size and every i, point in placed.outline {
+    identical(point.x, blank[i].x * cos - blank[i].y * sin + placed.shift.x)
+      and identical(point.y, blank[i].x * sin + blank[i].y * cos + placed.shift.y)
+      and @covers(point)
+  }
+}
 
 // A blank that's exactly the sheet's size mustn't be refused for a rounding error.
 const slack = 1e-6
 
 pub fn Sheet.covers(self, point: Point) -> Bool {
+  claim if 0.0 <= point.x <= @length and 0.0 <= point.y <= @width { result }
+  claim if result {
+    -0.001 <= point.x <= @length + 0.001 and -0.001 <= point.y <= @width + 0.001
+  }
+
   -slack <= point.x <= @length + slack and -slack <= point.y <= @width + slack
 }
 
 // Finds a way to lay the blank on the sheet, and prefers one that's square to its edges.
 pub fn Sheet.place(self, blank: [Point]) -> Placement? {
-  claim if result is some(placed) {
-    every point in placed.outline { @covers(point) }
-  }
+  claim if result is some(placed) { @holds(blank, placed) }
 
   for angle in [0.0, pi / 2.0] {
     if @place_at(blank, angle) is some(placed) { return placed }
@@ -34,14 +47,13 @@ pub fn Sheet.place(self, blank: [Point]) -> Placement? {
 }
 
 fn Sheet.place_at(self, blank: [Point], angle: F64) -> Placement? {
-  claim if result is some(placed) {
-    every point in placed.outline { @covers(point) }
-  }
+  claim if result is some(placed) { @holds(blank, placed) }
 
   turned = geometry.turned(blank, angle)
-  outline = geometry.moved(turned, Bounds.of(turned).corner().times(-1.0))
+  shift = Bounds.of(turned).corner().times(-1.0)
+  outline = geometry.moved(turned, shift)
   if not outline.all(point => @covers(point)) { return none }
-  Placement { angle, outline }
+  Placement { angle, shift, outline }
 }
 
 // This turns the blank as a person would. While two of its points overhang opposite edges, no angle
