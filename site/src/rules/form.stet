@@ -66,13 +66,62 @@ pub fn read_number(text: Str, field: Field) -> F64? {
 // Why the form gives no plan.
 pub type Problem = unreadable(Field) | refused(plan.Refusal)
 
+// The field has this number in it.
+spec fn Form.says(self, field: Field, number: F64) -> Bool {
+  identical(read_number(@text(field), field), some(number))
+}
+
+// Each number of the order is the one that was typed in its own field.
+spec fn Form.describes(self, order: Order) -> Bool {
+  has_question = match order.question {
+    :capacity(given) => @unknown == :capacity
+      and @says(:height, given.height)
+      and @says(:base, given.base)
+      and @says(:mouth, given.mouth)
+    :height(liters, base, mouth) => @unknown == :height
+      and @says(:capacity, liters)
+      and @says(:base, base)
+      and @says(:mouth, mouth)
+    :base(liters, height, mouth) => @unknown == :base
+      and @says(:capacity, liters)
+      and @says(:height, height)
+      and @says(:mouth, mouth)
+    :mouth(liters, height, base) => @unknown == :mouth
+      and @says(:capacity, liters)
+      and @says(:height, height)
+      and @says(:base, base)
+  }
+
+  has_spout = match order.spout {
+    none => not @has_spout
+    some(wanted) => @has_spout
+      and @says(:spout_root, wanted.root)
+      and @says(:spout_tip, wanted.tip)
+      and @says(:spout_length, wanted.length)
+      and @says(:spout_level, wanted.level)
+      and @says(:cut_angle, wanted.cut_angle)
+  }
+
+  has_question
+    and has_spout
+    and @says(:thickness, order.thickness)
+    and @says(:sheet_length, order.sheet.length)
+    and @says(:sheet_width, order.sheet.width)
+    and @says(:compass_reach, order.compass_reach)
+    and @says(:seam, order.allowances.seam)
+    and @says(:flange, order.allowances.flange)
+    and @says(:rim, order.allowances.rim)
+}
+
 pub fn Form.plan(self) -> Plan {
+  claim if succeeds { @describes(result.order) }
+
   order = @order()
   plan.make(order) catch refusal { fail Problem.refused(refusal) }
 }
 
 fn Form.number(self, field: Field) -> F64 {
-  claim if succeeds { field.low <= result <= field.high }
+  claim if succeeds { field.low <= result <= field.high and @says(field, result) }
 
   read_number(@text(field), field) else fail Problem.unreadable(field)
 }

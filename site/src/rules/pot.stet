@@ -26,8 +26,20 @@ pub type Unsolvable = too_small | too_large
 const cubic_mm_per_liter = 1e6
 
 pub fn liters_in(height: F64, base: F64, mouth: F64) -> F64 {
+  // Simpson's rule is exact for a tapered pot, and needs only the areas of three circles.
+  claim if 0.0 <= height <= 2001.0 and 0.0 <= base <= 2001.0 and 0.0 <= mouth <= 2001.0 {
+    (
+      result
+        - height
+          * (circle_area(base) + 4.0 * circle_area((base + mouth) / 2.0) + circle_area(mouth)) / 6.0
+          * 1e-6
+    ).abs() <= 1e-9
+  }
+
   pi * height * (base * base + base * mouth + mouth * mouth) / 12.0 / cubic_mm_per_liter
 }
+
+spec fn circle_area(diameter: F64) -> F64 { 0.7853981633974483 * diameter * diameter }
 
 pub fn Pot.liters(self) -> F64 { liters_in(@height, @base, @mouth) }
 
@@ -65,6 +77,23 @@ pub fn solve(question: Question) -> Pot {
     liters_in(height, result.mouth - 0.06, base)
       <= liters
       <= liters_in(height, result.mouth + 0.06, base)
+  }
+
+  // No order is turned away if a pot within the limits would fill it.
+  claim if question is :capacity(_) { succeeds }
+  claim if question is :height(liters, base, mouth)
+      and liters_in(min_span, base, mouth) <= liters <= liters_in(max_span, base, mouth) {
+    succeeds
+  }
+
+  claim if question is :base(liters, height, mouth)
+      and liters_in(height, min_span, mouth) <= liters <= liters_in(height, max_span, mouth) {
+    succeeds
+  }
+
+  claim if question is :mouth(liters, height, base)
+      and liters_in(height, min_span, base) <= liters <= liters_in(height, max_span, base) {
+    succeeds
   }
 
   match question {
@@ -109,6 +138,7 @@ fn other_end(liters: Liters, height: Span, end: Span) -> F64 {
 // for the very pot that it describes, and two diameters that read the same are the same.
 fn to_span(exact: F64) -> Span {
   claim if succeeds and 0.0 <= exact <= 1e9 { (result - exact).abs() <= 0.050001 }
+  claim if min_span - 0.04 <= exact <= max_span + 0.04 { succeeds }
 
   rounded = (exact * 10.0).round() / 10.0
   if rounded > max_span { fail Unsolvable.too_large }
