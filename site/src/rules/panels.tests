@@ -1,5 +1,6 @@
 import random
 import ./geometry { Point }
+import ./helpers { plan_from }
 import ./outline { crosses_itself }
 import ./wall { Wall }
 
@@ -103,12 +104,22 @@ test "the panel that's placed is the real one, and trying every angle finds no f
   set_time_limit(120s)
   body = Wall.around(30.0 + F64(base), 30.0 + F64(mouth), 10.0 + F64(height), 1.0).unrolled()
   sheet = Sheet { length: 250.0 + F64(length), width: 120.0 + F64(width) }
-  division = divide(body, allowances, sheet) else {
-    expect not fits_by_trial(piece.panel(body.divided(100), allowances).blank, sheet)
+  expect_fewest(body, allowances, sheet)
+}
+
+test "trying every angle finds no fewer, for pots, allowances and sheets of any size" (seed: u32) {
+  set_time_limit(120s)
+  plan = plan_from(seed)
+  expect_fewest(plan.wall.unrolled(), plan.order.allowances, plan.order.sheet)
+}
+
+fn expect_fewest(body: Band, with_these: Allowances, sheet: Sheet) {
+  division = divide(body, with_these, sheet) else {
+    expect not fits_by_trial(piece.panel(body.divided(100), with_these).blank, sheet)
     return
   }
 
-  blank = piece.panel(body.divided(division.count), allowances).blank
+  blank = piece.panel(body.divided(division.count), with_these).blank
   expect not crosses_itself(blank)
 
   // Two points that are apart fix all the rest.
@@ -121,7 +132,7 @@ test "the panel that's placed is the real one, and trying every angle finds no f
   }
 
   for fewer in 1..division.count {
-    larger = piece.panel(body.divided(fewer), allowances).blank
+    larger = piece.panel(body.divided(fewer), with_these).blank
     expect not fits_by_trial(larger, sheet) or crosses_itself(larger)
   }
 }
