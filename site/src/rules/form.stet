@@ -4,7 +4,7 @@ import ./piece { Allowances, max_allowance }
 import ./plan { Order, Plan }
 import ./pot { Pot, Question, max_liters, max_span, min_liters, min_span }
 import ./sheet { Sheet, max_side, min_side }
-import ./spout { Spout }
+import ./spout { Spout, max_bore, max_cut_angle, max_length, min_bore, min_length, min_level }
 import ./wall { max_thickness, min_thickness }
 
 pub table Field | label: Str      | unit: Str | low: F64      | high: F64 {
@@ -12,11 +12,11 @@ pub table Field | label: Str      | unit: Str | low: F64      | high: F64 {
   height        | "Height"        | "mm"      | min_span      | max_span
   base          | "Base"          | "mm"      | min_span      | max_span
   mouth         | "Mouth"         | "mm"      | min_span      | max_span
-  spout_root    | "Bore at root"  | "mm"      | 4.0           | 300.0
-  spout_tip     | "Bore at tip"   | "mm"      | 4.0           | 300.0
-  spout_length  | "Spout length"  | "mm"      | 10.0          | 1000.0
-  spout_level   | "Above base"    | "mm"      | 1.0           | max_span
-  cut_angle     | "Cut angle"     | "°"       | 0.0           | 75.0
+  spout_root    | "Bore at root"  | "mm"      | min_bore      | max_bore
+  spout_tip     | "Bore at tip"   | "mm"      | min_bore      | max_bore
+  spout_length  | "Spout length"  | "mm"      | min_length    | max_length
+  spout_level   | "Above base"    | "mm"      | min_level     | max_span
+  cut_angle     | "Cut angle"     | "°"       | 0.0           | max_cut_angle
   thickness     | "Thickness"     | "mm"      | min_thickness | max_thickness
   sheet_length  | "Sheet length"  | "mm"      | min_side      | max_side
   sheet_width   | "Sheet width"   | "mm"      | min_side      | max_side

@@ -14,7 +14,15 @@ pub type Allowance = F64 where 0.0 <= it <= max_allowance
 pub data Allowances { seam: Allowance, flange: Allowance, rim: Allowance }
 
 // `net` is the outline that the finished pot has, and `blank` is the one that's cut.
-pub data Piece { net: List<Point>, blank: List<Point> }
+// The first `foot_size` points of `net` are the edge that's joined to a piece of another kind.
+pub data Piece { net: List<Point>, foot_size: Int, blank: List<Point> }
+
+// A panel's base edge, a spout's root, or all the way round the base.
+pub fn Piece.foot(self) -> [Point] { @net[..@foot_size] }
+
+// The lengths of the straight sides that rise from each end of the foot.
+pub fn Piece.left_side(self) -> F64 { @net[0].distance_to(@net[@net.size - 1]) }
+pub fn Piece.right_side(self) -> F64 { @net[@foot_size - 1].distance_to(@net[@foot_size]) }
 
 pub fn rectangle(width: F64, height: F64) -> List<Point> {
   half = width / 2.0
@@ -29,6 +37,7 @@ pub fn panel(band: Band, allowances: Allowances) -> Piece {
   if band.is_straight() {
     return Piece {
       net: rectangle(band.base_length, band.slant),
+      foot_size: 2,
       blank: rectangle(band.base_length + 2.0 * seam, band.slant + rim),
     }
   }
@@ -36,13 +45,15 @@ pub fn panel(band: Band, allowances: Allowances) -> Piece {
   base_edge = band.arc(0.0)
   Piece {
     net: base_edge + band.arc(band.slant).reversed(),
+    foot_size: base_edge.size,
     blank: band.extended(base_edge, seam)
       + band.extended(band.arc(band.slant + rim), seam).reversed(),
   }
 }
 
 pub fn disc(radius: F64, flange: Allowance) -> Piece {
-  Piece { net: circle(radius), blank: circle(radius + flange) }
+  net = circle(radius)
+  Piece { net, foot_size: net.size, blank: circle(radius + flange) }
 }
 
 fn circle(radius: F64) -> List<Point> {

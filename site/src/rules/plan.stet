@@ -1,7 +1,7 @@
 // Everything that's worked out from an order: the pot, its pieces, their weight and their joins.
-import math { pi }
+import math { pi, tau }
 import ./band { Band }
-import ./geometry { Point, area, path_length }
+import ./geometry { area, path_length }
 import ./panels { Division }
 import ./piece { Allowances, Piece }
 import ./pot { Pot, Question }
@@ -59,6 +59,11 @@ pub fn make(order: Order) -> Plan {
   claim if pot.solve(order.question) returns found
       and (found.mouth >= found.base or found.mouth >= 2.0 * order.allowances.rim + 0.1) {
     succeeds
+  }
+
+  // The prover can't follow the sines that the curved outlines are drawn with.
+  tested claim if succeeds {
+    every join in result.joins() { join.mismatch() <= 0.05 }
   }
 
   solved = pot.solve(order.question) catch why { fail Refusal.unsolvable(why) }
@@ -160,36 +165,43 @@ pub fn Plan.spill(self) -> Spill? {
   Spill { level, liters: @pot.liters_up_to(level) }
 }
 
-// Two edges that meet. Each is measured along its own flat outline, before allowances.
-pub data Join { name: Text, first: F64, second: F64 }
+// Two edges that meet. Each is measured along its own flat outline, before allowances. `on_pot` is
+// how long the join is on the finished pot, which shows up two edges that are wrong alike.
+pub data Join { name: Text, first: F64, second: F64, on_pot: F64 }
 
-pub fn Plan.joins(self) -> List<Join> {
-  band = @panel_band()
+pub fn Join.mismatch(self) -> F64 {
+  max(max(@first, @second), @on_pot) - min(min(@first, @second), @on_pot)
+}
+
+// These are measured on the very outlines that are drawn and downloaded.
+pub fn Plan.joins(self) -> List<Join> { @joins_between(@parts()) }
+
+fn Plan.joins_between(self, parts: [Part]) -> List<Join> {
+  (body, base) = (parts[0], parts[1])
   var joins: List<Join> = [
     Join {
       name: "Body to base",
-      first: path_length(band.arc(0.0)) * F64(@panel_count()),
-      second: path_length(piece.disc(@wall.base_radius, 0.0).net),
+      first: path_length(body.piece.foot()) * F64(body.count),
+      second: path_length(base.piece.foot()),
+      on_pot: tau * @wall.base_radius,
     },
-    side_seam("Body seam", band.arc(0.0), band.arc(band.slant)),
+    side_seam("Body seam", body.piece, @pot.slant()),
   ]
   if @spout is some(fitted) {
+    tube = parts[2].piece
     joins.push(Join {
       name: "Spout to hole",
-      first: path_length(fitted.root_edge),
+      first: path_length(tube.foot()),
       second: path_length(fitted.hole),
+      on_pot: fitted.root_length(),
     })
 
-    joins.push(side_seam("Spout seam", fitted.root_edge, fitted.tip_edge))
+    joins.push(side_seam("Spout seam", tube, fitted.lines[0].length()))
   }
 
   joins
 }
 
-fn side_seam(name: Str, low: [Point], high: [Point]) -> Join {
-  Join {
-    name,
-    first: low[0].distance_to(high[0]),
-    second: low[low.size - 1].distance_to(high[high.size - 1]),
-  }
+fn side_seam(name: Str, shape: Piece, on_pot: F64) -> Join {
+  Join { name, first: shape.left_side(), second: shape.right_side(), on_pot }
 }

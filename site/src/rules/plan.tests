@@ -1,3 +1,4 @@
+import ./geometry { Point }
 import ./helpers { plan_from }
 import ./outline { contains }
 
@@ -133,6 +134,39 @@ test "every join's edges match, for any pot and spout" (
     return
   }
 
-  for join in plan.joins() { expect join.first.is_near(join.second, 0.05) }
+  for join in plan.joins() { expect join.mismatch() <= 0.05 }
   expect plan.grams() > 0.0
+}
+
+test "every join's edges match each other and the pot, across the form's ranges" (seed: u32) {
+  set_time_limit(120s)
+  for join in plan_from(seed).joins() {
+    expect join.first.is_near(join.second, 0.05) and join.first.is_near(join.on_pot, 0.05)
+  }
+}
+
+// The mismatch of each join, to a tenth of a millimeter, if one of the can's outlines were changed.
+fn mismatches_with(kind: Kind, change: fn(Point) -> Point) -> List<F64> {
+  plan = make(can)
+  var parts = plan.parts()
+  for edit part in parts {
+    if part.kind == kind { part.piece.net = part.piece.net.map(point => change(point)) }
+  }
+
+  plan.joins_between(parts).map(join => join.mismatch().round_to(1))
+}
+
+// The can's joins are 314.16, 200, 107.5 and 66 long. The base is drawn in straight steps, which
+// leave it 0.01 short.
+test "an outline that's drawn wrong shows as a mismatch, even if both its sides are wrong alike" {
+  expect mismatches_with(:body, point => point) == [0.0, 0.0, 0.0, 0.0]
+  expect mismatches_with(:body, point => point.times(1.01)) == [3.2, 2.0, 0.0, 0.0]
+  expect mismatches_with(:base, point => point.times(0.99)) == [3.2, 0.0, 0.0, 0.0]
+  expect mismatches_with(:spout, point => point.times(1.01)) == [0.0, 0.0, 1.1, 0.7]
+  for side in [-1.0, 1.0] {
+    expect mismatches_with(:body, point => Point {
+      ..point,
+      y: if point.x * side > 0.0 { point.y * 1.01 } else { point.y },
+    }) == [0.0, 2.0, 0.0, 0.0]
+  }
 }

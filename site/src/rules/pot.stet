@@ -43,6 +43,9 @@ spec fn circle_area(diameter: F64) -> F64 { 0.7853981633974483 * diameter * diam
 
 pub fn Pot.liters(self) -> F64 { liters_in(@height, @base, @mouth) }
 
+// How far it is up the wall, from the base to the mouth.
+pub fn Pot.slant(self) -> F64 { @height.hypot((@mouth - @base) / 2.0) }
+
 // What the pot holds when it's filled to `level` above its base.
 pub fn Pot.liters_up_to(self, level: F64) -> F64 {
   liters_in(level, @base, @base + (@mouth - @base) * level / @height)

@@ -6,25 +6,40 @@
 import math { tau }
 import ./geometry { Point }
 import ./piece { Allowances, Piece }
+import ./pot { max_span }
 import ./space { Vector }
 import ./wall { Thickness, Wall }
 
+pub const min_bore = 4.0
+pub const max_bore = 300.0
+pub const min_length = 10.0
+pub const max_length = 1000.0
+pub const max_cut_angle = 75.0
+pub const min_level = 1.0
+
+type Bore = F64 where min_bore <= it <= max_bore
+type Length = F64 where min_length <= it <= max_length
+type CutAngle = F64 where 0.0 <= it <= max_cut_angle
+type Level = F64 where min_level <= it <= max_span
+
 pub data Spout {
   // The inside diameters, square to the spout's axis, where that meets the wall and at the tip.
-  root: F64,
-  tip: F64,
+  root: Bore,
+  tip: Bore,
   // Along the axis, from the wall to the tip.
-  length: F64,
+  length: Length,
   // In degrees. At zero the spout stands square to the wall, and more tilts it toward the mouth.
-  cut_angle: F64,
+  cut_angle: CutAngle,
   // How far above the base the axis meets the wall.
-  level: F64,
+  level: Level,
 }
 
 pub type Misfit = flares | too_tapered | misses_wall | too_short | below_base | above_mouth
 
 // One straight line of the spout, from the wall to the tip.
 pub data Line { root: Vector, tip: Vector }
+
+pub fn Line.length(self) -> F64 { @tip.minus(@root).length() }
 
 // The lists all have `steps + 1` items, which go once round from the seam on top of the spout.
 pub data Fitted {
@@ -66,7 +81,7 @@ pub fn fit(spout: Spout, body: Wall, thickness: Thickness, allowances: Allowance
 
   blank = band.extended(flange_edge, allowances.seam)
     + band.extended(tip_edge, allowances.seam).reversed()
-  piece = Piece { net: root_edge + tip_edge.reversed(), blank }
+  piece = Piece { net: root_edge + tip_edge.reversed(), foot_size: root_edge.size, blank }
   Fitted { hole: lines.map(line => on_band(line.root, body)), lines, root_edge, tip_edge, piece }
 }
 
@@ -114,6 +129,13 @@ fn distance_to_wall(start: Vector, heading: Vector, body: Wall) -> F64? {
 // Where a point of the wall ends up when the body is unrolled.
 fn on_band(point: Vector, body: Wall) -> Point {
   body.unrolled().point(point.y.atan2(point.x) / tau, point.z / body.height * body.slant())
+}
+
+// The length of the curve in space where the spout meets the wall.
+pub fn Fitted.root_length(self) -> F64 {
+  var length = 0.0
+  for i in 1..@lines.size { length += @lines[i].root.minus(@lines[i - 1].root).length() }
+  length
 }
 
 // The level at which water starts to run out. It has to get over both the hole's edge and the lip.

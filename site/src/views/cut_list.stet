@@ -31,7 +31,7 @@ pub view CutList(plan: Plan) {
       rows={plan.joins().map(join_row)}
     />
     <p class="note">
-      "Both edges of each join are measured on the flat patterns, before allowances. The weight counts the allowances, but not the spout's hole or the offcuts."
+      "Both edges of each join are measured on the flat patterns, before allowances, and checked against each other and the finished pot. The weight counts the allowances, but not the spout's hole or the offcuts."
     </p>
   </Card>
 }
@@ -83,5 +83,5 @@ fn part_row(part: Part) -> List<Text> {
 }
 
 fn join_row(join: Join) -> List<Text> {
-  [join.name, words.mm(join.first), words.mm((join.first - join.second).abs())]
+  [join.name, words.mm(join.first), words.mm(join.mismatch())]
 }
