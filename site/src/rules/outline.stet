@@ -6,19 +6,17 @@ import ./geometry { Point }
 
 // Whether the point is inside the outline, or no further than `tolerance` from it.
 pub fn contains(outline: [Point], point: Point, tolerance: F64) -> Bool {
-  var is_inside = false
+  // This counts the turns that the outline makes round the point, so a part that's covered twice is
+  // inside too.
+  var turns = 0
   var start = outline.last() else return false
   for end in outline {
-    // Each edge that passes to the right of the point takes it in or out.
-    if (start.y > point.y) != (end.y > point.y)
-        and (leftness(start, end, point) > 0.0) == (end.y > start.y) {
-      is_inside = not is_inside
-    }
-
+    if start.y <= point.y < end.y and leftness(start, end, point) > 0.0 { turns += 1 }
+    if end.y <= point.y < start.y and leftness(start, end, point) < 0.0 { turns -= 1 }
     start = end
   }
 
-  if is_inside { return true }
+  if turns != 0 { return true }
   for end in outline {
     if distance_to_edge(point, start, end) <= tolerance { return true }
     start = end
@@ -70,7 +68,7 @@ test "an L contains its arms and its edges, but not the corner between them" {
   ell = [(0.0, 0.0), (4.0, 0.0), (4.0, 1.0), (1.0, 1.0), (1.0, 4.0), (0.0, 4.0)].map(
     ((x, y)) => Point { x, y }
   )
-  for outline in [ell, ell.reversed()] {
+  for outline in [ell, ell.reversed(), ell + ell] {
     expect [(3.0, 0.5), (0.5, 3.0), (0.5, 1.0), (4.0, 1.0), (2.0, 1.09)].all(
       ((x, y)) => contains(outline, Point { x, y }, 0.1)
     )

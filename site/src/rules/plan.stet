@@ -2,6 +2,7 @@
 import math { pi, tau }
 import ./band { Band }
 import ./geometry { area, path_length }
+import ./outline
 import ./panels { Division }
 import ./piece { Allowances, Piece }
 import ./pot { Pot, Question }
@@ -204,4 +205,31 @@ fn Plan.joins_between(self, parts: [Part]) -> List<Join> {
 
 fn side_seam(name: Str, shape: Piece, on_pot: F64) -> Join {
   Join { name, first: shape.left_side(), second: shape.right_side(), on_pot }
+}
+
+// Changing the allowances changes no finished outline and no join, unless it changes the number of
+// panels. The wall that they share is the same even then.
+pub proof fn allowances_leave_the_joins_alone(before: Plan, after: Plan) {
+  require identical(after.order, Order { ..before.order, allowances: after.order.allowances })
+
+  spec is_divided_alike = before.panel_count() == after.panel_count()
+  claim identical(before.pot, after.pot) and identical(before.wall, after.wall)
+  claim identical(before.spout?.hole, after.spout?.hole)
+  claim every i, part in before.parts() {
+    if part.kind != :body or is_divided_alike {
+      identical(part.piece.net, after.parts()[i].piece.net)
+    }
+  }
+
+  claim if is_divided_alike { identical(before.joins(), after.joins()) }
+}
+
+// Each blank holds the whole of its finished outline, to within the 0.005 mm that arcs are drawn
+// to. This is too slow to be a claim on `make`, which would try it on every plan.
+pub fn blanks_hold_their_outlines(order: Order) -> Bool {
+  tested claim result
+
+  plan = make(order) catch _ { return true }
+  plan.parts()
+    .all(part => part.piece.net.all(point => outline.contains(part.piece.blank, point, 0.005)))
 }

@@ -170,3 +170,62 @@ test "an outline that's drawn wrong shows as a mismatch, even if both its sides 
     }) == [0.0, 2.0, 0.0, 0.0]
   }
 }
+
+// Expects the blank to reach `width` past `edge`, going straight away from `inner`, and no further.
+fn expect_allowance(blank: [Point], inner: Point, edge: Point, width: F64) {
+  outward = edge.minus(inner).times(1.0 / edge.distance_to(inner))
+  expect contains(blank, edge.plus(outward.times(width)), 1e-6)
+  expect not contains(blank, edge.plus(outward.times(width + 0.01)), 0.0)
+}
+
+// An outline runs counterclockwise, so the copper is on the left of the side from `from` to `to`.
+fn expect_seam(blank: [Point], from: Point, to: Point, width: F64) {
+  (middle, along) = (from.plus(to).times(0.5), to.minus(from))
+  expect_allowance(blank, middle.plus(Point { x: -along.y, y: along.x }), middle, width)
+}
+
+test "each edge gets the allowance that was asked for it, and the base edge none" (seed: u32) {
+  set_time_limit(120s)
+  plan = plan_from(seed)
+  Allowances { seam, flange, rim } = plan.order.allowances
+  origin = Point { x: 0.0, y: 0.0 }
+  for part in plan.parts() {
+    Piece { net, foot_size, blank } = part.piece
+    match part.kind {
+      :body => {
+        // A body that's shown whole may have seams that overlap.
+        if plan.division is none { continue }
+        top = Point { x: 0.0, y: plan.pot.slant() }
+        expect_allowance(blank, origin, top, rim)
+        expect_allowance(blank, top, origin, 0.0)
+      }
+      :base => {
+        for quarter in 0..4 {
+          expect_allowance(blank, origin, net[quarter * (net.size - 1) / 4], flange)
+        }
+
+        continue
+      }
+      :spout => for step in 0..foot_size by 30 {
+        (root, tip) = (net[step], net[net.size - 1 - step])
+        expect_allowance(blank, tip, root, flange)
+        expect_allowance(blank, root, tip, 0.0)
+      }
+    }
+
+    expect_seam(blank, net[foot_size - 1], net[foot_size], seam)
+    expect_seam(blank, net[net.size - 1], net[0], seam)
+  }
+}
+
+test "every blank holds its finished outline, and none that's to be cut crosses itself" (
+  seed: u32,
+) {
+  set_time_limit(120s)
+  plan = plan_from(seed)
+  expect blanks_hold_their_outlines(plan.order)
+  for part in plan.parts() {
+    if part.kind == :body and plan.division is none { continue }
+    expect not outline.crosses_itself(part.piece.blank)
+  }
+}

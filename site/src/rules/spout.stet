@@ -4,6 +4,7 @@
 // it meets the wall, and that one curve is unrolled twice: with the spout to give its root, and
 // with the body to give the hole. Unrolling keeps lengths, which is why the two edges match.
 import math { tau }
+import ./band { Band }
 import ./geometry { Point }
 import ./piece { Allowances, Piece }
 import ./pot { max_span }
@@ -60,29 +61,42 @@ const max_slope = 0.5
 const min_line = 1.0
 
 pub fn fit(spout: Spout, body: Wall, thickness: Thickness, allowances: Allowances) -> Fitted {
+  Cut { band, lines, trims } = cut(spout, body, thickness)
+  root_edge = edge_of(band, trims)
+  tip_edge = edge_of(band, trims.map(_ => band.slant))
+  flange_edge = edge_of(band, trims.map(trimmed => trimmed - allowances.flange))
+  blank = band.extended(flange_edge, allowances.seam)
+    + band.extended(tip_edge, allowances.seam).reversed()
+  piece = Piece { net: root_edge + tip_edge.reversed(), foot_size: root_edge.size, blank }
+  Fitted { hole: lines.map(line => on_band(line.root, body)), lines, root_edge, tip_edge, piece }
+}
+
+// The finished spout, which the allowances have no say in. `band` is the spout with its root cut
+// square, and `trims` has how much shorter than that each line is.
+data Cut { band: Band, lines: List<Line>, trims: List<F64> }
+
+fn cut(spout: Spout, body: Wall, thickness: Thickness) -> Cut {
   if spout.tip > spout.root { fail Misfit.flares }
   if spout.level >= body.height { fail Misfit.above_mouth }
   tube = Wall.around(spout.root, spout.tip, spout.length, thickness)
   if -tube.slope() > max_slope { fail Misfit.too_tapered }
 
-  band = tube.unrolled()
   var lines = List<Line>()
-  var root_edge = List<Point>()
-  var tip_edge = List<Point>()
-  var flange_edge = List<Point>()
+  var trims = List<F64>()
   for step in 0..=steps {
-    across = F64(step) / F64(steps) - 0.5
-    (line, trimmed) = trim(uncut_line(spout, tube, body, across), body)
+    (line, trimmed) = trim(uncut_line(spout, tube, body, across_at(step)), body)
     lines.push(line)
-    root_edge.push(band.point(across, trimmed))
-    tip_edge.push(band.point(across, band.slant))
-    flange_edge.push(band.point(across, trimmed - allowances.flange))
+    trims.push(trimmed)
   }
 
-  blank = band.extended(flange_edge, allowances.seam)
-    + band.extended(tip_edge, allowances.seam).reversed()
-  piece = Piece { net: root_edge + tip_edge.reversed(), foot_size: root_edge.size, blank }
-  Fitted { hole: lines.map(line => on_band(line.root, body)), lines, root_edge, tip_edge, piece }
+  Cut { band: tube.unrolled(), lines, trims }
+}
+
+fn across_at(step: Int) -> F64 { F64(step) / F64(steps) - 0.5 }
+
+// The path that crosses each of the spout's lines so far up the band.
+fn edge_of(band: Band, ups: [F64]) -> List<Point> {
+  List.filled_by(ups.size, step => band.point(across_at(step), ups[step]))
 }
 
 // A line of the spout as it would be if its root were cut square. `across` is 0 on the underside.
