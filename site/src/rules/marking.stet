@@ -38,7 +38,14 @@ pub fn mark_panel(band: Band, rim: F64, reach: F64) -> PanelMarking {
     compass.base_radius <= reach and compass.mouth_radius <= reach and compass.rim_radius <= reach
   }
 
-  // Nor are they sent to the offsets when it would have done.
+  // Those settings are the radii of the panel's own three arcs.
+  claim if result is :compass(compass) {
+    compass.base_radius == band.radius_at(0.0)
+      and compass.mouth_radius == band.radius_at(band.slant)
+      and compass.rim_radius == band.radius_at(band.slant + rim)
+  }
+
+  // Nor is anyone sent to the offsets when the compass would have done.
   claim if result is :offsets(_) {
     not (band.radius_at(0.0) <= reach
       and band.radius_at(band.slant) <= reach

@@ -33,6 +33,19 @@ pub fn rectangle(width: F64, height: F64) -> List<Point> {
 }
 
 pub fn panel(band: Band, allowances: Allowances) -> Piece {
+  // A straight panel is as large as its band, and its blank goes all round it.
+  claim if band.is_straight() and 0.01 <= band.base_length <= 1e4 and 1.0 <= band.slant <= 1e4 {
+    is_rectangle(result.net)
+      and is_rectangle(result.blank)
+      and (result.net[2].x - result.net[0].x - band.base_length).abs() <= 1e-9
+      and result.net[0].y == 0.0
+      and result.net[2].y == band.slant
+      and every point in result.net {
+        result.blank[0].x <= point.x <= result.blank[2].x
+          and result.blank[0].y <= point.y <= result.blank[2].y
+      }
+  }
+
   Allowances { seam, rim, .. } = allowances
   if band.is_straight() {
     return Piece {
@@ -63,7 +76,7 @@ fn circle(radius: F64) -> List<Point> {
 }
 
 // Four corners, joined by two level sides and two upright ones, with no rounding error at all.
-spec fn is_rectangle(outline: [Point]) -> Bool {
+pub spec fn is_rectangle(outline: [Point]) -> Bool {
   outline.size == 4
     and identical(outline[0].y, outline[1].y)
     and identical(outline[1].x, outline[2].x)

@@ -8,7 +8,7 @@ import ./piece { Allowances, Piece }
 import ./pot { Pot, Question }
 import ./sheet { Sheet }
 import ./spout { Fitted, Misfit, Spout }
-import ./wall { Thickness, Wall, top_edge_is_open }
+import ./wall { Thickness, Wall, panels_go_once_round, top_edge_is_open }
 
 // Copper's density is 8.96 g/cm³.
 const grams_per_cubic_mm = 0.00896
@@ -110,7 +110,8 @@ pub data Part { kind: Kind, count: Int, piece: Piece, grams: F64 }
 
 pub fn Plan.parts(self) -> List<Part> {
   claim result.size == if @spout is none { 2 } else { 3 }
-  claim result[0].kind == :body and result[1].kind == :base and result[1].count == 1
+  claim result[0].kind == :body and result[0].count == @panel_count()
+  claim result[1].kind == :base and result[1].count == 1
   claim identical(
     result[0].piece,
     piece.panel(@wall.unrolled().divided(result[0].count), @order.allowances),
@@ -205,6 +206,32 @@ fn Plan.joins_between(self, parts: [Part]) -> List<Join> {
 
 fn side_seam(name: Str, shape: Piece, on_pot: F64) -> Join {
   Join { name, first: shape.left_side(), second: shape.right_side(), on_pot }
+}
+
+// Whichever measure was solved, equal diameters give the smith a true rectangle.
+pub proof fn equal_diameters_give_a_rectangle(plan: Plan) {
+  require plan.pot.base == plan.pot.mouth
+
+  spec body = plan.parts()[0].piece
+  claim piece.is_rectangle(body.net) and piece.is_rectangle(body.blank)
+
+  prove identical(plan.pot.base, plan.pot.mouth)
+  piece.equal_ends_give_rectangles(
+    plan.pot.base,
+    plan.pot.height,
+    plan.order.thickness,
+    plan.panel_count(),
+    plan.order.allowances,
+  )
+}
+
+// The lengths that the panels are drawn from add up to the base's circle, and to the mouth's.
+pub proof fn panels_close_the_pot(plan: Plan) {
+  spec count = F64(plan.panel_count())
+  claim (plan.panel_band().base_length * count - tau * plan.wall.base_radius).abs() <= 1e-9
+  claim (plan.panel_band().mouth_length * count - tau * plan.wall.mouth_radius).abs() <= 1e-9
+
+  panels_go_once_round(plan.wall, plan.panel_count())
 }
 
 // Changing the allowances changes no finished outline and no join, unless it changes the number of
