@@ -29,6 +29,32 @@ test "the weight counts every panel and its allowances, but not the hole" {
   expect make(can).parts()[2].grams.is_near(75.35, 0.05)
 }
 
+// The body is 0.6π(258² - 100²) + 10 × 158 and the base 66²π, which make 121,885 mm².
+test "a tapered pot of thicker copper is weighed too" {
+  bowl = Pot { height: 120.0, base: 118.0, mouth: 298.0 }
+  plan = make(Order { ..can, question: :capacity(bowl), thickness: 2.5, spout: none })
+  expect plan.grams().is_near(2730.2, 0.2)
+}
+
+// This wall is 400 across at its base and 100 at its mouth. The lip is 136.8 up, where the inside
+// is 194 across, so it holds π × 13.68 × (39.92² + 39.92 × 19.4 + 19.4²) / 12 = 9829 cm³.
+test "a tapered pot holds more in its wider part" {
+  plan = make(Order {
+    ..can,
+    question: :capacity(Pot { height: 200.0, base: 399.2, mouth: 99.2 }),
+    spout: Spout { ..pipe, cut_angle: 0.0 },
+  })
+
+  spill = plan.spill() else panic("it should spill")
+  expect spill.level.is_near(136.8, 1e-6) and spill.liters.is_near(9.829, 0.001)
+}
+
+// The lip is level with the mouth when the spout is 14 + 100√2 = 155.42 long.
+test "a lip that's only just below the mouth is reported" {
+  expect make(Order { ..can, spout: Spout { ..pipe, length: 155.4 } }).spill() is not none
+  expect make(Order { ..can, spout: Spout { ..pipe, length: 155.5 } }).spill() is none
+}
+
 test "a low spout lets the water out early" {
   spill = make(can).spill() else panic("it should spill")
   expect spill.level.is_near(146.67, 0.01) and spill.liters.is_near(1.129, 0.001)

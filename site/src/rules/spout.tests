@@ -1,5 +1,6 @@
 import math { pi }
 import ./geometry { Bounds, path_length }
+import ./helpers { plan_from }
 
 const allowances = Allowances { seam: 4.0, flange: 6.0, rim: 8.0 }
 const drum = Wall { base_radius: 50.0, mouth_radius: 50.0, height: 200.0 }
@@ -48,6 +49,48 @@ test "a spout that can't be joined is refused" {
   expect fit_to(drum, Spout { ..pipe, level: 19.0 }) fails Misfit.below_base
   expect fit_to(drum, Spout { ..pipe, level: 181.0 }) fails Misfit.above_mouth
   expect fit_to(drum, Spout { ..pipe, level: 900.0 }) fails Misfit.above_mouth
+}
+
+// The pipe's seam is 14 shorter than its axis. The funnel's radius falls by 10.
+test "a spout needs a seam of a millimeter, and can taper by one in two" {
+  expect fit_to(drum, Spout { ..pipe, length: 15.01 }) succeeds
+  expect fit_to(drum, Spout { ..pipe, length: 14.99 }) fails Misfit.too_short
+
+  funnel = Spout { ..pipe, tip: 7.0, cut_angle: 0.0 }
+  expect fit_to(drum, Spout { ..funnel, length: 20.01 }) succeeds
+  expect fit_to(drum, Spout { ..funnel, length: 19.99 }) fails Misfit.too_tapered
+}
+
+// This measures the finished spout, as a smith would, and compares it with the order.
+test "the spout has the bores, the length, the place and the angle that were ordered" (seed: u32) {
+  set_time_limit(120s)
+  plan = plan_from(seed)
+  (some(wanted), some(fitted)) = (plan.order.spout, plan.spout) else return
+  wall = plan.wall
+  flare = wall.mouth_radius - wall.base_radius
+  foot = Vector {
+    x: wall.base_radius + flare * wanted.level / wall.height,
+    y: 0.0,
+    z: wanted.level,
+  }
+
+  axis = fitted.lines[0].tip.plus(fitted.lines[steps / 2].tip).times(0.5).minus(foot)
+  expect axis.length().is_near(wanted.length, 1e-6)
+
+  up_the_wall = Vector { x: flare, y: 0.0, z: wall.height }.unit()
+  expect axis.unit().dot(up_the_wall).asin().to_degrees().is_near(wanted.cut_angle, 1e-6)
+
+  narrowing = (wanted.root - wanted.tip) / 2.0 / wanted.length
+  added = plan.order.thickness / 2.0 * narrowing.atan().cos()
+  for line in fitted.lines {
+    expect line.tip.minus(foot).dot(axis.unit()).is_near(wanted.length, 1e-6)
+    for point in [line.root.minus(foot), line.tip.minus(foot)] {
+      radius = wanted.root / 2.0 + added - narrowing * point.dot(axis.unit())
+      expect point.cross(axis.unit()).length().is_near(radius, 1e-6)
+    }
+  }
+
+  expect path_length(fitted.tip_edge).is_near(tau * (wanted.tip / 2.0 + added), 0.01)
 }
 
 test "the root lies on the wall, and matches the hole step for step" (
