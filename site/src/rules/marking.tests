@@ -1,3 +1,4 @@
+import ./helpers { plan_from }
 import ./pot { Span }
 import ./wall { Wall }
 
@@ -58,4 +59,60 @@ test "a disc needs room in the compass for its flange" {
   expect points[0].distance_to(Point { x: 0.0, y: 100.0 }) < 1e-9
   expect points[points.size - 1].distance_to(Point { x: 100.0, y: 0.0 }) < 1e-9
   expect points.all(point => point.x.hypot(point.y).is_near(100.0, 1e-9))
+}
+
+fn is_mark_of(corner: Point, mark: Point, baseline: F64) -> Bool {
+  Point { x: mark.x, y: mark.y + baseline }.distance_to(corner) < 1e-6
+}
+
+// Nobody can measure down from a baseline that's at the edge of their sheet.
+fn expect_to_stand_on_baseline(offsets: Offsets) {
+  expect offsets.stations.map(station => min(station.low.y, station.high.y)).min() == 0.0
+}
+
+test "a panel's offsets run from its center line to the corners that are drawn" (seed: u32) {
+  set_time_limit(120s)
+  plan = plan_from(seed)
+  :offsets(offsets) = mark_panel(plan.panel_band(), 0.0, 1.0) else return
+  expect_to_stand_on_baseline(offsets)
+
+  // It takes five marks to bend a lath along even the flattest arc.
+  Offsets { baseline, stations } = offsets
+  expect stations.size >= 5
+  panel = plan.parts()[0].piece
+  corner = stations[stations.size - 1]
+  expect is_mark_of(Point { x: 0.0, y: 0.0 }, stations[0].low, baseline)
+  expect is_mark_of(Point { x: 0.0, y: plan.pot.slant() }, stations[0].high, baseline)
+  expect is_mark_of(panel.net[panel.foot_size - 1], corner.low, baseline)
+  expect is_mark_of(panel.net[panel.foot_size], corner.high, baseline)
+}
+
+test "the spout's marks and the hole's are the same points of the outlines that are drawn" (
+  seed: u32,
+) {
+  set_time_limit(120s)
+  fitted = plan_from(seed).spout else return
+  offsets = mark_spout(fitted)
+  expect_to_stand_on_baseline(offsets)
+
+  (net, hole) = (fitted.piece.net, mark_hole(fitted))
+  expect offsets.stations.size == 13 and hole.size == 13
+  for mark, station in offsets.stations {
+    degrees = 180 + 15 * mark
+    expect is_mark_of(net[degrees], station.low, offsets.baseline)
+    expect is_mark_of(net[net.size - 1 - degrees], station.high, offsets.baseline)
+    expect hole[mark] == fitted.hole[degrees]
+  }
+}
+
+test "a line between two of a disc's marks strays no more than a quarter of a millimeter" (
+  diameter: Span,
+) {
+  radius = diameter / 2.0
+  :offsets(points) = mark_disc(radius, 0.0, 1.0) else panic("not offsets")
+  for i in 1..points.size {
+    between = points[i - 1].plus(points[i]).times(0.5)
+    expect points[i].x.hypot(points[i].y).is_near(radius, 1e-9)
+    expect radius - between.x.hypot(between.y) <= 0.25
+  }
 }

@@ -2,6 +2,7 @@ import random
 import ./geometry { Point }
 import ./helpers { plan_from }
 import ./outline { crosses_itself }
+import ./sheet { Side }
 import ./wall { Wall }
 
 const no_allowances = Allowances { seam: 0.0, flange: 0.0, rim: 0.0 }
@@ -134,6 +135,21 @@ fn expect_fewest(body: Band, with_these: Allowances, sheet: Sheet) {
   for fewer in 1..division.count {
     larger = piece.panel(body.divided(fewer), with_these).blank
     expect not fits_by_trial(larger, sheet) or crosses_itself(larger)
+  }
+}
+
+// Trying every half degree would miss most of these, since they leave no room to turn.
+test "a blank is placed on a sheet that was cut to fit it exactly at some angle" (
+  seed: u32,
+  turn: u16,
+) {
+  set_time_limit(120s)
+  angle = F64(turn % 1800) * pi / 1800.0
+  for part in plan_from(seed).parts() {
+    blank = part.piece.blank
+    length = Side.of(extent(blank, angle.cos(), angle.sin())) else continue
+    width = Side.of(extent(blank, -angle.sin(), angle.cos())) else continue
+    expect Sheet { length, width }.place(blank) is not none
   }
 }
 

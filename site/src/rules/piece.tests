@@ -59,3 +59,25 @@ test "the panels' edges, as they're drawn, match the base's and each other's" (
   expect base_edge[base_edge.size - 1].distance_to(mouth_edge[mouth_edge.size - 1])
     .is_near(slant, 1e-6)
 }
+
+// How far the middle of the worst of the path's steps is from the circle.
+fn straying(path: [Point], center: Point, radius: F64) -> F64 {
+  var worst = 0.0
+  for i in 1..path.size {
+    worst = max(worst, (path[i - 1].plus(path[i]).times(0.5).distance_to(center) - radius).abs())
+  }
+
+  worst
+}
+
+test "an arc is drawn to within 0.005 mm" (base: Span, mouth: Span, height: Span) {
+  radius = base / 2.0
+  expect straying(disc(radius, 0.0).net, Point { x: 0.0, y: 0.0 }, radius) <= 0.005
+
+  if (base - mouth).abs() < 0.1 { return }
+  band = Wall.around(base, mouth, height, 1.0).unrolled()
+  center = Point { x: 0.0, y: -band.base_length / band.sweep() }
+  body = panel(band, allowances)
+  expect straying(body.foot(), center, center.y.abs()) <= 0.005 + 1e-7
+  expect straying(body.net[body.foot_size..], center, (band.slant - center.y).abs()) <= 0.005 + 1e-7
+}
