@@ -83,6 +83,14 @@ test "a spout that would spill, or can't be fitted, is pointed out" {
   expect tab.is_visible("Copper, without the spout") and figures(tab)[1] == "692 g"
 }
 
+// These figures are worked out in rules/plan.tests.
+test "a tapered pot's spill is measured straight down from its mouth" {
+  tab = open_can()
+  fill(tab, [("Base", "399.2"), ("Mouth", "99.2"), ("Cut angle", "0")])
+  expect warnings(tab)[0]
+    .starts_with("It will run out of the spout at 9.829 L, which is 63.2 mm below the mouth.")
+}
+
 test "a sheet that's too small is pointed out" {
   tab = open_bowl()
   fill(tab, [("Sheet length", "100"), ("Sheet width", "100")])

@@ -58,3 +58,10 @@ pub fn rows(tab: BrowserTab, card: Str, label: Str) -> List<Text> {
 // The figures in a card's steps, and in its boxes of compass settings.
 pub fn step_figures(tab: BrowserTab, card: Str) -> List<Text> { tab.texts(css("#{card} .steps b")) }
 pub fn settings(tab: BrowserTab, card: Str) -> List<Text> { tab.texts(css("#{card} .settings dd")) }
+
+// What those settings are called, and the headings of a card's table.
+pub fn setting_names(tab: BrowserTab, card: Str) -> List<Text> {
+  tab.texts(css("#{card} .settings dt"))
+}
+
+pub fn headings(tab: BrowserTab, card: Str) -> List<Text> { tab.texts(css("#{card} thead th")) }

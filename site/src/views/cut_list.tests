@@ -32,6 +32,11 @@ test "the joins match, however many panels there are" {
     == ["Body to base | 377.0 mm | 0.0 mm", "Body seam | 150.0 mm | 0.0 mm"]
 }
 
+test "a join that didn't match would say by how much" {
+  expect join_row(Join { name: "Seam", first: 200.0, second: 200.5, on_pot: 198.0 })
+    == ["Seam", "200.0 mm", "2.5 mm"]
+}
+
 test "a body that only fits aslant is drawn that way, inside the sheet" {
   tab = open_can()
   tab.click("Has a spout")

@@ -1,5 +1,5 @@
 import test_tabs { css }
-import ../helpers { fill, open_can, rows, step_figures }
+import ../helpers { fill, headings, open_can, rows, step_figures }
 
 with test_tabs
 
@@ -7,6 +7,7 @@ with test_tabs
 test "the spout's offsets go from its underside to its seam" {
   tab = open_can()
   offsets = rows(tab, "spout", "Spout offsets")
+  expect headings(tab, "spout") == ["Mark", "Root across", "Root up", "Tip across", "Tip up"]
   expect offsets.size == 13
   expect offsets[0] == "0 | 0.0 | 0.0 | 0.0 | 94.0"
   expect offsets[6] == "6 | 22.0 | 11.2 | 22.0 | 94.0"

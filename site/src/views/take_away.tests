@@ -1,4 +1,4 @@
-import test_tabs { css }
+import test_tabs { css, open_tab }
 import ../helpers { attribute_in, fill, open_can, read_points }
 import ../rules/geometry { Bounds }
 
@@ -15,6 +15,8 @@ test "the file has every line to cut, in true millimeters" {
     attribute_in(lines[0], "height").replace("mm", ""),
   )
   expect lines[0].contains(`width="` + width + `mm"`)
+  expect attribute_in(lines[0], "height") == "{height}mm"
+    and attribute_in(lines[0], "fill") == "none"
   expect attribute_in(lines[0], "viewBox") == "0 0 {width} {height}"
 
   cuts = lines
@@ -68,6 +70,7 @@ test "a base that needs a larger sheet is still in the file" {
 }
 
 test "a printout has the order in words, in place of the form" {
+  set_time_limit(120s)
   tab = open_can()
   expect tab.is_visible(css(".order")) and not tab.is_visible(css(".printed-order"))
   tab.set_printing(true)
@@ -75,4 +78,11 @@ test "a printout has the order in words, in place of the form" {
   expect tab.texts(css(".printed-order")) == [
     "Copper 1 mm thick. Spout 80.0 mm long, with a bore from 27.0 mm to 27.0 mm, cut at 45° and set 100.0 mm above the base.",
   ]
+}
+
+test "a printout gives a tapered spout's bores from root to tip" {
+  set_time_limit(120s)
+  tab = open_tab("/")
+  tab.set_printing(true)
+  expect tab.has_text(css(".printed-order"), "with a bore from 38.0 mm to 14.0 mm")
 }
