@@ -83,6 +83,39 @@ test "a spout that would spill, or can't be fitted, is pointed out" {
   expect tab.is_visible("Copper, without the spout") and figures(tab)[1] == "692 g"
 }
 
+test "each way that a spout can fail to fit gets its own advice" {
+  tab = open_can()
+  for (label, wrong, advice) in [
+    ("Bore at tip", "28", "Its tip is wider than its root."),
+    (
+      "Spout length",
+      "14",
+      "The cut would run off its tip. Make it longer, or lessen the cut angle.",
+    ),
+    ("Bore at root", "120", "It tapers too sharply. Make it longer, or widen its tip."),
+    (
+      "Bore at root",
+      "100",
+      "Part of it would miss the pot. Narrow its root, or lessen the cut angle.",
+    ),
+    (
+      "Above base",
+      "181",
+      "Its hole would run into the mouth. Set it lower, or lessen the cut angle.",
+    ),
+    (
+      "Above base",
+      "19",
+      "Its hole would run into the base. Set it higher, or lessen the cut angle.",
+    ),
+  ] {
+    right = tab.value(label)
+    tab.type(label, wrong)
+    expect warnings(tab) == ["The spout can't be fitted. {advice}"]
+    tab.type(label, right)
+  }
+}
+
 // These figures are worked out in rules/plan.tests.
 test "a tapered pot's spill is measured straight down from its mouth" {
   tab = open_can()

@@ -21,7 +21,10 @@ test "whatever is typed, every join matches and every drawing has finite points"
 ) {
   set_time_limit(120s)
   plan = form_from(seeds).plan() catch :refused(:rim_too_wide) { return }
-  for join in plan.joins() { expect join.mismatch() <= 0.05 }
+  for join in plan.joins() {
+    expect join.first.is_near(join.second, 0.05) and join.mismatch() <= 0.05
+  }
+
   expect plan.parts().all(part => part.grams > 0.0)
 
   solid = model(plan, F64(opened) / 255.0)

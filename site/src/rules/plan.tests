@@ -160,7 +160,10 @@ test "every join's edges match, for any pot and spout" (
     return
   }
 
-  for join in plan.joins() { expect join.mismatch() <= 0.05 }
+  for join in plan.joins() {
+    expect join.first.is_near(join.second, 0.05) and join.mismatch() <= 0.05
+  }
+
   expect plan.grams() > 0.0
 }
 
