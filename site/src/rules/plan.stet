@@ -70,7 +70,7 @@ pub fn make(order: Order) -> Plan {
   solved = pot.solve(order.question) catch why { fail Refusal.unsolvable(why) }
   wall = Wall.around(solved.base, solved.mouth, solved.height, order.thickness)
   body = wall.unrolled()
-  proof top_edge_is_open(wall, order.allowances.rim)
+  proof top_edge_is_open(wall, solved.mouth, order.allowances.rim)
   if body.length_at(body.slant + order.allowances.rim) <= 0.0 { fail Refusal.rim_too_wide }
 
   division = panels.divide(body, order.allowances, order.sheet)
@@ -215,7 +215,6 @@ pub proof fn equal_diameters_give_a_rectangle(plan: Plan) {
   spec body = plan.parts()[0].piece
   claim piece.is_rectangle(body.net) and piece.is_rectangle(body.blank)
 
-  prove identical(plan.pot.base, plan.pot.mouth)
   piece.equal_ends_give_rectangles(
     plan.pot.base,
     plan.pot.height,

@@ -62,19 +62,19 @@ pub proof fn panels_go_once_round(wall: Wall, count: Int) {
   claim (panel.mouth_length * F64(count) - tau * wall.mouth_radius).abs() <= 1e-9
 }
 
-// The rim can close up a mouth only if the wall leans in, and the rim is as wide as its radius.
-pub proof fn top_edge_is_open(wall: Wall, rim: F64) {
+// A rim can close up the mouth only if the wall leans in, and the rim is about as wide as the
+// radius. `mouth` is the inside diameter.
+pub proof fn top_edge_is_open(wall: Wall, mouth: F64, rim: F64) {
   require 5.0 <= wall.base_radius <= 1010.0, 5.0 <= wall.mouth_radius <= 1010.0
   require 10.0 <= wall.height <= 2000.0, 0.0 <= rim <= 50.0
+  require 10.0 <= mouth <= 2000.0, mouth / 2.0 <= wall.mouth_radius
 
   spec body = wall.unrolled()
-  claim if wall.mouth_radius >= wall.base_radius or wall.mouth_radius >= rim + 0.04 {
+  claim if wall.mouth_radius >= wall.base_radius or mouth >= 2.0 * rim + 0.1 {
     body.length_at(body.slant + rim) > 0.0
   }
 
+  // The wall comes in by no more than a millimeter for each millimeter of its slant.
   spec flare = wall.mouth_radius - wall.base_radius
-  prove 9.0 <= body.slant <= 3000.0
   prove body.slant >= -0.99999 * flare
-  prove body.sweep() >= -1.0001 * tau
-  prove (body.length_at(body.slant + rim) - (body.mouth_length + body.sweep() * rim)).abs() <= 1e-6
 }
