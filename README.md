@@ -20,15 +20,23 @@ It's written in Stet, whose pages are experimental. It has no server, and has on
 
 | Rule | Proved | Only tested |
 |-|-|-|
-| The pot holds what was ordered. | The three given measures are unchanged, and a solved length is within 0.06 mm of the exact answer. | The formula for the volume itself, and which orders are refused. |
-| Joined edges match before allowances. | The lengths that the panels are drawn from add up to the circles of the base and the mouth. | That the drawn edges match, to 0.05 mm: body to base, side to side, and the spout's root to its hole. The page also measures both edges of each join, and shows the difference. |
-| Equal diameters give a true rectangle. | Every panel then has exactly four corners, with level and upright sides, with or without allowances. | That it's drawn and downloaded that way. |
-| A body is divided into the fewest equal panels that fit. | The count is the least, up to 100, for which the search finds a place on the sheet. That the placed outline is inside the sheet is checked on every call. | That the outline is the panel's, and that the search misses no angle, by comparing it with trying every half degree. |
-| An arc that's too large gets offsets. | A tapered body and the base get compass settings just when all their radii are within reach. | The settings and the offsets themselves. |
+| The plan is for what was typed. | Each number of the order comes from its own field. Every plan's pot answers that order, and its wall goes round that pot, within half the copper's thickness. Its division and its spout are for that wall, with the order's own allowances and sheet. | Reading text as a number, and so that a good form is accepted. Exactly where the wall lies within the copper, and its slant. |
+| The pot holds what was ordered. | The three given measures are unchanged, and a solved length is within 0.06 mm of the exact answer. The formula for the volume agrees with Simpson's rule, which is exact for this shape. An order that a pot of 10 to 2000 mm would fill gets a plan, unless it narrows to a mouth that's less than 0.1 mm wider than two rims. | Which of those narrow mouths are refused, and the reason that's given for a refusal. |
+| Joined edges match before allowances. | The lengths that the panels are drawn from add up to the circles of the base and the mouth. Changing an allowance leaves the base's and the spout's finished outlines and the hole exactly as they were. The same goes for the panels' outlines and the length of every join, unless it changes the number of panels. | That the drawn edges match each other and the finished pot, to 0.05 mm: body to base, side to side, and the spout's root to its hole. The page also measures each join on the outlines that it draws, and shows the mismatch. |
+| A blank contains its finished outline. | It does for a straight panel. | It does for a tapered panel, the base and the spout, to the 0.005 mm that arcs are drawn to. Each edge gets its own allowance, and no blank that's to be cut crosses itself. |
+| Equal diameters give a true rectangle. | Every panel of the plan then has exactly four corners, with level and upright sides, with or without allowances. | That it's drawn and downloaded that way. |
+| A body is divided into the fewest equal panels that fit. | The count is the least, up to 100, for which the seams aren't found to overlap and the search finds a place on the sheet. The outline that's placed is the plan's own panel with its allowances, only turned and moved. That it's inside the sheet is checked on every call. | That the search misses no angle, by trying every half degree and sheets that fit exactly. That seams are found to overlap just when the blank crosses itself. |
+| A piece that can't be cut is pointed out. | The base and the spout are each listed as too large just when that search finds no place for them. A spout that was ordered is fitted, or the plan has a reason why not. The page gives a file only if the body is divided and any spout is fitted. | The warnings that the page shows, which spouts are refused, and that a hole is said to cross the seams just when it's wider than its panel. |
+| An arc that's too large gets offsets. | A tapered body and the base get compass settings just when all their radii are within reach. | The formula for those radii, the chord and the offsets. |
 
-The weights, the spout's shape, the level at which it spills, the way that the form feeds these rules,
-and all that the page shows are only tested, mostly against answers that were worked out by hand.
-No pot has been made from these patterns.
+The proofs stop where sines begin, so the shape of every curved outline is only tested. They also
+stop at the plan: no claim says what a view draws or what's in the file, and they cover only calls
+that return. The one about when a file is given relies on Stet's experimental model of a page.
+
+The weights, the level at which the spout spills, and all that the page shows are tested against
+answers that were worked out by hand. On plans from across the form's ranges, the spout is measured
+against its order, and the file, which rounds to 0.01 mm, is read back point for point. No pot has
+been made from these patterns.
 
 ## What the brief left open
 
@@ -46,12 +54,15 @@ No pot has been made from these patterns.
   that's too tall for the sheet is reported, and not divided. The page doesn't nest pieces on a sheet.
 - The hole is in the middle of one panel. If it's wider than that, it's left out of the drawing of the
   pieces and the SVG, and is marked from its offsets after the panels are joined.
+- There's no SVG while the spout can't be fitted or the body fits no sheet. A base or a spout that's too
+  large for the sheet gets a warning but stays in the SVG, since a larger sheet wouldn't change it.
 - The weight is that of the pieces as they're cut, less the hole, at 8.96 g/cm³.
 
 ## The code
 
 In site/src, rules/ has the geometry and its claims, and plan.stet there is the place to start.
 drawing/ turns a plan into shapes, bench.stet has the state, and views/ has the markup.
+rules/outline.stet has the plain geometry that claims and tests judge the outlines by.
 
 The page uses Stet's look, data_table, zoomable, toasts and icons. It leaves widgets/tabs, since all
 the cards should print together, and extra/undo, since the only thing to undo is an example.
