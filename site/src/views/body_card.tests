@@ -24,6 +24,14 @@ test "a mouth that's solved to the base's size is a rectangle too" {
   expect tab.value("Capacity") == "1.540" and tab.is_visible("A true rectangle")
 }
 
+// 82.55 mm is 3¼ inches, and a straight pot that wide and 100 tall holds 0.53521 L.
+test "a mouth that's solved to the base's size is a rectangle, even between two tenths" {
+  tab = open_bowl()
+  tab.click("Find mouth")
+  fill(tab, [("Capacity", "0.5352"), ("Height", "100"), ("Base", "82.55")])
+  expect tab.texts(css("#body .method")) == ["A true rectangle"]
+}
+
 test "a bowl gets compass settings, which are stepped along its longer arc" {
   tab = open_bowl()
   expect settings(tab, "body") == ["100.0 mm", "250.0 mm", "258.0 mm", "227.0 mm"]
