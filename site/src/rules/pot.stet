@@ -82,6 +82,21 @@ pub fn solve(question: Question) -> Pot {
       <= liters_in(height, result.mouth + 0.06, base)
   }
 
+  // Rounding never tapers a pot that should be straight.
+  claim if succeeds
+      and question is :base(liters, height, mouth)
+      and liters_in(height, mouth - 0.04, mouth)
+        <= liters
+        <= liters_in(height, mouth + 0.04, mouth) {
+    result.base == result.mouth
+  }
+
+  claim if succeeds
+      and question is :mouth(liters, height, base)
+      and liters_in(height, base - 0.04, base) <= liters <= liters_in(height, base + 0.04, base) {
+    result.base == result.mouth
+  }
+
   // No order is turned away if a pot within the limits would fill it.
   claim if question is :capacity(_) { succeeds }
   claim if question is :height(liters, base, mouth)
