@@ -24,7 +24,7 @@ It's written in Stet, whose pages are experimental. It has no server, and has on
 | The pot holds what was ordered. | The three given measures are unchanged, and a solved length is within 0.06 mm of the exact answer. The formula for the volume agrees with Simpson's rule, which is exact for this shape. An order that a pot of 10 to 2000 mm would fill gets a plan, unless it narrows to a mouth that's less than 0.1 mm wider than two rims. | Which of those narrow mouths are refused, and the reason that's given for a refusal. |
 | Joined edges match before allowances. | The lengths that the panels are drawn from add up to the circles of the base and the mouth. Changing an allowance leaves the base's and the spout's finished outlines and the hole exactly as they were. The same goes for the panels' outlines and the length of every join, unless it changes the number of panels. | That the drawn edges match each other and the finished pot, to 0.05 mm: body to base, side to side, and the spout's root to its hole. The page also measures each join on the outlines that it draws, and shows the mismatch. |
 | A blank contains its finished outline. | It does for a straight panel. | It does for a tapered panel, the base and the spout, to the 0.005 mm that arcs are drawn to. Each edge gets its own allowance, and no blank that's to be cut crosses itself. |
-| Equal diameters give a true rectangle. | Every panel of the plan then has exactly four corners, with level and upright sides, with or without allowances. | That it's drawn and downloaded that way. |
+| Equal diameters give a true rectangle. | Every panel of the plan then has exactly four corners, with level and upright sides, with or without allowances. A solved diameter whose exact answer is within 0.04 mm of the other comes out equal to it. | That it's drawn and downloaded that way. |
 | A body is divided into the fewest equal panels that fit. | The count is the least, up to 100, for which the seams aren't found to overlap and the search finds a place on the sheet. The outline that's placed is the plan's own panel with its allowances, only turned and moved. That it's inside the sheet is checked on every call. | That the search misses no angle, by trying every half degree and sheets that fit exactly. That seams are found to overlap just when the blank crosses itself. |
 | A piece that can't be cut is pointed out. | The base and the spout are each listed as too large just when that search finds no place for them. A spout that was ordered is fitted, or the plan has a reason why not. The page gives a file only if the body is divided and any spout is fitted. | The warnings that the page shows, which spouts are refused, and that a hole is said to cross the seams just when it's wider than its panel. |
 | An arc that's too large gets offsets. | A tapered body and the base get compass settings just when all their radii are within reach. | The formula for those radii, the chord and the offsets. |
@@ -42,7 +42,8 @@ been made from these patterns.
 
 - Measures are inside ones, in millimeters and liters, with a point or a comma for decimals. The
   capacity is to the brim, and leaves out the spout. A solved length is rounded to 0.1 mm, and the
-  patterns are for that rounded pot.
+  patterns are for that rounded pot. A solved diameter that's within 0.05 mm of the other is made
+  equal to it instead.
 - Patterns follow the middle of the sheet's thickness, which keeps its length when it's bent. They
   allow nothing for stretching under the hammer.
 - The cut angle is measured from square to the wall. A flat cut wouldn't seat on a round pot, so the

@@ -121,16 +121,8 @@ pub fn solve(question: Question) -> Pot {
       base,
       mouth,
     }
-    :base(liters, height, mouth) => Pot {
-      height,
-      base: to_span(other_end(liters, height, mouth)),
-      mouth,
-    }
-    :mouth(liters, height, base) => Pot {
-      height,
-      base,
-      mouth: to_span(other_end(liters, height, base)),
-    }
+    :base(liters, height, mouth) => Pot { height, base: rounded_end(liters, height, mouth), mouth }
+    :mouth(liters, height, base) => Pot { height, base, mouth: rounded_end(liters, height, base) }
   }
 }
 
@@ -142,7 +134,7 @@ fn height_for(liters: Liters, base: Span, mouth: Span) -> F64 {
 
 // The diameter of one end, given the other's. It's the larger root of the volume's quadratic.
 fn other_end(liters: Liters, height: Span, end: Span) -> F64 {
-  claim if succeeds { (liters_in(height, result, end) - liters).abs() <= 1e-6 }
+  claim if succeeds { (liters_in(height, result, end) - liters).abs() <= 1e-8 }
 
   // It's refused only if the pot would hold enough with that end closed to a point.
   claim if fails { liters_in(height, 0.0, end) >= liters - 1e-6 }
@@ -152,8 +144,24 @@ fn other_end(liters: Liters, height: Span, end: Span) -> F64 {
   (squares - 0.75 * end * end).sqrt() - end / 2.0
 }
 
+// The diameter of one end, as it's given to the smith.
+fn rounded_end(liters: Liters, height: Span, end: Span) -> Span {
+  claim if succeeds {
+    liters_in(height, result - 0.06, end) <= liters <= liters_in(height, result + 0.06, end)
+  }
+
+  claim if succeeds
+      and liters_in(height, end - 0.04, end) <= liters <= liters_in(height, end + 0.04, end) {
+    result == end
+  }
+
+  // The given end may lie between two tenths, and then rounding would taper a straight pot.
+  exact = other_end(liters, height, end)
+  if (exact - end).abs() < 0.05 { end } else { to_span(exact) }
+}
+
 // A solved length is rounded to the tenth of a millimeter that the page shows. So the patterns are
-// for the very pot that it describes, and two diameters that read the same are the same.
+// for the very pot that it describes.
 fn to_span(exact: F64) -> Span {
   claim if succeeds and 0.0 <= exact <= 1e9 { (result - exact).abs() <= 0.050001 }
   claim if min_span - 0.04 <= exact <= max_span + 0.04 { succeeds }
