@@ -25,6 +25,32 @@ test "an example keeps the smith's own sheet, and can be undone" {
   expect tab.value("Capacity") == "3" and tab.is_checked("Has a spout")
 }
 
+// The can holds 0.785398 L, and 0.785 would give it a mouth of 99.9. The pan is 17.684 deep, and
+// at 17.7 it would hold 5 L with a mouth of 599.5.
+test "a straight pot stays straight when another of its measures is found" {
+  tab = open_bowl()
+  fill(tab, [("Height", "100"), ("Base", "100"), ("Mouth", "100")])
+  tab.click("Find mouth")
+  expect figures(tab)[0] == "100.0 mm" and tab.value("Capacity") == "0.7854"
+
+  tab.click("Find height")
+  fill(tab, [("Capacity", "5"), ("Base", "600"), ("Mouth", "600")])
+  tab.click("Find mouth")
+  expect figures(tab)[0] == "600.0 mm" and tab.value("Capacity") == "5.005"
+
+  fill(tab, [("Capacity", "0.5352"), ("Height", "100"), ("Base", "82.55")])
+  tab.click("Find height")
+  expect tab.value("Mouth") == "82.55" and tab.is_visible("A true rectangle")
+}
+
+test "a mistake in another field doesn't bring back an earlier pot's answer" {
+  tab = open_tab("/")
+  fill(tab, [("Thickness", ""), ("Capacity", "3")])
+  tab.click("Find base")
+  tab.type("Thickness", "1")
+  expect tab.value("Height") == "222.1" and figures(tab)[0] == "160.0 mm"
+}
+
 test "the order is still there after a reload, even if it's half typed" {
   tab = open_bowl()
   before = figures(tab)
