@@ -44,6 +44,9 @@ been made from these patterns.
   capacity is to the brim, and leaves out the spout. A solved length is rounded to 0.1 mm, and the
   patterns are for that rounded pot. A solved diameter that's within 0.05 mm of the other is made
   equal to it instead.
+- Choosing another measure to find keeps the pot as it is. If rounding would change it, the capacity
+  is restated as what that pot holds, so 5 may become 5.0046. That can't be done for a pot that holds
+  under 0.01 or over 5000 L.
 - Patterns follow the middle of the sheet's thickness, which keeps its length when it's bent. They
   allow nothing for stretching under the hammer.
 - The cut angle is measured from square to the wall. A flat cut wouldn't seat on a round pot, so the

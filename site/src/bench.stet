@@ -2,7 +2,6 @@
 import storage
 import widgets/toasts
 import ./examples { Example }
-import ./words
 import ./rules/form { Field, Form, Measure, Problem }
 import ./rules/plan { Plan }
 
@@ -38,13 +37,9 @@ pub fn set_text(field: Field, text: Str) { change(it => it.texts[field] = text) 
 
 pub fn set_has_spout(has_spout: Bool) { change(it => it.has_spout = has_spout) }
 
-// The measure that was being solved becomes an entry, so the pot stays as it is.
 pub fn solve_for(unknown: Measure) {
-  answer = @shown_plan.map(solved => words.measure(@entries.unknown, solved.pot))
-  change(it => {
-    if answer is some(text) { it.texts[it.unknown.field] = text }
-    it.unknown = unknown
-  })
+  earlier = @shown_plan?.pot
+  change(it => it.solve_for(unknown, earlier))
 }
 
 pub action start_from(example: Example) {

@@ -2,6 +2,7 @@ import random
 import test_tabs { css, open_tab, role }
 import ./helpers { figures, fill, open_bowl, warnings }
 import ./rules/pot { Liters, Pot, Span }
+import ./words
 
 with test_tabs
 
@@ -28,7 +29,7 @@ test "an example keeps the smith's own sheet, and can be undone" {
 }
 
 // The can holds 0.785398 L, and 0.785 would give it a mouth of 99.9. The pan is 17.684 deep, and
-// at 17.7 it would hold 5 L with a mouth of 599.5.
+// at 17.7 it holds 5.00456 L, where 5 would give it a mouth of 599.5 and 5.005 one of 600.1.
 test "a straight pot stays straight when another of its measures is found" {
   tab = open_bowl()
   fill(tab, [("Height", "100"), ("Base", "100"), ("Mouth", "100")])
@@ -38,7 +39,7 @@ test "a straight pot stays straight when another of its measures is found" {
   tab.click("Find height")
   fill(tab, [("Capacity", "5"), ("Base", "600"), ("Mouth", "600")])
   tab.click("Find mouth")
-  expect figures(tab)[0] == "600.0 mm" and tab.value("Capacity") == "5.005"
+  expect figures(tab)[0] == "600.0 mm" and tab.value("Capacity") == "5.0046"
 
   fill(tab, [("Capacity", "0.5352"), ("Height", "100"), ("Base", "82.55")])
   tab.click("Find height")

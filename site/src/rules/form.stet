@@ -158,6 +158,48 @@ fn Form.spout(self) -> Spout {
   }
 }
 
+// Makes the measure that was being found an entry, and keeps the pot as it is. If the form gives no
+// pot just now, that entry comes from an `earlier` one.
+pub fn Form.solve_for(edit self, unknown: Measure, earlier: Pot?) {
+  claim @unknown == unknown and @has_spout == old @has_spout
+
+  // Nothing that was typed is changed, apart from the capacity.
+  claim every field: Field {
+    field == :capacity or field == (old @unknown).field or @text(field) == (old self).text(field)
+  }
+
+  current = @pot()
+  if (if current is none { earlier } else { current }) is some(known) {
+    @texts[@unknown.field] = @unknown.entry_for(known)
+  }
+
+  @unknown = unknown
+  if current is some(kept) { @texts[:capacity] = @capacity_entry(kept.liters()) }
+}
+
+// The pot that the three given measures lead to, whatever is wrong with the other fields.
+fn Form.pot(self) -> Pot? { pot.solve(@question()) catch _ { return none } }
+
+// A length keeps all its digits, since a straight pot's diameter may lie between two tenths.
+fn Measure.entry_for(self, known: Pot) -> Text {
+  if self == :capacity { known.liters().to_fixed(3) } else { "{@of(known)}" }
+}
+
+// A rounded capacity may lead to another pot than these liters do. So this is the entry as it stands
+// if that will do, and otherwise the liters with as many decimals as it takes.
+fn Form.capacity_entry(self, liters: F64) -> Text {
+  (typed, exact) = (@text(:capacity), "{liters}")
+  wanted = @pot_holding(exact) else return typed
+  entries = [typed] + List.filled_by(7, extra => liters.to_fixed(3 + extra))
+  entries.first_where(entry => @pot_holding(entry) == wanted) else exact
+}
+
+fn Form.pot_holding(self, capacity: Str) -> Pot? {
+  var trial = self
+  trial.texts[:capacity] = capacity
+  trial.pot()
+}
+
 expect read_number(" 1,5 ", :capacity) == 1.5
 expect read_number("10", :height) == 10.0
 
