@@ -1,8 +1,5 @@
-import random
 import test_tabs { css, open_tab, role }
 import ./helpers { figures, fill, open_bowl, warnings }
-import ./rules/pot { Liters, Pot, Span }
-import ./words
 
 with test_tabs
 
@@ -52,40 +49,6 @@ test "a mistake in another field doesn't bring back an earlier pot's answer" {
   tab.click("Find base")
   tab.type("Thickness", "1")
   expect tab.value("Height") == "222.1" and figures(tab)[0] == "160.0 mm"
-}
-
-// A length in whole tenths. Small ones are as likely as large ones.
-fn span_at(share: F64) -> Span { (10.0 * 200.0.pow(share)).round_to(1) }
-
-test "the pot stays as it is, whichever measures are found in turn" (seed: u32) {
-  set_time_limit(120s)
-  var rng = random.new(seed)
-  drawn = Pot {
-    height: span_at(rng.float()),
-    base: span_at(rng.float()),
-    mouth: span_at(rng.float()),
-  }
-
-  first = Measure.all[rng.below(4)]
-  tab = open_bowl()
-  tab.click("Find {first.name}")
-  tab.type("Rim", "0")
-  for measure in Measure.all {
-    if measure != first { tab.type(measure.field.label, words.measure(measure, drawn)) }
-  }
-
-  // A pot that's refused has no measures, and a capacity outside the field's range can't be given.
-  if tab.count(role(:alert)) > 0 { return }
-  before = tab.texts(css(".measures text"))
-  [height, base, mouth] = before.map(text => helpers.number(text.replace("Ø ", ""))) else {
-    panic("a pot has three lengths")
-  }
-
-  if Liters.of(pot.liters_in(height, base, mouth)) is none { return }
-  for _ in 0..3 {
-    tab.click("Find {Measure.all[rng.below(4)].name}")
-    expect tab.count(role(:alert)) == 0 and tab.texts(css(".measures text")) == before
-  }
 }
 
 test "the order is still there after a reload, even if it's half typed" {

@@ -178,15 +178,17 @@ pub fn Form.solve_for(edit self, unknown: Measure, earlier: Pot?) {
 }
 
 // The pot that the three given measures lead to, whatever is wrong with the other fields.
-fn Form.pot(self) -> Pot? { pot.solve(@question()) catch _ { return none } }
+fn Form.pot(self) -> Pot? {
+  pot.solve(@question()) catch _ { return none }
+}
 
 // A length keeps all its digits, since a straight pot's diameter may lie between two tenths.
 fn Measure.entry_for(self, known: Pot) -> Text {
   if self == :capacity { known.liters().to_fixed(3) } else { "{@of(known)}" }
 }
 
-// A rounded capacity may lead to another pot than these liters do. So this is the entry as it stands
-// if that will do, and otherwise the liters with as many decimals as it takes.
+// A rounded capacity may lead to another pot than these liters do. So this is the entry as it
+// stands if that will do, and otherwise the liters with as many decimals as it takes.
 fn Form.capacity_entry(self, liters: F64) -> Text {
   (typed, exact) = (@text(:capacity), "{liters}")
   wanted = @pot_holding(exact) else return typed
