@@ -138,6 +138,32 @@ test "a spout that's too long for the sheet is pointed out" {
   expect warnings(tab) == ["The spout won't fit this sheet, so it needs a larger one."]
 }
 
+// Each of six panels reaches 26.18 round the wall from its middle. The hole for a bore of 45
+// reaches 50 asin(23 / 50) = 23.90, which leaves 2.28.
+test "a hole that the next panel's seam allowance would cover is pointed out" {
+  tab = open_can()
+  fill(tab, [("Bore at root", "45"), ("Bore at tip", "45"), ("Spout length", "180")])
+  fill(tab, [("Sheet length", "208"), ("Sheet width", "63"), ("Seam", "2.2")])
+  others = warnings(tab)
+  tab.type("Seam", "2.4")
+  expect figures(tab)[2] == "6 panels"
+  expect warnings(tab)
+    == others + [
+      "A seam's lap will cover part of the spout's hole. Trim it back to the hole's edge once it's joined, or make the seam or the spout narrower.",
+    ]
+}
+
+// The hole reaches 14√2 = 19.8 below the spout's axis, and the flange is 6 high.
+test "a hole that the base's flange would cover is pointed out" {
+  tab = open_can()
+  fill(tab, [("Spout length", "300"), ("Above base", "25.9")])
+  expect warnings(tab).is_empty()
+  tab.type("Above base", "25.7")
+  expect warnings(tab) == [
+    "The base's flange will cover part of the spout's hole. Trim it back to the hole's edge once it's joined, or set the spout higher.",
+  ]
+}
+
 test "a body that's divided for its overlapping seams says so" {
   tab = open_bowl()
   fill(tab, [("Base", "358"), ("Mouth", "118"), ("Height", "50"), ("Seam", "13")])
