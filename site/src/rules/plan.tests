@@ -120,6 +120,33 @@ test "a hole is said to cross the seams just when it doesn't lie within its pane
   }
 }
 
+// The left allowance of the next panel, once that panel is laid against this one's right side.
+fn next_lap(panel: Piece) -> List<Point> {
+  Piece { net, foot_size, blank } = panel
+  (left, right) = (net[net.size - 1].minus(net[0]), net[foot_size].minus(net[foot_size - 1]))
+  (low, high) = (blank[0].minus(net[0]), blank[blank.size - 1].minus(net[0]))
+  strip = [Point { x: 0.0, y: 0.0 }, low, high, high.minus(low)]
+  angle = right.y.atan2(right.x) - left.y.atan2(left.x)
+  geometry.moved(geometry.turned(strip, angle), net[foot_size - 1])
+}
+
+// An outline that goes along the base edge and back has no inside, so it contains just what's near.
+fn hole_is_near_base(plan: Plan, hole: [Point], distance: F64) -> Bool {
+  edge = plan.wall.unrolled().arc(0.0)
+  there_and_back = edge + edge.reversed()
+  hole[spout.steps / 2..].any(point => contains(there_and_back, point, distance))
+}
+
+test "no other piece lies over a hole that the smith isn't told about" (seed: u32) {
+  set_time_limit(120s)
+  plan = plan_from(seed)
+  fitted = plan.spout else return
+  if plan.hole_crosses_seams() { return }
+  lap = next_lap(plan.parts()[0].piece)
+  expect not fitted.hole.any(point => contains(lap, point, 0.0))
+  expect not hole_is_near_base(plan, fitted.hole, plan.order.allowances.flange)
+}
+
 test "the plans that these tests draw are of every kind" {
   set_time_limit(120s)
   plans = List.filled_by(100, seed => plan_from(u32(seed)))
