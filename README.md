@@ -26,7 +26,7 @@ It's written in Stet, whose pages are experimental. It has no server, and has on
 | A blank contains its finished outline. | It does for a straight panel. | It does for a tapered panel, the base and the spout, to the 0.005 mm that arcs are drawn to. Each edge gets its own allowance, and no blank that's to be cut crosses itself. |
 | Equal diameters give a true rectangle. | Every panel of the plan then has exactly four corners, with level and upright sides, with or without allowances. A solved diameter whose exact answer is within 0.04 mm of the other comes out equal to it. | That it's drawn and downloaded that way. |
 | A body is divided into the fewest equal panels that fit. | The count is the least, up to 100, for which the seams aren't found to overlap and the search finds a place on the sheet. The outline that's placed is the plan's own panel with its allowances, only turned and moved. That it's inside the sheet is checked on every call. | That the search misses no angle, by trying every half degree and sheets that fit exactly. That seams are found to overlap just when the blank crosses itself. |
-| A piece that can't be cut is pointed out. | The base and the spout are each listed as too large just when that search finds no place for them. A spout that was ordered is fitted, or the plan has a reason why not. The page gives a file only if the body is divided and any spout is fitted. | The warnings that the page shows, which spouts are refused, and that a hole is said to cross the seams just when it's wider than its panel. |
+| A piece that can't be cut is pointed out. | The base and the spout are each listed as too large just when that search finds no place for them. A spout that was ordered is fitted, or the plan has a reason why not. The page gives a file only if the body is divided and any spout is fitted. | The warnings that the page shows, which spouts are refused, that a hole is said to cross the seams just when it's wider than its panel, and to be covered just when a lap or the base's flange lies over it. |
 | An arc that's too large gets offsets. | A tapered body and the base get compass settings just when all their radii are within reach. | The formula for those radii, the chord and the offsets. |
 
 The proofs stop where sines begin, so the shape of every curved outline is only tested. They also
@@ -57,7 +57,8 @@ been made from these patterns.
   seam allowances would overlap doesn't fit in one piece. Panels run from base to mouth, so a wall
   that's too tall for the sheet is reported, and not divided. The page doesn't nest pieces on a sheet.
 - The hole is in the middle of one panel. If it's wider than that, it's left out of the drawing of the
-  pieces and the SVG, and is marked from its offsets after the panels are joined.
+  pieces and the SVG, and is marked from its offsets after the panels are joined. If a seam's lap or
+  the base's flange will cover part of it, it stays in both, and the page says to trim that back.
 - There's no SVG while the spout can't be fitted or the body fits no sheet. A base or a spout that's too
   large for the sheet gets a warning but stays in the SVG, since a larger sheet wouldn't change it.
 - The weight is that of the pieces as they're cut, less the hole, at 8.96 g/cm³.

@@ -1,5 +1,6 @@
 // How numbers and problems are put to the smith.
 import ./rules/form { Field, Measure, Problem }
+import ./rules/plan { Lap }
 import ./rules/pot { Pot, max_span, min_span }
 import ./rules/spout { Misfit }
 
@@ -45,6 +46,15 @@ pub table misfit(found: Misfit) -> Str {
   :too_short   => "The cut would run off its tip. Make it longer, or lessen the cut angle."
   :below_base  => "Its hole would run into the base. Set it higher, or lessen the cut angle."
   :above_mouth => "Its hole would run into the mouth. Set it lower, or lessen the cut angle."
+}
+
+pub fn covered_hole(lap: Lap) -> Text {
+  (cover, remedy) = match lap {
+    :seam => ("A seam's lap", "make the seam or the spout narrower")
+    :flange => ("The base's flange", "set the spout higher")
+  }
+
+  "{cover} will cover part of the spout's hole. Trim it back to the hole's edge once it's joined, or {remedy}."
 }
 
 expect tenths(-0.01) == "0.0"

@@ -61,3 +61,11 @@ pub fn Band.extended(self, path: [Point], width: F64) -> List<Point> {
   right = path[path.size - 1].plus(outward)
   [left] + path + [right]
 }
+
+// The point as it's measured from the foot of the right side: x is how far it is inside the band,
+// square to that side, and y is how far up that side.
+pub fn Band.from_right_side(self, point: Point) -> Point {
+  outward = geometry.direction(-@sweep() / 2.0)
+  Point { x, y } = point.minus(@point(0.5, 0.0))
+  Point { x: -x * outward.x - y * outward.y, y: y * outward.x - x * outward.y }
+}

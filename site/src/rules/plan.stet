@@ -99,6 +99,23 @@ pub fn Plan.hole_crosses_seams(self) -> Bool {
   fitted.lines.any(line => line.root.y.atan2(line.root.x).abs() >= pi / F64(@panel_count()))
 }
 
+// An allowance that lies over the body once the pot is joined.
+pub type Lap = seam | flange
+
+// Whether that allowance will cover some of the hole, and so has to be trimmed. A hole that crosses
+// the seams is cut after they're joined, and through their laps.
+pub fn Plan.hole_is_under(self, lap: Lap) -> Bool {
+  fitted = @spout else return false
+  Allowances { seam, flange, rim } = @order.allowances
+  band = @panel_band()
+  match lap {
+    :seam => not @hole_crosses_seams() and fitted.hole
+      .map(point => band.from_right_side(point))
+      .any(point => 0.0 <= point.x < seam and 0.0 <= point.y <= band.slant + rim)
+    :flange => fitted.lines.any(line => line.root.z / @wall.height * band.slant < flange)
+  }
+}
+
 pub table Kind | label: Str {
   body         | "Body"
   base         | "Base"

@@ -137,14 +137,21 @@ fn hole_is_near_base(plan: Plan, hole: [Point], distance: F64) -> Bool {
   hole[spout.steps / 2..].any(point => contains(there_and_back, point, distance))
 }
 
-test "no other piece lies over a hole that the smith isn't told about" (seed: u32) {
+test "the smith is told of just those pieces that will lie over the hole" (seed: u32) {
   set_time_limit(120s)
   plan = plan_from(seed)
   fitted = plan.spout else return
-  if plan.hole_crosses_seams() { return }
   lap = next_lap(plan.parts()[0].piece)
-  expect not fitted.hole.any(point => contains(lap, point, 0.0))
-  expect not hole_is_near_base(plan, fitted.hole, plan.order.allowances.flange)
+  is_lapped = fitted.hole.any(point => contains(lap, point, 0.0))
+  expect plan.hole_is_under(:seam) == (is_lapped and not plan.hole_crosses_seams())
+
+  // The base edge is only drawn to within a tolerance.
+  (flange, error) = (plan.order.allowances.flange, geometry.outline_tolerance)
+  if plan.hole_is_under(:flange) {
+    expect hole_is_near_base(plan, fitted.hole, flange + error)
+  } else {
+    expect not hole_is_near_base(plan, fitted.hole, flange - error)
+  }
 }
 
 test "the plans that these tests draw are of every kind" {
@@ -153,6 +160,7 @@ test "the plans that these tests draw are of every kind" {
   expect plans.count(plan => plan.spout is not none) > 50
   expect plans.count(plan => plan.panel_count() > 1) > 30
   expect plans.any(plan => plan.hole_crosses_seams())
+  expect Lap.all.all(lap => plans.any(plan => plan.hole_is_under(lap)))
   expect plans.any(plan => plan.division is none)
   expect plans.any(plan => plan.misfit is not none)
   expect plans.any(plan => plan.panel_band().is_straight())

@@ -2,7 +2,7 @@
 import ../words
 import ../rules/form { unknown_in }
 import ../rules/panels { max_panels, seams_collide }
-import ../rules/plan { Plan }
+import ../rules/plan { Lap, Plan }
 
 pub view Figures(plan: Plan) {
   live unknown = unknown_in(plan.order.question)
@@ -47,6 +47,9 @@ pub view Warnings(plan: Plan) {
     }
     for kind in plan.oversized() {
       <p class="alert danger">"The {kind.name} won't fit this sheet, so it needs a larger one."</p>
+    }
+    for lap in Lap.all {
+      if plan.hole_is_under(lap) { <p class="alert warning">{words.covered_hole(lap)}</p> }
     }
     if plan.spill() is some(spill) {
       <p class="alert warning">
