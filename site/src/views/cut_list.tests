@@ -1,5 +1,8 @@
 import test_tabs { css }
 import ../helpers { corners, fill, open_bowl, open_can, rows }
+import ../rules/helpers as orders
+import ../rules/plan { Order }
+import ../rules/sheet { Side }
 
 with test_tabs
 
@@ -47,4 +50,25 @@ test "a body that only fits aslant is drawn that way, inside the sheet" {
   (stock, body) = (Bounds.of(corners(tab, ".sheet")), corners(tab, "#cut-list .net"))
   expect body.all(p => stock.left <= p.x <= stock.right and stock.bottom <= p.y <= stock.top)
   expect (body[0].distance_to(body[1]) / stock.width() * 270.0).is_near(324.16, 0.05)
+}
+
+// The sheet is cut to fit the panel at some angle, with up to 3 mm to spare, or with none.
+test "a panel that's turned as the cut list says is on the sheet" (
+  seed: u32,
+  turn: u16,
+  spare: u8,
+) {
+  set_time_limit(120s)
+  drawn = orders.plan_from(seed)
+  box = Bounds.of(geometry.turned(drawn.parts()[0].piece.blank, F64(turn)))
+  length = Side.of(box.width() + F64(spare % 4)) else return
+  width = Side.of(box.height() + F64(spare % 4)) else return
+  tight = plan.make(Order { ..drawn.order, spout: none, sheet: Sheet { length, width } })
+
+  (_, some(figure)) = how_it_lies(tight).cut_text("turned by ") else return
+  angle = helpers.number(figure.replace("°.", "")).to_radians()
+  laid = Bounds.of(geometry.turned(tight.parts()[0].piece.blank, angle))
+
+  // The page gives its lengths to a tenth of a millimeter.
+  expect laid.width() < length + 0.1 and laid.height() < width + 0.1
 }
