@@ -25,7 +25,7 @@ It's written in Stet, whose pages are experimental. It has no server, and has on
 | Joined edges match before allowances. | The lengths that the panels are drawn from add up to the circles of the base and the mouth. Changing an allowance leaves the base's and the spout's finished outlines and the hole exactly as they were. The same goes for the panels' outlines and the length of every join, unless it changes the number of panels. | That the drawn edges match each other and the finished pot, to 0.05 mm: body to base, side to side, and the spout's root to its hole. The page also measures each join on the outlines that it draws, and shows the mismatch. |
 | A blank contains its finished outline. | It does for a straight panel. | It does for a tapered panel, the base and the spout, to the 0.005 mm that arcs are drawn to. Each edge gets its own allowance, and no blank that's to be cut crosses itself. |
 | Equal diameters give a true rectangle. | Every panel of the plan then has exactly four corners, with level and upright sides, with or without allowances. A solved diameter whose exact answer is within 0.04 mm of the other comes out equal to it. | That it's drawn and downloaded that way. |
-| A body is divided into the fewest equal panels that fit. | The count is the least, up to 100, for which the seams aren't found to overlap and the search finds a place on the sheet. The outline that's placed is the plan's own panel with its allowances, only turned and moved. That it's inside the sheet is checked on every call. | That the search misses no angle, by trying every half degree and sheets that fit exactly. That seams are found to overlap just when the blank crosses itself. |
+| A body is divided into the fewest equal panels that fit. | The count is the least, up to 100, for which the seams aren't found to overlap and the search finds a place on the sheet. The outline that's placed is the plan's own panel with its allowances, only turned and moved. That it's inside the sheet is checked on every call. | That the search misses no angle, by trying every half degree and sheets that fit exactly. That the panel is on the sheet, to 0.1 mm, at the angle that's printed. That seams are found to overlap just when the blank crosses itself. |
 | A piece that can't be cut is pointed out. | The base and the spout are each listed as too large just when that search finds no place for them. A spout that was ordered is fitted, or the plan has a reason why not. The page gives a file only if the body is divided and any spout is fitted. | The warnings that the page shows, which spouts are refused, that a hole is said to cross the seams just when it's wider than its panel, and to be covered just when a lap or the base's flange lies over it. |
 | An arc that's too large gets offsets. | A tapered body and the base get compass settings just when all their radii are within reach. | The formula for those radii, the chord and the offsets. |
 

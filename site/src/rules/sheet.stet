@@ -43,7 +43,11 @@ pub fn Sheet.place(self, blank: [Point]) -> Placement? {
     if @place_at(blank, angle) is some(placed) { return placed }
   }
 
-  @place_at(blank, try @first_angle_that_fits(blank))
+  // The first angle that fits leaves nothing to spare, so it mustn't be rounded down for the smith.
+  first = try @first_angle_that_fits(blank)
+  next_tenth = ((first.to_degrees() * 10.0).ceil() / 10.0).to_radians()
+  if @place_at(blank, next_tenth) is some(placed) { return placed }
+  @place_at(blank, first)
 }
 
 fn Sheet.place_at(self, blank: [Point], angle: F64) -> Placement? {

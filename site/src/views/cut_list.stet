@@ -68,7 +68,10 @@ fn how_it_lies(plan: Plan) -> Text {
   angle = division.placement.angle
   if angle == 0.0 { return "{subject} fits the sheet." }
   if angle == pi / 2.0 { return "{subject} fits the sheet crosswise." }
-  "{subject} fits the sheet when it's turned by {words.degrees(angle)}."
+
+  // A panel may have less than a tenth of a degree of play, and then a rounded angle wouldn't do.
+  degrees = words.plain(angle.to_degrees().round_to(3))
+  "{subject} fits the sheet when it's turned by {degrees}°."
 }
 
 fn part_row(part: Part) -> List<Text> {
