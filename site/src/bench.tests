@@ -25,6 +25,14 @@ test "an example keeps the smith's own sheet, and can be undone" {
   expect tab.value("Capacity") == "3" and tab.is_checked("Has a spout")
 }
 
+test "undoing an example keeps a sheet that was typed since" {
+  tab = open_tab("/")
+  tab.click("Kazan · cauldron")
+  tab.type("Sheet length", "800")
+  tab.click("Undo")
+  expect tab.value("Capacity") == "2" and tab.value("Sheet length") == "800"
+}
+
 // The can holds 0.785398 L, and 0.785 would give it a mouth of 99.9. The pan is 17.684 deep, and
 // at 17.7 it holds 5.00456 L, where 5 would give it a mouth of 599.5 and 5.005 one of 600.1.
 test "a straight pot stays straight when another of its measures is found" {
