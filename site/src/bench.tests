@@ -33,6 +33,24 @@ test "undoing an example keeps a sheet that was typed since" {
   expect tab.value("Capacity") == "2" and tab.value("Sheet length") == "800"
 }
 
+test "Undo restores every field that examples fill in, and leaves every other as it is" {
+  set_time_limit(120s)
+  var filled = Form { unknown: :height, has_spout: true, texts: Map() }
+  for example in Example.all { example.fill_in(edit filled) }
+
+  tab = open_tab("/")
+  fields = Field.all.filter(field => field != :height)
+  before = fields.map(field => tab.value(field.label))
+  tab.click("Sulama kabı · watering can")
+  for field in fields { tab.type(field.label, "0") }
+  tab.click("Find base")
+  tab.click("Has a spout")
+  tab.click("Undo")
+  for i, field in fields {
+    expect tab.value(field.label) == if filled.texts.has(field) { before[i] } else { "0" }
+  }
+}
+
 // The can holds 0.785398 L, and 0.785 would give it a mouth of 99.9. The pan is 17.684 deep, and
 // at 17.7 it holds 5.00456 L, where 5 would give it a mouth of 599.5 and 5.005 one of 600.1.
 test "a straight pot stays straight when another of its measures is found" {
