@@ -48,6 +48,6 @@ pub action start_from(example: Example) {
   before = @entries
   change(it => example.fill_in(edit it))
   if @entries != before and await toasts.show_with_button("Started from {example.label}", "Undo") {
-    change(it => it = copy before)
+    change(it => examples.undo(edit it, before))
   }
 }

@@ -17,7 +17,16 @@ pub fn first_form() -> Form {
   form
 }
 
-// The sheet's size, the compass and the allowances are the smith's own, so they're left alone.
+// These are the smith's own, so neither an example nor its undoing touches them.
+const own_fields: List<Field> = [:sheet_length, :sheet_width, :compass_reach, :seam, :flange, :rim]
+
+// Brings back the pot that an example replaced.
+pub fn undo(edit form: Form, before: Form) {
+  var restored = before
+  for field in own_fields { restored.texts[field] = form.text(field) }
+  form = restored
+}
+
 pub fn Example.fill_in(self, edit form: Form) {
   form.unknown = :height
   form.has_spout = self is :ewer | :watering_can
