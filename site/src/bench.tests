@@ -98,6 +98,14 @@ test "two tabs keep their own pots" {
   expect figures(first)[0] == "222.1 mm" and figures(second)[0] == "254.6 mm"
 }
 
+test "a tab that's reloaded keeps its pot, though another was typed in since" {
+  (first, second) = (open_tab("/"), open_tab("/"))
+  first.type("Capacity", "3")
+  second.type("Base", "100")
+  first.reload()
+  expect figures(first)[0] == "222.1 mm"
+}
+
 test "the page works when its storage is damaged or full" {
   tab = open_tab("/")
   tab.store(:local, "order", "\{broken")
