@@ -1,4 +1,4 @@
-import test_tabs { css, open_tab, role }
+import test_tabs { BrowserTab, css, open_tab, role }
 import ./helpers { figures, fill, open_bowl, warnings }
 
 with test_tabs
@@ -104,6 +104,26 @@ test "a tab that's reloaded keeps its pot, though another was typed in since" {
   second.type("Base", "100")
   first.reload()
   expect figures(first)[0] == "222.1 mm"
+}
+
+// Each tab is reloaded before anything's typed in it, after its own typing, and after the others'.
+test "only typing in a tab changes its order, and a new tab starts from the last that was typed" {
+  set_time_limit(120s)
+  var tabs = List<BrowserTab>(), capacities = List<Text>(), last = "2"
+  for round in 0..3 {
+    tabs.push(open_tab("/"))
+    capacities.push(last)
+    typist = round / 2
+    last = "{3 + round}"
+    tabs[typist].type("Capacity", last)
+    capacities[typist] = last
+    for i, tab in tabs {
+      tab.reload()
+      expect tab.value("Capacity") == capacities[i]
+    }
+  }
+
+  expect open_tab("/").value("Capacity") == last
 }
 
 test "the page works when its storage is damaged or full" {
