@@ -7,7 +7,7 @@ example. Add the spout, your sheet, the reach of your compass and your allowance
 pot beside its pieces, weighs the copper, and says how to mark out each piece: by compass, or by a
 table of offsets if the arc is too large. It warns if water would run out of the spout before the pot
 is full. You can print all that, or download the pieces as a full-size SVG, in which black lines are
-cut and blue ones scribed. The last order is kept in the browser.
+cut and blue ones scribed. The last order is kept in the browser, and each open tab keeps its own.
 
 It's written in Stet, whose pages are experimental. It has no server, and has only been tried in Chromium.
 

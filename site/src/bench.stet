@@ -8,10 +8,17 @@ import ./rules/plan { Plan }
 type Outcome = ready(Plan) | stuck(Problem)
 
 live saved = storage.slot("order", examples.first_form())
+live saved_by_tab = storage.slot("tab-order", examples.first_form(), area: :session)
 
-// A tab starts from the order that was saved last, and then goes its own way, so that two pots can
-// be compared.
-pub var entries = @saved.value
+// A tab starts from the order that was saved last, and then goes its own way even if it's reloaded,
+// so that two pots can be compared.
+pub var entries = @saved_by_tab.found else @saved.value
+
+task keep_for_reload {
+  restart on @entries
+
+  @saved_by_tab.set(@entries)
+}
 
 // Typing "150" passes through "1", which is no pot. The plan from before stays on the page, marked
 // as out of date, so that it doesn't jump about.

@@ -129,6 +129,7 @@ test "only typing in a tab changes its order, and a new tab starts from the last
 test "the page works when its storage is damaged or full" {
   tab = open_tab("/")
   tab.store(:local, "order", "\{broken")
+  tab.store(:session, "tab-order", "\{broken")
   tab.reload()
   expect figures(tab)[0] == "148.1 mm"
   tab.set_storage_full(true)
