@@ -86,3 +86,11 @@ test "a printout gives a tapered spout's bores from root to tip" {
   tab.set_printing(true)
   expect tab.has_text(css(".printed-order"), "with a bore from 38.0 mm to 14.0 mm")
 }
+
+test "a printout gives the pot's diameters while its picture is unrolled" {
+  set_time_limit(120s)
+  tab = open_tab("/")
+  tab.type("How far it's unrolled", "100")
+  tab.set_printing(true)
+  expect tab.screen().contains("160.0") and tab.screen().contains("100.0")
+}
