@@ -94,3 +94,27 @@ test "a printout gives the pot's diameters while its picture is unrolled" {
   tab.set_printing(true)
   expect tab.screen().contains("160.0") and tab.screen().contains("100.0")
 }
+
+// This pot holds 1.788 L, and its spout spills. No two of its numbers are alike.
+test "a printout has every number that the pot is made from, whatever the page was showing" {
+  set_time_limit(120s)
+  entries: List<(Str, Str)> = [
+    ("Height", "201.3"), ("Base", "113.7"), ("Mouth", "98.8"), ("Thickness", "1.25"),
+    ("Bore at root", "29.4"), ("Bore at tip", "21.6"), ("Spout length", "83.9"),
+    ("Above base", "77.2"), ("Cut angle", "41.5"), ("Sheet length", "987"), ("Sheet width", "654"),
+    ("Seam", "4.3"), ("Flange", "6.7"), ("Rim", "8.9"),
+  ]
+  tab = open_can()
+  fill(tab, entries)
+  for (unknown, unrolled) in [
+    ("capacity", "0"), ("height", "0"), ("base", "50"), ("mouth", "100"),
+  ] {
+    tab.click("Find {unknown}")
+    tab.type("How far it's unrolled", unrolled)
+    tab.set_printing(true)
+    printed = tab.screen()
+    expect entries.filter(((_, number)) => not printed.contains(number)).is_empty()
+    expect printed.contains("1.788 L")
+    tab.set_printing(false)
+  }
+}
