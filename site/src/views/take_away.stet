@@ -24,10 +24,11 @@ pub fn download(plan: Plan) {
   }
 }
 
-// A printout has no form, so it says here what the drawings leave out.
+// A printout has no form, and its picture may be unrolled, so it gives the order here.
 pub view PrintedOrder(plan: Plan) {
   <p class="printed-order">
-    "Copper {words.plain(plan.order.thickness)} mm thick."
+    "Pot of {words.liters(plan.pot.liters())} and {mm(plan.pot.height)} high, with a base of {mm(plan.pot.base)} and a mouth of {mm(plan.pot.mouth)}, all inside."
+    " Copper {words.plain(plan.order.thickness)} mm thick."
     if plan.order.spout is some(spout) {
       " Spout {mm(spout.length)} long, with a bore from {mm(spout.root)} to {mm(spout.tip)}, cut at {words.plain(spout.cut_angle)}° and set {mm(spout.level)} above the base."
     }

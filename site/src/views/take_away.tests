@@ -76,7 +76,7 @@ test "a printout has the order in words, in place of the form" {
   tab.set_printing(true)
   expect not tab.is_visible(css(".order"))
   expect tab.texts(css(".printed-order")) == [
-    "Copper 1 mm thick. Spout 80.0 mm long, with a bore from 27.0 mm to 27.0 mm, cut at 45° and set 100.0 mm above the base.",
+    "Pot of 1.540 L and 200.0 mm high, with a base of 99.0 mm and a mouth of 99.0 mm, all inside. Copper 1 mm thick. Spout 80.0 mm long, with a bore from 27.0 mm to 27.0 mm, cut at 45° and set 100.0 mm above the base.",
   ]
 }
 
@@ -92,7 +92,7 @@ test "a printout gives the pot's diameters while its picture is unrolled" {
   tab = open_tab("/")
   tab.type("How far it's unrolled", "100")
   tab.set_printing(true)
-  expect tab.screen().contains("160.0") and tab.screen().contains("100.0")
+  expect tab.screen().contains("a base of 160.0 mm and a mouth of 100.0 mm")
 }
 
 // This pot holds 1.788 L, and its spout spills. No two of its numbers are alike.
