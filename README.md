@@ -16,18 +16,32 @@ It's written in Stet, whose pages are experimental. It has no server, and has on
     stet test           # runs the tests, some of them in Chromium
     stet release        # writes the site to site/dist
 
+## Questions for the owner
+
+- **Should a base or a spout that's too large for the sheet block the SVG?** It gets a warning and
+  stays in the file, which itself carries no warning.
+- **Should the hole keep its distance from the mouth and the base?** It may come right up to either,
+  which leaves the spout's flange no wall to lie on. A rim that's folded down could also cover it.
+  The page doesn't know how those are finished, so it warns of neither.
+- **Are 13 marks enough for a large spout?** They're 15° apart at any size. A straight line between two
+  of the hole's strays 0.2 mm for a bore of 38, but 3.5 mm for a bore of 300 cut at 65°, so the smith
+  has to draw a fair curve. The body's and the base's marks are spaced to keep within 0.25 mm.
+- **Is 100 panels enough?** The brief sets no limit. A body that needs more is said not to fit, and
+  that warning gives the wall's length even when it's the count or a wide seam that's to blame.
+- **Should a capacity of "1.200" be refused?** It's read as 1.2 L, where a Turkish smith may mean 1200.
+
 ## The rules, and how each is checked
 
 | Rule | Proved | Only tested |
 |-|-|-|
-| The plan is for what was typed. | Each number of the order comes from its own field. Every plan's pot answers that order, and its wall goes round that pot, within half the copper's thickness. Its division and its spout are for that wall, with the order's own allowances and sheet. | Reading text as a number, and so that a good form is accepted. Exactly where the wall lies within the copper, and its slant. |
+| The plan is for what was typed. | Each number of the order comes from its own field. Every plan's pot answers that order, and its wall goes round that pot, within half the copper's thickness. Its division and its spout are for that wall, with the order's own allowances and sheet. Choosing another measure to find changes no entry but the capacity and the one that was being found. | Reading text as a number, and so that a good form is accepted. That the pot stays as it is when another measure is to be found. Exactly where the wall lies within the copper, and its slant. |
 | The pot holds what was ordered. | The three given measures are unchanged, and a solved length is within 0.06 mm of the exact answer. The formula for the volume agrees with Simpson's rule, which is exact for this shape. An order that a pot of 10 to 2000 mm would fill gets a plan, unless it narrows to a mouth that's less than 0.1 mm wider than two rims. | Which of those narrow mouths are refused, and the reason that's given for a refusal. |
 | Joined edges match before allowances. | The lengths that the panels are drawn from add up to the circles of the base and the mouth. Changing an allowance leaves the base's and the spout's finished outlines and the hole exactly as they were. The same goes for the panels' outlines and the length of every join, unless it changes the number of panels. | That the drawn edges match each other and the finished pot, to 0.05 mm: body to base, side to side, and the spout's root to its hole. The page also measures each join on the outlines that it draws, and shows the mismatch. |
 | A blank contains its finished outline. | It does for a straight panel. | It does for a tapered panel, the base and the spout, to the 0.005 mm that arcs are drawn to. Each edge gets its own allowance, and no blank that's to be cut crosses itself. |
-| Equal diameters give a true rectangle. | Every panel of the plan then has exactly four corners, with level and upright sides, with or without allowances. A solved diameter whose exact answer is within 0.04 mm of the other comes out equal to it. | That it's drawn and downloaded that way. |
+| Equal diameters give a true rectangle. | Every panel of the plan then has exactly four corners, with level and upright sides, with or without allowances. If a diameter is solved, and its exact answer is within 0.04 mm of the other, the two come out equal. | That it's drawn and downloaded that way. |
 | A body is divided into the fewest equal panels that fit. | The count is the least, up to 100, for which the seams aren't found to overlap and the search finds a place on the sheet. The outline that's placed is the plan's own panel with its allowances, only turned and moved. That it's inside the sheet is checked on every call. | That the search misses no angle, by trying every half degree and sheets that fit exactly. That the panel is on the sheet, to 0.1 mm, at the angle that's printed. That seams are found to overlap just when the blank crosses itself. |
 | A piece that can't be cut is pointed out. | The base and the spout are each listed as too large just when that search finds no place for them. A spout that was ordered is fitted, or the plan has a reason why not. The page gives a file only if the body is divided and any spout is fitted. | The warnings that the page shows, which spouts are refused, that a hole is said to cross the seams just when it's wider than its panel, and to be covered just when a lap or the base's flange lies over it. |
-| An arc that's too large gets offsets. | A tapered body and the base get compass settings just when all their radii are within reach. | The formula for those radii, the chord and the offsets. |
+| An arc that's too large gets offsets. | A tapered body and the base get compass settings just when all their radii are within reach. | The formula for those radii, the chord and the offsets, and that the cards use the order's own reach and allowances. |
 
 The proofs stop where sines begin, so the shape of every curved outline is only tested. They also
 stop at the plan: no claim says what a view draws or what's in the file, and they cover only calls
@@ -44,9 +58,9 @@ been made from these patterns.
   capacity is to the brim, and leaves out the spout. A solved length is rounded to 0.1 mm, and the
   patterns are for that rounded pot. A solved diameter that's within 0.05 mm of the other is made
   equal to it instead.
-- Choosing another measure to find keeps the pot as it is. If rounding would change it, the capacity
-  is restated as what that pot holds, so 5 may become 5.0046. That can't be done for a pot that holds
-  under 0.01 or over 5000 L.
+- Choosing another measure to find keeps the pot as it is, to that 0.1 mm. If the capacity as it's
+  written would lead to another pot, it's restated as what this one holds, so 5 may become 5.0046.
+  That can't be done for a pot that holds under 0.01 or over 5000 L.
 - Patterns follow the middle of the sheet's thickness, which keeps its length when it's bent. They
   allow nothing for stretching under the hammer.
 - The cut angle is measured from square to the wall. A flat cut wouldn't seat on a round pot, so the
@@ -61,6 +75,7 @@ been made from these patterns.
   the base's flange will cover part of it, it stays in both, and the page says to trim that back.
 - There's no SVG while the spout can't be fitted or the body fits no sheet. A base or a spout that's too
   large for the sheet gets a warning but stays in the SVG, since a larger sheet wouldn't change it.
+- An example, and undoing one, leave the sheet's size, the compass and the allowances alone.
 - The weight is that of the pieces as they're cut, less the hole, at 8.96 g/cm³.
 
 ## The code
