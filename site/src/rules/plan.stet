@@ -109,9 +109,10 @@ pub fn Plan.hole_is_under(self, lap: Lap) -> Bool {
   Allowances { seam, flange, rim } = @order.allowances
   band = @panel_band()
   match lap {
-    :seam => not @hole_crosses_seams() and fitted.hole
-      .map(point => band.from_right_side(point))
-      .any(point => 0.0 <= point.x < seam and 0.0 <= point.y <= band.slant + rim)
+    :seam => not @hole_crosses_seams()
+      and fitted.hole
+        .map(point => band.from_right_side(point))
+        .any(point => 0.0 <= point.x < seam and 0.0 <= point.y <= band.slant + rim)
     :flange => fitted.lines.any(line => line.root.z / @wall.height * band.slant < flange)
   }
 }
