@@ -1,0 +1,74 @@
+import test_tabs { css, open_tab }
+import ../helpers { figures, fill, open_can, warnings }
+
+with test_tabs
+
+fn little_wall(left: Str, needed: Str) -> Text {
+  "Only {left} mm of wall is left between the spout's hole and the mouth, and the allowances need {needed} mm. Set the spout lower."
+}
+
+test "a hole that's too near the mouth is pointed out, and can still be cut" {
+  tab = open_tab("/")
+  tab.type("Above base", "118")
+  expect warnings(tab).is_empty()
+  tab.type("Above base", "119")
+  expect warnings(tab) == [little_wall("7.1", "8.0")]
+  expect figures(tab)[1] == "734 g"
+  tab.click("Full-size SVG")
+  expect tab.downloads().size == 1
+}
+
+test "the wall that's needed is the wider of the flange and the rim" {
+  tab = open_tab("/")
+  tab.type("Above base", "125")
+  expect warnings(tab) == [little_wall("0.9", "8.0")]
+  fill(tab, [("Rim", "0"), ("Above base", "120")])
+  expect warnings(tab).is_empty()
+  tab.type("Above base", "122")
+  expect warnings(tab) == [little_wall("4.0", "6.0")]
+  fill(tab, [("Flange", "0"), ("Above base", "125")])
+  expect warnings(tab).is_empty()
+}
+
+test "a hole that runs into the mouth is only refused" {
+  tab = open_tab("/")
+  for (flange, rim) in [("6", "8"), ("0", "0"), ("50", "50")] {
+    fill(tab, [("Above base", "126"), ("Flange", flange), ("Rim", rim)])
+    expect warnings(tab) == [
+      "The spout can't be fitted. Its hole would run into the mouth. Set it lower, or lessen the cut angle.",
+    ]
+  }
+}
+
+// At 86 there's 9.4 mm of wall, which is only 6.6 mm upright.
+test "the wall that's left is measured along its slope" {
+  tab = open_tab("/")
+  tab.click("Find capacity")
+  fill(tab, [("Height", "100"), ("Base", "300"), ("Mouth", "100"), ("Cut angle", "0")])
+  fill(tab, [("Bore at root", "20"), ("Bore at tip", "20"), ("Spout length", "150")])
+  tab.type("Above base", "86")
+  expect warnings(tab).is_empty()
+  tab.type("Above base", "87")
+  expect warnings(tab) == [little_wall("7.9", "8.0")]
+}
+
+// The can is 200 high, and this hole reaches 14 above the spout's axis. Floats put each of these
+// lengths a hair under its true value.
+test "exactly enough wall gets no warning, and an exact tenth isn't rounded down" {
+  tab = open_can()
+  fill(tab, [("Cut angle", "0"), ("Rim", "8.2"), ("Above base", "177.8")])
+  spill = warnings(tab)
+  expect spill.size == 1 and spill[0].starts_with("It will run out of the spout")
+  for (level, left) in [("177.801", "8.1"), ("177.9", "8.1"), ("178.3", "7.7")] {
+    tab.type("Above base", level)
+    expect warnings(tab).size == 2 and warnings(tab)[0] == little_wall(left, "8.2")
+  }
+}
+
+test "a printout warns of a hole that's too near the mouth" {
+  set_time_limit(120s)
+  tab = open_tab("/")
+  tab.type("Above base", "125")
+  tab.set_printing(true)
+  expect not tab.is_visible(css(".order")) and warnings(tab) == [little_wall("0.9", "8.0")]
+}
