@@ -1,5 +1,8 @@
+import json
 import test_tabs { BrowserTab, css, open_tab }
+import ./rules/form { Field, Form }
 import ./rules/geometry { Point }
+import ./rules/plan { Order }
 
 pub fn fill(tab: BrowserTab, entries: [(Str, Str)]) {
   for (label, text) in entries { tab.type(label, text) }
@@ -26,6 +29,28 @@ pub fn open_bowl() -> BrowserTab {
   tab.click("Has a spout")
   fill(tab, [("Height", "120"), ("Base", "118"), ("Mouth", "298"), ("Thickness", "2.5")])
   tab
+}
+
+// Puts a whole order on the page, which is much quicker than typing it.
+pub fn load(tab: BrowserTab, order: Order) {
+  :capacity(pot) = order.question else panic("the order should give the pot's lengths")
+  var numbers: List<(Field, F64)> = [
+    (:height, pot.height), (:base, pot.base), (:mouth, pot.mouth), (:thickness, order.thickness),
+    (:sheet_length, order.sheet.length), (:sheet_width, order.sheet.width),
+    (:compass_reach, order.compass_reach), (:seam, order.allowances.seam),
+    (:flange, order.allowances.flange), (:rim, order.allowances.rim),
+  ]
+  if order.spout is some(spout) {
+    numbers.extend([
+      (:spout_root, spout.root), (:spout_tip, spout.tip), (:spout_length, spout.length),
+      (:spout_level, spout.level), (:cut_angle, spout.cut_angle),
+    ])
+  }
+
+  texts = Map.of(numbers, ((field, amount)) => (field, "{amount}"))
+  typed = Form { unknown: :capacity, has_spout: order.spout is not none, texts }
+  tab.store(:session, "tab-order", json.encode(typed))
+  tab.reload()
 }
 
 // The corners of a polygon, in the units of its picture.

@@ -1,5 +1,8 @@
 import test_tabs { css, open_tab }
-import ../helpers { figures, fill, open_can, warnings }
+import ../helpers { figures, fill, load, open_can, warnings }
+import ../rules/helpers as orders
+import ../rules/piece { Allowance, Allowances }
+import ../rules/plan { Order }
 
 with test_tabs
 
@@ -71,4 +74,38 @@ test "a printout warns of a hole that's too near the mouth" {
   tab.type("Above base", "125")
   tab.set_printing(true)
   expect not tab.is_visible(css(".order")) and warnings(tab) == [little_wall("0.9", "8.0")]
+}
+
+// The shortest string from the hole's edge to the mouth, on the finished pot.
+fn string_to_mouth(drawn: Plan) -> F64? {
+  (try drawn.spout).lines
+    .map(line => line.root)
+    .map(root => (drawn.wall.mouth_radius - root.x.hypot(root.y)).hypot(drawn.wall.height - root.z))
+    .min()
+}
+
+test "any spout is said to be too high just when its flange or the rim is wider than the wall" {
+  set_time_limit(120s)
+  tab = open_tab("/")
+  var tried = 0
+  for seed in 0..40 {
+    drawn = orders.plan_from(u32(seed))
+    left = string_to_mouth(drawn) else continue
+    wider = Allowance.of(left + 0.001) else continue
+    for (flange, rim) in [(left, left), (wider, left / 2.0), (left / 2.0, wider)] {
+      order = Order {
+        ..drawn.order,
+        allowances: Allowances { ..drawn.order.allowances, flange, rim },
+      }
+
+      _ = plan.make(order) catch :rim_too_wide { continue }
+      load(tab, order)
+      warning = little_wall(((left * 10.0).floor() / 10.0).to_fixed(1), wider.to_fixed(1))
+      expect warnings(tab).filter(text => text.starts_with("Only"))
+        == if flange == rim { [] } else { [warning] }
+      tried += 1
+    }
+  }
+
+  expect tried >= 40
 }
