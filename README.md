@@ -20,9 +20,6 @@ It's written in Stet, whose pages are experimental. It has no server, and has on
 
 - **Should a base or a spout that's too large for the sheet block the SVG?** It gets a warning and
   stays in the file, which itself carries no warning.
-- **Should the hole keep its distance from the mouth and the base?** It may come right up to either,
-  which leaves the spout's flange no wall to lie on. A rim that's folded down could also cover it.
-  The page doesn't know how those are finished, so it warns of neither.
 - **Are 13 marks enough for a large spout?** They're 15° apart at any size. A straight line between two
   of the hole's strays 0.2 mm for a bore of 38, but 3.5 mm for a bore of 300 cut at 65°, so the smith
   has to draw a fair curve. The body's and the base's marks are spaced to keep within 0.25 mm.
@@ -41,6 +38,7 @@ It's written in Stet, whose pages are experimental. It has no server, and has on
 | Equal diameters give a true rectangle. | Every panel of the plan then has exactly four corners, with level and upright sides, with or without allowances. If a diameter is solved, and its exact answer is within 0.04 mm of the other, the two come out equal. | That it's drawn and downloaded that way. |
 | A body is divided into the fewest equal panels that fit. | The count is the least, up to 100, for which the seams aren't found to overlap and the search finds a place on the sheet. The outline that's placed is the plan's own panel with its allowances, only turned and moved. That it's inside the sheet is checked on every call. | That the search misses no angle, by trying every half degree and sheets that fit exactly. That the panel is on the sheet, to 0.1 mm, at the angle that's printed. That seams are found to overlap just when the blank crosses itself. |
 | A piece that can't be cut is pointed out. | The base and the spout are each listed as too large just when that search finds no place for them. A spout that was ordered is fitted, or the plan has a reason why not. The page gives a file only if the body is divided and any spout is fitted. | The warnings that the page shows, which spouts are refused, that a hole is said to cross the seams just when it's wider than its panel, and to be covered just when a lap or the base's flange lies over it. |
+| A hole that's too near the mouth is pointed out. | The plan reports a shortfall just when a fitted spout's flange or the rim is wider than the wall that's measured over some point of the hole's outline. Its figures are the least of those measures and the wider allowance. | The measure itself, against the distance on the finished pot. That exactly enough gets no warning. The warning's words and rounding, and that it's shown and printed. |
 | An arc that's too large gets offsets. | A tapered body and the base get compass settings just when all their radii are within reach. | The formula for those radii, the chord and the offsets, and that the cards use the order's own reach and allowances. |
 
 The proofs stop where sines begin, so the shape of every curved outline is only tested. They also
@@ -73,6 +71,10 @@ been made from these patterns.
 - The hole is in the middle of one panel. If it's wider than that, it's left out of the drawing of the
   pieces and the SVG, and is marked from its offsets after the panels are joined. If a seam's lap or
   the base's flange will cover part of it, it stays in both, and the page says to trim that back.
+- The page warns if the hole leaves less wall under the mouth than the flange or the rim, whichever is
+  wider, since a rim may be folded down. That's the shortest way along the wall to the finished mouth,
+  and it's shown rounded down to 0.1 mm. Exactly enough gets no warning. The warning changes no pattern
+  and doesn't block the SVG. At the base, the hole only has to clear the base's flange.
 - There's no SVG while the spout can't be fitted or the body fits no sheet. A base or a spout that's too
   large for the sheet gets a warning but stays in the SVG, since a larger sheet wouldn't change it.
 - An example, and undoing one, leave the sheet's size, the compass and the allowances alone.

@@ -1,6 +1,6 @@
 // How numbers and problems are put to the smith.
 import ./rules/form { Field, Measure, Problem }
-import ./rules/plan { Lap }
+import ./rules/plan { Lap, Shortfall }
 import ./rules/pot { Pot, max_span, min_span }
 import ./rules/spout { Misfit }
 
@@ -55,6 +55,11 @@ pub fn covered_hole(lap: Lap) -> Text {
   }
 
   "{cover} will cover part of the spout's hole. Trim it back to the hole's edge once it's joined, or {remedy}."
+}
+
+pub fn shortfall(found: Shortfall) -> Text {
+  left = (found.left * 10.0).floor() / 10.0
+  "Only {mm(left)} of wall is left between the spout's hole and the mouth, and the allowances need {mm(found.needed)}. Set the spout lower."
 }
 
 expect tenths(-0.01) == "0.0"

@@ -117,6 +117,38 @@ pub fn Plan.hole_is_under(self, lap: Lap) -> Bool {
   }
 }
 
+// The hole leaves less wall under the mouth than the allowances need.
+pub data Shortfall { left: F64, needed: F64 }
+
+// The spout's flange has to lie on that wall, and the rim may be folded down over it.
+pub fn Plan.shortfall_at_mouth(self) -> Shortfall? {
+  spec allowances = @order.allowances
+
+  // The smith is told just when one of the two is wider than the wall over some part of the hole.
+  claim (result is not none) == (@spout is some(fitted) and any line in fitted.lines {
+    @wall_above(line.root.z) < allowances.flange or @wall_above(line.root.z) < allowances.rim
+  })
+
+  // The figures are the wider of the two, and the wall where there's least of it.
+  claim if result is some(short) and @spout is some(fitted) {
+    short.needed == max(allowances.flange, allowances.rim)
+      and short.left < short.needed
+      and (any line in fitted.lines { @wall_above(line.root.z) == short.left })
+      and not (any line in fitted.lines { @wall_above(line.root.z) < short.left })
+  }
+
+  fitted = try @spout
+  needed = max(@order.allowances.flange, @order.allowances.rim)
+  too_little = fitted.lines.map(line => @wall_above(line.root.z)).filter(left => left < needed)
+  Shortfall { left: try too_little.min(), needed }
+}
+
+// How far it is along the wall from `level` to the mouth. The millionth keeps a rounding error from
+// making exactly enough look like too little, or an exact 7.1 be rounded down to 7.0.
+fn Plan.wall_above(self, level: F64) -> F64 {
+  (@wall.height - level) / @wall.height * @wall.slant() + 1e-6
+}
+
 pub table Kind | label: Str {
   body         | "Body"
   base         | "Base"

@@ -51,6 +51,9 @@ pub view Warnings(plan: Plan) {
     for lap in Lap.all {
       if plan.hole_is_under(lap) { <p class="alert warning">{words.covered_hole(lap)}</p> }
     }
+    if plan.shortfall_at_mouth() is some(shortfall) {
+      <p class="alert warning">{words.shortfall(shortfall)}</p>
+    }
     if plan.spill() is some(spill) {
       <p class="alert warning">
         "It will run out of the spout at {words.liters(spill.liters)}, which is {words.mm(plan.pot.height - spill.level)} below the mouth. To fill it to the brim, make the spout longer, higher or steeper."

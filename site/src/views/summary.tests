@@ -88,7 +88,7 @@ test "any spout is said to be too high just when its flange or the rim is wider 
   set_time_limit(120s)
   tab = open_tab("/")
   var tried = 0
-  for seed in 0..40 {
+  for seed in 0..150 {
     drawn = orders.plan_from(u32(seed))
     left = string_to_mouth(drawn) else continue
     wider = Allowance.of(left + 0.001) else continue
