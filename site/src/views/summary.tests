@@ -1,4 +1,4 @@
-import test_tabs { css, open_tab }
+import test_tabs { BrowserTab, css, open_tab }
 import ../helpers { figures, fill, load, open_can, warnings }
 import ../rules/helpers as orders
 import ../rules/piece { Allowance, Allowances }
@@ -108,4 +108,40 @@ test "any spout is said to be too high just when its flange or the rim is wider 
   }
 
   expect tried >= 40
+}
+
+fn wont_fit(size: Str, remedy: Str) -> Text {
+  "The body won't fit this sheet, even in 100 panels of {size} mm with their allowances. It needs {remedy}."
+}
+
+fn open_straight_pot(height: Str, diameter: Str) -> BrowserTab {
+  tab = open_tab("/")
+  tab.click("Has a spout")
+  tab.click("Find capacity")
+  fill(tab, [("Height", height), ("Base", diameter), ("Mouth", diameter)])
+  tab
+}
+
+test "a body that only its seam keeps off the sheet is said to need a narrower one" {
+  tab = open_straight_pot("100", "70")
+  fill(tab, [("Sheet length", "200"), ("Sheet width", "90"), ("Seam", "50")])
+  expect warnings(tab) == [wont_fit("102.2 × 108.0", "a larger sheet or a narrower seam")]
+  tab.type("Seam", "5")
+  expect figures(tab)[2] == "3 panels" and warnings(tab).is_empty()
+}
+
+test "a wall that's too long for the sheet needs a larger one, whatever its seam" {
+  expect warnings(open_straight_pot("1200", "200")) == [wont_fit("16.3 × 1208.0", "a larger sheet")]
+}
+
+// With no seam, a hundredth of this body is 62.86 wide.
+test "a narrower seam isn't suggested if the body would still take over 100 panels" {
+  tab = open_straight_pot("100", "2000")
+  fill(tab, [("Sheet length", "120"), ("Sheet width", "60")])
+  expect warnings(tab) == [
+    wont_fit("72.9 × 108.0", "a larger sheet"),
+    "The base won't fit this sheet, so it needs a larger one.",
+  ]
+  tab.type("Sheet width", "62.9")
+  expect warnings(tab)[0] == wont_fit("72.9 × 108.0", "a larger sheet or a narrower seam")
 }
