@@ -3,6 +3,7 @@ import ../helpers { figures, fill, load, open_can, warnings }
 import ../rules/helpers as orders
 import ../rules/piece { Allowance, Allowances }
 import ../rules/plan { Order }
+import ../rules/sheet { Sheet, Side }
 
 with test_tabs
 
@@ -144,4 +145,29 @@ test "a narrower seam isn't suggested if the body would still take over 100 pane
   ]
   tab.type("Sheet width", "62.9")
   expect warnings(tab)[0] == wont_fit("72.9 × 108.0", "a larger sheet or a narrower seam")
+}
+
+// Each sheet is narrower than two seams, and a little longer or shorter than the wall.
+test "a narrower seam is suggested just when the smith would find that one does" {
+  set_time_limit(120s)
+  tab = open_tab("/")
+  var outcomes = List<Bool>()
+  for seed in 0..24 {
+    drawn = orders.plan_from(u32(seed))
+    allowances = Allowances { ..drawn.order.allowances, seam: 45.0 }
+    share = [0.9, 1.0, 1.02][seed % 3]
+    length = Side.of((drawn.pot.slant() + allowances.rim) * share) else continue
+    order = Order { ..drawn.order, spout: none, allowances, sheet: Sheet { length, width: 60.0 } }
+    load(tab, order)
+    if figures(tab)[2] != "Won't fit" { continue }
+    advice = warnings(tab)[0]
+
+    tab.type("Seam", "0")
+    does_fit = figures(tab)[2] != "Won't fit"
+    expect advice.contains("narrower seam") == does_fit
+    expect not warnings(tab).any(text => text.contains("narrower seam"))
+    outcomes.push(does_fit)
+  }
+
+  expect outcomes.count(it => it) >= 5 and outcomes.count(it => not it) >= 5
 }
