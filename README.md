@@ -23,8 +23,7 @@ It's written in Stet, whose pages are experimental. It has no server, and has on
 - **Are 13 marks enough for a large spout?** They're 15° apart at any size. A straight line between two
   of the hole's strays 0.2 mm for a bore of 38, but 3.5 mm for a bore of 300 cut at 65°, so the smith
   has to draw a fair curve. The body's and the base's marks are spaced to keep within 0.25 mm.
-- **Is 100 panels enough?** The brief sets no limit. A body that needs more is said not to fit, and
-  that warning gives the wall's length even when it's the count or a wide seam that's to blame.
+- **Is 100 panels enough?** The brief sets no limit. A body that needs more is said not to fit.
 - **Should a capacity of "1.200" be refused?** It's read as 1.2 L, where a Turkish smith may mean 1200.
 
 ## The rules, and how each is checked
@@ -38,6 +37,7 @@ It's written in Stet, whose pages are experimental. It has no server, and has on
 | Equal diameters give a true rectangle. | Every panel of the plan then has exactly four corners, with level and upright sides, with or without allowances. If a diameter is solved, and its exact answer is within 0.04 mm of the other, the two come out equal. | That it's drawn and downloaded that way. |
 | A body is divided into the fewest equal panels that fit. | The count is the least, up to 100, for which the seams aren't found to overlap and the search finds a place on the sheet. The outline that's placed is the plan's own panel with its allowances, only turned and moved. That it's inside the sheet is checked on every call. | That the search misses no angle, by trying every half degree and sheets that fit exactly. That the panel is on the sheet, to 0.1 mm, at the angle that's printed. That seams are found to overlap just when the blank crosses itself. |
 | A piece that can't be cut is pointed out. | The base and the spout are each listed as too large just when that search finds no place for them. A spout that was ordered is fitted, or the plan has a reason why not. The page gives a file only if the body is divided and any spout is fitted. | The warnings that the page shows, which spouts are refused, that a hole is said to cross the seams just when it's wider than its panel, and to be covered just when a lap or the base's flange lies over it. |
+| A narrower seam is suggested just when one would do. | The plan blames the seam just when its body isn't divided, and the same order's with a seam of 0 is. Both answers come from the search above. | The warning's words, and the size that it gives for a panel. |
 | A hole that's too near the mouth is pointed out. | The plan reports a shortfall just when a fitted spout's flange or the rim is wider than the wall that's measured over some point of the hole's outline. Its figures are the least of those measures and the wider allowance. | The measure itself, against the distance on the finished pot. That exactly enough gets no warning. The warning's words and rounding, and that it's shown and printed. |
 | An arc that's too large gets offsets. | A tapered body and the base get compass settings just when all their radii are within reach. | The formula for those radii, the chord and the offsets, and that the cards use the order's own reach and allowances. |
 
@@ -68,6 +68,8 @@ been made from these patterns.
 - A panel fits if it lies on one sheet at any angle, with its allowances. A nearly flat body whose two
   seam allowances would overlap doesn't fit in one piece. Panels run from base to mouth, so a wall
   that's too tall for the sheet is reported, and not divided. The page doesn't nest pieces on a sheet.
+- A body that won't fit is reported with the size of one panel in a hundred, allowances included. A
+  narrower seam is suggested just when the same order would fit with a seam of 0.
 - The hole is in the middle of one panel. If it's wider than that, it's left out of the drawing of the
   pieces and the SVG, and is marked from its offsets after the panels are joined. If a seam's lap or
   the base's flange will cover part of it, it stays in both, and the page says to trim that back.

@@ -124,11 +124,14 @@ test "a tapered pot's spill is measured straight down from its mouth" {
     .starts_with("It will run out of the spout at 9.829 L, which is 63.2 mm below the mouth.")
 }
 
+// A hundredth of the bowl reaches 1.08° each way, between radii of 100 and 258. So it's
+// 2(258 sin + 5 cos) = 19.72 wide, and 258 - 100 cos + 5 sin = 158.11 high.
 test "a sheet that's too small is pointed out" {
   tab = open_bowl()
   fill(tab, [("Sheet length", "100"), ("Sheet width", "100")])
   expect figures(tab)[2] == "Won't fit"
-  expect warnings(tab)[0].contains("Its wall is 158.0 mm long")
+  expect warnings(tab)[0]
+    == "The body won't fit this sheet, even in 100 panels of 19.7 × 158.1 mm with their allowances. It needs a larger sheet."
   expect warnings(tab)[1] == "The base won't fit this sheet, so it needs a larger one."
 }
 

@@ -1,6 +1,8 @@
 // How numbers and problems are put to the smith.
 import ./rules/form { Field, Measure, Problem }
-import ./rules/plan { Lap, Shortfall }
+import ./rules/geometry { Bounds }
+import ./rules/panels { max_panels }
+import ./rules/plan { Lap, Plan, Shortfall }
 import ./rules/pot { Pot, max_span, min_span }
 import ./rules/spout { Misfit }
 
@@ -46,6 +48,12 @@ pub table misfit(found: Misfit) -> Str {
   :too_short   => "The cut would run off its tip. Make it longer, or lessen the cut angle."
   :below_base  => "Its hole would run into the base. Set it higher, or lessen the cut angle."
   :above_mouth => "Its hole would run into the mouth. Set it lower, or lessen the cut angle."
+}
+
+pub fn body_too_large(plan: Plan) -> Text {
+  panel = Bounds.of(plan.narrowest_panel())
+  remedy = if plan.seam_is_to_blame() { "a larger sheet or a narrower seam" } else { "a larger sheet" }
+  "The body won't fit this sheet, even in {max_panels} panels of {size(panel.width(), panel.height())} with their allowances. It needs {remedy}."
 }
 
 pub fn covered_hole(lap: Lap) -> Text {

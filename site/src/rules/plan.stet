@@ -1,7 +1,7 @@
 // Everything that's worked out from an order: the pot, its pieces, their weight and their joins.
 import math { pi, tau }
 import ./band { Band }
-import ./geometry { area, path_length }
+import ./geometry { Point, area, path_length }
 import ./outline
 import ./panels { Division }
 import ./piece { Allowances, Piece }
@@ -92,6 +92,17 @@ pub fn Plan.is_whole(self) -> Bool { @division is not none and @misfit is none }
 pub fn Plan.panel_count(self) -> Int { @division?.count else 1 }
 
 pub fn Plan.panel_band(self) -> Band { @wall.unrolled().divided(@panel_count()) }
+
+// Whether the body doesn't fit the sheet, and would with no seam allowance.
+pub fn Plan.seam_is_to_blame(self) -> Bool {
+  seamless = Allowances { ..@order.allowances, seam: 0.0 }
+  @division is none and panels.divide(@wall.unrolled(), seamless, @order.sheet) is not none
+}
+
+// The blank of a panel, if the body were divided into as many as it can be.
+pub fn Plan.narrowest_panel(self) -> List<Point> {
+  piece.panel(@wall.unrolled().divided(panels.max_panels), @order.allowances).blank
+}
 
 // The hole is in the middle of one panel. If it's wider than that, it's cut after they're joined.
 pub fn Plan.hole_crosses_seams(self) -> Bool {
@@ -298,6 +309,19 @@ pub proof fn allowances_leave_the_joins_alone(before: Plan, after: Plan) {
   }
 
   claim if is_divided_alike { identical(before.joins(), after.joins()) }
+}
+
+// The seam is blamed just when a smith who then types a seam of 0 gets a body that fits.
+pub proof fn the_seam_is_blamed_fairly(plan: Plan, retried: Plan) {
+  require identical(retried.order, Order {
+    ..plan.order,
+    allowances: Allowances { ..plan.order.allowances, seam: 0.0 },
+  })
+
+  claim plan.seam_is_to_blame() == (plan.division is none and retried.division is not none)
+
+  // Nobody is told to narrow a seam that they haven't got.
+  claim not retried.seam_is_to_blame()
 }
 
 // Each blank holds the whole of its finished outline, to within the 0.005 mm that arcs are drawn

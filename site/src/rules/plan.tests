@@ -1,4 +1,3 @@
-import ./geometry { Point }
 import ./helpers { plan_from }
 import ./outline { contains }
 

@@ -1,7 +1,7 @@
 // The plan's main figures, and anything in it that needs the smith's attention.
 import ../words
 import ../rules/form { unknown_in }
-import ../rules/panels { max_panels, seams_collide }
+import ../rules/panels { seams_collide }
 import ../rules/plan { Lap, Plan }
 
 pub view Figures(plan: Plan) {
@@ -37,9 +37,7 @@ pub view Warnings(plan: Plan) {
       <p class="alert danger">"The spout can't be fitted. {words.misfit(misfit)}"</p>
     }
     if plan.division is none {
-      <p class="alert danger">
-        "The body won't fit this sheet, even in {max_panels} panels. Its wall is {words.mm(plan.wall.slant() + plan.order.allowances.rim)} long with the rim, so it needs a larger sheet."
-      </p>
+      <p class="alert danger">{words.body_too_large(plan)}</p>
     } else if seams_collide(plan.wall.unrolled(), plan.order.allowances) {
       <p class="alert">
         "This body is so nearly a whole ring that, in one piece, its seam allowances would overlap."
