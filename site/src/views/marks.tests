@@ -1,5 +1,6 @@
-import test_tabs { BrowserTab, css }
+import test_tabs { BrowserTab, css, open_tab }
 import ../helpers { corners, number, open_bowl, open_can }
+import ../rules/outline { contains }
 
 with test_tabs
 
@@ -36,4 +37,43 @@ test "the compass's center is drawn where the arcs are swung from" {
     p => [1.0, 2.5].any(ratio => p.distance_to(pivot).is_near(inner * ratio, 0.05))
   )
   expect last_dot(tab, "body", 1).distance_to(outline[outline.size - 1]) < 0.02
+}
+
+// The boxes that the browser gives these numbers, in the units of their card's picture.
+fn number_boxes(tab: BrowserTab, card: Str, numbers: Str) -> List<Bounds> {
+  picture = tab.bounding_box(css("#{card} .diagram svg"))
+  scale = 460.0 / picture.width
+  tab.bounding_boxes(css("#{card} {numbers}")).map(box => Bounds {
+    left: (box.x - picture.x) * scale,
+    bottom: (box.y - picture.y) * scale,
+    right: (box.x + box.width - picture.x) * scale,
+    top: (box.y + box.height - picture.y) * scale,
+  })
+}
+
+fn touches(box: Bounds, blank: [Point]) -> Bool {
+  [box.left, box.right].any(
+    x => [box.bottom, box.top].any(y => contains(blank, Point { x, y }, 0.0))
+  ) or blank.any(p => box.left <= p.x <= box.right and box.bottom <= p.y <= box.top)
+}
+
+fn expect_root_numbers_off_the_copper(tab: BrowserTab) {
+  blank = corners(tab, "#spout .blank")
+  boxes = number_boxes(tab, "spout", "g:nth-of-type(1) text")
+  expect boxes.size >= 4 and boxes.count(box => touches(box, blank)) == 0
+}
+
+test "the numbers of the spout's root are off the copper, on a screen, a phone and paper" {
+  set_time_limit(120s)
+  tab = open_tab("/")
+  for example in ["İbrik · ewer", "Sulama kabı · watering can"] {
+    tab.resize(1280, 800)
+    tab.click(example)
+    expect_root_numbers_off_the_copper(tab)
+    tab.set_printing(true)
+    expect_root_numbers_off_the_copper(tab)
+    tab.set_printing(false)
+    tab.resize(360, 740)
+    expect_root_numbers_off_the_copper(tab)
+  }
 }
