@@ -1,5 +1,6 @@
 import test_tabs { BrowserTab, css, open_tab }
-import ../helpers { corners, number, open_bowl, open_can }
+import ../helpers { corners, load, number, open_bowl, open_can }
+import ../rules/helpers as orders
 import ../rules/outline { contains }
 
 with test_tabs
@@ -76,4 +77,28 @@ test "the numbers of the spout's root are off the copper, on a screen, a phone a
     tab.resize(360, 740)
     expect_root_numbers_off_the_copper(tab)
   }
+}
+
+// The numbers are largest on a phone. The hole's aren't here, as they're meant to be on the wall.
+test "on any piece's diagram, the marks' numbers are off the copper and in the picture" {
+  set_time_limit(120s)
+  tab = open_tab("/")
+  tab.resize(360, 740)
+  var seen = List<Text>(), spoiled = List<Text>()
+  for seed in 0..24 {
+    load(tab, orders.plan_from(u32(seed)).order)
+    for card in ["body", "base", "spout"] {
+      if tab.count(css("#{card} .marks")) == 0 { continue }
+      blank = corners(tab, "#{card} .blank")
+      boxes = number_boxes(tab, card, ".marks text")
+      expect boxes.all(
+        box => box.left >= 0.0 and box.right <= 460.0 and box.bottom >= 0.0 and box.top <= 330.0
+      )
+      if boxes.any(box => touches(box, blank)) { spoiled.push(card) }
+      seen.push(card)
+    }
+  }
+
+  expect spoiled == []
+  expect ["body", "base", "spout"].all(card => seen.count(it => it == card) >= 5)
 }
