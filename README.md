@@ -79,6 +79,8 @@ been made from these patterns.
   and doesn't block the SVG. At the base, the hole only has to clear the base's flange.
 - There's no SVG while the spout can't be fitted or the body fits no sheet. A base or a spout that's too
   large for the sheet gets a warning but stays in the SVG, since a larger sheet wouldn't change it.
+- On the diagrams of the pieces, a mark's number stands clear of the copper, allowance included, with a
+  line to its mark if that's far. A number that has no room is left out. The hole's are on the wall.
 - An example, and undoing one, leave the sheet's size, the compass and the allowances alone.
 - The weight is that of the pieces as they're cut, less the hole, at 8.96 g/cm³.
 

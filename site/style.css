@@ -97,6 +97,7 @@ polygon.sheet { fill: #ffffff14; stroke: #fff5 }
 .ray { fill: none; stroke: #0005; stroke-width: 0.6 }
 #hole .marks text { fill: #2b1408; stroke: none; font-weight: 600 }
 .on-copper { --patina: #2b1408; --chalk: #2b1408; font-weight: 600 }
+.marks line { stroke: var(--chalk); stroke-width: 0.6 }
 .marks circle { fill: var(--chalk); stroke: var(--bench); stroke-width: 0.8 }
 .marks text { font-size: 12px; paint-order: stroke; stroke: var(--bench); stroke-width: 2.5; stroke-linejoin: round }
 

@@ -44,7 +44,13 @@ pub view BaseCard(plan: Plan) {
       view diagram() {
         <Copper frame={@frame} net={@disc.net} blank={@disc.blank} hole={[]}/>
         <Axes frame={@frame} outline={@disc.blank} baseline={0.0}/>
-        <Marks frame={@frame} points={points} beside={:away_from(Point { x: 0.0, y: 0.0 })}/>
+        <Marks
+          frame={@frame}
+          points={points}
+          beside={:away_from(Point { x: 0.0, y: 0.0 })}
+          blank={@disc.blank}
+          allowance={@flange}
+        />
       }
       <ol class="steps">
         <li>"Rule two lines that cross square at the center."</li>

@@ -81,7 +81,9 @@ view ByCompass(title: Str, plan: Plan, band: Band, panel: Piece, compass: Compas
       <Marks
         frame={@frame}
         points={@walk}
-        beside={if band.sweep() > 0.0 { :above } else { :below }}
+        beside={:away_from(@center)}
+        blank={panel.blank}
+        allowance={if band.sweep() > 0.0 { plan.order.allowances.rim } else { 0.0 }}
       />
       <circle class="pivot" cx={@frame.at(@center).x} cy={@frame.at(@center).y} r="4"/>
     }
@@ -109,6 +111,8 @@ view ByCompass(title: Str, plan: Plan, band: Band, panel: Piece, compass: Compas
 view ByOffsets(title: Str, plan: Plan, band: Band, panel: Piece, offsets: Offsets) {
   live frame = frame_for(panel.blank)
   live origin = Point { x: 0.0, y: offsets.baseline }
+  live lows = offsets.stations.map(station => station.low.plus(@origin))
+  live highs = offsets.stations.map(station => station.high.plus(@origin))
   live radius = max(band.radius_at(0.0), band.radius_at(band.slant + plan.order.allowances.rim))
   live diagonal = band.point(-0.5, 0.0).distance_to(band.point(0.5, band.slant))
 
@@ -120,15 +124,13 @@ view ByOffsets(title: Str, plan: Plan, band: Band, panel: Piece, offsets: Offset
     view diagram() {
       <Copper frame={@frame} net={panel.net} blank={panel.blank} hole={[]}/>
       <Axes frame={@frame} outline={panel.blank} baseline={offsets.baseline}/>
+      <Marks frame={@frame} points={@lows} beside={:away_from_each(@highs)} blank={panel.blank}/>
       <Marks
         frame={@frame}
-        points={offsets.stations.map(it => it.low.plus(@origin))}
-        beside={:below}
-      />
-      <Marks
-        frame={@frame}
-        points={offsets.stations.map(it => it.high.plus(@origin))}
-        beside={:above}
+        points={@highs}
+        beside={:away_from_each(@lows)}
+        blank={panel.blank}
+        allowance={plan.order.allowances.rim}
       />
     }
     <ol class="steps">

@@ -13,36 +13,115 @@ pub view Axes(frame: Frame, outline: [Point], baseline: F64) {
   />
 }
 
-// Where a mark's number goes.
-pub type Beside = above | below | away_from(Point)
+// Which way a mark's number lies from it. With `away_from_each`, each mark has a point of its own.
+pub type Beside = above | away_from(Point) | away_from_each(List<Point>)
 
-// A dot at each point and at its mirror image. Those on the right are numbered.
-pub view Marks(frame: Frame, points: [Point], beside: Beside) {
+// A dot at each point and at its mirror image. Those on the right are numbered, past the
+// `allowance` that lies beyond them and clear of the `blank`.
+pub view Marks(
+  frame: Frame,
+  points: [Point],
+  beside: Beside,
+  blank: [Point],
+  allowance: F64 = 0.0,
+) {
   live dots = points.map(point => frame.at(point))
-  live labels = @dots.map(dot => dot.plus(heading(beside, dot, frame).times(13.0)))
+  live copper = blank.map(point => frame.at(point))
+  live labels = uncrowded(
+    List.filled_by(
+      @dots.size,
+      i => label_for(
+        i,
+        @dots[i],
+        heading(beside, i, @dots[i], frame),
+        allowance * frame.scale,
+        @copper,
+      ),
+    )
+  )
 
   <g class="marks">
+    for label in @labels {
+      if label.distance > leader_distance {
+        (from, to) = (label.dot, label.along(label.distance - 8.0))
+        <line x1={from.x} y1={from.y} x2={to.x} y2={to.y}/>
+      }
+    }
     for i, dot in @dots key i {
       <circle cx={dot.x} cy={dot.y} r="2.2"/>
       <circle cx={2.0 * frame.origin.x - dot.x} cy={dot.y} r="2.2"/>
     }
-    for i in uncrowded(@labels) { <text x={@labels[i].x} y={@labels[i].y}>{i}</text> }
+    for label in @labels {
+      <text x={label.center().x} y={label.center().y}>{label.number}</text>
+    }
   </g>
 }
 
-fn heading(beside: Beside, dot: Point, frame: Frame) -> Point {
-  match beside {
-    :above => Point { x: 0.0, y: -1.0 }
-    :below => Point { x: 0.0, y: 1.0 }
-    :away_from(point) => dot.minus(frame.at(point)).times(1.0 / dot.distance_to(frame.at(point)))
+fn heading(beside: Beside, number: Int, dot: Point, frame: Frame) -> Point {
+  from = match beside {
+    :above => return Point { x: 0.0, y: -1.0 }
+    :away_from(point) => frame.at(point)
+    :away_from_each(points) => frame.at(points[number])
   }
+
+  dot.minus(from).times(1.0 / dot.distance_to(from))
+}
+
+// A mark's number, `distance` from its dot. This is all in the picture's units.
+data Label { key number: Int, dot: Point, heading: Point, distance: F64 }
+
+fn Label.along(self, distance: F64) -> Point { @dot.plus(@heading.times(distance)) }
+fn Label.center(self) -> Point { @along(@distance) }
+
+// How far past the allowance a number may go.
+const least_gap = 13
+const most_gap = 61
+
+// A number that's further than this from its dot gets a line to it.
+const leader_distance = 18.0
+
+// Half the room that two digits and their halo take on a phone, where style.css makes them largest.
+const half_label = Point { x: 10.0, y: 9.5 }
+
+// Where the edge is aslant, the number has to go further out. In the eye of a ring that's nearly
+// closed, there may be no room for it at all.
+fn label_for(number: Int, dot: Point, heading: Point, allowance: F64, copper: [Point]) -> Label? {
+  for gap in least_gap..=most_gap by 2 {
+    label = Label { number, dot, heading, distance: allowance + F64(gap) }
+    if is_clear(label.center(), copper) { return label }
+  }
+
+  none
+}
+
+// No edge of the copper passes through a label that's here, and they don't wind round it either.
+fn is_clear(center: Point, copper: [Point]) -> Bool {
+  var turns = 0
+  for i, corner in copper {
+    (a, b) = (corner.minus(center), copper[(i + 1) % copper.size].minus(center))
+    if min(a.y, b.y) > half_label.y or max(a.y, b.y) < -half_label.y { continue }
+    cross = a.x * b.y - a.y * b.x
+    if min(a.x, b.x) <= half_label.x
+        and max(a.x, b.x) >= -half_label.x
+        and cross.abs() <= half_label.x * (b.y - a.y).abs() + half_label.y * (b.x - a.x).abs() {
+      return false
+    }
+
+    if a.y <= 0.0 < b.y and cross > 0.0 { turns += 1 }
+    if b.y <= 0.0 < a.y and cross < 0.0 { turns -= 1 }
+  }
+
+  turns == 0
 }
 
 // The labels that there's room for. The first and the last matter most.
-fn uncrowded(labels: [Point]) -> List<Int> {
-  var chosen: List<Int> = [0]
-  for i in reverse 1..labels.size {
-    if chosen.all(other => labels[other].distance_to(labels[i]) >= 16.0) { chosen.push(i) }
+fn uncrowded(labels: [Label?]) -> List<Label> {
+  var chosen = List<Label>()
+  for found in labels[..1] + labels[1..].reversed() {
+    label = found else continue
+    if chosen.all(other => other.center().distance_to(label.center()) >= 16.0) {
+      chosen.push(label)
+    }
   }
 
   chosen

@@ -1,4 +1,5 @@
 import test_tabs { BrowserTab, css, open_tab }
+import ./card { frame_for }
 import ../helpers { corners, load, number, open_bowl, open_can }
 import ../rules/helpers as orders
 import ../rules/outline { contains }
@@ -101,4 +102,36 @@ test "on any piece's diagram, the marks' numbers are off the copper and in the p
 
   expect spoiled == []
   expect ["body", "base", "spout"].all(card => seen.count(it => it == card) >= 5)
+}
+
+// Leaving a number out would keep it off the copper too.
+test "there's room off the copper for the first and last numbers of any spout's root" (seed: u32) {
+  set_time_limit(120s)
+  plan = orders.plan_from(seed)
+  fitted = plan.spout else return
+  frame = frame_for(fitted.piece.blank)
+  copper = fitted.piece.blank.map(point => frame.at(point))
+  for step in [fitted.root_edge.size / 2, fitted.root_edge.size - 1] {
+    dot = frame.at(fitted.root_edge[step])
+    outward = heading(:away_from(fitted.tip_edge[step]), 0, dot, frame)
+    flange = plan.order.allowances.flange * frame.scale
+    expect label_for(0, dot, outward, flange, copper) is not none
+  }
+}
+
+test "a number that's far from its mark has a line to it" {
+  tab = open_can()
+  tab.type("Flange", "50")
+  expect tab.texts(css("#spout g:nth-of-type(1) text")) == ["0", "12", "10", "8", "6", "3"]
+  expect tab.count(css("#spout g:nth-of-type(1) line")) == 6
+  line = css("#spout g:nth-of-type(1) line:first-of-type")
+  (dot, label) = (
+    css("#spout g:nth-of-type(1) circle:first-of-type"),
+    css("#spout g:nth-of-type(1) text:first-of-type"),
+  )
+  expect tab.attribute(line, "y1") == tab.attribute(dot, "cy")
+  expect (
+    number(tab.attribute(label, "y") else "") - number(tab.attribute(line, "y2") else "")
+  ).is_near(8.0, 0.01)
+  expect tab.count(css("#hole .marks line")) == 0
 }

@@ -23,8 +23,14 @@ pub view SpoutCard(plan: Plan, fitted: Fitted) {
         <polyline class="ray" points={@frame.points([root, @tips[i]])}/>
       }
       <Axes frame={@frame} outline={fitted.piece.blank} baseline={@offsets.baseline}/>
-      <Marks frame={@frame} points={@roots} beside={:away_from(@tips[0])}/>
-      <Marks frame={@frame} points={@tips} beside={:above}/>
+      <Marks
+        frame={@frame}
+        points={@roots}
+        beside={:away_from_each(@tips)}
+        blank={fitted.piece.blank}
+        allowance={plan.order.allowances.flange}
+      />
+      <Marks frame={@frame} points={@tips} beside={:above} blank={fitted.piece.blank}/>
     }
     <ol class="steps">
       <OffsetSteps/>
@@ -51,7 +57,7 @@ pub view HoleCard(plan: Plan, fitted: Fitted) {
       <rect class="wall" width="100%" height={@frame.origin.y}/>
       <polygon class="hole" points={@frame.points(fitted.hole)}/>
       <Axes frame={@frame} outline={@extent} baseline={0.0}/>
-      <Marks frame={@frame} points={@points} beside={:away_from(@bounds.center())}/>
+      <Marks frame={@frame} points={@points} beside={:away_from(@bounds.center())} blank={[]}/>
       <text x={@frame.origin.x} y={@frame.origin.y + 22.0}>"Middle of the base edge"</text>
     }
     <ol class="steps">
