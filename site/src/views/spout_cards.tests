@@ -1,4 +1,4 @@
-import test_tabs { css }
+import test_tabs { css, open_tab }
 import ../helpers { fill, headings, open_can, rows, step_figures }
 
 with test_tabs
@@ -39,4 +39,16 @@ test "a spout that can't be fitted has no pattern" {
   expect tab.count(css("#spout, #hole")) == 2
   tab.type("Above base", "199")
   expect tab.count(css("#spout, #hole")) == 0
+}
+
+test "the hole's steps say to draw the line before cutting on it" {
+  tab = open_tab("/")
+  for example in ["İbrik · ewer", "Sulama kabı · watering can"] {
+    tab.click(example)
+    steps = tab.texts(css("#hole .steps li"))
+    expect steps[steps.size - 2..] == [
+      "Draw a fair curve through the marks.",
+      "Cut on the line. Each mark meets the spout's mark of the same number.",
+    ]
+  }
 }
