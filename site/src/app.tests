@@ -198,3 +198,17 @@ test "clicking and typing at random breaks nothing" {
   tab.set_frame_rate(4)
   tab.run_random_steps(60)
 }
+
+// With so short a compass, the ewer has all four of its cards marked by offsets.
+test "every card with a table of offsets says how to join its marks" {
+  tab = open_tab("/")
+  tab.type("Compass reach", "10")
+  cards = ["body", "base", "spout", "hole"]
+  expect tab.count(css("table[aria-label$='offsets']")) == cards.size
+  silent = cards.filter(card => {
+    steps = tab.texts(css("#{card} .steps li"))
+    not steps.any(step => step.contains("a fair curve") or step.contains("along a bent lath"))
+  })
+
+  expect silent == []
+}
