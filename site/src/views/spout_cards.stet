@@ -71,6 +71,7 @@ pub view HoleCard(plan: Plan, fitted: Fitted) {
       <li>
         "Measure up the center line from where it meets the base edge, and then square across to both sides."
       </li>
+      <li>"Draw a fair curve through the marks."</li>
       <li>"Cut on the line. Each mark meets the spout's mark of the same number."</li>
     </ol>
     <PointTable label="Hole offsets" points={@points}/>
