@@ -16,16 +16,6 @@ It's written in Stet, whose pages are experimental. It has no server, and has on
     stet test           # runs the tests, some of them in Chromium
     stet release        # writes the site to site/dist
 
-## Questions for the owner
-
-- **Should a base or a spout that's too large for the sheet block the SVG?** It gets a warning and
-  stays in the file, which itself carries no warning.
-- **Are 13 marks enough for a large spout?** They're 15° apart at any size. A straight line between two
-  of the hole's strays 0.2 mm for a bore of 38, but 3.5 mm for a bore of 300 cut at 65°, so the smith
-  has to draw a fair curve. The body's and the base's marks are spaced to keep within 0.25 mm.
-- **Is 100 panels enough?** The brief sets no limit. A body that needs more is said not to fit.
-- **Should a capacity of "1.200" be refused?** It's read as 1.2 L, where a Turkish smith may mean 1200.
-
 ## The rules, and how each is checked
 
 | Rule | Proved | Only tested |
@@ -47,15 +37,18 @@ that return. The one about when a file is given relies on Stet's experimental mo
 
 The weights, the level at which the spout spills, and all that the page shows are tested against
 answers that were worked out by hand. On plans from across the form's ranges, the spout is measured
-against its order, and the file, which rounds to 0.01 mm, is read back point for point. No pot has
-been made from these patterns.
+against its order, and the file, which rounds to 0.01 mm, is read back point for point. That the
+marks' numbers are clear of the copper is measured in Chromium. No pot has been made from these
+patterns.
 
-## What the brief left open
+## Rules that the brief left open
 
 - Measures are inside ones, in millimeters and liters, with a point or a comma for decimals. The
   capacity is to the brim, and leaves out the spout. A solved length is rounded to 0.1 mm, and the
   patterns are for that rounded pot. A solved diameter that's within 0.05 mm of the other is made
   equal to it instead.
+- Neither mark ever separates thousands. So "1.200" is 1.2, which is how the page itself writes liters,
+  and a smith who means 1200 has to type "1200".
 - Choosing another measure to find keeps the pot as it is, to that 0.1 mm. If the capacity as it's
   written would lead to another pot, it's restated as what this one holds, so 5 may become 5.0046.
   That can't be done for a pot that holds under 0.01 or over 5000 L.
@@ -63,13 +56,17 @@ been made from these patterns.
   allow nothing for stretching under the hammer.
 - The cut angle is measured from square to the wall. A flat cut wouldn't seat on a round pot, so the
   spout's root is cut to the wall's true curve. The spout and its hole are always marked by offsets.
+- A spout and its hole have 13 marks, 15° apart, at any size, so the smith draws a fair curve through
+  them. A straight line between two of the hole's strays 0.2 mm for a bore of 38, but 3.5 mm for a bore
+  of 300 cut at 65°. The body's and the base's marks are spaced to keep within 0.25 mm.
 - The seam allowance goes on both sides of a seam, so the lap is twice as wide. The base and the
   spout's root get a flange, and the mouth a rim.
 - A panel fits if it lies on one sheet at any angle, with its allowances. A nearly flat body whose two
   seam allowances would overlap doesn't fit in one piece. Panels run from base to mouth, so a wall
   that's too tall for the sheet is reported, and not divided. The page doesn't nest pieces on a sheet.
-- A body that won't fit is reported with the size of one panel in a hundred, allowances included. A
-  narrower seam is suggested just when the same order would fit with a seam of 0.
+- A body is divided into 100 panels at most. One that needs more is said not to fit, and the warning
+  gives the size of one panel in a hundred, allowances included. It suggests a narrower seam just when
+  the same order would fit with a seam of 0.
 - The hole is in the middle of one panel. If it's wider than that, it's left out of the drawing of the
   pieces and the SVG, and is marked from its offsets after the panels are joined. If a seam's lap or
   the base's flange will cover part of it, it stays in both, and the page says to trim that back.
@@ -79,6 +76,7 @@ been made from these patterns.
   and doesn't block the SVG. At the base, the hole only has to clear the base's flange.
 - There's no SVG while the spout can't be fitted or the body fits no sheet. A base or a spout that's too
   large for the sheet gets a warning but stays in the SVG, since a larger sheet wouldn't change it.
+  That warning is on the page and the printout, and the file itself carries none.
 - On the diagrams of the pieces, a mark's number stands clear of the copper, allowance included, with a
   line to its mark if that's far. A number that has no room is left out. The hole's are on the wall.
 - An example, and undoing one, leave the sheet's size, the compass and the allowances alone.

@@ -203,6 +203,7 @@ fn Form.pot_holding(self, capacity: Str) -> Pot? {
 }
 
 expect read_number(" 1,5 ", :capacity) == 1.5
+expect read_number("1.200", :capacity) == 1.2
 expect read_number("10", :height) == 10.0
 
 expect ["", "9.9", "2000.1", "-20", "tall", "NaN", "1,2,3"].all(
