@@ -52,7 +52,12 @@ pub table misfit(found: Misfit) -> Str {
 
 pub fn body_too_large(plan: Plan) -> Text {
   panel = Bounds.of(plan.narrowest_panel())
-  remedy = if plan.seam_is_to_blame() { "a larger sheet or a narrower seam" } else { "a larger sheet" }
+  remedy = if plan.seam_is_to_blame() {
+    "a larger sheet or a narrower seam"
+  } else {
+    "a larger sheet"
+  }
+
   "The body won't fit this sheet, even in {max_panels} panels of {size(panel.width(), panel.height())} with their allowances. It needs {remedy}."
 }
 

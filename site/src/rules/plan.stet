@@ -136,9 +136,10 @@ pub fn Plan.shortfall_at_mouth(self) -> Shortfall? {
   spec allowances = @order.allowances
 
   // The smith is told just when one of the two is wider than the wall over some part of the hole.
-  claim (result is not none) == (@spout is some(fitted) and any line in fitted.lines {
-    @wall_above(line.root.z) < allowances.flange or @wall_above(line.root.z) < allowances.rim
-  })
+  claim (result is not none)
+    == (@spout is some(fitted) and any line in fitted.lines {
+      @wall_above(line.root.z) < allowances.flange or @wall_above(line.root.z) < allowances.rim
+    })
 
   // The figures are the wider of the two, and the wall where there's least of it.
   claim if result is some(short) and @spout is some(fitted) {
