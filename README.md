@@ -27,7 +27,7 @@ It's written in Stet, whose pages are experimental. It has no server, and has on
 | Equal diameters give a true rectangle. | Every panel of the plan then has exactly four corners, with level and upright sides, with or without allowances. If a diameter is solved, and its exact answer is within 0.04 mm of the other, the two come out equal. | That it's drawn and downloaded that way. |
 | A body is divided into the fewest equal panels that fit. | The count is the least, up to 100, for which the seams aren't found to overlap and the search finds a place on the sheet. The outline that's placed is the plan's own panel with its allowances, only turned and moved. That it's inside the sheet is checked on every call. | That the search misses no angle, by trying every half degree and sheets that fit exactly. That the panel is on the sheet, to 0.1 mm, at the angle that's printed. That seams are found to overlap just when the blank crosses itself. |
 | A piece that can't be cut is pointed out. | The base and the spout are each listed as too large just when that search finds no place for them. A spout that was ordered is fitted, or the plan has a reason why not. The page gives a file only if the body is divided and any spout is fitted. | The warnings that the page shows, which spouts are refused, that a hole is said to cross the seams just when it's wider than its panel, and to be covered just when a lap or the base's flange lies over it. |
-| A narrower seam is suggested just when one would do. | The plan blames the seam just when its body isn't divided, and the same order's with a seam of 0 is. Both answers come from the search above. | The warning's words, and the size that it gives for a panel. |
+| A narrower seam is suggested for the body just when one would do. | The plan blames the seam just when its body isn't divided, and the same order's with a seam of 0 is. Both answers come from the search above. | The warning's words, and the size that it gives for a panel. |
 | A hole that's too near the mouth is pointed out. | The plan reports a shortfall just when a fitted spout's flange or the rim is wider than the wall that's measured over some point of the hole's outline. Its figures are the least of those measures and the wider allowance. | The measure itself, against the distance on the finished pot. That exactly enough gets no warning. The warning's words and rounding, and that it's shown and printed. |
 | An arc that's too large gets offsets. | A tapered body and the base get compass settings just when all their radii are within reach. | The formula for those radii, the chord and the offsets, and that the cards use the order's own reach and allowances. |
 
@@ -76,7 +76,8 @@ patterns.
   and doesn't block the SVG. At the base, the hole only has to clear the base's flange.
 - There's no SVG while the spout can't be fitted or the body fits no sheet. A base or a spout that's too
   large for the sheet gets a warning but stays in the SVG, since a larger sheet wouldn't change it.
-  That warning is on the page and the printout, and the file itself carries none.
+  That warning asks for a larger sheet, even where narrower allowances would do. It's on the page and
+  the printout, and the file itself carries none.
 - On the diagrams of the pieces, a mark's number stands clear of the copper, allowance included, with a
   line to its mark if that's far. A number that has no room is left out. The hole's are on the wall.
 - An example, and undoing one, leave the sheet's size, the compass and the allowances alone.
