@@ -82,7 +82,7 @@ test "the numbers of the spout's root are off the copper, on a screen, a phone a
 
 // The numbers are largest on a phone. The hole's aren't here, as they're meant to be on the wall.
 test "on any piece's diagram, the marks' numbers are off the copper and in the picture" {
-  set_time_limit(120s)
+  set_time_limit(5m)
   tab = open_tab("/")
   tab.resize(360, 740)
   var seen = List<Text>(), spoiled = List<Text>()

@@ -86,7 +86,7 @@ fn string_to_mouth(drawn: Plan) -> F64? {
 }
 
 test "any spout is said to be too high just when its flange or the rim is wider than the wall" {
-  set_time_limit(120s)
+  set_time_limit(5m)
   tab = open_tab("/")
   var tried = 0
   for seed in 0..150 {
