@@ -63,7 +63,7 @@ patterns.
   spout's root get a flange, and the mouth a rim.
 - A panel fits if it lies on one sheet at any angle, with its allowances. A nearly flat body whose two
   seam allowances would overlap doesn't fit in one piece. Panels run from base to mouth, so a wall
-  that's too tall for the sheet is reported, and not divided. The page doesn't nest pieces on a sheet.
+  that's too tall for the sheet is reported, and not divided.
 - A body is divided into 100 panels at most. One that needs more is said not to fit, and the warning
   gives the size of one panel in a hundred, allowances included. It suggests a narrower seam just when
   the same order would fit with a seam of 0.
@@ -80,8 +80,31 @@ patterns.
   the printout, and the file itself carries none.
 - On the diagrams of the pieces, a mark's number stands clear of the copper, allowance included, with a
   line to its mark if that's far. A number that has no room is left out. The hole's are on the wall.
-- An example, and undoing one, leave the sheet's size, the compass and the allowances alone.
+- An example, and undoing one, leave the sheet's size, the compass, the allowances, Pots and Gap alone.
 - The weight is that of the pieces as they're cut, less the hole, at 8.96 g/cm³.
+
+## Laying out a batch
+
+- Pots is a whole number from 1 to 100, and Gap is from 0 to 20 mm. An order that was kept without them
+  has 1 and 2. They change no pattern and no count of panels. Only Sheets and "Sheets to buy" are for
+  the batch, and everything else is for one pot.
+- Every piece of every pot lies whole on exactly one sheet, with its allowances, at least the gap from
+  every other. Exactly the gap is enough, and a piece may touch the sheet's edge. Nothing lies in a
+  spout's hole. One panel of each pot has that hole, unless it's wider than a panel.
+- **The layout isn't always the fewest sheets possible.** It goes by the pieces' real shapes, and never
+  takes more sheets than plain rows would. That's each kind on sheets of its own, in a grid of its size
+  in the cut list, a gap apart, whichever way round holds more, and at least one to a sheet. The size is
+  taken before it's rounded, since a rounded one could leave less than the gap.
+- The same order always gives the same layout, within a second. The drawings, tables, files and weights
+  all describe that one layout. Sheets that are alike, holes included, are shown once.
+- The last sheet is the one that's used least far along, and its pieces are gathered at the left. That
+  length is rounded up to a millimeter.
+- A table locates a base's center, a panel's center line at the base edge and the mouth, and a spout's
+  at the root and the tip. Those are on the finished outline, from the sheet's lower left corner.
+- "To buy" is the whole sheets, and "In the pots" is Copper times Pots. So the offcuts include the
+  last sheet's remnant, and what's cut out of the holes.
+- There's no layout while a piece fits no sheet or the spout can't be fitted. Otherwise, there's none
+  for more than 500 pieces.
 
 ## The code
 
