@@ -51,6 +51,22 @@ test "a mistake is named, and the earlier plan is marked as out of date until it
   expect figures(tab)[0] == "254.6 mm"
 }
 
+test "a bad Pots or Gap is treated like any other mistake" {
+  tab = open_tab("/")
+  for text in ["0", "101", "2.5", ""] {
+    tab.type("Pots", text)
+    expect tab.texts(role(:alert)) == ["Pots needs a whole number from 1 to 100."]
+    expect tab.is_visible("Enter a whole number from 1 to 100")
+    expect tab.count(css(".results[inert]")) == 1
+  }
+
+  fill(tab, [("Gap", "20.1"), ("Pots", "1")])
+  expect tab.texts(role(:alert)) == ["Gap needs a number from 0 to 20."]
+  expect tab.is_visible("Enter 0 to 20")
+  tab.type("Gap", "1,5")
+  expect tab.count(role(:alert)) == 0 and tab.count(css(".results[inert]")) == 0
+}
+
 test "a field that's in error stops mattering once it isn't needed" {
   tab = open_tab("/")
   tab.type("Base", "")

@@ -136,3 +136,35 @@ test "the page works when its storage is damaged or full" {
   tab.type("Capacity", "3")
   expect figures(tab)[0] == "222.1 mm"
 }
+
+fn batch_entries(tab: BrowserTab) -> List<Text> { [tab.value("Pots"), tab.value("Gap")] }
+
+test "Pots and Gap outlast a reload, an example and its undoing" {
+  tab = open_tab("/")
+  expect batch_entries(tab) == ["1", "2"]
+  fill(tab, [("Pots", "6"), ("Gap", "3")])
+  tab.reload()
+  expect batch_entries(tab) == ["6", "3"]
+  tab.click("Cezve · coffee pot")
+  expect batch_entries(tab) == ["6", "3"]
+  tab.click("Undo")
+  expect batch_entries(tab) == ["6", "3"] and tab.value("Capacity") == "2"
+
+  tab.type("Pots", "")
+  tab.reload()
+  expect batch_entries(tab) == ["", "3"]
+}
+
+test "an order that was kept before there were batches opens as it was, for one pot" {
+  kept = `{"unknown":"height","has_spout":false,"texts":[["sheet_length","800"],`
+    + `["sheet_width","600"],["compass_reach","450"],["seam","5"],["flange","6"],["rim","8"],`
+    + `["capacity","3"],["base","160"],["mouth","100"],["thickness","0.8"]]}`
+  reloaded = open_tab("/")
+  reloaded.store(:session, "tab-order", kept)
+  reloaded.reload()
+  reloaded.store(:local, "order", kept)
+  for tab in [reloaded, open_tab("/")] {
+    expect figures(tab)[0] == "222.1 mm" and tab.value("Sheet length") == "800"
+    expect batch_entries(tab) == ["1", "2"] and tab.count(role(:alert)) == 0
+  }
+}

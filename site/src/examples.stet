@@ -18,7 +18,9 @@ pub fn first_form() -> Form {
 }
 
 // These are the smith's own, so neither an example nor its undoing touches them.
-const own_fields: List<Field> = [:sheet_length, :sheet_width, :compass_reach, :seam, :flange, :rim]
+const own_fields: List<Field> = [
+  :sheet_length, :sheet_width, :compass_reach, :seam, :flange, :rim, :pots, :gap,
+]
 
 // Brings back the pot that an example replaced.
 pub fn undo(edit form: Form, before: Form) {

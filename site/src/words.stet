@@ -28,12 +28,21 @@ pub fn plain(number: F64) -> Text {
   if number == number.round() { number.to_fixed(0) } else { "{number}" }
 }
 
-pub fn range(field: Field) -> Text { "{plain(field.low)} to {plain(field.high)}" }
+fn range(field: Field) -> Text { "{plain(field.low)} to {plain(field.high)}" }
+
+fn wanted_in(field: Field) -> Text {
+  "{if field.is_count() { "a whole number" } else { "a number" }} from {range(field)}"
+}
+
+// What a field that can't be read is marked with.
+pub fn correction(field: Field) -> Text {
+  "Enter {if field.is_count() { wanted_in(field) } else { range(field) }}"
+}
 
 pub fn problem(found: Problem, unknown: Measure) -> Text {
   name = unknown.name
   match found {
-    :unreadable(field) => "{field.label} needs a number from {range(field)}."
+    :unreadable(field) => "{field.label} needs {wanted_in(field)}."
     :refused(:unsolvable(:too_small)) => "To hold so little, the {name} would have to be under {plain(min_span)} mm. Ask for more, or make the other two smaller."
     :refused(:unsolvable(:too_large)) => "To hold so much, the {name} would have to be over {plain(max_span)} mm. Ask for less, or make the other two larger."
     :refused(:rim_too_wide) =>

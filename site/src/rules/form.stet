@@ -1,5 +1,6 @@
 // The order as it's typed, and how it's read.
 import json { Json }
+import ./batch { Batch, max_gap, max_pots }
 import ./piece { Allowances, max_allowance }
 import ./plan { Order, Plan }
 import ./pot { Pot, Question, max_liters, max_span, min_liters, min_span }
@@ -24,7 +25,11 @@ pub table Field | label: Str      | unit: Str | low: F64      | high: F64 {
   seam          | "Seam"          | "mm"      | 0.0           | max_allowance
   flange        | "Flange"        | "mm"      | 0.0           | max_allowance
   rim           | "Rim"           | "mm"      | 0.0           | max_allowance
+  pots          | "Pots"          | ""        | 1.0           | F64(max_pots)
+  gap           | "Gap"           | "mm"      | 0.0           | max_gap
 }
+
+pub fn Field.is_count(self) -> Bool { self == :pots }
 
 // Any three of these give the fourth.
 pub table Measure | field: Field {
@@ -53,13 +58,22 @@ pub table unknown_in(question: Question) -> Measure {
 pub data Form { unknown: Measure, has_spout: Bool, texts: Map<Field, Text> }
 pub Form is Json
 
-pub fn Form.text(self, field: Field) -> Text { @texts.get(field) else "" }
+pub fn Form.text(self, field: Field) -> Text { @texts.get(field) else untyped(field) }
+
+// What a field holds until it's typed in. Orders that were kept before there were batches rely on
+// it.
+table untyped(field: Field) -> Str {
+  :pots => "1"
+  :gap  => "2"
+  else  => ""
+}
 
 // A Turkish smith writes one and a half as 1,5, so either decimal mark will do.
 pub fn read_number(text: Str, field: Field) -> F64? {
   claim if result is some(number) { field.low <= number <= field.high }
 
   number = try text.trim().replace(",", ".").to_float()
+  if field.is_count() and number != number.floor() { return none }
   if field.low <= number <= field.high { number } else { none }
 }
 
@@ -111,6 +125,8 @@ spec fn Form.describes(self, order: Order) -> Bool {
     and @says(:seam, order.allowances.seam)
     and @says(:flange, order.allowances.flange)
     and @says(:rim, order.allowances.rim)
+    and read_number(@text(:pots), :pots) == F64(order.batch.pots)
+    and @says(:gap, order.batch.gap)
 }
 
 pub fn Form.plan(self) -> Plan {
@@ -135,6 +151,7 @@ fn Form.order(self) -> Order {
     sheet: Sheet { length: @number(:sheet_length), width: @number(:sheet_width) },
     compass_reach: @number(:compass_reach),
     allowances: Allowances { seam: @number(:seam), flange: @number(:flange), rim: @number(:rim) },
+    batch: Batch { pots: @number(:pots).to_int() else panic("it's in range"), gap: @number(:gap) },
   }
 }
 
@@ -205,6 +222,7 @@ fn Form.pot_holding(self, capacity: Str) -> Pot? {
 expect read_number(" 1,5 ", :capacity) == 1.5
 expect read_number("1.200", :capacity) == 1.2
 expect read_number("10", :height) == 10.0
+expect read_number("100", :pots) == 100.0 and read_number("1,5", :gap) == 1.5
 
 expect ["", "9.9", "2000.1", "-20", "tall", "NaN", "1,2,3"].all(
   text => read_number(text, :height) is none

@@ -1,4 +1,5 @@
 import random
+import ./batch { Batch }
 import ./piece { Allowances }
 import ./plan { Order, Plan }
 import ./pot { Pot }
@@ -40,6 +41,7 @@ fn draw_order(draw: fn() -> F64) -> Order {
       width: between(50.0, 2.0 * largest, draw()),
     },
     compass_reach: between(10.0, 5000.0, draw()),
+    batch: Batch { pots: 1, gap: 2.0 },
   }
 }
 

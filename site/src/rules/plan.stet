@@ -1,6 +1,7 @@
 // Everything that's worked out from an order: the pot, its pieces, their weight and their joins.
 import math { pi, tau }
 import ./band { Band }
+import ./batch { Batch }
 import ./geometry { Point, area, path_length }
 import ./outline
 import ./panels { Division }
@@ -20,6 +21,7 @@ pub data Order {
   allowances: Allowances,
   sheet: Sheet,
   compass_reach: F64,
+  batch: Batch,
 }
 
 // Why there's no plan at all.
@@ -310,6 +312,14 @@ pub proof fn allowances_leave_the_joins_alone(before: Plan, after: Plan) {
   }
 
   claim if is_divided_alike { identical(before.joins(), after.joins()) }
+}
+
+// Pots and Gap change no pattern, and no count of panels.
+pub proof fn the_batch_leaves_the_patterns_alone(before: Plan, after: Plan) {
+  require identical(after.order, Order { ..before.order, batch: after.order.batch })
+
+  claim identical(before.pot, after.pot) and identical(before.division, after.division)
+  claim identical(before.spout, after.spout) and identical(before.parts(), after.parts())
 }
 
 // The seam is blamed just when a smith who then types a seam of 0 gets a body that fits.

@@ -11,6 +11,7 @@ const can = Order {
   allowances: Allowances { seam: 5.0, flange: 6.0, rim: 8.0 },
   sheet: Sheet { length: 1000.0, width: 500.0 },
   compass_reach: 300.0,
+  batch: Batch { pots: 1, gap: 2.0 },
 }
 
 test "the weight counts every panel and its allowances, but not the hole" {

@@ -8,6 +8,11 @@ pub view OrderForm() {
     <PotFields/>
     <SpoutFields/>
     <fieldset>
+      <legend>"The batch"</legend>
+      <Entries fields={[:pots, :gap]}/>
+      <p class="hint">"The gap is the room for your shears between pieces."</p>
+    </fieldset>
+    <fieldset>
       <legend>"Copper and tools"</legend>
       <Entries fields={[:sheet_length, :sheet_width, :thickness, :compass_reach]}/>
     </fieldset>
@@ -91,7 +96,7 @@ view Entry(field: Field) {
     {field.label}
     <span class="input">
       <input
-        inputmode="decimal"
+        inputmode={if field.is_count() { "numeric" } else { "decimal" }}
         autocomplete="off"
         aria-label={field.label}
         aria-invalid={@is_wrong}
@@ -100,7 +105,7 @@ view Entry(field: Field) {
       />
       <span class="unit">{field.unit}</span>
     </span>
-    if @is_wrong { <small class="danger">"Enter {words.range(field)}"</small> }
+    if @is_wrong { <small class="danger">{words.correction(field)}</small> }
   </label>
 }
 
