@@ -1,0 +1,27 @@
+// Where pieces lie on a sheet.
+import ./geometry { Bounds, Point }
+import ./plan { Part }
+
+// A piece is turned by `angle` radians about its own origin, and then moved by `shift`. `part` is
+// its place among the plan's parts.
+pub data Spot { part: Int, angle: F64, shift: Point, has_hole: Bool = false }
+
+// Where these points of the piece's pattern lie on the sheet.
+pub fn Spot.lay(self, points: [Point]) -> List<Point> {
+  geometry.moved(geometry.turned(points, @angle), @shift)
+}
+
+pub fn Spot.blank(self, parts: [Part]) -> List<Point> { @lay(parts[@part].piece.blank) }
+
+// One way to cut a sheet, and how many sheets are cut that way.
+pub data Cutting { sheets: Int, spots: List<Spot> }
+
+// How far along the sheet its pieces reach.
+pub fn Cutting.used_length(self, parts: [Part]) -> F64 {
+  @spots.map(spot => Bounds.of(spot.blank(parts)).right).max() else 0.0
+}
+
+pub fn sheet_count(cuttings: [Cutting]) -> Int { cuttings.sum(cut => cut.sheets) }
+
+// A piece that has exactly enough room mustn't be refused for a rounding error.
+pub const hair = 4e-7

@@ -1,0 +1,50 @@
+// Plain rows: each kind of piece on sheets of its own, in a grid. No layout may take more sheets.
+import math { pi }
+import ./batch { Batch, Gap }
+import ./cutting { Cutting, Spot, hair }
+import ./geometry { Bounds, Point }
+import ./plan { Part }
+import ./sheet { Sheet }
+
+// Every part has to fit the sheet.
+pub fn lay_out(parts: [Part], sheet: Sheet, batch: Batch) -> List<Cutting> {
+  var cuttings = List<Cutting>()
+  for part in 0..parts.size {
+    var wanted = parts[part].count * batch.pots
+    while wanted > 0 {
+      spots = grid(parts, part, wanted, sheet, batch.gap)
+      cuttings.push(Cutting { sheets: wanted / spots.size, spots })
+      wanted %= spots.size
+    }
+  }
+
+  cuttings
+}
+
+// Up to `wanted` of one part on one sheet, whichever way round holds more, or else is shorter. A
+// piece that only fits aslant has the sheet to itself.
+pub fn grid(parts: [Part], part: Int, wanted: Int, sheet: Sheet, gap: Gap) -> List<Spot> {
+  blank = parts[part].piece.blank
+  var ways = List<(List<Spot>, F64)>()
+  for angle in [0.0, pi / 2.0] {
+    box = Bounds.of(geometry.turned(blank, angle))
+    pitch = Point { x: box.width() + gap, y: box.height() + gap }
+    rows = how_many(pitch.y, sheet.width + gap)
+    count = min(wanted, rows * how_many(pitch.x, sheet.length + gap))
+    if count == 0 { continue }
+    spots = List.filled_by(count, i => {
+      corner = Point { x: F64(i / rows) * pitch.x, y: F64(i % rows) * pitch.y }
+      Spot { part, angle, shift: corner.minus(box.corner()) }
+    })
+
+    ways.push((spots, F64(count.ceil_div(rows)) * pitch.x))
+  }
+
+  if ways.min_by(((spots, length)) => (-spots.size, length)) is some(best) { return best.0 }
+  aslant = sheet.place(blank) else panic("every part fits the sheet")
+  [Spot { part, angle: aslant.angle, shift: aslant.shift }]
+}
+
+fn how_many(pitch: F64, room: F64) -> Int {
+  ((room + hair) / pitch).to_int() else panic("every piece has a size")
+}
