@@ -33,6 +33,49 @@ fn distance_to_edge(point: Point, start: Point, end: Point) -> F64 {
   (x - along * run).hypot(y - along * rise)
 }
 
+// How near the two outlines' edges come, provided that they don't cross.
+pub fn distance_between(a: [Point], b: [Point]) -> F64 {
+  min(distance_from_corners(a, b), distance_from_corners(b, a))
+}
+
+fn distance_from_corners(corners: [Point], outline: [Point]) -> F64 {
+  var least = F64.infinity()
+  for i, start in outline {
+    end = outline[(i + 1) % outline.size]
+    length = start.distance_to(end)
+    for point in corners {
+      if (point.x - start.x).abs() > least + length or (point.y - start.y).abs() > least + length {
+        continue
+      }
+
+      least = min(least, distance_to_edge(point, start, end))
+    }
+  }
+
+  least
+}
+
+// Whether they'd need some of the same copper. Outlines that only touch may count too.
+pub fn overlap(a: [Point], b: [Point]) -> Bool {
+  for i, start in a {
+    end = a[(i + 1) % a.size]
+    (left, right) = (min(start.x, end.x), max(start.x, end.x))
+    var from = b[b.size - 1]
+    for to in b {
+      if (from.x >= left or to.x >= left)
+          and (from.x <= right or to.x <= right)
+          and separates(start, end, from, to)
+          and separates(from, to, start, end) {
+        return true
+      }
+
+      from = to
+    }
+  }
+
+  contains(a, b[0], 0.0) or contains(b, a[0], 0.0)
+}
+
 // Whether two of its edges cross, so that it would need some of its copper twice.
 pub fn crosses_itself(outline: [Point]) -> Bool {
   for i, start in outline {
