@@ -202,8 +202,11 @@ pub fn Plan.parts(self) -> List<Part> {
 }
 
 fn Plan.part(self, kind: Kind, count: Int, shape: Piece, cut_away: F64) -> Part {
-  copper = (area(shape.blank) * F64(count) - cut_away) * @order.thickness
-  Part { kind, count, piece: shape, grams: copper * grams_per_cubic_mm }
+  Part { kind, count, piece: shape, grams: @grams_of(area(shape.blank) * F64(count) - cut_away) }
+}
+
+pub fn Plan.grams_of(self, square_mm: F64) -> F64 {
+  square_mm * @order.thickness * grams_per_cubic_mm
 }
 
 pub fn Plan.grams(self) -> F64 { @parts().sum(part => part.grams) }

@@ -1,0 +1,149 @@
+import random
+import ./batch { Batch, Gap, Pots }
+import ./form { Field }
+import ./geometry { Bounds, Point }
+import ./helpers { plan_from }
+import ./outline
+import ./plan { Order }
+import ./sheet { Sheet }
+import ../examples { Example }
+
+// A first visit, with this example and then these entries.
+fn ordered(example: Example, entries: [(Field, Str)], has_spout: Bool = true) -> Plan {
+  var typed = examples.first_form()
+  example.fill_in(edit typed)
+  if not has_spout { typed.has_spout = false }
+  for (field, text) in entries { typed.texts[field] = text }
+  typed.plan()
+}
+
+// A batch of any pot, on a sheet that's from barely large enough to several times as large.
+fn batch_from(seed: u32, most_pots: Pots) -> Plan {
+  var rng = random.new(Int(seed) + 1)
+  drawn = plan_from(seed)
+  (longer, wider) = (1.0 + F64(rng.below(3)), 1.0 + F64(rng.below(8)))
+  plan.make(Order {
+    ..drawn.order,
+    spout: if drawn.misfit is none { drawn.order.spout } else { none },
+    sheet: Sheet {
+      length: min(6000.0, drawn.order.sheet.length * longer),
+      width: min(6000.0, drawn.order.sheet.width * wider),
+    },
+    batch: Batch { pots: 1 + rng.below(most_pots), gap: [0.0, 0.3, 2.0, 20.0][rng.below(4)] },
+  })
+}
+
+// The ticket's plain rows, found by stepping along the sheet.
+fn sheets_in_rows(drawn: Plan) -> Int {
+  Order { sheet: stock, batch: wanted, .. } = drawn.order
+  drawn.parts().sum(part => {
+    box = Bounds.of(part.piece.blank)
+    var most = 1
+    for (along, up) in [(box.width(), box.height()), (box.height(), box.width())] {
+      most =
+        max(most, in_a_row(along, stock.length, wanted.gap) * in_a_row(up, stock.width, wanted.gap))
+    }
+
+    (part.count * wanted.pots).ceil_div(most)
+  })
+}
+
+fn in_a_row(size: F64, room: F64, gap: Gap) -> Int {
+  var count = 0
+  while F64(count + 1) * size + F64(count) * gap <= room { count += 1 }
+  count
+}
+
+// This judges by outline.stet, and not by the check that `make` itself uses.
+fn expect_sound(bought: Purchase) {
+  Order { sheet: stock, batch: wanted, .. } = bought.plan.order
+  parts = bought.plan.parts()
+  var counts = parts.map(_ => 0), holes = 0
+  for cut in bought.cuttings {
+    blanks = cut.spots.map(spot => spot.blank(parts))
+    boxes = blanks.map(Bounds.of)
+    for i, spot in cut.spots {
+      counts[spot.part] += cut.sheets
+      if spot.has_hole and parts[spot.part].kind == :body { holes += cut.sheets }
+      expect boxes[i].left >= -0.001 and boxes[i].right <= stock.length + 0.001
+      expect boxes[i].bottom >= -0.001 and boxes[i].top <= stock.width + 0.001
+      for j in 0..i {
+        if are_near(boxes[i], boxes[j]) { expect_apart(blanks[i], blanks[j], wanted.gap) }
+      }
+    }
+  }
+
+  has_hole = bought.plan.spout is not none and not bought.plan.hole_crosses_seams()
+  expect counts == parts.map(part => part.count * wanted.pots)
+  expect holes == if has_hole { wanted.pots } else { 0 }
+  expect bought.sheets() <= sheets_in_rows(bought.plan) and bought.grams_of_offcuts() > 0.0
+}
+
+fn are_near(a: Bounds, b: Bounds) -> Bool {
+  [a.left - b.right, b.left - a.right, a.bottom - b.top, b.bottom - a.top].all(
+    apart => apart < 21.0
+  )
+}
+
+fn expect_apart(a: [Point], b: [Point], gap: Gap) {
+  expect outline.distance_between(a, b) >= gap - 0.001
+
+  // Pieces that only touch come apart if one is nudged.
+  nudges = List.filled_by(16, i => geometry.direction(0.1 + 0.4 * F64(i)).times(0.001))
+  expect nudges.any(nudge => not outline.overlap(a, geometry.moved(b, nudge)))
+}
+
+test "every piece of any batch is on one sheet, and the gap from every other" (seed: u32) {
+  set_time_limit(5m)
+  expect_sound(make(batch_from(seed, 5)) catch NoLayout.uncuttable { return })
+}
+
+test "the check refuses a layout with anything wrong in it" {
+  two = ordered(:ewer, [(:pots, "2")])
+  good = with_holes(two, rows.lay_out(two.parts(), two.order.sheet, two.order.batch))
+  expect checked(two, good) is not none
+  for fault in 0..7 {
+    var bad = copy good
+    match fault {
+      0 => bad[1].spots[1].shift.y -= 0.01
+      1 => bad[1].spots[0].shift.x -= 0.01
+      2 => bad[1].spots[1] = bad[1].spots[0]
+      3 => bad[1].spots.truncate(1)
+      4 => bad[1].sheets = 2
+      5 => bad[0].spots[0].has_hole = false
+      else => {
+        bad[0].spots[0].has_hole = false
+        bad[1].spots[0].has_hole = true
+      }
+    }
+
+    expect checked(two, bad) is none
+  }
+}
+
+test "one panel of each pot has the hole, where panels only fit aslant" {
+  bought = make(ordered(:ewer, [(:sheet_length, "250"), (:sheet_width, "200"), (:pots, "3")]))
+  expect bought.plan.panel_count() == 2 and bought.sheets() <= 12
+  expect pieces_of(0, bought.cuttings) == 6 and holes_in(bought.cuttings) == 3
+  expect_sound(bought)
+}
+
+test "500 pieces are laid out, and no more" {
+  set_time_limit(120s)
+  expect_sound(make(ordered(:cauldron, [(:pots, "83")])))
+  expect make(ordered(:cauldron, [(:pots, "84")])) fails NoLayout.too_many(504)
+  quartered = ordered(:cauldron, [(:pots, "100"), (:sheet_length, "540"), (:sheet_width, "520")])
+  expect quartered.panel_count() == 4 and make(quartered).sheets() == 500
+}
+
+test "a piece that can't be cut leaves no layout, however many pieces there are" {
+  for uncut in [
+    ordered(:cauldron, [(:sheet_width, "450")]),
+    ordered(:cauldron, [(:sheet_width, "450"), (:pots, "84")]),
+    ordered(:cauldron, [(:sheet_length, "480"), (:sheet_width, "480"), (:capacity, "200")]),
+    ordered(:ewer, [(:spout_level, "126")]),
+    ordered(:ewer, [(:sheet_length, "500"), (:spout_length, "900")]),
+  ] {
+    expect make(uncut) fails NoLayout.uncuttable
+  }
+}
