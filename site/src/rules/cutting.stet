@@ -16,9 +16,10 @@ pub fn Spot.blank(self, parts: [Part]) -> List<Point> { @lay(parts[@part].piece.
 // One way to cut a sheet, and how many sheets are cut that way.
 pub data Cutting { sheets: Int, spots: List<Spot> }
 
-// How far along the sheet its pieces reach.
+// How far along the sheet its pieces reach, rounded up to a millimeter. The millionth keeps a
+// rounding error from making 209 of an exact 208.
 pub fn Cutting.used_length(self, parts: [Part]) -> F64 {
-  @spots.map(spot => Bounds.of(spot.blank(parts)).right).max() else 0.0
+  @spots.map(spot => (Bounds.of(spot.blank(parts)).right - 1e-6).ceil()).max() else 0.0
 }
 
 pub fn sheet_count(cuttings: [Cutting]) -> Int { cuttings.sum(cut => cut.sheets) }

@@ -1,6 +1,7 @@
 // The sheets to buy for a batch, and where each piece lies on them.
 import ./clearance { Border }
 import ./cutting { Cutting, Spot, sheet_count }
+import ./nesting
 import ./plan { Plan }
 import ./rows
 
@@ -17,8 +18,13 @@ pub fn make(plan: Plan) -> Purchase {
   pieces = parts.sum(part => part.count) * plan.order.batch.pots
   if pieces > max_pieces { fail NoLayout.too_many(pieces) }
 
-  plain = rows.lay_out(parts, plan.order.sheet, plan.order.batch)
-  checked(plan, with_holes(plan, plain)) else panic("plain rows are always sound")
+  nested = with_holes(plan, nesting.lay_out(parts, plan.order.sheet, plan.order.batch))
+  plain = with_holes(plan, rows.lay_out(parts, plan.order.sheet, plan.order.batch))
+  if sheet_count(nested) <= sheet_count(plain) and checked(plan, nested) is some(sound) {
+    return sound
+  }
+
+  checked(plan, plain) else panic("plain rows are always sound")
 }
 
 fn checked(plan: Plan, cuttings: [Cutting]) -> Purchase? {
@@ -103,9 +109,7 @@ pub fn Purchase.grams_in_pots(self) -> F64 { F64(@plan.order.batch.pots) * @plan
 pub fn Purchase.grams_of_offcuts(self) -> F64 { @grams_to_buy() - @grams_in_pots() }
 pub fn Purchase.percent_offcuts(self) -> F64 { 100.0 * @grams_of_offcuts() / @grams_to_buy() }
 
-// How much of the last sheet's length is used, rounded up to a millimeter. The millionth keeps a
-// rounding error from making 209 of an exact 208.
+// How much of the last sheet's length is used.
 pub fn Purchase.last_length(self) -> F64 {
-  last = @cuttings.last() else panic("there's always a piece")
-  (last.used_length(@plan.parts()) - 1e-6).ceil()
+  (@cuttings.last() else panic("there's always a piece")).used_length(@plan.parts())
 }

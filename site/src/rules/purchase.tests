@@ -77,6 +77,13 @@ fn expect_sound(bought: Purchase) {
   expect counts == parts.map(part => part.count * wanted.pots)
   expect holes == if has_hole { wanted.pots } else { 0 }
   expect bought.sheets() <= sheets_in_rows(bought.plan) and bought.grams_of_offcuts() > 0.0
+
+  // Plain rows are only a safety net, which would hide a fault in the search.
+  expect bought.cuttings == with_holes(bought.plan, nesting.lay_out(parts, stock, wanted))
+  for cut in bought.cuttings {
+    expect bought.cuttings.count(other => other.spots == cut.spots) == 1
+    expect bought.last_length() <= cut.used_length(parts)
+  }
 }
 
 fn are_near(a: Bounds, b: Bounds) -> Bool {
@@ -146,4 +153,32 @@ test "a piece that can't be cut leaves no layout, however many pieces there are"
   ] {
     expect make(uncut) fails NoLayout.uncuttable
   }
+}
+
+fn sheets_for(drawn: Plan) -> Int {
+  bought = make(drawn)
+  expect_sound(bought)
+  bought.sheets()
+}
+
+test "small pieces go in the room that's left" {
+  set_time_limit(120s)
+  expect sheets_for(ordered(:ewer, [])) == 1 and make(ordered(:ewer, [])).last_length() <= 390.0
+  expect sheets_for(ordered(:ewer, [(:pots, "6")])) == 2
+  expect sheets_for(ordered(:ewer, [(:pots, "12")])) <= 4
+  expect sheets_for(ordered(:ewer, [(:pots, "100")])) <= 34
+
+  kazan = make(ordered(:cauldron, []))
+  expect kazan.sheets() <= 5
+  expect kazan.cuttings.all(cut => cut.spots.any(is_panel))
+  expect sheets_for(ordered(:cauldron, [(:pots, "6")])) <= 30
+}
+
+test "arcs go one inside the next" {
+  expect sheets_for(ordered(:ewer, [(:pots, "4"), (:sheet_length, "1130")], has_spout: false)) == 1
+}
+
+test "tapered panels go head to tail" {
+  kazan = ordered(:cauldron, [(:sheet_length, "2400"), (:sheet_width, "512")])
+  expect kazan.panel_count() == 5 and sheets_for(kazan) == 1
 }

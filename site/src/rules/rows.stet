@@ -45,6 +45,13 @@ pub fn grid(parts: [Part], part: Int, wanted: Int, sheet: Sheet, gap: Gap) -> Li
   [Spot { part, angle: aslant.angle, shift: aslant.shift }]
 }
 
+// How many pieces of this size a grid holds, whichever way round holds more.
+pub fn to_a_sheet(box: Bounds, sheet: Sheet, gap: Gap) -> Int {
+  (width, height) = (box.width() + gap, box.height() + gap)
+  (along, up) = (sheet.length + gap, sheet.width + gap)
+  max(how_many(width, along) * how_many(height, up), how_many(height, along) * how_many(width, up))
+}
+
 fn how_many(pitch: F64, room: F64) -> Int {
   ((room + hair) / pitch).to_int() else panic("every piece has a size")
 }

@@ -35,7 +35,7 @@ test "a piece that only fits aslant has a sheet to itself" {
 test "a sheet that isn't full has its pieces at the left" {
   parts = [plate(140.0, 100.0)]
   lengths = [1, 2, 3].map(wanted => {
-    Cutting { sheets: 1, spots: grid(parts, 0, wanted, stock, 2.0) }.used_length(parts).round_to(6)
+    Cutting { sheets: 1, spots: grid(parts, 0, wanted, stock, 2.0) }.used_length(parts)
   })
 
   expect lengths == [100.0, 140.0, 282.0]

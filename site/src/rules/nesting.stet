@@ -1,0 +1,179 @@
+// A search for a layout that takes few sheets. It only proposes one, and purchase.stet checks it.
+//
+// Each sheet is filled from the left with one kind of piece after another, and is then repeated as
+// often as it can be. The whole batch is laid out like that in several ways, and the best is kept.
+import math { pi }
+import ./batch { Batch, Gap }
+import ./cutting { Cutting, Spot, sheet_count }
+import ./geometry { Bounds }
+import ./piece { Piece }
+import ./plan { Part }
+import ./rows
+import ./sheet { Sheet }
+import ./strips { Board, Pose }
+
+// With `in_rows`, each sheet starts as a plain grid. With `turned`, its first panels or spouts lie
+// either way up at one angle, so arcs tuck into each other and tapers go head to tail. `side_on` is
+// the same, but its angle is that of a straight side.
+type Style = in_rows | any_way | turned(degrees: F64) | side_on(degrees: F64)
+
+const turned_styles: List<Style> = [
+  :turned(90.0), :turned(0.0), :turned(270.0), :side_on(0.0), :side_on(90.0),
+  :turned(75.0), :turned(60.0), :turned(45.0), :turned(30.0), :turned(15.0),
+]
+
+// `order` has the parts as they take their turns on each sheet.
+data Attempt { order: List<Int>, style: Style }
+
+// No attempt is begun after this much work. It isn't timed, so that an order has just one layout.
+const max_steps = 4_000_000
+
+// Every part has to fit the sheet. The sheet that's used least comes last.
+pub fn lay_out(parts: [Part], sheet: Sheet, batch: Batch) -> List<Cutting> {
+  var cuttings = search(parts, parts.map(part => part.count * batch.pots), sheet, batch.gap)
+  if sheet_count(cuttings) == 1 { return cuttings }
+
+  // The style that's best for the full sheets may not leave the best remnant.
+  last = cuttings.pop() else panic("there's always a piece")
+  again = search(parts, counts_in(last.spots, parts.size), sheet, batch.gap)
+  spots = if cost(again, parts) < cost([Cutting { ..last, sheets: 1 }], parts) { again[0].spots } else { last.spots }
+  cuttings + [Cutting { sheets: last.sheets, spots }]
+}
+
+fn search(parts: [Part], wanted: [Int], sheet: Sheet, gap: Gap) -> List<Cutting> {
+  empty = Board(sheet, gap, strip_height(parts, wanted, sheet, gap))
+  poses = List.filled_by(parts.size, i => {
+    angles: List<F64> = if wanted[i] == 0 { [] } else { usual_angles(parts[i], sheet) }
+    angles.filter_map(angle => empty.pose(parts[i].piece.blank, angle))
+  })
+
+  var job = Job { parts, sheet, gap, empty, poses }
+  var found = List<List<Cutting>>()
+  for attempt in attempts(parts, wanted, sheet, gap) {
+    if job.steps > max_steps { break }
+    found.push(job.lay_out(wanted, attempt).sorted_by(cut => -cut.used_length(parts)))
+  }
+
+  found.min_by(cuttings => cost(cuttings, parts)) else panic("the first attempt is always made")
+}
+
+// The likeliest come first, and win a tie. The very first is never worse than plain rows.
+fn attempts(parts: [Part], wanted: [Int], sheet: Sheet, gap: Gap) -> List<Attempt> {
+  bulkiest_first = List.filled_by(parts.size, i => i).filter(i => wanted[i] > 0).sorted_by(i => {
+    box = Bounds.of(parts[i].piece.blank)
+    (rows.to_a_sheet(box, sheet, gap), -box.width() * box.height())
+  })
+
+  var plain = List<Attempt>()
+  for first in bulkiest_first {
+    order = [first] + bulkiest_first.filter(part => part != first)
+    plain.extend([Attempt { order, style: :in_rows }, Attempt { order, style: :any_way }])
+  }
+
+  plain[..2] + turned_styles.map(style => Attempt { order: bulkiest_first, style }) + plain[2..]
+}
+
+// Fewer sheets, and then fewer whole millimeters of the last.
+fn cost(cuttings: [Cutting], parts: [Part]) -> (Int, F64) {
+  (sheet_count(cuttings), cuttings[cuttings.size - 1].used_length(parts))
+}
+
+fn counts_in(spots: [Spot], parts: Int) -> List<Int> {
+  List.filled_by(parts, part => spots.count(spot => spot.part == part))
+}
+
+// The most strips that are worth ruling across the largest piece, and across a sheet.
+const strips_to_a_piece = 200.0
+const strips_to_a_sheet = 1000.0
+
+// The work for a piece grows with the square of the strips that it crosses. So the more pieces a
+// sheet will have, the higher its strips are.
+fn strip_height(parts: [Part], wanted: [Int], sheet: Sheet, gap: Gap) -> F64 {
+  var largest = 0.0, squares = 0.0, copper = 0.0
+  for i, part in parts {
+    if wanted[i] == 0 { continue }
+    box = Bounds.of(part.piece.blank)
+    size = min(max(box.width(), box.height()), sheet.width) + 2.0 * gap
+    largest = max(largest, size)
+    squares += F64(wanted[i]) * size * size
+    copper += F64(wanted[i]) * geometry.area(part.piece.blank)
+  }
+
+  crowd = (squares * min(1.0, sheet.length * sheet.width / copper)).sqrt()
+  max(largest / strips_to_a_piece, max(crowd, sheet.width) / strips_to_a_sheet)
+}
+
+// The angles at which a piece is tried in whatever room is left. At least one fits an empty sheet.
+fn usual_angles(part: Part, sheet: Sheet) -> List<F64> {
+  fitting = (sheet.place(part.piece.blank) else panic("every part fits the sheet")).angle
+  if part.kind == :base { return [fitting] }
+  if fitting == 0.0 or fitting == pi / 2.0 { return [0.0, pi, pi / 2.0, 1.5 * pi] }
+  [fitting, fitting + pi, -fitting, pi - fitting]
+}
+
+// `poses` has each part at its usual angles.
+type Job {
+  parts: [Part],
+  sheet: Sheet,
+  gap: Gap,
+  empty: Board,
+  poses: List<List<Pose>>,
+  steps: Int = 0,
+}
+
+fn Job.lay_out(edit self, wanted: [Int], attempt: Attempt) -> List<Cutting> {
+  var left: List<Int> = wanted
+  var cuttings = List<Cutting>()
+  while left.any(count => count > 0) {
+    spots = @fill_sheet(attempt.order.filter(part => left[part] > 0), left, attempt.style)
+    counts = counts_in(spots, left.size)
+    sheets = spots.map(spot => left[spot.part] / counts[spot.part]).min() else panic("no sheet is left empty")
+    for part, count in counts { left[part] -= sheets * count }
+    cuttings.push(Cutting { sheets, spots })
+  }
+
+  cuttings
+}
+
+fn Job.fill_sheet(edit self, order: [Int], wanted: [Int], style: Style) -> List<Spot> {
+  var board = copy @empty
+  var spots = List<Spot>()
+  first = order[0]
+
+  // A piece that only just fits the sheet may have no pose, and then it has the sheet to itself.
+  if style == :in_rows or @poses[first].is_empty() {
+    spots = rows.grid(@parts, first, wanted[first], @sheet, @gap)
+    pose = board.pose(@parts[first].piece.blank, spots[0].angle) else return spots
+    for spot in spots { board.occupy(pose, spot.shift.plus(pose.box.corner())) }
+  }
+
+  styled = order.first_where(part => @parts[part].kind != :base)
+  for part in order {
+    if part == styled {
+      shape = @parts[part].piece
+      poses = style.angles(shape).filter_map(angle => board.pose(shape.blank, angle))
+      top_up(edit spots, edit board, part, poses, wanted[part])
+    }
+
+    top_up(edit spots, edit board, part, @poses[part], wanted[part])
+  }
+
+  @steps += board.steps
+  spots
+}
+
+fn Style.angles(self, shape: Piece) -> List<F64> {
+  side = shape.net[shape.foot_size].minus(shape.net[shape.foot_size - 1])
+  angle = match self {
+    :in_rows | :any_way => return []
+    :turned(degrees) => degrees.to_radians()
+    :side_on(degrees) => degrees.to_radians() - side.y.atan2(side.x)
+  }
+
+  [angle, angle + pi]
+}
+
+fn top_up(edit spots: List<Spot>, edit board: Board, part: Int, poses: [Pose], wanted: Int) {
+  more = wanted - spots.count(spot => spot.part == part)
+  for (angle, shift) in board.fill(poses, more) { spots.push(Spot { part, angle, shift }) }
+}
