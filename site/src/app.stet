@@ -4,12 +4,15 @@ import widgets/toasts
 import ./bench
 import ./examples { Example }
 import ./words
+import ./rules/plan { Plan }
+import ./rules/purchase
 import ./views/base_card { BaseCard }
 import ./views/body_card { BodyCard }
 import ./views/cut_list { CutList }
 import ./views/order_form { OrderForm }
 import ./views/pieces { Pieces }
 import ./views/portrait { Portrait }
+import ./views/sheets_card { SheetsCard }
 import ./views/spout_cards { HoleCard, SpoutCard }
 import ./views/summary { Figures, Warnings }
 import ./views/take_away { PrintedOrder, TakeAway, download }
@@ -47,25 +50,30 @@ view Results() {
   if bench.problem is some(problem) {
     <p class="alert danger problem" role="alert">{words.problem(problem, bench.entries.unknown)}</p>
   }
-  if bench.shown_plan is some(plan) {
-    <div class="results" inert={bench.problem is not none}>
-      <div class="headline">
-        <Figures plan={plan}/>
-        <TakeAway plan={plan}/>
-      </div>
-      <PrintedOrder plan={plan}/>
-      <section class="bench overview" aria-label="The pot and its pieces">
-        <Portrait plan={plan}/>
-        <Pieces plan={plan}/>
-      </section>
-      <Warnings plan={plan}/>
-      <CutList plan={plan}/>
-      <BodyCard plan={plan}/>
-      <BaseCard plan={plan}/>
-      if plan.spout is some(fitted) {
-        <SpoutCard plan={plan} fitted={fitted}/>
-        <HoleCard plan={plan} fitted={fitted}/>
-      }
+  if bench.shown_plan is some(plan) { <PlanResults plan={plan}/> }
+}
+
+view PlanResults(plan: Plan) {
+  live sheets = purchase.outcome_for(plan)
+
+  <div class="results" inert={bench.problem is not none}>
+    <div class="headline">
+      <Figures plan={plan} sheets={@sheets}/>
+      <TakeAway plan={plan}/>
     </div>
-  }
+    <PrintedOrder plan={plan}/>
+    <section class="bench overview" aria-label="The pot and its pieces">
+      <Portrait plan={plan}/>
+      <Pieces plan={plan}/>
+    </section>
+    <Warnings plan={plan}/>
+    <CutList plan={plan}/>
+    <SheetsCard sheets={@sheets}/>
+    <BodyCard plan={plan}/>
+    <BaseCard plan={plan}/>
+    if plan.spout is some(fitted) {
+      <SpoutCard plan={plan} fitted={fitted}/>
+      <HoleCard plan={plan} fitted={fitted}/>
+    }
+  </div>
 }

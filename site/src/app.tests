@@ -30,11 +30,11 @@ test "any measure can be the one that's found, and the last answer becomes an en
 // The body is 596 g with its hole cut, the base 88 g and the spout 75 g.
 test "the weight follows the spout and the number of panels" {
   tab = open_can()
-  expect figures(tab) == ["1.540 L", "760 g", "One piece"]
+  expect figures(tab) == ["1.540 L", "760 g", "One piece", "1"]
   tab.click("Has a spout")
-  expect figures(tab) == ["1.540 L", "692 g", "One piece"]
+  expect figures(tab) == ["1.540 L", "692 g", "One piece", "1"]
   fill(tab, [("Sheet length", "210"), ("Sheet width", "200")])
-  expect figures(tab) == ["1.540 L", "711 g", "2 panels"]
+  expect figures(tab) == ["1.540 L", "711 g", "2 panels", "3"]
 }
 
 test "a mistake is named, and the earlier plan is marked as out of date until it's mended" {

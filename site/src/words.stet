@@ -4,6 +4,7 @@ import ./rules/geometry { Bounds }
 import ./rules/panels { max_panels }
 import ./rules/plan { Lap, Plan, Shortfall }
 import ./rules/pot { Pot, max_span, min_span }
+import ./rules/purchase { NoLayout, max_pieces }
 import ./rules/spout { Misfit }
 
 // A length to a tenth of a millimeter, without its unit. Adding zero turns -0.0 into 0.0.
@@ -82,6 +83,13 @@ pub fn covered_hole(lap: Lap) -> Text {
 pub fn shortfall(found: Shortfall) -> Text {
   left = (found.left * 10.0).floor() / 10.0
   "Only {mm(left)} of wall is left between the spout's hole and the mouth, and the allowances need {mm(found.needed)}. Set the spout lower."
+}
+
+pub fn no_layout(why: NoLayout) -> Text {
+  match why {
+    :uncuttable => "There's no layout until every piece can be cut from this sheet."
+    :too_many(pieces) => "This batch has {pieces} pieces, and at most {max_pieces} can be laid out. Split it into smaller batches."
+  }
 }
 
 expect tenths(-0.01) == "0.0"

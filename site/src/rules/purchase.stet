@@ -12,6 +12,12 @@ pub type NoLayout = uncuttable | too_many(pieces: Int)
 // Nothing else can make one of these, so whatever is drawn or downloaded has been checked.
 pub type Purchase { pub readonly plan: Plan, pub readonly cuttings: List<Cutting> }
 
+pub type Outcome = laid_out(Purchase) | no_layout(NoLayout)
+
+pub fn outcome_for(plan: Plan) -> Outcome {
+  :laid_out(make(plan) catch why { return :no_layout(why) })
+}
+
 pub fn make(plan: Plan) -> Purchase {
   if not plan.is_whole() or not plan.oversized().is_empty() { fail NoLayout.uncuttable }
   parts = plan.parts()

@@ -10,6 +10,8 @@
   break-inside: avoid;
 }
 
+.job.wide { grid-template-columns: minmax(0, 1fr); break-inside: auto }
+
 header { grid-column: 1 / -1; margin: 0; display: flex; flex-wrap: wrap; gap: 0 0.8rem; align-items: baseline }
 h2 { margin: 0; font: 600 1.35rem var(--font-heading) }
 .method { color: var(--muted-foreground) }

@@ -12,10 +12,22 @@ pub fn frame_for(points: [Point]) -> Frame {
 
 pub view Card(title: Str, method: Str, diagram: view(), children: view(), ...section) {
   <section class="job" aria-label={title} ...>
-    <header><h2>{title}</h2><span class="method">{method}</span></header>
+    <Heading title={title} method={method}/>
     <div class="bench diagram">
       <svg viewBox="0 0 {width} {height}" role="img" aria-label="Diagram: {title}">diagram()</svg>
     </div>
     <div class="details">children()</div>
   </section>
+}
+
+// A card with no diagram beside it, which may run to several pages.
+pub view WideCard(title: Str, method: Str = "", children: view(), ...section) {
+  <section class="job wide" aria-label={title} ...>
+    <Heading title={title} method={method}/>
+    <div class="details">children()</div>
+  </section>
+}
+
+view Heading(title: Str, method: Str) {
+  <header><h2>{title}</h2><span class="method">{method}</span></header>
 }

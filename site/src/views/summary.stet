@@ -3,8 +3,9 @@ import ../words
 import ../rules/form { unknown_in }
 import ../rules/panels { seams_collide }
 import ../rules/plan { Lap, Plan }
+import ../rules/purchase { Outcome }
 
-pub view Figures(plan: Plan) {
+pub view Figures(plan: Plan, sheets: Outcome) {
   live unknown = unknown_in(plan.order.question)
 
   <dl class="figures">
@@ -26,6 +27,12 @@ pub view Figures(plan: Plan) {
           some(1) => "One piece"
           some(count) => "{count} panels"
         }
+      </dd>
+    </div>
+    <div>
+      <dt>"Sheets"</dt>
+      <dd>
+        if sheets is :laid_out(bought) { {bought.sheets()} } else { "No layout" }
       </dd>
     </div>
   </dl>

@@ -1,0 +1,2 @@
+p { margin: 0 }
+.settings dd { white-space: normal }
