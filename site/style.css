@@ -128,6 +128,7 @@ polygon.sheet { fill: #ffffff14; stroke: #fff5 }
   .bench text { font-size: 17px }
   .bench .marks text { font-size: 14px }
   .pieces text { font-size: 21px }
+  #sheets .dimension text { font-size: 24px }
   .pieces svg[role="img"] { padding-bottom: 2.25rem }
 }
 

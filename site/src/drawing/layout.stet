@@ -1,9 +1,23 @@
 // Lays all of a plan's pieces side by side, at their true sizes.
+import ../rules/cutting { Spot }
 import ../rules/geometry { Bounds, Point, moved }
 import ../rules/plan { Kind, Part, Plan }
 
 // `hole` is empty unless this is the panel that has the spout.
 pub data Laid { net: List<Point>, blank: List<Point>, hole: List<Point> }
+
+// One piece of a batch, as it lies on its sheet.
+pub fn lay_at(spot: Spot, parts: [Part], plan: Plan) -> Laid {
+  Laid {
+    net: spot.lay(parts[spot.part].piece.net),
+    blank: spot.blank(parts),
+    hole: spot.lay(hole_of(spot, plan)),
+  }
+}
+
+pub fn hole_of(spot: Spot, plan: Plan) -> List<Point> {
+  if spot.has_hole and plan.spout is some(fitted) { fitted.hole } else { [] }
+}
 
 // All the pieces of one kind.
 pub data Group { kind: Kind, pieces: List<Laid>, bounds: Bounds }

@@ -36,7 +36,7 @@ pub view CutList(plan: Plan) {
   </Card>
 }
 
-view SheetOutline(frame: Frame, sheet: Sheet) {
+pub view SheetOutline(frame: Frame, sheet: Sheet) {
   live corners = corners_of(sheet).map(corner => frame.at(corner))
   live (down, left) = (Point { x: 0.0, y: 12.0 }, Point { x: -12.0, y: 0.0 })
 

@@ -47,7 +47,7 @@ test "a body that only fits aslant is drawn that way, inside the sheet" {
 
   // 324.16 cos θ + 48 sin θ comes down to 270 at 42.94°, and at 42.9° it's still 270.13.
   expect tab.is_visible("The body fits the sheet when it's turned by 43°.")
-  (stock, body) = (Bounds.of(corners(tab, ".sheet")), corners(tab, "#cut-list .net"))
+  (stock, body) = (Bounds.of(corners(tab, "#cut-list .sheet")), corners(tab, "#cut-list .net"))
   expect body.all(p => stock.left <= p.x <= stock.right and stock.bottom <= p.y <= stock.top)
   expect (body[0].distance_to(body[1]) / stock.width() * 270.0).is_near(324.16, 0.05)
 }

@@ -1,6 +1,11 @@
 // How many sheets the batch takes, and where its pieces lie on them.
 import ./card { WideCard }
-import ../words
+import ./number_table { NumberTable }
+import ./sheet_drawing { SheetDrawing }
+import ../words { tenths }
+import ../drawing/landmarks { landmarks_of }
+import ../rules/cutting { Cutting, sheet_count }
+import ../rules/plan { Plan }
 import ../rules/purchase { Outcome, Purchase }
 
 const title = "Sheets to buy"
@@ -15,6 +20,12 @@ pub view SheetsCard(sheets: Outcome) {
       <p class="remnant">
         "{words.plain(bought.last_length())} mm of the last sheet's length is used."
       </p>
+      <p class="note">
+        "Place a base by its center, and a panel or a spout by the two ends of its center line, on the finished outline. Measure in millimeters, along and up from the sheet's lower left corner."
+      </p>
+      for i, cut in bought.cuttings key i {
+        <AlikeSheets plan={bought.plan} cut={cut} first={sheet_count(bought.cuttings[..i]) + 1}/>
+      }
     </WideCard>
   }
 }
@@ -35,4 +46,44 @@ view Weights(bought: Purchase) {
       <dd>"{words.weight(bought.grams_of_offcuts())} · {bought.percent_offcuts().to_fixed(0)}%"</dd>
     </div>
   </dl>
+}
+
+// `first` is the number of the first of them.
+view AlikeSheets(plan: Plan, cut: Cutting, first: Int) {
+  live name = if cut.sheets == 1 {
+    "Sheet {first}"
+  } else {
+    "Sheets {first} to {first + cut.sheets - 1}"
+  }
+
+  <div class="alike" role="group" aria-label={@name}>
+    <div class="caption">
+      <h3>{@name}</h3>
+      <span class="count">
+        if cut.sheets == 1 { "Cut 1" } else { "Cut {cut.sheets} alike" }
+      </span>
+    </div>
+    <SheetDrawing name={@name} plan={plan} cut={cut}/>
+    <NumberTable
+      label="Places: {@name}"
+      headings={["No.", "Piece", "Hole", "Point", "Along", "Up", "Other end", "Along", "Up"]}
+      rows={places(plan, cut)}
+    />
+  </div>
+}
+
+fn places(plan: Plan, cut: Cutting) -> List<List<Text>> {
+  parts = plan.parts()
+  List.filled_by(cut.spots.size, i => {
+    spot = cut.spots[i]
+    part = parts[spot.part]
+    var cells: List<Text> = ["{i + 1}", part.kind.label, if spot.has_hole { "Yes" } else { "No" }]
+    for mark in landmarks_of(part, plan) {
+      place = spot.lay([mark.point])[0]
+      cells.extend([mark.name, tenths(place.x), tenths(place.y)])
+    }
+
+    if part.kind == :base { cells.extend(["–", "–", "–"]) }
+    cells
+  })
 }

@@ -1,5 +1,7 @@
 import test_tabs { BrowserTab, css, open_tab }
-import ../helpers { figures, fill, rows, setting_names, settings, warnings }
+import ../helpers { corners, figures, fill, rows, setting_names, settings, warnings }
+import ../rules/geometry { Bounds, Point }
+import ../rules/outline
 
 with test_tabs
 
@@ -91,4 +93,100 @@ test "there's no layout while a piece can't be cut" {
   expect tab.downloads().size == 1
   tab.type("Pots", "84")
   expect_no_layout(tab, reason)
+}
+
+// What the card shows for some sheets that are alike. `at` is its selector.
+data Shown { name: Text, at: Text, sheets: Int, table: List<List<Text>> }
+
+fn drawings(tab: BrowserTab) -> List<Shown> {
+  tab.texts(css(".alike h3")).map(name => {
+    at = ".alike[aria-label='{name}']"
+    count = tab.texts(css("{at} .count"))[0].replace("Cut ", "").replace(" alike", "")
+    table = tab.texts(css("{at} tbody td")).filter(cell => not cell.is_empty()).chunks(9)
+    Shown {
+      name,
+      at,
+      sheets: count.to_int() else panic("it has no count"),
+      table: table.map(row => row.map(cell => cell)),
+    }
+  })
+}
+
+// Points of a drawing, in millimeters from its sheet's lower left corner.
+fn on_sheet(tab: BrowserTab, shown: Shown, points: [Point]) -> List<Point> {
+  stock = Bounds.of(corners(tab, "{shown.at} .sheet"))
+  scale = helpers.number(tab.value("Sheet length")) / stock.width()
+  points.map(p => Point { x: p.x - stock.left, y: stock.top - p.y }.times(scale))
+}
+
+fn drawn(tab: BrowserTab, shown: Shown, number: Str, line: Str) -> List<Point> {
+  on_sheet(tab, shown, corners(tab, "{shown.at} [data-number='{number}'] .{line}"))
+}
+
+fn point_in(cells: [Text]) -> Point {
+  Point { x: helpers.number(cells[0]), y: helpers.number(cells[1]) }
+}
+
+test "the ewer's table has a body with the hole, a base and a spout" {
+  table = drawings(open_tab("/"))[0].table
+  expect table.map(row => "{row[..4].join(" ")} {row[6]}")
+    == ["1 Body Yes Base edge Mouth", "2 Base No Center –", "3 Spout No Root Tip"]
+  expect point_in(table[0][4..]).distance_to(point_in(table[0][7..])).is_near(151.1, 0.15)
+}
+
+fn open_small_sheets() -> BrowserTab {
+  tab = open_tab("/")
+  fill(tab, [("Sheet length", "250"), ("Sheet width", "200"), ("Pots", "3")])
+  tab
+}
+
+test "the tables have every piece of the batch, if each counts as often as it's cut" {
+  tab = open_small_sheets()
+  all = drawings(tab)
+  expect figures(tab)[2] == "2 panels" and sheets_shown(tab) <= 12
+  expect all.sum(shown => shown.sheets) == sheets_shown(tab)
+  expect all[all.size - 1].name.ends_with(" {sheets_shown(tab)}")
+  counts = ["Body", "Yes", "Base", "Spout"].map(word => {
+    all.sum(shown => shown.sheets * shown.table.count(row => row.has(word)))
+  })
+
+  expect counts == [6, 3, 3, 3]
+}
+
+test "sheets that are alike are shown once" {
+  tab = open_tab("/")
+  tab.click("Kazan · cauldron")
+  tab.type("Pots", "83")
+  expect drawings(tab)
+      .map(shown => "{shown.name}: {shown.sheets} of {shown.table.map(row => row[1]).join(", ")}")
+    == ["Sheets 1 to 83: 83 of Body, Base", "Sheets 84 to 415: 332 of Body"]
+}
+
+// A finished outline starts with its base edge or its root, and the two sides of it match.
+test "each row of a table locates the piece that's drawn with its number" {
+  set_time_limit(120s)
+  tab = open_tab("/")
+  fill(tab, [("Sheet length", "450"), ("Sheet width", "330"), ("Pots", "3")])
+  var reach = 0.0
+  for shown in drawings(tab) {
+    reach = 0.0
+    for row in shown.table {
+      (net, first) = (drawn(tab, shown, row[0], "net"), point_in(row[4..]))
+      if row[1] == "Base" {
+        expect Bounds.of(net).center().distance_to(first) < 0.1
+      } else {
+        foot = net.find_where(point => point.distance_to(first) < 0.09)
+          else panic("it's off the outline")
+        expect net[(2 * foot + net.size) / 2].distance_to(point_in(row[7..])) < 0.2
+      }
+
+      label = css("{shown.at} text.number", text: row[0])
+      place = point_in(["x", "y"].map(name => tab.attribute(label, name) else ""))
+      expect outline.contains(net, on_sheet(tab, shown, [place])[0], 0.0)
+      expect (tab.count(css("{shown.at} [data-number='{row[0]}'] .hole")) == 1) == (row[2] == "Yes")
+      reach = max(reach, Bounds.of(drawn(tab, shown, row[0], "blank")).right)
+    }
+  }
+
+  expect reach - 0.01 <= length_used(tab) < reach + 1.01
 }
