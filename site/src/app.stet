@@ -15,12 +15,12 @@ import ./views/portrait { Portrait }
 import ./views/sheets_card { SheetsCard }
 import ./views/spout_cards { HoleCard, SpoutCard }
 import ./views/summary { Figures, Warnings }
-import ./views/take_away { PrintedOrder, TakeAway, download }
+import ./views/take_away { PrintedOrder, TakeAway, download, download_sheet }
 
 const config = site.Config { base: "./" }
 
-// No handler can give out a file without the check that `download` makes.
-claim never uses Files.download except [download]
+// No handler can give out a file without the check that `download` makes, or those of a Purchase.
+claim never uses Files.download except [download, download_sheet]
 
 view Page() {
   <div class="page">

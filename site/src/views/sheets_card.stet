@@ -1,7 +1,9 @@
 // How many sheets the batch takes, and where its pieces lie on them.
+import icons { Icon }
 import ./card { WideCard }
 import ./number_table { NumberTable }
 import ./sheet_drawing { SheetDrawing }
+import ./take_away { download_sheet }
 import ../words { tenths }
 import ../drawing/landmarks { landmarks_of }
 import ../rules/cutting { Cutting, sheet_count }
@@ -23,9 +25,7 @@ pub view SheetsCard(sheets: Outcome) {
       <p class="note">
         "Place a base by its center, and a panel or a spout by the two ends of its center line, on the finished outline. Measure in millimeters, along and up from the sheet's lower left corner."
       </p>
-      for i, cut in bought.cuttings key i {
-        <AlikeSheets plan={bought.plan} cut={cut} first={sheet_count(bought.cuttings[..i]) + 1}/>
-      }
+      for drawing in 0..bought.cuttings.size { <AlikeSheets bought={bought} drawing={drawing}/> }
     </WideCard>
   }
 }
@@ -48,26 +48,35 @@ view Weights(bought: Purchase) {
   </dl>
 }
 
-// `first` is the number of the first of them.
-view AlikeSheets(plan: Plan, cut: Cutting, first: Int) {
-  live name = if cut.sheets == 1 {
-    "Sheet {first}"
+view AlikeSheets(bought: Purchase, drawing: Int) {
+  live cut = bought.cuttings[drawing]
+  live first = sheet_count(bought.cuttings[..drawing]) + 1
+  live name = if @cut.sheets == 1 {
+    "Sheet {@first}"
   } else {
-    "Sheets {first} to {first + cut.sheets - 1}"
+    "Sheets {@first} to {@first + @cut.sheets - 1}"
   }
 
   <div class="alike" role="group" aria-label={@name}>
     <div class="caption">
       <h3>{@name}</h3>
       <span class="count">
-        if cut.sheets == 1 { "Cut 1" } else { "Cut {cut.sheets} alike" }
+        if @cut.sheets == 1 { "Cut 1" } else { "Cut {@cut.sheets} alike" }
       </span>
+      <div class="take-away">
+        <button
+          class="small"
+          on.click={download_sheet(bought, drawing, @name.lower_ascii().replace(" ", "-"))}
+        >
+          <Icon name={icons.download}/>"SVG of {@name.lower_ascii()}"
+        </button>
+      </div>
     </div>
-    <SheetDrawing name={@name} plan={plan} cut={cut}/>
+    <SheetDrawing name={@name} plan={bought.plan} cut={@cut}/>
     <NumberTable
       label="Places: {@name}"
       headings={["No.", "Piece", "Hole", "Point", "Along", "Up", "Other end", "Along", "Up"]}
-      rows={places(plan, cut)}
+      rows={places(bought.plan, @cut)}
     />
   </div>
 }

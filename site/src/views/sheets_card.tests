@@ -1,5 +1,7 @@
 import test_tabs { BrowserTab, css, open_tab }
-import ../helpers { corners, figures, fill, rows, setting_names, settings, warnings }
+import ../helpers {
+  attribute_in, corners, figures, fill, read_points, rows, setting_names, settings, warnings,
+}
 import ../rules/geometry { Bounds, Point }
 import ../rules/outline
 
@@ -65,6 +67,7 @@ test "exactly the gap is enough, and a wider one divides no body" {
 fn expect_no_layout(tab: BrowserTab, reason: Str) {
   expect figures(tab)[3] == "No layout"
   expect tab.texts(css("#sheets > *")) == ["Sheets to buy", reason]
+  expect tab.count(css("#sheets button")) == 0
 }
 
 test "a batch of over 500 pieces has no layout" {
@@ -189,4 +192,66 @@ test "each row of a table locates the piece that's drawn with its number" {
   }
 
   expect reach - 0.01 <= length_used(tab) < reach + 1.01
+}
+
+test "a sheet's file is exactly as large as the sheet" {
+  tab = open_tab("/")
+  for (length, width) in [("1000", "500"), ("914.4", "609.65")] {
+    fill(tab, [("Sheet length", length), ("Sheet width", width)])
+    file = file_for(tab, drawings(tab)[0])
+    expect ["width", "height", "viewBox"].map(name => attribute_in(file, name))
+      == ["{length}mm", "{width}mm", "0 0 {length} {width}"]
+  }
+}
+
+fn file_for(tab: BrowserTab, shown: Shown) -> Text {
+  earlier = tab.downloads().size
+  tab.click("SVG of {shown.name.lower_ascii()}")
+  tab.downloads()[earlier].text()
+}
+
+test "each file has just its sheet's pieces, point for point as they're drawn" {
+  set_time_limit(120s)
+  tab = open_small_sheets()
+  for shown in drawings(tab) {
+    var unread = file_for(tab, shown).lines()[2..].reversed()
+    for row in shown.table {
+      expect unread.pop() == "<g id=\"{row[1].lower_ascii()}-{row[0]}\">"
+      for (line, color) in [("net", "blue"), ("blank", "black"), ("hole", "black")] {
+        if line == "hole" and row[2] == "No" { continue }
+        polygon = unread.pop() else panic("a line is missing")
+        (points, wanted) =
+          (read_points(attribute_in(polygon, "points")), drawn(tab, shown, row[0], line))
+        expect attribute_in(polygon, "stroke") == color and points.size == wanted.size
+
+        // The file's y runs down.
+        for i, point in points {
+          expect Point { x: point.x, y: 200.0 - point.y }.distance_to(wanted[i]) < 0.02
+        }
+      }
+
+      expect unread.pop() == "</g>"
+    }
+
+    expect unread == ["</svg>"]
+  }
+}
+
+test "the card follows an order that loses its spout, and then some sheets" {
+  tab = open_small_sheets()
+  tab.click("Has a spout")
+  expect drawings(tab).all(shown => shown.table.all(row => row[1] != "Spout" and row[2] == "No"))
+  fill(tab, [("Sheet length", "1000"), ("Sheet width", "500")])
+  expect drawings(tab).map(shown => shown.table.size) == [6]
+}
+
+test "the card is printed, without its buttons" {
+  set_time_limit(120s)
+  tab = open_tab("/")
+  expect tab.is_visible("SVG of sheet 1")
+  tab.set_printing(true)
+  expect not tab.is_visible("SVG of sheet 1")
+  for part in [".settings", ".remnant", "svg[role='img']", "table"] {
+    expect tab.is_visible(css("#sheets {part}"))
+  }
 }

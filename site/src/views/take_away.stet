@@ -4,6 +4,7 @@ import icons { Icon }
 import ../words { mm }
 import ../drawing/template
 import ../rules/plan { Plan }
+import ../rules/purchase { Purchase }
 
 pub view TakeAway(plan: Plan) {
   <div class="take-away">
@@ -22,6 +23,11 @@ pub fn download(plan: Plan) {
   if plan.is_whole() {
     Files.download(File([template.svg(plan)], "pot-pattern.svg"))
   }
+}
+
+// It takes a whole Purchase, so that only a sheet that has been checked can be given out.
+pub fn download_sheet(bought: Purchase, drawing: Int, name: Str) {
+  Files.download(File([template.sheet_svg(bought.plan, bought.cuttings[drawing])], "{name}.svg"))
 }
 
 // A printout has no form, and its picture may be unrolled, so it gives the order here.
