@@ -33,7 +33,11 @@ pub fn number_room(part: Part, plan: Plan, hole: [Point]) -> NumberRoom {
   var low = line.bottom, high = line.top
   if not hole.is_empty() {
     opening = Bounds.of(hole)
-    if high - opening.top >= opening.bottom - low { low = opening.top } else { high = opening.bottom }
+    if high - opening.top >= opening.bottom - low {
+      low = opening.top
+    } else {
+      high = opening.bottom
+    }
   }
 
   width = Bounds.of(part.piece.blank).width()

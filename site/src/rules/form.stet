@@ -1,6 +1,6 @@
 // The order as it's typed, and how it's read.
 import json { Json }
-import ./batch { Batch, max_gap, max_pots }
+import ./batch { Batch, Pots, max_gap, max_pots }
 import ./piece { Allowances, max_allowance }
 import ./plan { Order, Plan }
 import ./pot { Pot, Question, max_liters, max_span, min_liters, min_span }
@@ -73,7 +73,7 @@ pub fn read_number(text: Str, field: Field) -> F64? {
   claim if result is some(number) { field.low <= number <= field.high }
 
   number = try text.trim().replace(",", ".").to_float()
-  if field.is_count() and number != number.floor() { return none }
+  if field.is_count() and number != F64(try number.to_int()) { return none }
   if field.low <= number <= field.high { number } else { none }
 }
 
@@ -151,8 +151,14 @@ fn Form.order(self) -> Order {
     sheet: Sheet { length: @number(:sheet_length), width: @number(:sheet_width) },
     compass_reach: @number(:compass_reach),
     allowances: Allowances { seam: @number(:seam), flange: @number(:flange), rim: @number(:rim) },
-    batch: Batch { pots: @number(:pots).to_int() else panic("it's in range"), gap: @number(:gap) },
+    batch: Batch { pots: @pots(), gap: @number(:gap) },
   }
+}
+
+fn Form.pots(self) -> Pots {
+  claim if succeeds { read_number(@text(:pots), :pots) == F64(result) }
+
+  @number(:pots).to_int() else panic("it's in range")
 }
 
 fn Form.question(self) -> Question {

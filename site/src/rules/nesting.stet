@@ -36,7 +36,12 @@ pub fn lay_out(parts: [Part], sheet: Sheet, batch: Batch) -> List<Cutting> {
   // The style that's best for the full sheets may not leave the best remnant.
   last = cuttings.pop() else panic("there's always a piece")
   again = search(parts, counts_in(last.spots, parts.size), sheet, batch.gap)
-  spots = if cost(again, parts) < cost([Cutting { ..last, sheets: 1 }], parts) { again[0].spots } else { last.spots }
+  spots = if cost(again, parts) < cost([Cutting { ..last, sheets: 1 }], parts) {
+    again[0].spots
+  } else {
+    last.spots
+  }
+
   cuttings + [Cutting { sheets: last.sheets, spots }]
 }
 
@@ -127,7 +132,8 @@ fn Job.lay_out(edit self, wanted: [Int], attempt: Attempt) -> List<Cutting> {
   while left.any(count => count > 0) {
     spots = @fill_sheet(attempt.order.filter(part => left[part] > 0), left, attempt.style)
     counts = counts_in(spots, left.size)
-    sheets = spots.map(spot => left[spot.part] / counts[spot.part]).min() else panic("no sheet is left empty")
+    sheets = spots.map(spot => left[spot.part] / counts[spot.part]).min()
+      else panic("no sheet is left empty")
     for part, count in counts { left[part] -= sheets * count }
     cuttings.push(Cutting { sheets, spots })
   }

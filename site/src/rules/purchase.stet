@@ -11,10 +11,50 @@ pub type NoLayout = uncuttable | too_many(pieces: Int)
 
 // Nothing else can make one of these, so whatever is drawn or downloaded has been checked.
 pub type Purchase { pub readonly plan: Plan, pub readonly cuttings: List<Cutting> }
+  // Every piece of every pot is on exactly one sheet.
+  claim every i, part in @plan.parts() {
+    pieces_of(i, @cuttings) == part.count * @plan.order.batch.pots
+  }
+
+  // One panel of each pot has the hole, unless that's cut after they're joined.
+  claim holes_in(@cuttings)
+    == if @plan.spout is none or @plan.hole_crosses_seams() { 0 } else { @plan.order.batch.pots }
+  claim every cut in @cuttings { is_sound(@plan, cut) }
+
+// Each blank lies whole on the sheet, and clear of every other by the order's own gap.
+spec fn is_sound(plan: Plan, cut: Cutting) -> Bool {
+  parts = plan.parts()
+  cut.sheets >= 1 and cut.spots.size >= 1 and every i, spot in cut.spots {
+    0 <= spot.part < parts.size
+      and (not spot.has_hole or parts[spot.part].kind == :body)
+      and (every point in spot.blank(parts) { plan.order.sheet.covers(point) })
+      and every j in 0..i {
+        Border.of(spot.blank(parts))
+          .is_clear_of(Border.of(cut.spots[j].blank(parts)), plan.order.batch.gap)
+      }
+  }
+}
 
 pub type Outcome = laid_out(Purchase) | no_layout(NoLayout)
 
 pub fn outcome_for(plan: Plan) -> Outcome {
+  spec is_cuttable =
+    plan.division is not none and plan.misfit is none and plan.oversized().is_empty()
+  spec pieces =
+    plan.order.batch.pots * (plan.panel_count() + if plan.spout is none { 1 } else { 2 })
+
+  // A batch is turned away only for these two reasons, and the first comes first.
+  claim match result {
+    :no_layout(:uncuttable) => not is_cuttable
+    :no_layout(:too_many(count)) => is_cuttable and count == pieces and pieces > 500
+    :laid_out(bought) => is_cuttable and pieces <= 500 and identical(bought.plan, plan)
+  }
+
+  // Nobody is told to buy more sheets than plain rows would take.
+  claim if result is :laid_out(bought) {
+    bought.sheets() <= sheet_count(rows.lay_out(plan.parts(), plan.order.sheet, plan.order.batch))
+  }
+
   :laid_out(make(plan) catch why { return :no_layout(why) })
 }
 
@@ -53,6 +93,8 @@ fn holes_in(cuttings: [Cutting]) -> Int {
 }
 
 fn can_be_cut(plan: Plan, cut: Cutting) -> Bool {
+  claim if result { is_sound(plan, cut) }
+
   if cut.sheets < 1 or cut.spots.is_empty() { return false }
   if cut.spots.any(spot => spot.has_hole and not is_panel(spot)) { return false }
   parts = plan.parts()
@@ -79,19 +121,26 @@ fn holes_wanted(plan: Plan) -> Int {
 // Each sheet gets a hole for each whole pot's worth of its panels, so that sheets stay alike. The
 // holes that are left go one each to the first sheets that have panels over.
 fn with_holes(plan: Plan, cuttings: [Cutting]) -> List<Cutting> {
+  claim result.sum(cut => cut.sheets) == cuttings.sum(cut => cut.sheets)
+
   if holes_wanted(plan) == 0 { return cuttings }
   per_pot = plan.panel_count()
   var left =
     holes_wanted(plan) - cuttings.sum(cut => cut.sheets * (cut.spots.count(is_panel) / per_pot))
   var holed = List<Cutting>()
-  for cut in cuttings {
+  for at, cut in cuttings {
+    invariant holed.sum(done => done.sheets) == cuttings[..at].sum(done => done.sheets)
+
     panels = cut.spots.count(is_panel)
     with_extra = if panels % per_pot == 0 { 0 } else { min(left, cut.sheets) }
     left -= with_extra
-    for (sheets, extra) in [(with_extra, 1), (cut.sheets - with_extra, 0)] {
-      if sheets > 0 {
-        holed.push(Cutting { sheets, spots: pierced(cut.spots, panels / per_pot + extra) })
-      }
+    holes = panels / per_pot
+    if with_extra != 0 {
+      holed.push(Cutting { sheets: with_extra, spots: pierced(cut.spots, holes + 1) })
+    }
+
+    if with_extra != cut.sheets {
+      holed.push(Cutting { sheets: cut.sheets - with_extra, spots: pierced(cut.spots, holes) })
     }
   }
 

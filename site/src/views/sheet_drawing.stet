@@ -33,7 +33,12 @@ pub view SheetDrawing(name: Str, plan: Plan, cut: Cutting) {
         for i, spot in cut.spots key i {
           room = number_room(@parts[spot.part], plan, hole_of(spot, plan))
           center = @frame.at(spot.lay([room.center])[0])
-          <text class="number" x={center.x} y={center.y} style.--room="{room.size * @frame.scale}px">
+          <text
+            class="number"
+            x={center.x}
+            y={center.y}
+            style.--room="{room.size * @frame.scale}px"
+          >
             {i + 1}
           </text>
         }
