@@ -132,6 +132,11 @@ polygon.sheet { fill: #ffffff14; stroke: #fff5 }
   .pieces svg[role="img"] { padding-bottom: 2.25rem }
 }
 
+/* A sheet's table has nine columns to fit in. */
+@media screen and (width < 32rem) {
+  #sheets .numbers :is(td, th) { padding-inline: 0.12rem; font-size: 0.72rem }
+}
+
 @media screen and (width < 52rem) {
   .page { grid-template-columns: minmax(0, 1fr); padding: 1rem 0.85rem 2rem }
 
@@ -159,4 +164,7 @@ polygon.sheet { fill: #ffffff14; stroke: #fff5 }
   .page :is(.order, .examples, .take-away, .masthead p, .portrait figcaption, .bench button) { display: none }
   .printed-order { display: block; margin: 0 }
   polygon:is(.blank, .hole, .sheet) { stroke: black }
+
+  /* A sheet is printed whole, even if it's zoomed in on the screen. */
+  #sheets .bench div { transform: none !important; translate: none !important; scale: none !important; transition: none }
 }

@@ -182,3 +182,9 @@ test "tapered panels go head to tail" {
   kazan = ordered(:cauldron, [(:sheet_length, "2400"), (:sheet_width, "512")])
   expect kazan.panel_count() == 5 and sheets_for(kazan) == 1
 }
+
+test "a sheet with hundreds of pieces keeps the gap too" {
+  set_time_limit(5m)
+  crowded = ordered(:ewer, [(:pots, "100"), (:sheet_length, "6000"), (:sheet_width, "6000")])
+  expect sheets_for(crowded) == 1
+}

@@ -1,4 +1,4 @@
-import test_tabs { BrowserTab, css, open_tab }
+import test_tabs { BrowserTab, css, open_tab, wait }
 import ../helpers {
   attribute_in, corners, figures, fill, read_points, rows, setting_names, settings, warnings,
 }
@@ -254,4 +254,29 @@ test "the card is printed, without its buttons" {
   for part in [".settings", ".remnant", "svg[role='img']", "table"] {
     expect tab.is_visible(css("#sheets {part}"))
   }
+}
+
+test "a printout has the whole of a sheet that's zoomed in, and all of a long table" {
+  set_time_limit(120s)
+  tab = open_tab("/")
+  fill(tab, [("Sheet length", "3000"), ("Sheet width", "2000"), ("Pots", "30")])
+  tab.click(css("#sheets [aria-label='Zoom in']"))
+  wait(1s)
+  (card, picture) = (css("#sheets"), css("#sheets .sheet"))
+  expect tab.bounding_box(picture).width > tab.bounding_box(card).width
+
+  tab.set_printing(true)
+  outer = tab.bounding_box(card)
+  for inner in [tab.bounding_box(picture), tab.bounding_box(css("#sheets tbody"))] {
+    expect outer.x <= inner.x and inner.x + inner.width <= outer.x + outer.width
+    expect outer.y <= inner.y and inner.y + inner.height <= outer.y + outer.height
+  }
+}
+
+test "an order has the same layout, however it was arrived at" {
+  tab = open_tab("/")
+  fill(tab, [("Gap", "9"), ("Pots", "4"), ("Gap", "2")])
+  before = drawings(tab)
+  tab.reload()
+  expect drawings(tab) == before
 }
