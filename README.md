@@ -9,6 +9,10 @@ table of offsets if the arc is too large. It warns if water would run out of the
 is full. You can print all that, or download the pieces as a full-size SVG, in which black lines are
 cut and blue ones scribed. The last order is kept in the browser, and each open tab keeps its own.
 
+Say how many pots you're making, and it lays all their pieces out on your sheets and tells you how many
+to buy. Each sheet has a drawing, a table for placing your templates, and a full-size SVG. The layout
+isn't always the fewest sheets possible.
+
 It's written in Stet, whose pages are experimental. It has no server, and has only been tried in Chromium.
 
     stet run --watch    # serves it at http://127.0.0.1:8080
@@ -26,20 +30,28 @@ It's written in Stet, whose pages are experimental. It has no server, and has on
 | A blank contains its finished outline. | It does for a straight panel. | It does for a tapered panel, the base and the spout, to the 0.005 mm that arcs are drawn to. Each edge gets its own allowance, and no blank that's to be cut crosses itself. |
 | Equal diameters give a true rectangle. | Every panel of the plan then has exactly four corners, with level and upright sides, with or without allowances. If a diameter is solved, and its exact answer is within 0.04 mm of the other, the two come out equal. | That it's drawn and downloaded that way. |
 | A body is divided into the fewest equal panels that fit. | The count is the least, up to 100, for which the seams aren't found to overlap and the search finds a place on the sheet. The outline that's placed is the plan's own panel with its allowances, only turned and moved. That it's inside the sheet is checked on every call. | That the search misses no angle, by trying every half degree and sheets that fit exactly. That the panel is on the sheet, to 0.1 mm, at the angle that's printed. That seams are found to overlap just when the blank crosses itself. |
-| A piece that can't be cut is pointed out. | The base and the spout are each listed as too large just when that search finds no place for them. A spout that was ordered is fitted, or the plan has a reason why not. The page gives a file only if the body is divided and any spout is fitted. | The warnings that the page shows, which spouts are refused, that a hole is said to cross the seams just when it's wider than its panel, and to be covered just when a lap or the base's flange lies over it. |
+| A piece that can't be cut is pointed out. | The base and the spout are each listed as too large just when that search finds no place for them. A spout that was ordered is fitted, or the plan has a reason why not. The page gives the full-size SVG only if the body is divided and any spout is fitted. | The warnings that the page shows, which spouts are refused, that a hole is said to cross the seams just when it's wider than its panel, and to be covered just when a lap or the base's flange lies over it. |
 | A narrower seam is suggested for the body just when one would do. | The plan blames the seam just when its body isn't divided, and the same order's with a seam of 0 is. Both answers come from the search above. | The warning's words, and the size that it gives for a panel. |
 | A hole that's too near the mouth is pointed out. | The plan reports a shortfall just when a fitted spout's flange or the rim is wider than the wall that's measured over some point of the hole's outline. Its figures are the least of those measures and the wider allowance. | The measure itself, against the distance on the finished pot. That exactly enough gets no warning. The warning's words and rounding, and that it's shown and printed. |
 | An arc that's too large gets offsets. | A tapered body and the base get compass settings just when all their radii are within reach. | The formula for those radii, the chord and the offsets, and that the cards use the order's own reach and allowances. |
+| Pots and Gap change no pattern. | Two plans whose orders differ only in those have the same pot, count of panels, pieces, hole and weights. | That the page's other figures, the cut list and the full-size SVG stay as they are. |
+| Every piece of every pot lies whole on exactly one sheet, at least the gap from every other. | This is checked on every call, and it's proved that no layout exists without passing: it has the right number of each kind and of holes, only panels have holes, each blank's outline is on the sheet, and each pair is judged clear by the order's gap. If the nested layout failed, plain rows would be checked and shown instead. | The judge of whether two outlines are clear, against a slow measure of every edge, to 0.001 mm. The turning and moving of a blank. That the nested layout passes. |
+| No layout takes more sheets than plain rows. | Its count is no more than that of the program's own plain rows. The two are compared on every call. | That those are the plain rows described below. That arcs tuck, tapers go head to tail, small pieces fill the room that's left, and the last sheet is the least used. |
+| There's no layout just when there's a reason. | A batch is refused just when the body isn't divided, the spout isn't fitted or a piece is listed as too large, or else when it has over 500 pieces. The count that's given is the batch's. | The figure and the card's words. |
+| The drawings, tables, files and weights describe one layout. | Nothing. | Each table and each file is read back against its drawing, and the weights are compared with the owner's. That sheets that are alike are shown once. |
 
 The proofs stop where sines begin, so the shape of every curved outline is only tested. They also
-stop at the plan: no claim says what a view draws or what's in the file, and they cover only calls
-that return. The one about when a file is given relies on Stet's experimental model of a page.
+stop at the plan and the layout: no claim says what a view draws or what's in a file, and they cover
+only calls that return. The one about when a file is given relies on Stet's experimental model of a page.
 
 The weights, the level at which the spout spills, and all that the page shows are tested against
 answers that were worked out by hand. On plans from across the form's ranges, the spout is measured
 against its order, and the file, which rounds to 0.01 mm, is read back point for point. That the
 marks' numbers are clear of the copper is measured in Chromium. No pot has been made from these
 patterns.
+
+The layout's time is only measured, by hand. In Chromium, batches of 100 pots took up to 0.3 s to lay
+out, and 0.7 s with the drawing. The search limits its work by counting steps, and not by the clock.
 
 ## Rules that the brief left open
 
@@ -90,7 +102,8 @@ patterns.
   the batch, and everything else is for one pot.
 - Every piece of every pot lies whole on exactly one sheet, with its allowances, at least the gap from
   every other. Exactly the gap is enough, and a piece may touch the sheet's edge. Nothing lies in a
-  spout's hole. One panel of each pot has that hole, unless it's wider than a panel.
+  spout's hole. One panel of each pot has that hole, unless it's wider than a panel. The gap is
+  measured between the outlines as they're drawn, which follow an arc to 0.005 mm.
 - **The layout isn't always the fewest sheets possible.** It goes by the pieces' real shapes, and never
   takes more sheets than plain rows would. That's each kind on sheets of its own, in a grid of its size
   in the cut list, a gap apart, whichever way round holds more, and at least one to a sheet. The size is
@@ -101,8 +114,11 @@ patterns.
   length is rounded up to a millimeter.
 - A table locates a base's center, a panel's center line at the base edge and the mouth, and a spout's
   at the root and the tip. Those are on the finished outline, from the sheet's lower left corner.
+- A piece's number is as large as the piece has room for. So small pieces on a very large sheet have to
+  be zoomed in on, and on paper, where the whole sheet is printed, they're found from the table.
 - "To buy" is the whole sheets, and "In the pots" is Copper times Pots. So the offcuts include the
-  last sheet's remnant, and what's cut out of the holes.
+  last sheet's remnant, and what's cut out of the holes. Each weight is rounded by itself, so the
+  three may seem not to add up in their last digit.
 - There's no layout while a piece fits no sheet or the spout can't be fitted. Otherwise, there's none
   for more than 500 pieces.
 
@@ -111,6 +127,9 @@ patterns.
 In site/src, rules/ has the geometry and its claims, and plan.stet there is the place to start.
 drawing/ turns a plan into shapes, bench.stet has the state, and views/ has the markup.
 rules/outline.stet has the plain geometry that claims and tests judge the outlines by.
+
+For a batch, start at rules/purchase.stet. nesting.stet proposes a layout, using strips.stet to find
+room and rows.stet for plain grids, and purchase.stet checks it, using clearance.stet for the gaps.
 
 The page uses Stet's look, data_table, zoomable, toasts and icons. It leaves widgets/tabs, since all
 the cards should print together, and extra/undo, since the only thing to undo is an example.
