@@ -45,7 +45,7 @@ fn slices_of(outline: [Point], reach: F64, height: F64) -> List<Slice> {
   first = strip_at(hair - reach, height)
   last = strip_at(Bounds.of(outline).top + reach - hair, height)
   var strips = List.filled(last - first + 1, Strip {})
-  var crossings = List.filled(strips.size, List<F64>())
+  var crossings = List.filled(strips.size, List<(F64, Int)>())
   for i, a in outline {
     b = outline[(i + 1) % outline.size]
     lowest = max(first, strip_at(min(a.y, b.y) - reach, height))
@@ -54,15 +54,20 @@ fn slices_of(outline: [Point], reach: F64, height: F64) -> List<Slice> {
       span = span_near(a, b, reach, low, low + height)
       if span.from <= span.to { strips[strip - first].cover(span) }
       middle = low + height / 2.0
-      if (a.y <= middle) != (b.y <= middle) { crossings[strip - first].push(x_at(a, b, middle)) }
+      if (a.y <= middle) != (b.y <= middle) {
+        crossings[strip - first].push((x_at(a, b, middle), if a.y < b.y { 1 } else { -1 }))
+      }
     }
   }
 
   // Where no edge passes through a strip, its middle line tells inside from outside.
   var slices = List<Slice>()
   for i in 0..strips.size {
-    for pair in crossings[i].sorted().chunks(2) {
-      strips[i].cover(Span { from: pair[0], to: pair[1] })
+    var turns = 0, from = 0.0
+    for (x, turn) in crossings[i].sorted_by(crossing => crossing.0) {
+      if turns != 0 { strips[i].cover(Span { from, to: x }) }
+      turns += turn
+      from = x
     }
 
     for span in strips[i].spans {

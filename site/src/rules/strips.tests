@@ -41,6 +41,14 @@ test "a small piece goes in a hollow that it couldn't slide into" {
 }
 
 test "a blank's slices take in every point that's in it, or within reach of it" (seed: u32) {
+  expect_covered(seed)
+}
+
+test "that includes the part of a ring where its seam allowances overlap" {
+  expect_covered(2503876780)
+}
+
+fn expect_covered(seed: u32) {
   var rng = random.new(seed)
   parts = plan_from(seed).parts()
   turned = geometry.turned(parts[rng.below(parts.size)].piece.blank, 7.0 * rng.float())
