@@ -1,6 +1,6 @@
 import random
 import ./batch { Batch, Gap, Pots }
-import ./form { Field }
+import ./form { Field, Measure }
 import ./geometry { Bounds, Point }
 import ./helpers { plan_from }
 import ./outline
@@ -9,9 +9,15 @@ import ./sheet { Sheet }
 import ../examples { Example }
 
 // A first visit, with this example and then these entries.
-fn ordered(example: Example, entries: [(Field, Str)], has_spout: Bool = true) -> Plan {
+fn ordered(
+  example: Example,
+  entries: [(Field, Str)],
+  has_spout: Bool = true,
+  unknown: Measure = :height,
+) -> Plan {
   var typed = examples.first_form()
   example.fill_in(edit typed)
+  typed.unknown = unknown
   if not has_spout { typed.has_spout = false }
   for (field, text) in entries { typed.texts[field] = text }
   typed.plan()
@@ -187,4 +193,55 @@ test "a sheet with hundreds of pieces keeps the gap too" {
   set_time_limit(5m)
   crowded = ordered(:ewer, [(:pots, "100"), (:sheet_length, "6000"), (:sheet_width, "6000")])
   expect sheets_for(crowded) == 1
+}
+
+fn with_sides_swapped(drawn: Plan) -> Plan {
+  Sheet { length, width } = drawn.order.sheet
+  plan.make(Order { ..drawn.order, sheet: Sheet { length: width, width: length } })
+}
+
+fn sheets_both_ways(drawn: Plan) -> Int {
+  sheets = sheets_for(drawn)
+  expect sheets_for(with_sides_swapped(drawn)) == sheets
+  sheets
+}
+
+fn buckets(pots: Str, has_spout: Bool = false) -> Plan {
+  sizes: List<(Field, Str)> = [(:height, "220"), (:base, "185"), (:mouth, "220"), (:pots, pots)]
+  ordered(:ewer, sizes, has_spout: has_spout, unknown: :capacity)
+}
+
+test "ten kazans take a large sheet each, both ways" {
+  set_time_limit(120s)
+  kazans = ordered(:cauldron, [(:sheet_length, "2000"), (:sheet_width, "1000"), (:pots, "10")])
+  expect sheets_both_ways(kazans) <= 10
+}
+
+test "eight buckets take four sheets, or five with spouts, both ways" {
+  set_time_limit(120s)
+  expect sheets_both_ways(buckets("8")) <= 4
+  spouted = buckets("8", has_spout: true)
+  expect sheets_both_ways(spouted) <= 5 and holes_in(make(spouted).cuttings) == 8
+}
+
+test "it's no matter whether the longer side or the shorter is the better to fill along" {
+  set_time_limit(120s)
+  sizes: List<(Field, Str)> = [
+    (:height, "170"), (:base, "170"), (:mouth, "270"),
+    (:pots, "50"), (:sheet_length, "600"), (:sheet_width, "1200"),
+  ]
+  expect sheets_both_ways(ordered(:ewer, sizes, has_spout: false, unknown: :capacity)) <= 17
+}
+
+test "a hundred ewers take 31 sheets, both ways" {
+  set_time_limit(120s)
+  expect sheets_both_ways(ordered(:ewer, [(:pots, "100")])) <= 31
+}
+
+test "a batch that saves no sheet by being laid across keeps its remnant" {
+  set_time_limit(120s)
+  (one, six) = (ordered(:ewer, []), make(ordered(:ewer, [(:pots, "6")])))
+  expect sheets_both_ways(one) == 1
+  expect make(one).last_length() <= 332.0 and make(with_sides_swapped(one)).last_length() <= 209.0
+  expect six.sheets() == 2 and six.last_length() <= 840.0
 }

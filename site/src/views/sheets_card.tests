@@ -280,3 +280,45 @@ test "an order has the same layout, however it was arrived at" {
   tab.reload()
   expect drawings(tab) == before
 }
+
+// The figure Sheets, which has to be the same with the sheet's sides swapped. It leaves them as
+// given.
+fn sheets_both_ways(tab: BrowserTab, length: Str, width: Str) -> Text {
+  fill(tab, [("Sheet length", width), ("Sheet width", length)])
+  swapped = figures(tab)[3]
+  fill(tab, [("Sheet length", length), ("Sheet width", width)])
+  expect figures(tab)[3] == swapped
+  swapped
+}
+
+test "the kazan takes one large sheet both ways, and it's shown as it was typed" {
+  set_time_limit(120s)
+  tab = open_tab("/")
+  tab.click("Kazan · cauldron")
+  expect sheets_both_ways(tab, "2000", "1000") == "1"
+  expect settings(tab, "sheets") == ["1", "35.84 kg", "19.13 kg", "16.71 kg · 47%"]
+  shown = drawings(tab)[0]
+  expect shown.table.map(row => row[1]) == ["Body", "Base"]
+  expect ["width", "height"].map(name => attribute_in(file_for(tab, shown), name))
+    == ["2000mm", "1000mm"]
+}
+
+test "exactly the gap is enough both ways" {
+  set_time_limit(120s)
+  tab = open_tab("/")
+  tab.click("Has a spout")
+  tab.click("Find capacity")
+  fill(tab, [("Height", "100"), ("Base", "100"), ("Mouth", "100"), ("Flange", "0"), ("Pots", "2")])
+  expect sheets_both_ways(tab, "218", "430") == "1"
+  expect settings(tab, "sheets")[1] == "672 g" and length_used(tab) == 218.0
+  tab.type("Gap", "2.1")
+  expect sheets_both_ways(tab, "218", "430") == "2"
+}
+
+test "the kazan takes one long sheet both ways, and has no layout on a narrow one" {
+  set_time_limit(120s)
+  tab = open_tab("/")
+  tab.click("Kazan · cauldron")
+  expect sheets_both_ways(tab, "512", "2400") == "1" and figures(tab)[2] == "5 panels"
+  expect sheets_both_ways(tab, "450", "1000") == "No layout"
+}
