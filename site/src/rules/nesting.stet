@@ -45,6 +45,18 @@ pub fn lay_out(parts: [Part], sheet: Sheet, batch: Batch) -> List<Cutting> {
   cuttings + [Cutting { sheets: last.sheets, spots }]
 }
 
+// Which side of the sheet is called its length doesn't change how many are taken.
+pub proof fn either_side_may_be_the_length(parts: [Part], sheet: Sheet, batch: Batch) {
+  spec swapped = Sheet { length: sheet.width, width: sheet.length }
+  claim if lay_out(parts, sheet, batch) returns one_way
+      and lay_out(parts, swapped, batch) returns other_way {
+    total(one_way) == total(other_way)
+  }
+}
+
+// This is sheet_count, for claims, whose sums can't overflow.
+pub spec fn total(cuttings: [Cutting]) -> Int { cuttings.sum(cut => cut.sheets) }
+
 fn search(parts: [Part], wanted: [Int], sheet: Sheet, gap: Gap) -> List<Cutting> {
   empty = Board(sheet, gap, strip_height(parts, wanted, sheet, gap))
   poses = List.filled_by(parts.size, i => {

@@ -206,6 +206,15 @@ fn sheets_both_ways(drawn: Plan) -> Int {
   sheets
 }
 
+test "any batch takes as many sheets both ways, or has no layout either way" (seed: u32) {
+  set_time_limit(5m)
+  drawn = batch_from(seed, 20)
+  _ = sheets_both_ways(drawn) catch NoLayout.uncuttable {
+    expect make(with_sides_swapped(drawn)) fails NoLayout.uncuttable
+    return
+  }
+}
+
 fn buckets(pots: Str, has_spout: Bool = false) -> Plan {
   sizes: List<(Field, Str)> = [(:height, "220"), (:base, "185"), (:mouth, "220"), (:pots, pots)]
   ordered(:ewer, sizes, has_spout: has_spout, unknown: :capacity)
