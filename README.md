@@ -108,6 +108,9 @@ out, and 0.7 s with the drawing. The search limits its work by counting steps, a
   takes more sheets than plain rows would. That's each kind on sheets of its own, in a grid of its size
   in the cut list, a gap apart, whichever way round holds more, and at least one to a sheet. The size is
   taken before it's rounded, since a rounded one could leave less than the gap.
+- **Swapping Sheet length and Sheet width never changes Sheets.** The batch is laid out both along the
+  sheet and across it, and the layout across is used only if it takes fewer. The drawings, tables and
+  files always show the sheet as it was typed, with "along" following its length.
 - The same order always gives the same layout, within a second. The drawings, tables, files and weights
   all describe that one layout. Sheets that are alike, holes included, are shown once.
 - The last sheet is the one that's used least far along, and its pieces are gathered at the left. That

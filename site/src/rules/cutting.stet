@@ -1,6 +1,8 @@
 // Where pieces lie on a sheet.
+import math { pi }
 import ./geometry { Bounds, Point }
 import ./plan { Part }
+import ./sheet { Sheet }
 
 // A piece is turned by `angle` radians about its own origin, and then moved by `shift`. `part` is
 // its place among the plan's parts.
@@ -12,6 +14,12 @@ pub fn Spot.lay(self, points: [Point]) -> List<Point> {
 }
 
 pub fn Spot.blank(self, parts: [Part]) -> List<Point> { @lay(parts[@part].piece.blank) }
+
+// A quarter turn clockwise takes a place on the swapped sheet to one on this sheet, and the lower
+// edge to the left one.
+pub fn Spot.turned_onto(self, sheet: Sheet) -> Spot {
+  Spot { ..self, angle: @angle - pi / 2.0, shift: Point { x: @shift.y, y: sheet.width - @shift.x } }
+}
 
 // One way to cut a sheet, and how many sheets are cut that way.
 pub data Cutting { sheets: Int, spots: List<Spot> }

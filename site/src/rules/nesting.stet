@@ -2,6 +2,7 @@
 //
 // Each sheet is filled from the left with one kind of piece after another, and is then repeated as
 // often as it can be. The whole batch is laid out like that in several ways, and the best is kept.
+// All that is done again with the sheet's sides swapped, since either way may take fewer.
 import math { pi }
 import ./batch { Batch, Gap }
 import ./cutting { Cutting, Spot, sheet_count }
@@ -25,24 +26,37 @@ const turned_styles: List<Style> = [
 // `order` has the parts as they take their turns on each sheet.
 data Attempt { order: List<Int>, style: Style }
 
+// No layout beats one of a single sheet.
+type Layout = List<Cutting> where sheet_count(it) >= 1
+
 // No attempt is begun after this much work. It isn't timed, so that an order has just one layout.
 const max_steps = 4_000_000
 
 // Every part has to fit the sheet. The sheet that's used least comes last.
 pub fn lay_out(parts: [Part], sheet: Sheet, batch: Batch) -> List<Cutting> {
-  var cuttings = search(parts, parts.map(part => part.count * batch.pots), sheet, batch.gap)
-  if sheet_count(cuttings) == 1 { return cuttings }
-
-  // The style that's best for the full sheets may not leave the best remnant.
-  last = cuttings.pop() else panic("there's always a piece")
-  again = search(parts, counts_in(last.spots, parts.size), sheet, batch.gap)
-  spots = if cost(again, parts) < cost([Cutting { ..last, sheets: 1 }], parts) {
-    again[0].spots
-  } else {
-    last.spots
+  // Nobody buys more than the search takes, along the sheet or across it.
+  claim search(parts, wanted_of(parts, batch), sheet, batch.gap) returns _
+  claim if search(parts, wanted_of(parts, batch), sheet.swapped(), batch.gap) returns other_way {
+    total(result)
+      == min(total(search(parts, wanted_of(parts, batch), sheet, batch.gap)), total(other_way))
   }
 
-  cuttings + [Cutting { sheets: last.sheets, spots }]
+  wanted = wanted_of(parts, batch)
+  var along: List<Cutting> = search(parts, wanted, sheet, batch.gap)
+  if sheet_count(along) == 1 { return along }
+
+  // Filling along the length is the better for a remnant, so it wins a tie.
+  across = search(parts, wanted, sheet.swapped(), batch.gap)
+  if sheet_count(across) < sheet_count(along) {
+    return turned_back(across, parts, sheet, batch.gap)
+  }
+
+  last = along.pop() else panic("there's always a piece")
+  along + [gathered(last, parts, sheet, batch.gap)]
+}
+
+fn wanted_of(parts: [Part], batch: Batch) -> List<Int> {
+  parts.map(part => part.count * batch.pots)
 }
 
 // Which side of the sheet is called its length doesn't change how many are taken.
@@ -57,7 +71,33 @@ pub proof fn either_side_may_be_the_length(parts: [Part], sheet: Sheet, batch: B
 // This is sheet_count, for claims, whose sums can't overflow.
 pub spec fn total(cuttings: [Cutting]) -> Int { cuttings.sum(cut => cut.sheets) }
 
-fn search(parts: [Part], wanted: [Int], sheet: Sheet, gap: Gap) -> List<Cutting> {
+// Brings a layout of the swapped sheet onto the sheet itself.
+fn turned_back(across: [Cutting], parts: [Part], sheet: Sheet, gap: Gap) -> List<Cutting> {
+  claim total(result) == total(across)
+
+  var cuttings =
+    across.map(cut => Cutting { ..cut, spots: cut.spots.map(spot => spot.turned_onto(sheet)) })
+
+  // The emptiest is gathered first. If another is shorter even then, that one is the last.
+  last = cuttings.size - 1
+  emptiest = gathered(cuttings[last], parts, sheet, gap)
+  cuttings[last] = emptiest
+  cuttings.sort_by(cut => -cut.used_length(parts))
+  if cuttings[last] != emptiest { cuttings[last] = gathered(cuttings[last], parts, sheet, gap) }
+
+  cuttings
+}
+
+// The style that's best for the full sheets may not leave the best remnant.
+fn gathered(cut: Cutting, parts: [Part], sheet: Sheet, gap: Gap) -> Cutting {
+  claim result.sheets == cut.sheets
+
+  again = search(parts, counts_in(cut.spots, parts.size), sheet, gap)
+  is_better = cost(again, parts) < cost([Cutting { ..cut, sheets: 1 }], parts)
+  Cutting { ..cut, spots: if is_better { again[0].spots } else { cut.spots } }
+}
+
+fn search(parts: [Part], wanted: [Int], sheet: Sheet, gap: Gap) -> Layout {
   empty = Board(sheet, gap, strip_height(parts, wanted, sheet, gap))
   poses = List.filled_by(parts.size, i => {
     angles: List<F64> = if wanted[i] == 0 { [] } else { usual_angles(parts[i], sheet) }

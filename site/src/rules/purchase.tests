@@ -89,6 +89,7 @@ fn expect_sound(bought: Purchase) {
   for cut in bought.cuttings {
     expect bought.cuttings.count(other => other.spots == cut.spots) == 1
     expect bought.last_length() <= cut.used_length(parts)
+    expect cut.spots.any(spot => Bounds.of(spot.blank(parts)).left < 0.001)
   }
 }
 
@@ -253,4 +254,11 @@ test "a batch that saves no sheet by being laid across keeps its remnant" {
   expect sheets_both_ways(one) == 1
   expect make(one).last_length() <= 332.0 and make(with_sides_swapped(one)).last_length() <= 209.0
   expect six.sheets() == 2 and six.last_length() <= 840.0
+}
+
+test "a bucket that's left over from sheets laid across takes no more length than it does alone" {
+  set_time_limit(120s)
+  seven = make(buckets("7"))
+  expect_sound(seven)
+  expect seven.sheets() == 4 and seven.last_length() <= make(buckets("1")).last_length()
 }

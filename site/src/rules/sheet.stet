@@ -10,6 +10,9 @@ pub type Side = F64 where min_side <= it <= max_side
 // A sheet lies with a corner at the origin, and its length along the x axis.
 pub data Sheet { length: Side, width: Side }
 
+// The same sheet, with its other side called its length.
+pub fn Sheet.swapped(self) -> Sheet { Sheet { length: @width, width: @length } }
+
 // A blank as it lies on the sheet, after being turned by `angle` radians and moved by `shift`.
 pub data Placement { angle: F64, shift: Point, outline: List<Point> }
 

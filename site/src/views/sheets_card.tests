@@ -165,11 +165,15 @@ test "sheets that are alike are shown once" {
     == ["Sheets 1 to 83: 83 of Body, Base", "Sheets 84 to 415: 332 of Body"]
 }
 
-// A finished outline starts with its base edge or its root, and the two sides of it match.
 test "each row of a table locates the piece that's drawn with its number" {
   set_time_limit(120s)
   tab = open_tab("/")
   fill(tab, [("Sheet length", "450"), ("Sheet width", "330"), ("Pots", "3")])
+  expect_tables_match_drawings(tab)
+}
+
+// A finished outline starts with its base edge or its root, and the two sides of it match.
+fn expect_tables_match_drawings(tab: BrowserTab) {
   var reach = 0.0
   for shown in drawings(tab) {
     reach = 0.0
@@ -212,7 +216,11 @@ fn file_for(tab: BrowserTab, shown: Shown) -> Text {
 
 test "each file has just its sheet's pieces, point for point as they're drawn" {
   set_time_limit(120s)
-  tab = open_small_sheets()
+  expect_files_match_drawings(open_small_sheets())
+}
+
+fn expect_files_match_drawings(tab: BrowserTab) {
+  top = helpers.number(tab.value("Sheet width"))
   for shown in drawings(tab) {
     var unread = file_for(tab, shown).lines()[2..].reversed()
     for row in shown.table {
@@ -226,7 +234,7 @@ test "each file has just its sheet's pieces, point for point as they're drawn" {
 
         // The file's y runs down.
         for i, point in points {
-          expect Point { x: point.x, y: 200.0 - point.y }.distance_to(wanted[i]) < 0.02
+          expect Point { x: point.x, y: top - point.y }.distance_to(wanted[i]) < 0.02
         }
       }
 
@@ -321,4 +329,16 @@ test "the kazan takes one long sheet both ways, and has no layout on a narrow on
   tab.click("Kazan · cauldron")
   expect sheets_both_ways(tab, "512", "2400") == "1" and figures(tab)[2] == "5 panels"
   expect sheets_both_ways(tab, "450", "1000") == "No layout"
+}
+
+// Filled along their length, these sheets would hold one bucket each.
+test "the tables and the files match the drawings of sheets that are laid across" {
+  set_time_limit(120s)
+  tab = open_tab("/")
+  tab.click("Find capacity")
+  fill(tab, [("Height", "220"), ("Base", "185"), ("Mouth", "220"), ("Pots", "8")])
+  expect sheets_shown(tab) <= 5
+  expect drawings(tab).sum(shown => shown.sheets * shown.table.count(row => row[2] == "Yes")) == 8
+  expect_tables_match_drawings(tab)
+  expect_files_match_drawings(tab)
 }
