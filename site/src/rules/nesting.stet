@@ -10,7 +10,7 @@ import ./geometry { Bounds }
 import ./piece { Piece }
 import ./plan { Part }
 import ./rows
-import ./sheet { Sheet }
+import ./sheet { Sheet, min_side }
 import ./strips { Board, Pose }
 
 // With `in_rows`, each sheet starts as a plain grid. With `turned`, its first panels or spouts lie
@@ -80,10 +80,12 @@ fn turned_back(across: [Cutting], parts: [Part], sheet: Sheet, gap: Gap) -> List
 
   // The emptiest is gathered first. If another is shorter even then, that one is the last.
   last = cuttings.size - 1
-  emptiest = gathered(cuttings[last], parts, sheet, gap)
+  emptiest = gathered(squeezed(cuttings[last], parts, sheet, gap), parts, sheet, gap)
   cuttings[last] = emptiest
   cuttings.sort_by(cut => -cut.used_length(parts))
-  if cuttings[last] != emptiest { cuttings[last] = gathered(cuttings[last], parts, sheet, gap) }
+  if cuttings[last] != emptiest {
+    cuttings[last] = gathered(squeezed(cuttings[last], parts, sheet, gap), parts, sheet, gap)
+  }
 
   cuttings
 }
@@ -95,6 +97,45 @@ fn gathered(cut: Cutting, parts: [Part], sheet: Sheet, gap: Gap) -> Cutting {
   again = search(parts, counts_in(cut.spots, parts.size), sheet, gap)
   is_better = cost(again, parts) < cost([Cutting { ..cut, sheets: 1 }], parts)
   Cutting { ..cut, spots: if is_better { again[0].spots } else { cut.spots } }
+}
+
+// Some pieces only share a sheet if it's filled across, which spreads them along its whole length.
+// So this fills shorter sheets that way, and finds by halving how short one can be.
+fn squeezed(cut: Cutting, parts: [Part], sheet: Sheet, gap: Gap) -> Cutting {
+  claim result.sheets == cut.sheets
+
+  height = strip_height(parts, counts_in(cut.spots, parts.size), sheet.swapped(), gap)
+  var spots = cut.spots, enough = cut.used_length(parts), too_short = min_side, steps = 0
+  while enough - too_short > 1.0 and steps <= max_steps {
+    length = ((too_short + enough) / 2.0).floor()
+    var board = Board(Sheet { ..sheet, length }.swapped(), gap, height)
+    laid = lay_again(edit board, cut.spots, parts)
+    steps += board.steps
+    if laid.size == cut.spots.size {
+      spots = laid.map(spot => spot.turned_onto(sheet))
+      enough = length
+    } else {
+      too_short = length
+    }
+  }
+
+  Cutting { ..cut, spots }
+}
+
+// Lays as many of these pieces as fit on a swapped sheet, each kind at the angles that it has now.
+fn lay_again(edit board: Board, spots: [Spot], parts: [Part]) -> List<Spot> {
+  var laid = List<Spot>()
+  for part, alike in spots.group_by(spot => spot.part) {
+    var angles = List<F64>()
+    for spot in alike {
+      if not angles.has(spot.angle) { angles.push(spot.angle) }
+    }
+
+    poses = angles.filter_map(angle => board.pose(parts[part].piece.blank, angle + pi / 2.0))
+    top_up(edit laid, edit board, part, poses, alike.size)
+  }
+
+  laid
 }
 
 fn search(parts: [Part], wanted: [Int], sheet: Sheet, gap: Gap) -> Layout {

@@ -262,3 +262,24 @@ test "a bucket that's left over from sheets laid across takes no more length tha
   expect_sound(seven)
   expect seven.sheets() == 4 and seven.last_length() <= make(buckets("1")).last_length()
 }
+
+fn pots_on(sizes: [(Field, Str)], length: Str, width: Str) -> Purchase {
+  entries = sizes + [(:sheet_length, length), (:sheet_width, width)]
+  bought = make(ordered(:ewer, entries, has_spout: false, unknown: :capacity))
+  expect_sound(bought)
+  bought
+}
+
+// As they're first laid across, the last sheet's three pieces reach all the way along it.
+test "pieces that only share a sheet that's filled across are still gathered at the left" {
+  set_time_limit(120s)
+  bought = pots_on([(:height, "515"), (:base, "235"), (:mouth, "85"), (:pots, "32")], "400", "1200")
+  expect bought.sheets() == 32 and bought.last_length() <= 368.0
+}
+
+// The sheet that reaches least far across needs over 1400 of the length.
+test "of sheets that are laid across, the last is the one that's used least far along" {
+  set_time_limit(120s)
+  bought = pots_on([(:height, "63"), (:base, "354"), (:mouth, "376"), (:pots, "25")], "1500", "600")
+  expect bought.sheets() == 10 and bought.last_length() <= 1144.0
+}
