@@ -283,3 +283,12 @@ test "of sheets that are laid across, the last is the one that's used least far 
   bought = pots_on([(:height, "63"), (:base, "354"), (:mouth, "376"), (:pots, "25")], "1500", "600")
   expect bought.sheets() == 10 and bought.last_length() <= 1144.0
 }
+
+// The body overhangs by just what's allowed for a rounding error, so a real one decides if it fits.
+test "a body that only just fits the sheet does so both ways" {
+  sizes: List<(Field, Str)> = [
+    (:height, "100.000001"), (:base, "80"), (:mouth, "80"),
+    (:rim, "0"), (:sheet_length, "400"), (:sheet_width, "100"),
+  ]
+  expect sheets_both_ways(ordered(:ewer, sizes, has_spout: false, unknown: :capacity)) == 2
+}
