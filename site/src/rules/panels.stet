@@ -35,6 +35,14 @@ pub fn divide(body: Band, allowances: Allowances, sheet: Sheet) -> Division? {
   none
 }
 
+// Which side of the sheet is called its length doesn't change the count of panels.
+pub proof fn divided_alike_either_way_round(body: Band, allowances: Allowances, sheet: Sheet) {
+  claim if divide(body, allowances, sheet) returns one_way
+      and divide(body, allowances, sheet.swapped()) returns other_way {
+    one_way?.count == other_way?.count
+  }
+}
+
 fn place_panel(body: Band, count: Count, allowances: Allowances, sheet: Sheet) -> Placement? {
   claim if result is some(placed) {
     sheet.holds(piece.panel(body.divided(count), allowances).blank, placed)

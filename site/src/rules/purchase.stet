@@ -2,8 +2,10 @@
 import ./clearance { Border }
 import ./cutting { Cutting, Spot, sheet_count }
 import ./nesting
-import ./plan { Plan }
+import ./panels
+import ./plan { Order, Plan }
 import ./rows
+import ./sheet { Sheet }
 
 pub const max_pieces = 500
 
@@ -55,25 +57,74 @@ pub fn outcome_for(plan: Plan) -> Outcome {
     bought.sheets() <= sheet_count(rows.lay_out(plan.parts(), plan.order.sheet, plan.order.batch))
   }
 
+  claim if result is :laid_out(bought) and nested(plan) is some(sound) { identical(bought, sound) }
+
   :laid_out(make(plan) catch why { return :no_layout(why) })
+}
+
+// Which side of the sheet is called its length changes neither whether there's a layout, nor how
+// many sheets it takes. That leaves out only a nested layout that's refused for plain rows.
+pub proof fn swapping_the_sides_keeps_the_count(typed: Plan, swapped: Plan) {
+  require identical(swapped.order, Order {
+    ..typed.order,
+    sheet: Sheet { length: typed.order.sheet.width, width: typed.order.sheet.length },
+  })
+
+  claim identical(typed.parts(), swapped.parts())
+  claim typed.oversized().is_empty() == swapped.oversized().is_empty()
+  claim if nested(typed) returns some(one) and nested(swapped) returns some(other) {
+    one.sheets() == other.sheets()
+  }
+
+  claim if outcome_for(typed) returns one_way and outcome_for(swapped) returns other_way {
+    match (one_way, other_way) {
+      (:no_layout(why), :no_layout(other)) => why == other
+      (:laid_out(bought), :laid_out(other)) =>
+        bought.sheets() == other.sheets() or nested(typed) is none or nested(swapped) is none
+      else => false
+    }
+  }
+
+  panels.divided_alike_either_way_round(
+    typed.wall.unrolled(),
+    typed.order.allowances,
+    typed.order.sheet,
+  )
+  nesting.either_side_may_be_the_length(typed.parts(), typed.order.sheet, typed.order.batch)
 }
 
 pub fn make(plan: Plan) -> Purchase {
   if not plan.is_whole() or not plan.oversized().is_empty() { fail NoLayout.uncuttable }
-  parts = plan.parts()
-  pieces = parts.sum(part => part.count) * plan.order.batch.pots
+  pieces = plan.parts().sum(part => part.count) * plan.order.batch.pots
   if pieces > max_pieces { fail NoLayout.too_many(pieces) }
 
-  nested = with_holes(plan, nesting.lay_out(parts, plan.order.sheet, plan.order.batch))
-  plain = with_holes(plan, rows.lay_out(parts, plan.order.sheet, plan.order.batch))
-  if sheet_count(nested) <= sheet_count(plain) and checked(plan, nested) is some(sound) {
-    return sound
-  }
-
+  if nested(plan) is some(sound) { return sound }
+  plain = with_holes(plan, rows.lay_out(plan.parts(), plan.order.sheet, plan.order.batch))
   checked(plan, plain) else panic("plain rows are always sound")
 }
 
+// The search's layout, if it's sound and no worse than plain rows.
+fn nested(plan: Plan) -> Purchase? {
+  spec order = plan.order
+  claim if result is some(bought) {
+    identical(bought.plan, plan)
+      and nesting.lay_out(plan.parts(), order.sheet, order.batch) returns _
+      and bought.sheets() == nesting.total(nesting.lay_out(plan.parts(), order.sheet, order.batch))
+      and bought.sheets() <= sheet_count(rows.lay_out(plan.parts(), order.sheet, order.batch))
+  }
+
+  Order { sheet, batch, .. } = plan.order
+  parts = plan.parts()
+  cuttings = with_holes(plan, nesting.lay_out(parts, sheet, batch))
+  if sheet_count(cuttings) > sheet_count(rows.lay_out(parts, sheet, batch)) { return none }
+  checked(plan, cuttings)
+}
+
 fn checked(plan: Plan, cuttings: [Cutting]) -> Purchase? {
+  claim if result is some(bought) {
+    identical(bought.plan, plan) and identical(bought.cuttings[..], cuttings)
+  }
+
   parts = plan.parts()
   for i, part in parts {
     if pieces_of(i, cuttings) != part.count * plan.order.batch.pots { return none }

@@ -53,6 +53,12 @@ pub fn Sheet.place(self, blank: [Point]) -> Placement? {
   @place_at(blank, first)
 }
 
+// Whether a blank fits doesn't depend on which side of the sheet is called its length.
+pub proof fn fits_either_way_round(sheet: Sheet, blank: [Point]) {
+  spec swapped = Sheet { length: sheet.width, width: sheet.length }
+  claim (sheet.place(blank) is none) == (swapped.place(blank) is none)
+}
+
 fn Sheet.place_at(self, blank: [Point], angle: F64) -> Placement? {
   claim if result is some(placed) { @holds(blank, placed) }
 
