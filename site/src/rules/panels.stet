@@ -21,6 +21,13 @@ pub fn divide(body: Band, allowances: Allowances, sheet: Sheet) -> Division? {
     none => every count in 1..=max_panels { place_panel(body, count, allowances, sheet) is none }
   }
 
+  // The same in terms of has_place, which is the same either way round.
+  claim match result {
+    some(division) => has_place(body, division.count, allowances, sheet)
+      and every fewer in 1..division.count { not has_place(body, fewer, allowances, sheet) }
+    none => every count in 1..=max_panels { not has_place(body, count, allowances, sheet) }
+  }
+
   // Nobody is told to cut a panel that hangs over the edge of their sheet.
   claim if result is some(division) {
     sheet.holds(piece.panel(body.divided(division.count), allowances).blank, division.placement)
@@ -43,7 +50,14 @@ pub proof fn divided_alike_either_way_round(body: Band, allowances: Allowances, 
   }
 }
 
+// Whether each of this many panels can be cut from the sheet.
+spec fn has_place(body: Band, count: Count, allowances: Allowances, sheet: Sheet) -> Bool {
+  band = body.divided(count)
+  not seams_collide(band, allowances) and sheet.has_place_for(piece.panel(band, allowances).blank)
+}
+
 fn place_panel(body: Band, count: Count, allowances: Allowances, sheet: Sheet) -> Placement? {
+  claim (result is not none) == has_place(body, count, allowances, sheet)
   claim if result is some(placed) {
     sheet.holds(piece.panel(body.divided(count), allowances).blank, placed)
   }

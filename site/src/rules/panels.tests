@@ -157,3 +157,20 @@ test "a body can be divided into as many as 100 panels, and no more" {
   expect count_for(straight(5000.0, 2000.0), no_allowances, 2000.0, 50.0) == 100
   expect count_for(straight(5001.0, 2000.0), no_allowances, 2000.0, 50.0) is none
 }
+
+// Halving finds the narrowest sheet that takes the blank, to the last bit.
+test "a blank that only just fits one way round fits the other way too" (seed: u32) {
+  set_time_limit(120s)
+  blank = plan_from(seed).parts()[0].piece.blank
+  length = Side.of(extent(blank, 1.0, 0.0) * [0.95, 1.5][seed % 2]) else return
+  var too_narrow = 50.0, enough = 6000.0
+  for _ in 0..60 {
+    width = (too_narrow + enough) / 2.0
+    if Sheet { length, width }.place(blank) is none { too_narrow = width } else { enough = width }
+  }
+
+  for width in [too_narrow, enough] {
+    expect (Sheet { length, width }.place(blank) is none)
+      == (Sheet { length: width, width: length }.place(blank) is none)
+  }
+}

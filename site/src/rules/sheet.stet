@@ -29,34 +29,59 @@ pub spec fn Sheet.holds(self, blank: [Point], placed: Placement) -> Bool {
 // A blank that's exactly the sheet's size mustn't be refused for a rounding error.
 const slack = 1e-6
 
+// A blank that was found to fit gets another rounding error when it's turned along with its sheet.
+const margin = 2.0 * slack
+
 pub fn Sheet.covers(self, point: Point) -> Bool {
   claim if 0.0 <= point.x <= @length and 0.0 <= point.y <= @width { result }
   claim if result {
     -0.001 <= point.x <= @length + 0.001 and -0.001 <= point.y <= @width + 0.001
   }
 
-  -slack <= point.x <= @length + slack and -slack <= point.y <= @width + slack
+  -margin <= point.x <= @length + margin and -margin <= point.y <= @width + margin
 }
 
 // Finds a way to lay the blank on the sheet, and prefers one that's square to its edges.
 pub fn Sheet.place(self, blank: [Point]) -> Placement? {
   claim if result is some(placed) { @holds(blank, placed) }
+  claim (result is not none) == @has_place_for(blank)
 
-  for angle in [0.0, pi / 2.0] {
-    if @place_at(blank, angle) is some(placed) { return placed }
-  }
+  // A rounding error may let the search find room just one way round.
+  if @place_both_ways(blank) is some((own, _)) { return own }
+  (try @swapped().place_both_ways(blank)).1
+}
 
-  // The first angle that fits leaves nothing to spare, so it mustn't be rounded down for the smith.
-  first = try @first_angle_that_fits(blank)
-  next_tenth = ((first.to_degrees() * 10.0).ceil() / 10.0).to_radians()
-  if @place_at(blank, next_tenth) is some(placed) { return placed }
-  @place_at(blank, first)
+// Room is found for the blank, with one side or the other as the length.
+pub spec fn Sheet.has_place_for(self, blank: [Point]) -> Bool {
+  @place_both_ways(blank) is not none or @swapped().place_both_ways(blank) is not none
 }
 
 // Whether a blank fits doesn't depend on which side of the sheet is called its length.
 pub proof fn fits_either_way_round(sheet: Sheet, blank: [Point]) {
   spec swapped = Sheet { length: sheet.width, width: sheet.length }
   claim (sheet.place(blank) is none) == (swapped.place(blank) is none)
+}
+
+// The place that's found on this sheet, and the same place on the swapped one.
+fn Sheet.place_both_ways(self, blank: [Point]) -> (Placement, Placement)? {
+  angle = try @angle_for(blank)
+  (try @place_at(blank, angle), try @swapped().place_at(blank, (angle + pi / 2.0) % pi))
+}
+
+fn Sheet.angle_for(self, blank: [Point]) -> F64? {
+  for angle in [0.0, pi / 2.0] {
+    if @has_room_for(blank, angle) { return angle }
+  }
+
+  // The first angle that fits leaves nothing to spare, so it mustn't be rounded down for the smith.
+  first = try @first_angle_that_fits(blank)
+  next_tenth = ((first.to_degrees() * 10.0).ceil() / 10.0).to_radians()
+  if @has_room_for(blank, next_tenth) { next_tenth } else { first }
+}
+
+fn Sheet.has_room_for(self, blank: [Point], angle: F64) -> Bool {
+  box = Bounds.of(geometry.turned(blank, angle))
+  box.width() <= @length + slack and box.height() <= @width + slack
 }
 
 fn Sheet.place_at(self, blank: [Point], angle: F64) -> Placement? {
