@@ -37,6 +37,7 @@ It's written in Stet, whose pages are experimental. It has no server, and has on
 | Pots and Gap change no pattern. | Two plans whose orders differ only in those have the same pot, count of panels, pieces, hole and weights. | That the page's other figures, the cut list and the full-size SVG stay as they are. |
 | Every piece of every pot lies whole on exactly one sheet, at least the gap from every other. | This is checked on every call, and it's proved that no layout exists without passing: it has the right number of each kind and of holes, only panels have holes, each blank's outline is on the sheet, and each pair is judged clear by the order's gap. If the nested layout failed, plain rows would be checked and shown instead. | The judge of whether two outlines are clear, against a slow measure of every edge, to 0.001 mm. The turning and moving of a blank. That the nested layout passes. |
 | No layout takes more sheets than plain rows. | Its count is no more than that of the program's own plain rows. The two are compared on every call. | That those are the plain rows described below. That arcs tuck, tapers go head to tail, small pieces fill the room that's left, and the last sheet is the least used. |
+| Swapping the sheet's length and width never changes Sheets. | Both orders have the same pieces and count of panels. Both are refused for the same reason, or neither is. Their nested layouts take as many sheets, which is the fewer of what the search takes along the sheet and across it. So Sheets is the same, unless a nested layout is refused for plain rows. | That none is ever refused. That a layout across the sheet has its last sheet gathered at the left, and that a batch that saves no sheet by it keeps its remnant. |
 | There's no layout just when there's a reason. | A batch is refused just when the body isn't divided, the spout isn't fitted or a piece is listed as too large, or else when it has over 500 pieces. The count that's given is the batch's. | The figure and the card's words. |
 | The drawings, tables, files and weights describe one layout. | Nothing. | Each table and each file is read back against its drawing, and the weights are compared with the owner's. That sheets that are alike are shown once. |
 
@@ -50,8 +51,8 @@ against its order, and the file, which rounds to 0.01 mm, is read back point for
 marks' numbers are clear of the copper is measured in Chromium. No pot has been made from these
 patterns.
 
-The layout's time is only measured, by hand. In Chromium, batches of 100 pots took up to 0.3 s to lay
-out, and 0.7 s with the drawing. The search limits its work by counting steps, and not by the clock.
+The layout's time is only measured, by hand. In Chromium, the slowest batches that were found took about
+0.7 s to lay out and draw. The search limits its work by counting steps, and not by the clock.
 
 ## Rules that the brief left open
 
@@ -133,6 +134,7 @@ rules/outline.stet has the plain geometry that claims and tests judge the outlin
 
 For a batch, start at rules/purchase.stet. nesting.stet proposes a layout, using strips.stet to find
 room and rows.stet for plain grids, and purchase.stet checks it, using clearance.stet for the gaps.
+strips.stet only fills a sheet from the left, so nesting.stet also tries it with its sides swapped.
 
 The page uses Stet's look, data_table, zoomable, toasts and icons. It leaves widgets/tabs, since all
 the cards should print together, and extra/undo, since the only thing to undo is an example.
