@@ -42,7 +42,6 @@ pub type Plan {
   claim identical(@wall, Wall.around(@pot.base, @pot.mouth, @pot.height, @order.thickness))
 
   // The division is of that wall, with the order's own allowances and sheet.
-  claim panels.divide(@wall.unrolled(), @order.allowances, @order.sheet) returns _
   claim identical(@division, panels.divide(@wall.unrolled(), @order.allowances, @order.sheet))
 
   // A spout that was ordered is fitted to that wall, or else the plan says why it isn't.

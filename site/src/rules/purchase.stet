@@ -70,6 +70,14 @@ pub proof fn swapping_the_sides_keeps_the_count(typed: Plan, swapped: Plan) {
     sheet: Sheet { length: typed.order.sheet.width, width: typed.order.sheet.length },
   })
 
+  // Every plan was made by such a call.
+  require panels.divide(typed.wall.unrolled(), typed.order.allowances, typed.order.sheet) returns _
+  require panels.divide(
+    swapped.wall.unrolled(),
+    swapped.order.allowances,
+    swapped.order.sheet,
+  ) returns _
+
   claim identical(typed.parts(), swapped.parts())
   claim typed.oversized().is_empty() == swapped.oversized().is_empty()
   claim if nested(typed) returns some(one) and nested(swapped) returns some(other) {
