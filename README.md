@@ -96,6 +96,23 @@ The layout's time is only measured, by hand. In Chromium, the slowest batches th
 - An example, and undoing one, leave the sheet's size, the compass, the allowances, Pots and Gap alone.
 - The weight is that of the pieces as they're cut, less the hole, at 8.96 g/cm³.
 
+## Snipping the corners at the mouth
+
+- Snip is an allowance, from 0 to 50 mm, and 0 means none. An order that was kept without it has 0.
+- Every panel loses both corners at its mouth. From the corner of the cut outline, one mark is Snip down
+  the side, and the other is Snip along the mouth's edge, following its curve. The cut runs straight
+  between them. Round a very small mouth it may leave the copper before the second mark, and ends there.
+- The snipped panel is the one that's drawn, downloaded, sized, weighed, fitted to the sheet and laid
+  out. So what's snipped off can't overlap the other seam or cover the spout's hole. The finished
+  outline, the compass settings, the offsets, the base and the spout don't change.
+- **A snip never cuts into the finished body,** since that would leave a notch in the pot. So it can be
+  as large as Seam and Rim together on a straight pot, and about that on a tapered one. Its marks also
+  have to stop short of the base edge and of the middle of the mouth.
+- If there's no room for the Snip that was typed, the pattern has the largest smaller one that there is
+  room for, in whole tenths of a millimeter, which may be none. The page and the printout warn of that,
+  and the Body card's step gives the snip that's drawn. The field keeps what was typed, and the SVG
+  isn't blocked.
+
 ## Laying out a batch
 
 - Pots is a whole number from 1 to 100, and Gap is from 0 to 20 mm. An order that was kept without them
