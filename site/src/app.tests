@@ -67,6 +67,20 @@ test "a bad Pots or Gap is treated like any other mistake" {
   expect tab.count(role(:alert)) == 0 and tab.count(css(".results[inert]")) == 0
 }
 
+test "Snip comes after Rim, and a bad one is treated like any other mistake" {
+  tab = open_tab("/")
+  expect tab.texts(css("fieldset:last-of-type label"))
+    == ["Seam mm", "Flange mm", "Rim mm", "Snip mm"]
+  for text in ["50.1", "-1", ""] {
+    tab.type("Snip", text)
+    expect tab.texts(role(:alert)) == ["Snip needs a number from 0 to 50."]
+    expect tab.is_visible("Enter 0 to 50") and tab.count(css(".results[inert]")) == 1
+  }
+
+  tab.type("Snip", "50")
+  expect tab.count(role(:alert)) == 0 and tab.count(css(".results[inert]")) == 0
+}
+
 test "a field that's in error stops mattering once it isn't needed" {
   tab = open_tab("/")
   tab.type("Base", "")

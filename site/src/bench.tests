@@ -168,3 +168,30 @@ test "an order that was kept before there were batches opens as it was, for one 
     expect batch_entries(tab) == ["1", "2"] and tab.count(role(:alert)) == 0
   }
 }
+
+test "Snip outlasts a reload, an example and its undoing" {
+  tab = open_tab("/")
+  expect tab.value("Snip") == "0"
+  tab.type("Snip", "10")
+  tab.reload()
+  expect tab.value("Snip") == "10"
+  tab.click("Cezve · coffee pot")
+  expect tab.value("Snip") == "10"
+  tab.click("Undo")
+  expect tab.value("Snip") == "10" and tab.value("Capacity") == "2"
+}
+
+test "an order that was kept before there were snips opens as it was, with none" {
+  kept = `{"unknown":"height","has_spout":false,"texts":[["sheet_length","800"],`
+    + `["sheet_width","600"],["compass_reach","450"],["seam","5"],["flange","6"],["rim","8"],`
+    + `["capacity","3"],["base","160"],["mouth","100"],["thickness","0.8"],`
+    + `["pots","6"],["gap","3"]]}`
+  reloaded = open_tab("/")
+  reloaded.store(:session, "tab-order", kept)
+  reloaded.reload()
+  reloaded.store(:local, "order", kept)
+  for tab in [reloaded, open_tab("/")] {
+    expect figures(tab)[0] == "222.1 mm" and batch_entries(tab) == ["6", "3"]
+    expect tab.value("Snip") == "0" and tab.count(role(:alert)) == 0
+  }
+}

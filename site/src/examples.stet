@@ -19,7 +19,7 @@ pub fn first_form() -> Form {
 
 // These are the smith's own, so neither an example nor its undoing touches them.
 const own_fields: List<Field> = [
-  :sheet_length, :sheet_width, :compass_reach, :seam, :flange, :rim, :pots, :gap,
+  :sheet_length, :sheet_width, :compass_reach, :seam, :flange, :rim, :snip, :pots, :gap,
 ]
 
 // Brings back the pot that an example replaced.

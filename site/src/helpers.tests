@@ -39,7 +39,7 @@ pub fn load(tab: BrowserTab, order: Order) {
     (:sheet_length, order.sheet.length), (:sheet_width, order.sheet.width),
     (:compass_reach, order.compass_reach), (:seam, order.allowances.seam),
     (:flange, order.allowances.flange), (:rim, order.allowances.rim),
-    (:pots, F64(order.batch.pots)), (:gap, order.batch.gap),
+    (:snip, order.allowances.snip), (:pots, F64(order.batch.pots)), (:gap, order.batch.gap),
   ]
   if order.spout is some(spout) {
     numbers.extend([

@@ -25,6 +25,7 @@ pub table Field | label: Str      | unit: Str | low: F64      | high: F64 {
   seam          | "Seam"          | "mm"      | 0.0           | max_allowance
   flange        | "Flange"        | "mm"      | 0.0           | max_allowance
   rim           | "Rim"           | "mm"      | 0.0           | max_allowance
+  snip          | "Snip"          | "mm"      | 0.0           | max_allowance
   pots          | "Pots"          | ""        | 1.0           | F64(max_pots)
   gap           | "Gap"           | "mm"      | 0.0           | max_gap
 }
@@ -60,9 +61,10 @@ pub Form is Json
 
 pub fn Form.text(self, field: Field) -> Text { @texts.get(field) else untyped(field) }
 
-// What a field holds until it's typed in. Orders that were kept before there were batches rely on
-// it.
+// What a field holds until it's typed in. Orders that were kept before there were batches or
+// snips rely on it.
 table untyped(field: Field) -> Str {
+  :snip => "0"
   :pots => "1"
   :gap  => "2"
   else  => ""
@@ -125,6 +127,7 @@ spec fn Form.describes(self, order: Order) -> Bool {
     and @says(:seam, order.allowances.seam)
     and @says(:flange, order.allowances.flange)
     and @says(:rim, order.allowances.rim)
+    and @says(:snip, order.allowances.snip)
     and read_number(@text(:pots), :pots) == F64(order.batch.pots)
     and @says(:gap, order.batch.gap)
 }
@@ -150,7 +153,7 @@ fn Form.order(self) -> Order {
     thickness: @number(:thickness),
     sheet: Sheet { length: @number(:sheet_length), width: @number(:sheet_width) },
     compass_reach: @number(:compass_reach),
-    allowances: Allowances { seam: @number(:seam), flange: @number(:flange), rim: @number(:rim) },
+    allowances: Allowances { seam: @number(:seam), flange: @number(:flange), rim: @number(:rim), snip: @number(:snip) },
     batch: Batch { pots: @pots(), gap: @number(:gap) },
   }
 }

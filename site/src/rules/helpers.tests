@@ -35,6 +35,7 @@ fn draw_order(draw: fn() -> F64) -> Order {
       seam: between(1.0, 51.0, draw()) - 1.0,
       flange: between(1.0, 51.0, draw()) - 1.0,
       rim: between(1.0, 51.0, draw()) - 1.0,
+      snip: 0.0,
     },
     sheet: Sheet {
       length: between(largest, 3.0 * largest, draw()),

@@ -5,8 +5,8 @@ import ./outline { crosses_itself }
 import ./sheet { Side }
 import ./wall { Wall }
 
-const no_allowances = Allowances { seam: 0.0, flange: 0.0, rim: 0.0 }
-const allowances = Allowances { seam: 5.0, flange: 6.0, rim: 8.0 }
+const no_allowances = Allowances { seam: 0.0, flange: 0.0, rim: 0.0, snip: 0.0 }
+const allowances = Allowances { seam: 5.0, flange: 6.0, rim: 8.0, snip: 0.0 }
 
 fn straight(length: F64, slant: F64) -> Band {
   Band { base_length: length, mouth_length: length, slant }
@@ -63,7 +63,7 @@ test "on a large sheet, a shallow pot is divided just when its blank would cross
   var rng = random.new(seed)
   (small, large) = (40.0 + 60.0 * rng.float(), 150.0 + 150.0 * rng.float())
   height = 10.0 + 110.0 * rng.float()
-  with_these = Allowances { seam: 50.0 * rng.float(), flange: 0.0, rim: 15.0 * rng.float() }
+  with_these = Allowances { seam: 50.0 * rng.float(), flange: 0.0, rim: 15.0 * rng.float(), snip: 0.0 }
   for (base, mouth) in [(small, large), (large, small)] {
     body = Wall.around(base, mouth, height, 1.0).unrolled()
     overlaps = crosses_itself(piece.panel(body, with_these).blank)

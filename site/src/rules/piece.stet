@@ -10,8 +10,8 @@ pub const max_allowance = 50.0
 pub type Allowance = F64 where 0.0 <= it <= max_allowance
 
 // `seam` goes on both sides of every seam, `flange` round the base and the spout's root, and `rim`
-// on the mouth.
-pub data Allowances { seam: Allowance, flange: Allowance, rim: Allowance }
+// on the mouth. `snip` comes off each panel's two corners at the mouth.
+pub data Allowances { seam: Allowance, flange: Allowance, rim: Allowance, snip: Allowance }
 
 // `net` is the outline that the finished pot has, and `blank` is the one that's cut.
 // The first `foot_size` points of `net` are the edge that's joined to a piece of another kind.

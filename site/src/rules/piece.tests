@@ -1,7 +1,7 @@
 import math { pi }
 import ./geometry { Bounds, area, path_length }
 
-const allowances = Allowances { seam: 5.0, flange: 6.0, rim: 8.0 }
+const allowances = Allowances { seam: 5.0, flange: 6.0, rim: 8.0, snip: 0.0 }
 
 test "a straight pot unrolls to the middle of its thickness" {
   body = panel(Wall.around(100.0, 100.0, 150.0, 2.0).unrolled(), allowances)

@@ -119,7 +119,7 @@ pub type Lap = seam | flange
 // the seams is cut after they're joined, and through their laps.
 pub fn Plan.hole_is_under(self, lap: Lap) -> Bool {
   fitted = @spout else return false
-  Allowances { seam, flange, rim } = @order.allowances
+  Allowances { seam, flange, rim, .. } = @order.allowances
   band = @panel_band()
   match lap {
     :seam => not @hole_crosses_seams()

@@ -8,7 +8,7 @@ const can = Order {
   question: :capacity(Pot { height: 200.0, base: 99.0, mouth: 99.0 }),
   thickness: 1.0,
   spout: pipe,
-  allowances: Allowances { seam: 5.0, flange: 6.0, rim: 8.0 },
+  allowances: Allowances { seam: 5.0, flange: 6.0, rim: 8.0, snip: 0.0 },
   sheet: Sheet { length: 1000.0, width: 500.0 },
   compass_reach: 300.0,
   batch: Batch { pots: 1, gap: 2.0 },
@@ -251,7 +251,7 @@ fn expect_seam(blank: [Point], from: Point, to: Point, width: F64) {
 test "each edge gets the allowance that was asked for it, and the base edge none" (seed: u32) {
   set_time_limit(120s)
   plan = plan_from(seed)
-  Allowances { seam, flange, rim } = plan.order.allowances
+  Allowances { seam, flange, rim, .. } = plan.order.allowances
   origin = Point { x: 0.0, y: 0.0 }
   for part in plan.parts() {
     Piece { net, foot_size, blank } = part.piece

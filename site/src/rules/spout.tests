@@ -2,7 +2,7 @@ import math { pi }
 import ./geometry { Bounds, path_length }
 import ./helpers { plan_from }
 
-const allowances = Allowances { seam: 4.0, flange: 6.0, rim: 8.0 }
+const allowances = Allowances { seam: 4.0, flange: 6.0, rim: 8.0, snip: 0.0 }
 const drum = Wall { base_radius: 50.0, mouth_radius: 50.0, height: 200.0 }
 const pipe = Spout { root: 27.0, tip: 27.0, length: 80.0, cut_angle: 45.0, level: 100.0 }
 

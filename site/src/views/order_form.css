@@ -25,7 +25,6 @@ legend {
 }
 
 .fields { display: grid; grid-template-columns: repeat(2, minmax(0, 1fr)); gap: 0.5rem 0.7rem; align-items: start }
-.fields.three { grid-template-columns: repeat(3, minmax(0, 1fr)) }
 
 label { gap: 0.15rem; font-size: 0.87rem }
 input, output { font-variant-numeric: tabular-nums }

@@ -18,9 +18,9 @@ pub view OrderForm() {
     </fieldset>
     <fieldset>
       <legend>"Allowances"</legend>
-      <Entries fields={[:seam, :flange, :rim]} class="three"/>
+      <Entries fields={[:seam, :flange, :rim, :snip]}/>
       <p class="hint">
-        "The seam goes on both sides of each seam, the flange round the base and the spout's root, and the rim on the mouth."
+        "The seam goes on both sides of each seam, the flange round the base and the spout's root, and the rim on the mouth. The snip comes off the body's corners at the mouth, and 0 leaves them on."
       </p>
     </fieldset>
   </form>
@@ -82,8 +82,8 @@ view SpoutFields() {
   </fieldset>
 }
 
-view Entries(fields: [Field], ...div) {
-  <div class="fields" ...>
+view Entries(fields: [Field]) {
+  <div class="fields">
     for field in fields { <Entry field={field}/> }
   </div>
 }
