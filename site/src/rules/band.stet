@@ -62,6 +62,11 @@ pub fn Band.extended(self, path: [Point], width: F64) -> List<Point> {
   [left] + path + [right]
 }
 
+// The point that's `out` beyond the right side, square to it, and `up` along it.
+pub fn Band.past_right_side(self, out: F64, up: F64) -> Point {
+  @point(0.5, up).plus(geometry.direction(-@sweep() / 2.0).times(out))
+}
+
 // The point as it's measured from the foot of the right side: x is how far it is inside the band,
 // square to that side, and y is how far up that side.
 pub fn Band.from_right_side(self, point: Point) -> Point {

@@ -3,6 +3,7 @@ import math
 import ./band { Band }
 import ./geometry { Point }
 import ./pot { Span }
+import ./snip
 import ./wall { Thickness, Wall }
 
 pub const max_allowance = 50.0
@@ -32,18 +33,39 @@ pub fn rectangle(width: F64, height: F64) -> List<Point> {
   ]
 }
 
+// A rectangle that has lost `size` each way from both its upper corners.
+fn snipped_rectangle(width: F64, height: F64, size: F64) -> List<Point> {
+  if size == 0.0 { return rectangle(width, height) }
+  half = width / 2.0
+  [
+    Point { x: -half, y: 0.0 }, Point { x: half, y: 0.0 },
+    Point { x: half, y: height - size }, Point { x: half - size, y: height },
+    Point { x: size - half, y: height }, Point { x: -half, y: height - size },
+  ]
+}
+
 pub fn panel(band: Band, allowances: Allowances) -> Piece {
   // A straight panel is as large as its band, and its blank goes all round it.
   claim if band.is_straight() and 0.01 <= band.base_length <= 1e4 and 1.0 <= band.slant <= 1e4 {
     is_rectangle(result.net)
-      and is_rectangle(result.blank)
+      and is_squared_off(result.blank, allowances)
       and (result.net[2].x - result.net[0].x - band.base_length).abs() <= 1e-9
       and result.net[0].y == 0.0
       and result.net[2].y == band.slant
-      and every point in result.net {
-        result.blank[0].x <= point.x <= result.blank[2].x
-          and result.blank[0].y <= point.y <= result.blank[2].y
-      }
+      and every point in result.net { is_within(result.blank, point) }
+  }
+
+  // Where there's room for the snip that was asked for, that's how far its marks are from the
+  // corner.
+  claim if band.is_straight()
+      and 0.01 <= band.base_length <= 1e4
+      and 1.0 <= band.slant <= 1e4
+      and 0.0 < allowances.snip <= allowances.seam + allowances.rim
+      and allowances.snip + 0.001 <= band.slant + allowances.rim
+      and allowances.snip + 0.001 <= band.base_length / 2.0 + allowances.seam {
+    is_snipped_rectangle(result.blank)
+      and (result.blank[3].y - result.blank[2].y - allowances.snip).abs() <= 1e-9
+      and (result.blank[2].x - result.blank[3].x - allowances.snip).abs() <= 1e-9
   }
 
   Allowances { seam, rim, .. } = allowances
@@ -51,7 +73,11 @@ pub fn panel(band: Band, allowances: Allowances) -> Piece {
     return Piece {
       net: rectangle(band.base_length, band.slant),
       foot_size: 2,
-      blank: rectangle(band.base_length + 2.0 * seam, band.slant + rim),
+      blank: snipped_rectangle(
+        band.base_length + 2.0 * seam,
+        band.slant + rim,
+        snip.size_for(band, allowances),
+      ),
     }
   }
 
@@ -59,8 +85,7 @@ pub fn panel(band: Band, allowances: Allowances) -> Piece {
   Piece {
     net: base_edge + band.arc(band.slant).reversed(),
     foot_size: base_edge.size,
-    blank: band.extended(base_edge, seam)
-      + band.extended(band.arc(band.slant + rim), seam).reversed(),
+    blank: band.extended(base_edge, seam) + snip.top_edge(band, allowances),
   }
 }
 
@@ -84,6 +109,33 @@ pub spec fn is_rectangle(outline: [Point]) -> Bool {
     and identical(outline[3].x, outline[0].x)
 }
 
+// The same, but with its two upper corners cut off alike. Some of every side is left.
+spec fn is_snipped_rectangle(outline: [Point]) -> Bool {
+  outline.size == 6
+    and identical(outline[0].y, outline[1].y)
+    and identical(outline[1].x, outline[2].x)
+    and identical(outline[3].y, outline[4].y)
+    and identical(outline[5].x, outline[0].x)
+    and outline[5].y == outline[2].y
+    and outline[5].x == -outline[2].x
+    and outline[4].x == -outline[3].x
+    and outline[1].y < outline[2].y <= outline[3].y
+    and outline[4].x < outline[3].x <= outline[2].x
+}
+
+// A true rectangle, which may have lost its corners at the mouth only if a snip was asked for.
+pub spec fn is_squared_off(blank: [Point], allowances: Allowances) -> Bool {
+  is_rectangle(blank) or (allowances.snip > 0.0 and is_snipped_rectangle(blank))
+}
+
+// The point is on a blank that's squared off, or within a millionth of a millimeter of its snips.
+spec fn is_within(blank: [Point], point: Point) -> Bool {
+  blank[0].x <= point.x <= blank[2].x
+    and blank[0].y <= point.y <= blank[3].y
+    and (blank.size == 4
+      or every mark in blank[2..4] { point.x.abs() + point.y <= mark.x + mark.y + 1e-6 })
+}
+
 // Equal top and bottom diameters give a true rectangle, however many panels there are.
 pub proof fn equal_ends_give_rectangles(
   diameter: Span,
@@ -96,5 +148,5 @@ pub proof fn equal_ends_give_rectangles(
 
   spec body =
     panel(Wall.around(diameter, diameter, height, thickness).unrolled().divided(count), allowances)
-  claim is_rectangle(body.net) and is_rectangle(body.blank)
+  claim is_rectangle(body.net) and is_squared_off(body.blank, allowances)
 }

@@ -280,7 +280,7 @@ pub proof fn equal_diameters_give_a_rectangle(plan: Plan) {
   require plan.pot.base == plan.pot.mouth
 
   spec body = plan.parts()[0].piece
-  claim piece.is_rectangle(body.net) and piece.is_rectangle(body.blank)
+  claim piece.is_rectangle(body.net) and piece.is_squared_off(body.blank, plan.order.allowances)
 
   piece.equal_ends_give_rectangles(
     plan.pot.base,
