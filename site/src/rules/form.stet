@@ -153,7 +153,12 @@ fn Form.order(self) -> Order {
     thickness: @number(:thickness),
     sheet: Sheet { length: @number(:sheet_length), width: @number(:sheet_width) },
     compass_reach: @number(:compass_reach),
-    allowances: Allowances { seam: @number(:seam), flange: @number(:flange), rim: @number(:rim), snip: @number(:snip) },
+    allowances: Allowances {
+      seam: @number(:seam),
+      flange: @number(:flange),
+      rim: @number(:rim),
+      snip: @number(:snip),
+    },
     batch: Batch { pots: @pots(), gap: @number(:gap) },
   }
 }

@@ -21,7 +21,7 @@ fn draw_order(draw: fn() -> F64) -> Order {
   mouth = if draw() < 0.2 { base } else { between(10.0, 2000.0, draw()) }
   root = between(4.0, min(300.0, height), draw())
   largest = max(50.0, max(height, max(base, mouth)))
-  Order {
+  var order = Order {
     question: :capacity(Pot { height, base, mouth }),
     thickness: between(0.1, 6.0, draw()),
     spout: Spout {
@@ -44,6 +44,9 @@ fn draw_order(draw: fn() -> F64) -> Order {
     compass_reach: between(10.0, 5000.0, draw()),
     batch: Batch { pots: 1, gap: 2.0 },
   }
+
+  if draw() < 0.6 { order.allowances.snip = between(0.5, 50.0, draw()) }
+  order
 }
 
 // Small numbers are as likely as large ones, and each end of the range comes up one time in twelve.

@@ -3,6 +3,7 @@ import math { pi, tau }
 import ./band { Band }
 import ./piece { Allowances }
 import ./sheet { Placement, Sheet }
+import ./snip
 
 // Panels get narrower but no shorter, so a wall that's too tall for the sheet never fits, and the
 // search has to stop somewhere.
@@ -73,5 +74,10 @@ pub fn seams_collide(band: Band, allowances: Allowances) -> Bool {
   gap = tau - band.sweep().abs()
   if gap >= pi { return false }
   inner_radius = min(band.radius_at(0.0), band.radius_at(band.slant + allowances.rim))
-  allowances.seam > inner_radius * (gap / 2.0).tan()
+
+  // They'd meet first at the inner corner. If that's snipped off, it's at one of the snip's marks.
+  snipped = if band.sweep() < 0.0 { snip.size_for(band, allowances) } else { 0.0 }
+  spread = (gap / 2.0).tan()
+  allowances.seam > (inner_radius + snipped) * spread
+    or allowances.seam - snipped > inner_radius * spread
 }

@@ -56,6 +56,18 @@ test "the allowances meet at the ring's inner edge, be that the base or the rim"
   expect count_for(narrowing, Allowances { ..allowances, seam: 14.1 }, 1000.0, 1000.0) == 2
 }
 
+// A snip of 10 moves the narrowing ring's inner corner out to 67, so they meet at 16.51. The other
+// ring's inner corner is at its base, which isn't snipped.
+test "allowances don't meet with corners that are snipped off" {
+  snipped = Allowances { ..allowances, snip: 10.0 }
+  narrowing = Wall { base_radius: 180.0, mouth_radius: 60.0, height: 50.0 }.unrolled()
+  expect count_for(narrowing, Allowances { ..snipped, seam: 16.5 }, 1000.0, 1000.0) == 1
+  expect count_for(narrowing, Allowances { ..snipped, seam: 16.6 }, 1000.0, 1000.0) == 2
+
+  widening = Wall { base_radius: 60.0, mouth_radius: 180.0, height: 50.0 }.unrolled()
+  expect count_for(widening, Allowances { ..snipped, seam: 16.1 }, 1000.0, 1000.0) == 2
+}
+
 test "on a large sheet, a shallow pot is divided just when its blank would cross itself" (
   seed: u32,
 ) {
@@ -63,8 +75,14 @@ test "on a large sheet, a shallow pot is divided just when its blank would cross
   var rng = random.new(seed)
   (small, large) = (40.0 + 60.0 * rng.float(), 150.0 + 150.0 * rng.float())
   height = 10.0 + 110.0 * rng.float()
-  with_these = Allowances { seam: 50.0 * rng.float(), flange: 0.0, rim: 15.0 * rng.float(), snip: 0.0 }
-  for (base, mouth) in [(small, large), (large, small)] {
+  (seam, rim, drawn) = (50.0 * rng.float(), 15.0 * rng.float(), 50.0 * rng.float())
+  for (base, mouth, snip) in [
+    (small, large, 0.0),
+    (large, small, 0.0),
+    (small, large, drawn),
+    (large, small, drawn),
+  ] {
+    with_these = Allowances { seam, flange: 0.0, rim, snip }
     body = Wall.around(base, mouth, height, 1.0).unrolled()
     overlaps = crosses_itself(piece.panel(body, with_these).blank)
     expect count_for(body, with_these, 6000.0, 6000.0) == if overlaps { 2 } else { 1 }

@@ -8,6 +8,7 @@ import ./panels { Division }
 import ./piece { Allowances, Piece }
 import ./pot { Pot, Question }
 import ./sheet { Sheet }
+import ./snip { Cut }
 import ./spout { Fitted, Misfit, Spout }
 import ./wall { Thickness, Wall, panels_go_once_round, top_edge_is_open }
 
@@ -95,6 +96,9 @@ pub fn Plan.panel_count(self) -> Int { @division?.count else 1 }
 
 pub fn Plan.panel_band(self) -> Band { @wall.unrolled().divided(@panel_count()) }
 
+// The snip that each panel has, which is less than the order's if there's no room for that.
+pub fn Plan.snip(self) -> F64 { snip.size_for(@panel_band(), @order.allowances) }
+
 // Whether the body doesn't fit the sheet, and would with no seam allowance.
 pub fn Plan.seam_is_to_blame(self) -> Bool {
   seamless = Allowances { ..@order.allowances, seam: 0.0 }
@@ -121,11 +125,17 @@ pub fn Plan.hole_is_under(self, lap: Lap) -> Bool {
   fitted = @spout else return false
   Allowances { seam, flange, rim, .. } = @order.allowances
   band = @panel_band()
+  cut = Cut.of(band, @order.allowances, @snip())
   match lap {
+    // The next panel's lap is the mirror image of this one's own.
     :seam => not @hole_crosses_seams()
       and fitted.hole
         .map(point => band.from_right_side(point))
-        .any(point => 0.0 <= point.x < seam and 0.0 <= point.y <= band.slant + rim)
+        .any(
+          point => 0.0 <= point.x < seam
+            and 0.0 <= point.y <= band.slant + rim
+            and not cut.takes(band.past_right_side(point.x, point.y))
+        )
     :flange => fitted.lines.any(line => line.root.z / @wall.height * band.slant < flange)
   }
 }

@@ -120,14 +120,27 @@ test "a hole is said to cross the seams just when it doesn't lie within its pane
   }
 }
 
-// The left allowance of the next panel, once that panel is laid against this one's right side.
-fn next_lap(panel: Piece) -> List<Point> {
-  Piece { net, foot_size, blank } = panel
+// Where points of the next panel lie, once that panel is laid against this one's right side.
+fn laid_next(panel: Piece, points: [Point]) -> List<Point> {
+  Piece { net, foot_size, .. } = panel
   (left, right) = (net[net.size - 1].minus(net[0]), net[foot_size].minus(net[foot_size - 1]))
-  (low, high) = (blank[0].minus(net[0]), blank[blank.size - 1].minus(net[0]))
-  strip = [Point { x: 0.0, y: 0.0 }, low, high, high.minus(low)]
   angle = right.y.atan2(right.x) - left.y.atan2(left.x)
-  geometry.moved(geometry.turned(strip, angle), net[foot_size - 1])
+  geometry.moved(
+    geometry.turned(points.map(point => point.minus(net[0])), angle),
+    net[foot_size - 1],
+  )
+}
+
+// Whether some of the hole is under the next panel's left allowance, and what's snipped off it
+// doesn't count.
+fn is_lapped(plan: Plan, hole: [Point]) -> Bool {
+  Piece { net, blank, .. } =
+    piece.panel(plan.panel_band(), Allowances { ..plan.order.allowances, snip: 0.0 })
+  (low, high) = (blank[0], blank[blank.size - 1])
+  panel = plan.parts()[0].piece
+  lap = laid_next(panel, [net[0], low, high, net[0].plus(high.minus(low))])
+  copper = laid_next(panel, panel.blank)
+  hole.any(point => contains(lap, point, 0.0) and contains(copper, point, 0.0))
 }
 
 // An outline that goes along the base edge and back has no inside, so it contains just what's near.
@@ -141,9 +154,8 @@ test "the smith is told of just those pieces that will lie over the hole" (seed:
   set_time_limit(120s)
   plan = plan_from(seed)
   fitted = plan.spout else return
-  lap = next_lap(plan.parts()[0].piece)
-  is_lapped = fitted.hole.any(point => contains(lap, point, 0.0))
-  expect plan.hole_is_under(:seam) == (is_lapped and not plan.hole_crosses_seams())
+  expect plan.hole_is_under(:seam)
+    == (is_lapped(plan, fitted.hole) and not plan.hole_crosses_seams())
 
   // The base edge is only drawn to within a tolerance.
   (flange, error) = (plan.order.allowances.flange, geometry.outline_tolerance)
@@ -154,6 +166,22 @@ test "the smith is told of just those pieces that will lie over the hole" (seed:
   }
 }
 
+// The hole's center is 15 under the mouth and 52.36 from the seam, and its radius is about 14. A
+// snip of 30 passes (30 + 2.36 - 15) / √2 = 12.3 from that center, and one of 34 passes 15.1 from
+// it.
+test "a lap doesn't cover the hole with a corner that's snipped off" {
+  for (snip, is_covered) in [(0.0, true), (30.0, true), (34.0, false)] {
+    plan = make(Order {
+      ..can,
+      spout: Spout { ..pipe, cut_angle: 0.0, level: 185.0 },
+      allowances: Allowances { seam: 50.0, flange: 0.0, rim: 0.0, snip },
+      sheet: Sheet { length: 205.0, width: 200.0 },
+    })
+
+    expect plan.panel_count() == 3 and plan.hole_is_under(:seam) == is_covered
+  }
+}
+
 test "the plans that these tests draw are of every kind" {
   set_time_limit(120s)
   plans = List.filled_by(100, seed => plan_from(u32(seed)))
@@ -161,6 +189,9 @@ test "the plans that these tests draw are of every kind" {
   expect plans.count(plan => plan.panel_count() > 1) > 30
   expect plans.any(plan => plan.hole_crosses_seams())
   expect Lap.all.all(lap => plans.any(plan => plan.hole_is_under(lap)))
+  expect plans.count(plan => plan.snip() == 0.0) > 25
+  expect plans.count(plan => plan.snip() > 0.0 and plan.snip() == plan.order.allowances.snip) > 25
+  expect plans.any(plan => plan.snip() < plan.order.allowances.snip)
   expect plans.any(plan => plan.division is none)
   expect plans.any(plan => plan.misfit is not none)
   expect plans.any(plan => plan.panel_band().is_straight())
@@ -277,8 +308,16 @@ test "each edge gets the allowance that was asked for it, and the base edge none
       }
     }
 
-    expect_seam(blank, net[foot_size - 1], net[foot_size], seam)
-    expect_seam(blank, net[net.size - 1], net[0], seam)
+    // A panel's seam has its full width up to the snip.
+    share = if part.kind == :body {
+      min(1.0, 1.0 + (rim - plan.snip()) / plan.pot.slant())
+    } else {
+      1.0
+    }
+
+    (left, right) = (net[0], net[foot_size - 1])
+    expect_seam(blank, right, right.plus(net[foot_size].minus(right).times(share)), seam)
+    expect_seam(blank, left.plus(net[net.size - 1].minus(left).times(share)), left, seam)
   }
 }
 

@@ -108,7 +108,10 @@ fn has_room(band: Band, whole: Piece, size: F64) -> Bool {
   }
 
   (on_side, on_mouth) = marks_by_tape(band, whole, size)
+
+  // With no allowances, the cut lies within that outline and crosses none of its edges.
   not outline.overlap([on_side, on_mouth], whole.net)
+    and not contains(whole.net, on_side.plus(on_mouth).times(0.5), 0.0)
 }
 
 test "a snip is only made smaller if a little more wouldn't have room" (seed: u32) {
