@@ -5,6 +5,7 @@ import ./rules/panels { max_panels }
 import ./rules/plan { Lap, Plan, Shortfall }
 import ./rules/pot { Pot, max_span, min_span }
 import ./rules/purchase { NoLayout, max_pieces }
+import ./rules/snip { Clash }
 import ./rules/spout { Misfit }
 
 // A length to a tenth of a millimeter, without its unit. Adding zero turns -0.0 into 0.0.
@@ -83,6 +84,15 @@ pub fn covered_hole(lap: Lap) -> Text {
 pub fn shortfall(found: Shortfall) -> Text {
   left = (found.left * 10.0).floor() / 10.0
   "Only {mm(left)} of wall is left between the spout's hole and the mouth, and the allowances need {mm(found.needed)}. Set the spout lower."
+}
+
+// `size` is the snip that the pattern has instead.
+pub fn smaller_snip(clash: Clash, size: F64) -> Text {
+  instead = if size == 0.0 { "none" } else { "one of {mm(size)}" }
+  match clash {
+    :cuts_body => "So large a snip would cut into the finished body, so the pattern has {instead}. A wider seam or rim leaves more room."
+    :outruns_edge => "So large a snip would reach the base edge or the middle of the mouth, so the pattern has {instead}."
+  }
 }
 
 pub fn no_layout(why: NoLayout) -> Text {

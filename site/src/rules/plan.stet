@@ -8,7 +8,7 @@ import ./panels { Division }
 import ./piece { Allowances, Piece }
 import ./pot { Pot, Question }
 import ./sheet { Sheet }
-import ./snip { Cut }
+import ./snip { Clash, Cut }
 import ./spout { Fitted, Misfit, Spout }
 import ./wall { Thickness, Wall, panels_go_once_round, top_edge_is_open }
 
@@ -98,6 +98,14 @@ pub fn Plan.panel_band(self) -> Band { @wall.unrolled().divided(@panel_count()) 
 
 // The snip that each panel has, which is less than the order's if there's no room for that.
 pub fn Plan.snip(self) -> F64 { snip.size_for(@panel_band(), @order.allowances) }
+
+// Why the panels don't have the order's snip.
+pub fn Plan.snip_clash(self) -> Clash? {
+  // The smith is told just when the pattern's snip isn't the one that they typed.
+  claim (result is none) == (@snip() == @order.allowances.snip)
+
+  snip.clash(@panel_band(), @order.allowances, @order.allowances.snip)
+}
 
 // Whether the body doesn't fit the sheet, and would with no seam allowance.
 pub fn Plan.seam_is_to_blame(self) -> Bool {

@@ -152,6 +152,12 @@ view LastSteps(plan: Plan) {
     "Cut " <b>{mm(@allowances.seam)}</b> " outside each side and " <b>{mm(@allowances.rim)}</b>
     " beyond the mouth. Cut the base edge on its line."
   </li>
+  if plan.snip() > 0.0 {
+    <li>
+      "Snip both corners at the mouth: mark " <b>{mm(plan.snip())}</b>
+      " from the corner along each edge, and cut straight between the marks."
+    </li>
+  }
   if plan.panel_count() > 1 {
     <li>"Use it as a template for the rest, to make " <b>{plan.panel_count()}</b> " in all."</li>
   }

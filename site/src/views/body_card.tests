@@ -1,6 +1,7 @@
-import test_tabs { css }
+import test_tabs { BrowserTab, css, open_tab }
 import ../helpers {
   corners, fill, headings, open_bowl, open_can, rows, setting_names, settings, step_figures,
+  warnings,
 }
 import ../rules/geometry { Bounds }
 
@@ -81,4 +82,70 @@ test "for a pot that narrows, it's the base's arc that's beyond the compass" {
   offsets = rows(tab, "body", "Body offsets")
   expect [offsets[0], offsets[22]]
     == ["0 | 0.0 | 0.0 | 0.0 | 150.0", "22 | 237.8 | 327.3 | 95.1 | 280.9"]
+}
+
+fn steps(tab: BrowserTab) -> List<Text> { tab.texts(css("#body .steps li")) }
+
+fn snip_step(size: Str) -> Text {
+  "Snip both corners at the mouth: mark {size} mm from the corner along each edge, and cut straight between the marks."
+}
+
+test "a snip adds one step after the cut, and changes no setting or offset" {
+  set_time_limit(120s)
+  tab = open_tab("/")
+  for example in ["İbrik · ewer", "Sulama kabı · watering can", "Kazan · cauldron"] {
+    tab.click(example)
+    tab.type("Snip", "0")
+    var wanted = steps(tab)
+    (compass, offsets) = (settings(tab, "body"), tab.texts(css("#body td")))
+    expect not wanted.any(step => step.contains("Snip"))
+    cut = wanted.find_where(step => step.starts_with("Cut")) else panic("there's no cut")
+    wanted.insert(cut + 1, snip_step("10.0"))
+
+    tab.type("Snip", "10")
+    expect steps(tab) == wanted and warnings(tab).is_empty()
+    expect settings(tab, "body") == compass and tab.texts(css("#body td")) == offsets
+  }
+}
+
+fn cuts_body(instead: Str) -> Text {
+  "So large a snip would cut into the finished body, so the pattern has {instead}. A wider seam or rim leaves more room."
+}
+
+test "a snip that would cut into the finished body is made smaller, and the page says so" {
+  tab = open_can()
+  fill(tab, [("Spout length", "160"), ("Snip", "13")])
+  (pieces, drawn) = (rows(tab, "cut-list", "Pieces"), corners(tab, "#body .blank"))
+  expect warnings(tab).is_empty()
+  tab.click("Full-size SVG")
+
+  tab.type("Snip", "50")
+  expect warnings(tab) == [cuts_body("one of 13.0 mm")] and tab.value("Snip") == "50"
+  expect steps(tab).last() == snip_step("13.0")
+  expect rows(tab, "cut-list", "Pieces") == pieces and corners(tab, "#body .blank") == drawn
+  tab.click("Full-size SVG")
+  expect tab.downloads()[1].text() == tab.downloads()[0].text()
+
+  fill(tab, [("Seam", "0"), ("Rim", "0")])
+  expect warnings(tab) == [cuts_body("none")] and corners(tab, "#body .blank").size == 4
+  expect not steps(tab).any(step => step.contains("Snip"))
+}
+
+test "so is a snip that's longer than the side" {
+  tab = open_can()
+  tab.click("Has a spout")
+  fill(tab, [("Height", "12"), ("Seam", "30"), ("Snip", "25")])
+  expect warnings(tab) == [
+    "So large a snip would reach the base edge or the middle of the mouth, so the pattern has one of 19.9 mm.",
+  ]
+  expect steps(tab).last() == snip_step("19.9")
+}
+
+test "a printout has the snip's step, and its warning" {
+  set_time_limit(120s)
+  tab = open_can()
+  fill(tab, [("Spout length", "160"), ("Snip", "20")])
+  tab.set_printing(true)
+  expect not tab.is_visible(css(".order"))
+  expect tab.is_visible(snip_step("13.0")) and tab.is_visible(cuts_body("one of 13.0 mm"))
 }

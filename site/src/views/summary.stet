@@ -50,6 +50,9 @@ pub view Warnings(plan: Plan) {
         "This body is so nearly a whole ring that, in one piece, its seam allowances would overlap."
       </p>
     }
+    if plan.snip_clash() is some(clash) {
+      <p class="alert warning">{words.smaller_snip(clash, plan.snip())}</p>
+    }
     for kind in plan.oversized() {
       <p class="alert danger">"The {kind.name} won't fit this sheet, so it needs a larger one."</p>
     }
