@@ -1,5 +1,7 @@
-import test_tabs { css }
-import ../helpers { corners, fill, open_bowl, open_can, rows }
+import test_tabs { BrowserTab, css, open_tab }
+import ../helpers {
+  attribute_in, corners, figures, fill, open_bowl, open_can, read_points, rows, step_figures,
+}
 import ../rules/helpers as orders
 import ../rules/plan { Order }
 import ../rules/sheet { Side }
@@ -71,4 +73,56 @@ test "a panel that's turned as the cut list says is on the sheet" (
 
   // The page gives its lengths to a tenth of a millimeter.
   expect laid.width() < length + 0.1 and laid.height() < width + 0.1
+}
+
+// The edges of the body's cut outline in the file, from the base edge's left corner.
+fn edges_in_file(tab: BrowserTab) -> List<F64> {
+  tab.click("Full-size SVG")
+  line = tab.downloads()[0].text().lines().first_where(it => it.contains("black"))
+    else panic("nothing is cut")
+  points = read_points(attribute_in(line, "points"))
+  List.filled_by(points.size, i => points[i].distance_to(points[(i + 1) % points.size]))
+}
+
+test "a straight pot that's snipped is as large as it was, and a little lighter" {
+  tab = open_tab("/")
+  tab.click("Has a spout")
+  tab.click("Find capacity")
+  fill(tab, [("Height", "100"), ("Base", "100"), ("Mouth", "100"), ("Thickness", "2")])
+  expect rows(tab, "cut-list", "Pieces")[0] == "Body | 1 | 330.4 × 108.0 mm | 640 g"
+  expect figures(tab)[1] == "822 g"
+
+  tab.type("Snip", "10")
+  expect rows(tab, "cut-list", "Pieces")[0] == "Body | 1 | 330.4 × 108.0 mm | 638 g"
+  expect figures(tab)[1] == "821 g"
+  expect tab.is_visible("A true rectangle") and step_figures(tab, "body")[0] == "320.4 × 100.0 mm"
+  expect edges_in_file(tab).map(words.tenths) == ["330.4", "98.0", "14.1", "310.4", "14.1", "98.0"]
+  for drawing in ["#body .blank", "[data-part=body] .blank", "#cut-list .net"] {
+    expect corners(tab, drawing).size == 6
+  }
+}
+
+test "a snip makes the ewer's body smaller, and leaves its base and its spout" {
+  tab = open_tab("/")
+  before = rows(tab, "cut-list", "Pieces")
+  expect before[0] == "Body | 1 | 481.1 × 208.3 mm | 464 g"
+  expect before[1].contains("Ø 172.8 mm") and before[2].contains("126.2 × 166.0 mm")
+
+  tab.type("Snip", "10")
+  expect rows(tab, "cut-list", "Pieces") == ["Body | 1 | 481.1 × 202.5 mm | 463 g"] + before[1..]
+  expect edges_in_file(tab).count(edge => words.tenths(edge) == "14.2") == 2
+
+  tab.type("Snip", "4,5")
+  expect rows(tab, "cut-list", "Pieces")[0].contains("481.1 × 205.7 mm")
+  expect step_figures(tab, "body").last() == "4.5 mm"
+}
+
+test "a snip can let the body fit the sheet in one piece" {
+  tab = open_tab("/")
+  tab.click("Kazan · cauldron")
+  fill(tab, [("Sheet length", "1950"), ("Sheet width", "730")])
+  expect figures(tab)[2] == "2 panels"
+  tab.type("Snip", "10")
+  expect figures(tab)[2] == "One piece"
+  expect rows(tab, "cut-list", "Pieces")[0].starts_with("Body | 1 | 1947.0 × 727.1 mm")
 }

@@ -342,3 +342,40 @@ test "the tables and the files match the drawings of sheets that are laid across
   expect_tables_match_drawings(tab)
   expect_files_match_drawings(tab)
 }
+
+// The kazan's arcs are drawn in steps of under 8 mm, and a snip of 20 is about 20√2 long.
+fn snips_in(blank: [Point]) -> Int {
+  List
+    .filled_by(blank.size, i => blank[i].distance_to(blank[(i + 1) % blank.size]))
+    .count(edge => edge.is_near(28.3, 0.2))
+}
+
+test "every panel of a batch is snipped, in the weights, the drawings and the files" {
+  set_time_limit(120s)
+  tab = open_tab("/")
+  tab.click("Kazan · cauldron")
+  fill(tab, [("Seam", "10"), ("Rim", "15")])
+  expect rows(tab, "cut-list", "Pieces")[0].starts_with("Body | 5 | 438.4 × 517.9 mm")
+  tab.type("Snip", "20")
+  expect rows(tab, "cut-list", "Pieces")[0] == "Body | 5 | 433.4 × 517.9 mm | 17.01 kg"
+  expect figures(tab)[1] == "20.17 kg"
+
+  tab.type("Pots", "3")
+  expect settings(tab, "sheets")[2] == "60.52 kg"
+  var panels = 0
+  for shown in drawings(tab) {
+    for row in shown.table {
+      expect snips_in(drawn(tab, shown, row[0], "blank")) == if row[1] == "Body" { 2 } else { 0 }
+      if row[1] == "Body" { panels += shown.sheets }
+    }
+  }
+
+  expect panels == 15
+  expect_files_match_drawings(tab)
+}
+
+test "with no snip, four ewers take what they always did" {
+  tab = open_tab("/")
+  fill(tab, [("Snip", "0"), ("Pots", "4")])
+  expect sheets_shown(tab) == 2 and length_used(tab) == 243.0
+}
