@@ -33,14 +33,34 @@ pub fn rectangle(width: F64, height: F64) -> List<Point> {
   ]
 }
 
-// A rectangle that has lost `size` each way from both its upper corners.
-fn snipped_rectangle(width: F64, height: F64, size: F64) -> List<Point> {
+// The band with its allowances, less any snip from both its upper corners.
+fn straight_blank(band: Band, allowances: Allowances) -> List<Point> {
+  require band.is_straight()
+  spec snipped = snip.size_for(band, allowances)
+  claim if 0.01 <= band.base_length <= 1e4 and 1.0 <= band.slant <= 1e4 {
+    (if snipped == 0.0 { is_rectangle(result) } else { is_snipped_rectangle(result) })
+      and result[0].y == 0.0
+      and result[0].x == -result[2].x
+      and result[2].x >= band.base_length / 2.0
+      and result[3].y >= band.slant
+  }
+
+  claim if 0.01 <= band.base_length <= 1e4 and 1.0 <= band.slant <= 1e4 and snipped > 0.0 {
+    (result[3].y - result[2].y - snipped).abs() <= 1e-9
+      and (result[2].x - result[3].x - snipped).abs() <= 1e-9
+      and band.base_length / 2.0 + band.slant <= result[2].x + result[2].y + 5e-7
+      and band.base_length / 2.0 + band.slant <= result[3].x + result[3].y + 5e-7
+  }
+
+  (width, height) = (band.base_length + 2.0 * allowances.seam, band.slant + allowances.rim)
+  size = snip.size_for(band, allowances)
   if size == 0.0 { return rectangle(width, height) }
   half = width / 2.0
+  (inner, shoulder) = (half - size, height - size)
   [
     Point { x: -half, y: 0.0 }, Point { x: half, y: 0.0 },
-    Point { x: half, y: height - size }, Point { x: half - size, y: height },
-    Point { x: size - half, y: height }, Point { x: -half, y: height - size },
+    Point { x: half, y: shoulder }, Point { x: inner, y: height },
+    Point { x: -inner, y: height }, Point { x: -half, y: shoulder },
   ]
 }
 
@@ -68,16 +88,11 @@ pub fn panel(band: Band, allowances: Allowances) -> Piece {
       and (result.blank[2].x - result.blank[3].x - allowances.snip).abs() <= 1e-9
   }
 
-  Allowances { seam, rim, .. } = allowances
   if band.is_straight() {
     return Piece {
       net: rectangle(band.base_length, band.slant),
       foot_size: 2,
-      blank: snipped_rectangle(
-        band.base_length + 2.0 * seam,
-        band.slant + rim,
-        snip.size_for(band, allowances),
-      ),
+      blank: straight_blank(band, allowances),
     }
   }
 
@@ -85,7 +100,7 @@ pub fn panel(band: Band, allowances: Allowances) -> Piece {
   Piece {
     net: base_edge + band.arc(band.slant).reversed(),
     foot_size: base_edge.size,
-    blank: band.extended(base_edge, seam) + snip.top_edge(band, allowances),
+    blank: band.extended(base_edge, allowances.seam) + snip.top_edge(band, allowances),
   }
 }
 
@@ -133,7 +148,7 @@ spec fn is_within(blank: [Point], point: Point) -> Bool {
   blank[0].x <= point.x <= blank[2].x
     and blank[0].y <= point.y <= blank[3].y
     and (blank.size == 4
-      or every mark in blank[2..4] { point.x.abs() + point.y <= mark.x + mark.y + 1e-6 })
+      or point.x.abs() + point.y <= min(blank[2].x + blank[2].y, blank[3].x + blank[3].y) + 1e-6)
 }
 
 // Equal top and bottom diameters give a true rectangle, however many panels there are.

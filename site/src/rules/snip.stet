@@ -33,15 +33,37 @@ pub fn size_for(band: Band, allowances: Allowances) -> Allowance {
   claim clash(band, allowances, result) is none and result <= allowances.snip
   claim if clash(band, allowances, allowances.snip) is none { result == allowances.snip }
 
+  // No whole tenth that there's room for is passed over.
+  claim every tenths in 1..=500 {
+    F64(tenths) / 10.0 <= result or not will_do(band, allowances, tenths)
+  }
+
+  // On a straight panel, it takes only allowance, and leaves some of the side and of the mouth.
+  claim if band.is_straight()
+      and 0.01 <= band.base_length <= 1e4
+      and 1.0 <= band.slant <= 1e4
+      and result > 0.0 {
+    result <= allowances.seam + allowances.rim + 2e-7
+      and result + 9e-8 <= band.slant + allowances.rim
+      and result + 9e-8 <= band.base_length / 2.0 + allowances.seam
+  }
+
   if clash(band, allowances, allowances.snip) is none { return allowances.snip }
 
   // The card gives a length to a tenth, and it has to describe the very snip that's drawn.
   for tenths in reverse 1..=500 {
+    invariant every larger in tenths + 1..=500 { not will_do(band, allowances, larger) }
+
     size = F64(tenths) / 10.0
     if size < allowances.snip and clash(band, allowances, size) is none { return size }
   }
 
   0.0
+}
+
+// A snip of so many tenths is less than the one that was asked for, and there's room for it.
+spec fn will_do(band: Band, allowances: Allowances, tenths: Int) -> Bool {
+  F64(tenths) / 10.0 < allowances.snip and clash(band, allowances, F64(tenths) / 10.0) is none
 }
 
 // The straight cut between a snip's two marks.
