@@ -292,3 +292,27 @@ test "a body that only just fits the sheet does so both ways" {
   ]
   expect sheets_both_ways(ordered(:ewer, sizes, has_spout: false, unknown: :capacity)) == 2
 }
+
+// Small pots with wide allowances, whose snips run nearly to the base edge or to each other.
+test "panels with as large a snip as there's room for are laid out soundly" (seed: u32) {
+  set_time_limit(5m)
+  var rng = random.new(seed)
+  var entries: List<(Field, Text)> = [(:snip, "50"), (:pots, "3"), (:gap, ["0", "2"][rng.below(2)])]
+  for field in [Field.height, Field.base, Field.mouth] {
+    entries.push((field, "{10.0 * 20.0.pow(rng.float())}"))
+  }
+
+  for field in [Field.seam, Field.rim] { entries.push((field, "{max(0, rng.below(61) - 10)}")) }
+  drawn = ordered(
+    :ewer,
+    entries.map(((field, text)) => (field, text[..])),
+    has_spout: false,
+    unknown: :capacity,
+  ) catch :refused(:rim_too_wide) {
+    return
+  }
+
+  expect plan.blanks_hold_their_outlines(drawn.order)
+  expect not outline.crosses_itself(drawn.parts()[0].piece.blank)
+  expect_sound(make(drawn))
+}
