@@ -8,6 +8,7 @@ pot beside its pieces, weighs the copper, and says how to mark out each piece: b
 table of offsets if the arc is too large. It warns if water would run out of the spout before the pot
 is full. You can print all that, or download the pieces as a full-size SVG, in which black lines are
 cut and blue ones scribed. The last order is kept in the browser, and each open tab keeps its own.
+Give it a Snip, and the body loses its corners at the mouth, where a seam's lap runs into the rim.
 
 Say how many pots you're making, and it lays all their pieces out on your sheets and tells you how many
 to buy. Each sheet has a drawing, a table for placing your templates, and a full-size SVG. The layout
@@ -27,9 +28,10 @@ It's written in Stet, whose pages are experimental. It has no server, and has on
 | The plan is for what was typed. | Each number of the order comes from its own field. Every plan's pot answers that order, and its wall goes round that pot, within half the copper's thickness. Its division and its spout are for that wall, with the order's own allowances and sheet. Choosing another measure to find changes no entry but the capacity and the one that was being found. | Reading text as a number, and so that a good form is accepted. That the pot stays as it is when another measure is to be found. Exactly where the wall lies within the copper, and its slant. |
 | The pot holds what was ordered. | The three given measures are unchanged, and a solved length is within 0.06 mm of the exact answer. The formula for the volume agrees with Simpson's rule, which is exact for this shape. An order that a pot of 10 to 2000 mm would fill gets a plan, unless it narrows to a mouth that's less than 0.1 mm wider than two rims. | Which of those narrow mouths are refused, and the reason that's given for a refusal. |
 | Joined edges match before allowances. | The lengths that the panels are drawn from add up to the circles of the base and the mouth. Changing an allowance leaves the base's and the spout's finished outlines and the hole exactly as they were. The same goes for the panels' outlines and the length of every join, unless it changes the number of panels. | That the drawn edges match each other and the finished pot, to 0.05 mm: body to base, side to side, and the spout's root to its hole. The page also measures each join on the outlines that it draws, and shows the mismatch. |
-| A blank contains its finished outline. | It does for a straight panel. | It does for a tapered panel, the base and the spout, to the 0.005 mm that arcs are drawn to. Each edge gets its own allowance, and no blank that's to be cut crosses itself. |
-| Equal diameters give a true rectangle. | Every panel of the plan then has exactly four corners, with level and upright sides, with or without allowances. If a diameter is solved, and its exact answer is within 0.04 mm of the other, the two come out equal. | That it's drawn and downloaded that way. |
-| A body is divided into the fewest equal panels that fit. | The count is the least, up to 100, for which the seams aren't found to overlap and the search finds a place on the sheet. The outline that's placed is the plan's own panel with its allowances, only turned and moved. That it's inside the sheet is checked on every call. | That the search misses no angle, by trying every half degree and sheets that fit exactly. That the panel is on the sheet, to 0.1 mm, at the angle that's printed. That seams are found to overlap just when the blank crosses itself. |
+| A blank contains its finished outline. | It does for a straight panel, to a millionth of a millimeter at a snip. | It does for a tapered panel, snipped or not, the base and the spout, to the 0.005 mm that arcs are drawn to. Each edge gets its own allowance, and no blank that's to be cut crosses itself. |
+| Equal diameters give a true rectangle. | Every panel's finished outline then has exactly four corners, with level and upright sides. So does its blank if Snip is 0, and otherwise it's that rectangle with at most its two corners at the mouth cut off. If a diameter is solved, and its exact answer is within 0.04 mm of the other, the two come out equal. | That it's drawn and downloaded that way. |
+| Each panel is snipped as typed, if there's room. | The snip is the typed one unless that's judged to have no room, and the plan gives a reason just then. Otherwise it's smaller, is judged to have room, and no larger whole tenth under the typed one is. On a straight panel, both corners' marks are the typed distance away whenever Snip is no more than Seam plus Rim and its marks are 0.001 mm short of the base edge and the mouth's middle. | That judgment for a tapered panel, and where its marks are, against a walk along the outline. That it loses nothing else. The step and the warning. That the drawings, files, sizes and weights have that panel. |
+| A body is divided into the fewest equal panels that fit. | The count is the least, up to 100, for which the seams aren't found to overlap and the search finds a place on the sheet. The outline that's placed is the plan's own panel with its allowances and snips, only turned and moved. That it's inside the sheet is checked on every call. | That the search misses no angle, by trying every half degree and sheets that fit exactly. That the panel is on the sheet, to 0.1 mm, at the angle that's printed. That seams are found to overlap just when the blank crosses itself. |
 | A piece that can't be cut is pointed out. | The base and the spout are each listed as too large just when that search finds no place for them. A spout that was ordered is fitted, or the plan has a reason why not. The page gives the full-size SVG only if the body is divided and any spout is fitted. | The warnings that the page shows, which spouts are refused, that a hole is said to cross the seams just when it's wider than its panel, and to be covered just when a lap or the base's flange lies over it. |
 | A narrower seam is suggested for the body just when one would do. | The plan blames the seam just when its body isn't divided, and the same order's with a seam of 0 is. Both answers come from the search above. | The warning's words, and the size that it gives for a panel. |
 | A hole that's too near the mouth is pointed out. | The plan reports a shortfall just when a fitted spout's flange or the rim is wider than the wall that's measured over some point of the hole's outline. Its figures are the least of those measures and the wider allowance. | The measure itself, against the distance on the finished pot. That exactly enough gets no warning. The warning's words and rounding, and that it's shown and printed. |
@@ -129,10 +131,10 @@ The layout's time is only measured, by hand. In Chromium, the slowest batches th
 - **Swapping Sheet length and Sheet width never changes Sheets.** The batch is laid out both along the
   sheet and across it, and the layout across is used only if it takes fewer. The drawings, tables and
   files always show the sheet as it was typed, with "along" following its length.
-- The same order always gives the same layout, within a second. The drawings, tables, files and weights
-  all describe that one layout. Sheets that are alike, holes included, are shown once.
+- The same order always gives the same layout, within a second on a desk computer. The drawings, tables,
+  files and weights all describe that one layout. Sheets that are alike, holes included, are shown once.
 - The last sheet is the one that's used least far along, and its pieces are gathered at the left. That
-  length is rounded up to a millimeter.
+  length is rounded up to a millimeter, and may depend on which side of the sheet is its length.
 - A table locates a base's center, a panel's center line at the base edge and the mouth, and a spout's
   at the root and the tip. Those are on the finished outline, from the sheet's lower left corner.
 - A piece's number is as large as the piece has room for. So small pieces on a very large sheet have to
@@ -147,6 +149,7 @@ The layout's time is only measured, by hand. In Chromium, the slowest batches th
 
 In site/src, rules/ has the geometry and its claims, and plan.stet there is the place to start.
 drawing/ turns a plan into shapes, bench.stet has the state, and views/ has the markup.
+rules/snip.stet decides how large a panel's snip is, and piece.stet draws the panel with it.
 rules/outline.stet has the plain geometry that claims and tests judge the outlines by.
 
 For a batch, start at rules/purchase.stet. nesting.stet proposes a layout, using strips.stet to find
