@@ -23,29 +23,34 @@ It's written in Stet, whose pages are experimental. It has no server, and has on
 
 ## The rules, and how each is checked
 
+The *order* is what's typed, and the *plan* is the pot and the pieces that are worked out from it. A
+piece's *blank* is the outline that's cut, allowances included. A *layout* places a batch on its sheets.
+
+The proofs stop at the plan and the layout, so what the page draws, prints or puts in a file is only
+tested. So is the shape of every curved outline. Nor do they rule out a calculation that stops with an
+error or never ends.
+
 | Rule | Proved | Only tested |
 |-|-|-|
-| The plan is for what was typed. | Each number of the order comes from its own field. Every plan's pot answers that order, and its wall goes round that pot, within half the copper's thickness. Its division and its spout are for that wall, with the order's own allowances and sheet. Choosing another measure to find changes no entry but the capacity and the one that was being found. | Reading text as a number, and so that a good form is accepted. That the pot stays as it is when another measure is to be found. Exactly where the wall lies within the copper, and its slant. |
+| The plan is for what was typed. | Each number of the order comes from its own field. Every plan's pot answers that order, and its wall goes round that pot, within half the copper's thickness. Its panels and its spout are for that wall, with the order's own allowances and sheet. Choosing another measure to find changes no entry but the capacity and the one that was being found. | Reading text as a number, and so that a good form is accepted. That the pot stays as it is when another measure is to be found. Exactly where the wall lies within the copper, and its slant. |
 | The pot holds what was ordered. | The three given measures are unchanged, and a solved length is within 0.06 mm of the exact answer. The formula for the volume agrees with Simpson's rule, which is exact for this shape. An order that a pot of 10 to 2000 mm would fill gets a plan, unless it narrows to a mouth that's less than 0.1 mm wider than two rims. | Which of those narrow mouths are refused, and the reason that's given for a refusal. |
 | Joined edges match before allowances. | The lengths that the panels are drawn from add up to the circles of the base and the mouth. Changing an allowance leaves the base's and the spout's finished outlines and the hole exactly as they were. The same goes for the panels' outlines and the length of every join, unless it changes the number of panels. | That the drawn edges match each other and the finished pot, to 0.05 mm: body to base, side to side, and the spout's root to its hole. The page also measures each join on the outlines that it draws, and shows the mismatch. |
 | A blank contains its finished outline. | It does for a straight panel, to a millionth of a millimeter at a snip. | It does for a tapered panel, snipped or not, the base and the spout, to the 0.005 mm that arcs are drawn to. Each edge gets its own allowance, and no blank that's to be cut crosses itself. |
 | Equal diameters give a true rectangle. | Every panel's finished outline then has exactly four corners, with level and upright sides. So does its blank if Snip is 0, and otherwise it's that rectangle with at most its two corners at the mouth cut off. If a diameter is solved, and its exact answer is within 0.04 mm of the other, the two come out equal. | That it's drawn and downloaded that way. |
-| Each panel is snipped as typed, if there's room. | The snip is the typed one unless that's judged to have no room, and the plan gives a reason just then. Otherwise it's smaller, is judged to have room, and no larger whole tenth under the typed one is. On a straight panel, both corners' marks are the typed distance away whenever Snip is no more than Seam plus Rim and its marks are 0.001 mm short of the base edge and the mouth's middle. | That judgment for a tapered panel, and where its marks are, against a walk along the outline. That it loses nothing else. The step and the warning. That the drawings, files, sizes and weights have that panel. |
-| A body is divided into the fewest equal panels that fit. | The count is the least, up to 100, for which the seams aren't found to overlap and the search finds a place on the sheet. The outline that's placed is the plan's own panel with its allowances and snips, only turned and moved. That it's inside the sheet is checked on every call. | That the search misses no angle, by trying every half degree and sheets that fit exactly. That the panel is on the sheet, to 0.1 mm, at the angle that's printed. That seams are found to overlap just when the blank crosses itself. |
-| A piece that can't be cut is pointed out. | The base and the spout are each listed as too large just when that search finds no place for them. A spout that was ordered is fitted, or the plan has a reason why not. The page gives the full-size SVG only if the body is divided and any spout is fitted. | The warnings that the page shows, which spouts are refused, that a hole is said to cross the seams just when it's wider than its panel, and to be covered just when a lap or the base's flange lies over it. |
-| A narrower seam is suggested for the body just when one would do. | The plan blames the seam just when its body isn't divided, and the same order's with a seam of 0 is. Both answers come from the search above. | The warning's words, and the size that it gives for a panel. |
+| Each panel is snipped as typed, if there's room. | The plan's snip is the typed one if the program finds room for it. If not, the plan gives a reason, and takes a smaller snip that has room, passing over no whole tenth that has. A straight panel is cut as typed if Snip is at most Seam plus Rim, and its marks stop at least 0.001 mm short of the base edge and the mouth's middle. | On a tapered panel: whether there's room, that it's cut with the plan's snip, and that it loses nothing else. Which reason is given, the step and the warning. That the drawings, files, sizes and weights have that panel. |
+| A body is divided into the fewest equal panels that fit. | The count is the least, up to 100, for which the program finds a place on the sheet and no overlap between a panel's two seam allowances. The outline that's placed is the plan's own panel with its allowances and snips, only turned and moved. That it's inside the sheet is checked on every call. | That the search misses no angle, by trying every half degree and sheets that fit exactly. That the panel is on the sheet, to 0.1 mm, at the angle that's printed. That seams are found to overlap just when the blank crosses itself. |
+| A piece that can't be cut is pointed out. | The base and the spout are each listed as too large just when that search finds no place for them. A spout that was ordered is fitted, or the plan has a reason why not. The page gives the full-size SVG only if the body fits the sheet, whole or in panels, and any spout is fitted. | The warnings that the page shows, which spouts are refused, that a hole is said to cross the seams just when it's wider than its panel, and to be covered just when a lap or the base's flange lies over it. |
+| A narrower seam is suggested for the body just when one would do. | The plan blames the seam just when the search above finds no way to fit the body, but finds one with a seam of 0. | The warning's words, and the size that it gives for a panel. |
 | A hole that's too near the mouth is pointed out. | The plan reports a shortfall just when a fitted spout's flange or the rim is wider than the wall that's measured over some point of the hole's outline. Its figures are the least of those measures and the wider allowance. | The measure itself, against the distance on the finished pot. That exactly enough gets no warning. The warning's words and rounding, and that it's shown and printed. |
 | An arc that's too large gets offsets. | A tapered body and the base get compass settings just when all their radii are within reach. | The formula for those radii, the chord and the offsets, and that the cards use the order's own reach and allowances. |
 | Pots and Gap change no pattern. | Two plans whose orders differ only in those have the same pot, count of panels, pieces, hole and weights. | That the page's other figures, the cut list and the full-size SVG stay as they are. |
-| Every piece of every pot lies whole on exactly one sheet, at least the gap from every other. | This is checked on every call, and it's proved that no layout exists without passing: it has the right number of each kind and of holes, only panels have holes, each blank's outline is on the sheet, and each pair is judged clear by the order's gap. If the nested layout failed, plain rows would be checked and shown instead. | The judge of whether two outlines are clear, against a slow measure of every edge, to 0.001 mm. The turning and moving of a blank. That the nested layout passes. |
+| Every piece of every pot lies whole on exactly one sheet, at least the gap from every other. | This is checked on every call, and it's proved that no layout skips the check. It asks for the right number of each piece and of holes, holes only in panels, every blank on the sheet, and every pair measured as at least the gap apart. | That measure, against a slow one of every edge, to 0.001 mm. The turning and moving of a blank. That the nested layout, which goes by the pieces' real shapes, passes the check. If it didn't, plain rows would be checked and used instead. |
 | No layout takes more sheets than plain rows. | Its count is no more than that of the program's own plain rows. The two are compared on every call. | That those are the plain rows described below. That arcs tuck, tapers go head to tail, small pieces fill the room that's left, and the last sheet is the least used. |
-| Swapping the sheet's length and width never changes Sheets. | Both orders have the same pieces and count of panels. Both are refused for the same reason, or neither is. Their nested layouts take as many sheets, which is the fewer of what the search takes along the sheet and across it. So Sheets is the same, unless a nested layout is refused for plain rows. | That none is ever refused. That a layout across the sheet has its last sheet gathered at the left, and that a batch that saves no sheet by it keeps its remnant. |
-| There's no layout just when there's a reason. | A batch is refused just when the body isn't divided, the spout isn't fitted or a piece is listed as too large, or else when it has over 500 pieces. The count that's given is the batch's. | The figure and the card's words. |
+| Swapping the sheet's length and width never changes Sheets. | Both ways have the same pieces and count of panels. Both get a layout, or neither does, for the same reason. Sheets is the same, unless either falls back on plain rows. | That neither ever falls back. That a layout across the sheet has its last sheet gathered at the left, and that a batch that saves no sheet by it keeps its remnant. |
+| There's no layout just when there's a reason. | A batch is refused just when the body doesn't fit even in panels, the spout isn't fitted or a piece is listed as too large, or else when it has over 500 pieces. The count that's given is the batch's. | The figure and the card's words. |
 | The drawings, tables, files and weights describe one layout. | Nothing. | Each table and each file is read back against its drawing, and the weights are compared with the owner's. That sheets that are alike are shown once. |
 
-The proofs stop where sines begin, so the shape of every curved outline is only tested. They also
-stop at the plan and the layout: no claim says what a view draws or what's in a file, and they cover
-only calls that return. The one about when a file is given relies on Stet's experimental model of a page.
+The proof about when the SVG is given relies on Stet's experimental model of a page.
 
 The weights, the level at which the spout spills, and all that the page shows are tested against
 answers that were worked out by hand. On plans from across the form's ranges, the spout is measured
@@ -54,7 +59,7 @@ marks' numbers are clear of the copper is measured in Chromium. No pot has been 
 patterns.
 
 The layout's time is only measured, by hand. In Chromium, the slowest batches that were found took about
-0.7 s to lay out and draw. The search limits its work by counting steps, and not by the clock.
+0.9 s to lay out and draw. The search limits its work by counting steps, and not by the clock.
 
 ## Rules that the brief left open
 
