@@ -1,5 +1,51 @@
 # Reviews
 
+## 2027-01-09, of 0d781c4
+
+**No bug was found.** This review looked where the one below didn't.
+
+### What was tried
+
+All but the first was on the built page, in Chromium.
+
+- About 34,000 orders, through a native build of the rules. Many had no gap, no allowances, a nearly flat
+  wall or a sheet that only just fits. None stopped with an error or had a join that didn't match. None
+  of their 26,600 layouts fell back on plain rows, and the last sheet was always the least used.
+- About 4,100 spouts, against geometry that was worked out separately: which are refused, every row of the
+  spout's and the hole's offsets, the spill, and the warnings about the mouth and a covered hole. The
+  base's offsets were checked too, on 2,000 orders. All agreed.
+- 860 changes in a row in one tab, among them half-typed numbers, examples and Undo. Whenever there was a
+  plan, the page was the same as a fresh one with that order.
+- Storage that's blocked or full, the Back button, editing in the middle of a number, changing the pot
+  while it unrolls, a phone 360 pixels wide, and A4 printouts, one with a table of 200 rows.
+- A search for slow batches. The five worst took 0.6 to 0.8 s on an idle machine. One took 1.03 s in an
+  earlier run. All five were tiny pots with Gap 20.
+
+### For the owner to decide
+
+None of these is counted as a bug. Each starts from a first visit.
+
+1. **A larger sheet can mean more sheets, and half as much copper again.** Ten Kazans take 25 sheets of
+   1100 by 520, or 256.26 kg, but 35 sheets of 1100 by 550, or 379.46 kg. The larger sheet gives 3 panels
+   in place of 4, and those lie badly on it. That follows SPEC.md's "fewest equal panels", but the page
+   doesn't say that one more seam would save ten sheets. Should the smith be able to ask for more panels?
+2. **A batch can take more sheets than its parts do.** On 1200 by 600, 5 ewers take 1 sheet, but 10 take
+   3. On the page's own sheet, 12 Cezves take 1 but 36 take 4, and 13 ewers take 4 but 26 take 9.
+   README.md allows it, since a layout needn't be the fewest. It cost a sheet in 13 of about 1,170 batches
+   of the examples. Should a batch never take more than repeating a smaller one would?
+3. **A sheet's table can't place a long, low panel exactly.** Its two points are only a wall's height
+   apart, so their rounding to 0.1 mm grows toward the panel's ends. Take no spout, and find the capacity
+   with height 30, base 350 and mouth 360, on 2000 by 1000. A template that's laid exactly by the table is
+   1.7 mm from where it's drawn, and hangs 1.2 mm over the sheet's edge. That was the worst of 350 such
+   pans, and the sheet's SVG is right. Should the table give a panel's corners instead?
+4. **The page has to be on a web server.** Opening site/dist/index.html from the disk gives only "This page
+   doesn't run from a file. Put it on a web server." Does SPEC.md's "no server" ask for that to work?
+5. **The advice about a spill can mislead.** Find the capacity with height 60, base 100 and mouth 500, and
+   set Above base 30 and Cut angle 0. The spout points down, yet the first advice is to make it longer, and
+   at 1000 mm it spills at the same 0.674 L. The picture also draws that spout over the rim that hides it.
+6. **The drawing of all the pieces is printed as it's zoomed.** Zoom in on it three times and print, and the
+   paper has only an edge of the body there. A sheet's drawing is always printed whole.
+
 ## 2027-01-09, of 0cdf0de
 
 **No bug was found.**
