@@ -1,6 +1,8 @@
 import random
 import ./batch { Batch }
-import ./piece { Allowances }
+import ./geometry { Point }
+import ./outline { distance_to_path }
+import ./piece { Allowances, Piece }
 import ./plan { Order, Plan }
 import ./pot { Pot }
 import ./sheet { Sheet }
@@ -52,4 +54,18 @@ fn draw_order(draw: fn() -> F64) -> Order {
 // Small numbers are as likely as large ones, and each end of the range comes up one time in twelve.
 fn between(low: F64, high: F64, share: F64) -> F64 {
   (low * (high / low).pow(1.2 * share - 0.1)).clamp(low, high)
+}
+
+// The part of a spout's cut line that's beyond its root. The seams add a corner to each end of that
+// and of the tip.
+pub fn flange_of(tube: Piece) -> [Point] { tube.blank[1..tube.blank.size - tube.foot_size - 3] }
+
+// Measures from each corner of that line, and from between them, to the nearest point of the root.
+pub fn expect_flange(tube: Piece, width: F64) {
+  cut = flange_of(tube)
+  for i in 1..cut.size {
+    for point in [cut[i], cut[i].plus(cut[i - 1]).times(0.5)] {
+      expect distance_to_path(point, tube.foot()).is_near(width, 0.05)
+    }
+  }
 }

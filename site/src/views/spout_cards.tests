@@ -1,5 +1,11 @@
-import test_tabs { css, open_tab }
-import ../helpers { fill, headings, open_can, rows, step_figures }
+import test_tabs { BrowserTab, css, open_tab }
+import ../helpers {
+  attribute_in, figures, fill, headings, open_can, read_points, rows, step_figures,
+}
+import ../rules/helpers as orders
+import ../rules/outline { crosses_itself }
+import ../rules/piece { Piece }
+import ../rules/spout
 
 with test_tabs
 
@@ -51,4 +57,46 @@ test "the hole's steps say to draw the line before cutting on it" {
       "Cut on the line. Each mark meets the spout's mark of the same number.",
     ]
   }
+}
+
+// The spout as the full-size SVG has it.
+fn downloaded_spout(tab: BrowserTab) -> Piece {
+  earlier = tab.downloads().size
+  tab.click("Full-size SVG")
+  lines = tab.downloads()[earlier].text().lines()
+  at = lines.find(`<g id="spout">`) else panic("the file has no spout")
+  Piece {
+    net: read_points(attribute_in(lines[at + 1], "points")),
+    foot_size: spout.steps + 1,
+    blank: read_points(attribute_in(lines[at + 2], "points")),
+  }
+}
+
+fn expect_spout(tab: BrowserTab, flange: F64, size_and_weight: Str) {
+  tube = downloaded_spout(tab)
+  orders.expect_flange(tube, flange)
+  expect not crosses_itself(tube.blank)
+  expect rows(tab, "cut-list", "Pieces")[2] == "Spout | 1 | {size_and_weight}"
+}
+
+test "the watering can's flange is as wide as it was typed, even on a thin, steep spout" {
+  set_time_limit(120s)
+  tab = open_tab("/")
+  tab.click("Sulama kabı · watering can")
+  expect_spout(tab, 6.0, "155.8 × 316.4 mm | 182 g")
+  tab.type("Cut angle", "60")
+  expect_spout(tab, 6.0, "150.9 × 336.1 mm | 185 g")
+  fill(tab, [("Bore at tip", "6"), ("Bore at root", "6"), ("Cut angle", "70")])
+  expect_spout(tab, 6.0, "30.7 × 295.1 mm | 48 g")
+}
+
+test "the ewer's flange is as wide as it was typed, and its step says so" {
+  set_time_limit(120s)
+  tab = open_tab("/")
+  expect_spout(tab, 6.0, "126.2 × 166.0 mm | 102 g")
+  expect figures(tab)[1] == "734 g"
+  expect tab.texts(css("#spout .steps li")).last()
+    == "Cut 5.0 mm outside each side, and 6.0 mm outside the root's curve for the flange."
+  tab.type("Flange", "0")
+  expect_spout(tab, 0.0, "123.0 × 160.0 mm | 96 g")
 }
