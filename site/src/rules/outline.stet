@@ -28,7 +28,10 @@ pub fn contains(outline: [Point], point: Point, tolerance: F64) -> Bool {
 // How far the point is from the nearest part of a path, which doesn't join up as an outline does.
 pub fn distance_to_path(point: Point, path: [Point]) -> F64 {
   var least = F64.infinity()
-  for i in 1..path.size { least = min(least, distance_to_edge(point, path[i - 1], path[i])) }
+  for i in 1..path.size {
+    least = min(least, distance_to_edge(point, path[i - 1], path[i]))
+  }
+
   least
 }
 

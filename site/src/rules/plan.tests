@@ -1,5 +1,5 @@
-import ./helpers { plan_from }
-import ./outline { contains }
+import ./helpers { expect_flange, flange_of, plan_from }
+import ./outline { contains, distance_to_path }
 
 const pipe = Spout { root: 27.0, tip: 27.0, length: 80.0, cut_angle: 45.0, level: 100.0 }
 
@@ -303,7 +303,6 @@ test "each edge gets the allowance that was asked for it, and the base edge none
       }
       :spout => for step in 0..foot_size by 30 {
         (root, tip) = (net[step], net[net.size - 1 - step])
-        expect_allowance(blank, tip, root, flange)
         expect_allowance(blank, root, tip, 0.0)
       }
     }
@@ -318,6 +317,28 @@ test "each edge gets the allowance that was asked for it, and the base edge none
     (left, right) = (net[0], net[foot_size - 1])
     expect_seam(blank, right, right.plus(net[foot_size].minus(right).times(share)), seam)
     expect_seam(blank, left.plus(net[net.size - 1].minus(left).times(share)), left, seam)
+  }
+}
+
+// A flange is turned out square to its edge, so it's measured to the nearest point of that.
+test "the base's and the spout's flanges are as wide as they were typed, all along" (seed: u32) {
+  set_time_limit(120s)
+  plan = plan_from(seed)
+  flange = plan.order.allowances.flange
+  base = plan.parts()[1].piece
+  expect base.blank.all(point => distance_to_path(point, base.foot()).is_near(flange, 0.05))
+
+  tube = plan.spout?.piece else return
+  expect_flange(tube, flange)
+
+  // The flange ends in line with each of the spout's sides, and the seam goes on from there.
+  (cut, size) = (flange_of(tube), tube.net.size)
+  for (end, corner, root, tip) in [
+    (cut[0], tube.blank[0], tube.net[0], tube.net[size - 1]),
+    (cut[cut.size - 1], tube.blank[cut.size + 1], tube.net[size / 2 - 1], tube.net[size / 2]),
+  ] {
+    expect distance_to_path(root, [end, tip]) < 1e-6
+    expect corner.distance_to(end).is_near(plan.order.allowances.seam, 1e-6)
   }
 }
 

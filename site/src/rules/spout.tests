@@ -1,6 +1,7 @@
 import math { pi }
 import ./geometry { Bounds, path_length }
-import ./helpers { plan_from }
+import ./helpers { expect_flange, plan_from }
+import ./outline { crosses_itself }
 
 const allowances = Allowances { seam: 4.0, flange: 6.0, rim: 8.0, snip: 0.0 }
 const drum = Wall { base_radius: 50.0, mouth_radius: 50.0, height: 200.0 }
@@ -130,4 +131,20 @@ test "a spout that would swallow the mouth is refused" {
   lid = Wall { base_radius: 300.0, mouth_radius: 5.0, height: 10.0 }
   wide = Spout { root: 100.0, tip: 100.0, length: 80.0, cut_angle: 0.0, level: 9.5 }
   expect fit_to(lid, wide) fails Misfit.misses_wall
+}
+
+// The root of a spout that's nearly as wide as its pot comes to two sharp points, and the hollows
+// of a thin or a steep one are tighter than its flange.
+test "the flange keeps its width round a root's points and hollows" {
+  set_time_limit(120s)
+  for (bore, cut_angle) in [(4.0, 0.0), (4.0, 75.0), (300.0, 0.0), (300.0, 70.0)] {
+    radius = (bore + 1.0) / 2.0 + 0.001
+    body = Wall { base_radius: radius, mouth_radius: radius, height: 2000.0 }
+    wanted = Spout { root: bore, tip: bore, length: 900.0, cut_angle, level: 1000.0 }
+    for flange in [1e-12, 0.5, 6.0, 50.0] {
+      tube = fit(wanted, body, 1.0, Allowances { ..allowances, flange }).piece
+      expect_flange(tube, flange)
+      expect not crosses_itself(tube.blank)
+    }
+  }
 }
