@@ -36,6 +36,7 @@ error or never ends.
 | The pot holds what was ordered. | The three given measures are unchanged, and a solved length is within 0.06 mm of the exact answer. The formula for the volume agrees with Simpson's rule, which is exact for this shape. An order that a pot of 10 to 2000 mm would fill gets a plan, unless it narrows to a mouth that's less than 0.1 mm wider than two rims. | Which of those narrow mouths are refused, and the reason that's given for a refusal. |
 | Joined edges match before allowances. | The lengths that the panels are drawn from add up to the circles of the base and the mouth. Changing an allowance leaves the base's and the spout's finished outlines and the hole exactly as they were. The same goes for the panels' outlines and the length of every join, unless it changes the number of panels. | That the drawn edges match each other and the finished pot, to 0.05 mm: body to base, side to side, and the spout's root to its hole. The page also measures each join on the outlines that it draws, and shows the mismatch. |
 | A blank contains its finished outline. | It does for a straight panel, to a millionth of a millimeter at a snip. | It does for a tapered panel, snipped or not, the base and the spout, to the 0.005 mm that arcs are drawn to. Each edge gets its own allowance, and no blank that's to be cut crosses itself. |
+| A flange is as wide as was typed, all along its edge. | Nothing. | The base's and the spout's cut lines are measured to the nearest point of the finished edge, to 0.05 mm. The spout's is also measured round the sharpest roots, and in the SVG. |
 | Equal diameters give a true rectangle. | Every panel's finished outline then has exactly four corners, with level and upright sides. So does its blank if Snip is 0, and otherwise it's that rectangle with at most its two corners at the mouth cut off. If a diameter is solved, and its exact answer is within 0.04 mm of the other, the two come out equal. | That it's drawn and downloaded that way. |
 | Each panel is snipped as typed, if there's room. | The plan's snip is the typed one if the program finds room for it. If not, the plan gives a reason, and takes a smaller snip that has room, passing over no whole tenth that has. A straight panel is cut as typed if Snip is at most Seam plus Rim, and its marks stop at least 0.001 mm short of the base edge and the mouth's middle. | On a tapered panel: whether there's room, that it's cut with the plan's snip, and that it loses nothing else. Which reason is given, the step and the warning. That the drawings, files, sizes and weights have that panel. |
 | A body is divided into the fewest equal panels that fit. | The count is the least, up to 100, for which the program finds a place on the sheet and no overlap between a panel's two seam allowances. The outline that's placed is the plan's own panel with its allowances and snips, only turned and moved. That it's inside the sheet is checked on every call. | That the search misses no angle, by trying every half degree and sheets that fit exactly. That the panel is on the sheet, to 0.1 mm, at the angle that's printed. That seams are found to overlap just when the blank crosses itself. |
@@ -81,6 +82,8 @@ The layout's time is only measured, by hand. In Chromium, the slowest batches th
   of 300 cut at 65°. The body's and the base's marks are spaced to keep within 0.25 mm.
 - The seam allowance goes on both sides of a seam, so the lap is twice as wide. The base and the
   spout's root get a flange, and the mouth a rim.
+- The spout's flange is Flange from the nearest point of its root's edge, so it fills any hollow that's
+  tighter than that. It ends in line with the spout's sides, and the seam goes square out from there.
 - A panel fits if it lies on one sheet at any angle, with its allowances. A nearly flat body whose two
   seam allowances would overlap doesn't fit in one piece. Panels run from base to mouth, so a wall
   that's too tall for the sheet is reported, and not divided.
@@ -155,6 +158,7 @@ The layout's time is only measured, by hand. In Chromium, the slowest batches th
 In site/src, rules/ has the geometry and its claims, and plan.stet there is the place to start.
 drawing/ turns a plan into shapes, bench.stet has the state, and views/ has the markup.
 rules/snip.stet decides how large a panel's snip is, and piece.stet draws the panel with it.
+rules/flange.stet draws the cut line round the spout's root.
 rules/outline.stet has the plain geometry that claims and tests judge the outlines by.
 
 For a batch, start at rules/purchase.stet. nesting.stet proposes a layout, using strips.stet to find

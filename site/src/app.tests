@@ -27,10 +27,10 @@ test "any measure can be the one that's found, and the last answer becomes an en
   expect tab.texts(css(".figures dt"))[0] == "Capacity"
 }
 
-// The body is 596 g with its hole cut, the base 88 g and the spout 75 g.
+// The body is 596 g with its hole cut, the base 88 g and the spout 76 g.
 test "the weight follows the spout and the number of panels" {
   tab = open_can()
-  expect figures(tab) == ["1.540 L", "760 g", "One piece", "1"]
+  expect figures(tab) == ["1.540 L", "761 g", "One piece", "1"]
   tab.click("Has a spout")
   expect figures(tab) == ["1.540 L", "692 g", "One piece", "1"]
   fill(tab, [("Sheet length", "210"), ("Sheet width", "200")])

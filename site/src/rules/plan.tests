@@ -25,8 +25,8 @@ test "the weight counts every panel and its allowances, but not the hole" {
   // The hole is about an ellipse of 14.1 by 19.8, or 879 mm².
   expect make(can).parts()[0].grams.is_near(604.13 - 7.88, 0.05)
 
-  // The spout's lines average 81.4 + 6, over 28π, and its seams add 10 × 72.
-  expect make(can).parts()[2].grams.is_near(75.35, 0.05)
+  // The spout's lines average 81.4 over 28π. Its flange adds 6 × 107.5, and its seams 10 × 72.
+  expect make(can).parts()[2].grams.is_near(76.39, 0.05)
 }
 
 // The body is 0.6π(258² - 100²) + 10 × 158 and the base 66²π, which make 121,885 mm².

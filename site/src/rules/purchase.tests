@@ -253,7 +253,7 @@ test "a batch that saves no sheet by being laid across keeps its remnant" {
   (one, six) = (ordered(:ewer, []), make(ordered(:ewer, [(:pots, "6")])))
   expect sheets_both_ways(one) == 1
   expect make(one).last_length() <= 332.0 and make(with_sides_swapped(one)).last_length() <= 209.0
-  expect six.sheets() == 2 and six.last_length() <= 840.0
+  expect six.sheets() == 2 and six.last_length() <= 841.0
 }
 
 test "a bucket that's left over from sheets laid across takes no more length than it does alone" {

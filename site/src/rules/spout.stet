@@ -5,6 +5,7 @@
 // with the body to give the hole. Unrolling keeps lengths, which is why the two edges match.
 import math { tau }
 import ./band { Band }
+import ./flange
 import ./geometry { Point }
 import ./piece { Allowances, Piece }
 import ./pot { max_span }
@@ -64,7 +65,7 @@ pub fn fit(spout: Spout, body: Wall, thickness: Thickness, allowances: Allowance
   Cut { band, lines, trims } = cut(spout, body, thickness)
   root_edge = edge_of(band, trims)
   tip_edge = edge_of(band, trims.map(_ => band.slant))
-  flange_edge = edge_of(band, trims.map(trimmed => trimmed - allowances.flange))
+  flange_edge = flange.cut_line(band, root_edge, allowances.flange)
   blank = band.extended(flange_edge, allowances.seam)
     + band.extended(tip_edge, allowances.seam).reversed()
   piece = Piece { net: root_edge + tip_edge.reversed(), foot_size: root_edge.size, blank }
@@ -150,6 +151,13 @@ pub fn Fitted.root_length(self) -> F64 {
   var length = 0.0
   for i in 1..@lines.size { length += @lines[i].root.minus(@lines[i - 1].root).length() }
   length
+}
+
+// How much further than its own width the flange can reach along one of the spout's lines. It's no
+// further from the tip than it is past the longest of them.
+pub fn Fitted.overhang(self) -> F64 {
+  lengths = @lines.map(line => line.length())
+  (lengths.max() else panic("a spout has lines")) - (lengths.min() else panic("a spout has lines"))
 }
 
 // The level at which water starts to run out. It has to get over both the hole's edge and the lip.

@@ -13,7 +13,7 @@ test "the cut list has each piece's size and weight" {
   expect rows(tab, "cut-list", "Pieces") == [
     "Body | 1 | 324.2 × 208.0 mm | 596 g",
     "Base | 1 | Ø 112.0 mm | 88 g",
-    "Spout | 1 | 98.0 × 100.0 mm | 75 g",
+    "Spout | 1 | 98.0 × 100.0 mm | 76 g",
   ]
   fill(tab, [("Sheet length", "210"), ("Sheet width", "200")])
   expect rows(tab, "cut-list", "Pieces")[0] == "Body | 2 | 167.1 × 208.0 mm | 615 g"

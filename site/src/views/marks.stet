@@ -17,13 +17,15 @@ pub view Axes(frame: Frame, outline: [Point], baseline: F64) {
 pub type Beside = above | away_from(Point) | away_from_each(List<Point>)
 
 // A dot at each point and at its mirror image. Those on the right are numbered, past the
-// `allowance` that lies beyond them and clear of the `blank`.
+// `allowance` that lies beyond them and clear of the `blank`. Beyond an edge that's aslant, the
+// copper may reach up to `overhang` further.
 pub view Marks(
   frame: Frame,
   points: [Point],
   beside: Beside,
   blank: [Point],
   allowance: F64 = 0.0,
+  overhang: F64 = 0.0,
 ) {
   live dots = points.map(point => frame.at(point))
   live copper = blank.map(point => frame.at(point))
@@ -35,6 +37,7 @@ pub view Marks(
         @dots[i],
         heading(beside, i, @dots[i], frame),
         allowance * frame.scale,
+        overhang * frame.scale,
         @copper,
       ),
     )
@@ -74,8 +77,8 @@ fn Label.along(self, distance: F64) -> Point { @dot.plus(@heading.times(distance
 fn Label.center(self) -> Point { @along(@distance) }
 
 // How far past the allowance a number may go.
-const least_gap = 13
-const most_gap = 61
+const least_gap = 13.0
+const most_gap = 61.0
 
 // A number that's further than this from its dot gets a line to it.
 const leader_distance = 18.0
@@ -85,10 +88,19 @@ const half_label = Point { x: 10.0, y: 9.5 }
 
 // Where the edge is aslant, the number has to go further out. In the eye of a ring that's nearly
 // closed, there may be no room for it at all.
-fn label_for(number: Int, dot: Point, heading: Point, allowance: F64, copper: [Point]) -> Label? {
-  for gap in least_gap..=most_gap by 2 {
-    label = Label { number, dot, heading, distance: allowance + F64(gap) }
+fn label_for(
+  number: Int,
+  dot: Point,
+  heading: Point,
+  allowance: F64,
+  overhang: F64,
+  copper: [Point],
+) -> Label? {
+  var gap = least_gap
+  while gap <= overhang + most_gap {
+    label = Label { number, dot, heading, distance: allowance + gap }
     if is_clear(label.center(), copper) { return label }
+    gap += 2.0
   }
 
   none

@@ -115,15 +115,22 @@ test "there's room off the copper for the first and last numbers of any spout's 
     dot = frame.at(fitted.root_edge[step])
     outward = heading(:away_from(fitted.tip_edge[step]), 0, dot, frame)
     flange = plan.order.allowances.flange * frame.scale
-    expect label_for(0, dot, outward, flange, copper) is not none
+    expect label_for(0, dot, outward, flange, fitted.overhang() * frame.scale, copper) is not none
   }
+}
+
+// Along the seam of so thin and steep a spout, the flange runs on past most of the root.
+test "the seam's mark is numbered beyond a flange that overhangs" {
+  tab = open_tab("/")
+  load(tab, orders.plan_from(256).order)
+  expect tab.texts(css("#spout g:nth-of-type(1) text")).has("12")
 }
 
 test "a number that's far from its mark has a line to it" {
   tab = open_can()
   tab.type("Flange", "50")
-  expect tab.texts(css("#spout g:nth-of-type(1) text")) == ["0", "12", "10", "8", "6", "3"]
-  expect tab.count(css("#spout g:nth-of-type(1) line")) == 6
+  expect tab.texts(css("#spout g:nth-of-type(1) text")) == ["0", "12", "9", "6", "3"]
+  expect tab.count(css("#spout g:nth-of-type(1) line")) == 5
   line = css("#spout g:nth-of-type(1) line:first-of-type")
   (dot, label) = (
     css("#spout g:nth-of-type(1) circle:first-of-type"),

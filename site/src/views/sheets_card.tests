@@ -20,7 +20,7 @@ test "the ewer takes part of one sheet" {
   expect tab.texts(css(".figures dt"))[3] == "Sheets" and sheets_shown(tab) == 1
   expect tab.texts(css("h2"))[..2] == ["Cut list", "Sheets to buy"]
   expect setting_names(tab, "sheets") == ["Pots", "To buy", "In the pots", "Offcuts"]
-  expect settings(tab, "sheets") == ["1", "3.58 kg", "733 g", "2.85 kg · 80%"]
+  expect settings(tab, "sheets") == ["1", "3.58 kg", "734 g", "2.85 kg · 80%"]
   expect length_used(tab) <= 390.0
   tab.type("Gap", "1,5")
   expect tab.is_visible("1 sheet of 1000 × 500 mm, with a gap of 1.5 mm between pieces.")
@@ -32,8 +32,8 @@ test "six ewers take two sheets, and all else is still for one" {
   cut_list = rows(tab, "cut-list", "Pieces")
   tab.click("Full-size SVG")
   tab.type("Pots", "6")
-  expect figures(tab) == ["148.1 mm", "733 g", "One piece", "2"]
-  expect settings(tab, "sheets") == ["6", "7.17 kg", "4.40 kg", "2.77 kg · 39%"]
+  expect figures(tab) == ["148.1 mm", "734 g", "One piece", "2"]
+  expect settings(tab, "sheets") == ["6", "7.17 kg", "4.40 kg", "2.76 kg · 39%"]
   expect rows(tab, "cut-list", "Pieces") == cut_list
   tab.click("Full-size SVG")
   expect tab.downloads()[1].text() == tab.downloads()[0].text()
@@ -374,8 +374,8 @@ test "every panel of a batch is snipped, in the weights, the drawings and the fi
   expect_files_match_drawings(tab)
 }
 
-test "with no snip, four ewers take what they always did" {
+test "with no snip, four ewers take one sheet and the start of another" {
   tab = open_tab("/")
   fill(tab, [("Snip", "0"), ("Pots", "4")])
-  expect sheets_shown(tab) == 2 and length_used(tab) == 243.0
+  expect sheets_shown(tab) == 2 and length_used(tab) == 188.0
 }

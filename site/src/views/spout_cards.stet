@@ -29,6 +29,7 @@ pub view SpoutCard(plan: Plan, fitted: Fitted) {
         beside={:away_from_each(@tips)}
         blank={fitted.piece.blank}
         allowance={plan.order.allowances.flange}
+        overhang={fitted.overhang()}
       />
       <Marks frame={@frame} points={@tips} beside={:above} blank={fitted.piece.blank}/>
     }
@@ -36,8 +37,8 @@ pub view SpoutCard(plan: Plan, fitted: Fitted) {
       <OffsetSteps/>
       <li>"Draw a fair curve through each edge's marks. The seam, at mark 12, goes on top."</li>
       <li>
-        "Cut " <b>{mm(plan.order.allowances.seam)}</b> " outside each side, and carry each line "
-        <b>{mm(plan.order.allowances.flange)}</b> " past the root for the flange."
+        "Cut " <b>{mm(plan.order.allowances.seam)}</b> " outside each side, and "
+        <b>{mm(plan.order.allowances.flange)}</b> " outside the root's curve for the flange."
       </li>
     </ol>
     <StationTable label="Spout offsets" low="Root" high="Tip" stations={@offsets.stations}/>
