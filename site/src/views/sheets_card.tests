@@ -1,9 +1,13 @@
 import test_tabs { BrowserTab, css, open_tab, wait }
+import ../examples { Example }
 import ../helpers {
   attribute_in, corners, figures, fill, read_points, rows, setting_names, settings, warnings,
 }
+import ../rules/form { Field }
 import ../rules/geometry { Bounds, Point }
 import ../rules/outline
+import ../rules/piece { Piece }
+import ../rules/plan { Part }
 
 with test_tabs
 
@@ -378,4 +382,93 @@ test "with no snip, four ewers take one sheet and the start of another" {
   tab = open_tab("/")
   fill(tab, [("Snip", "0"), ("Pots", "4")])
   expect sheets_shown(tab) == 2 and length_used(tab) == 188.0
+}
+
+// Finds a point on a template by its name, as the smith would. Every template is symmetric.
+fn find_on(part: Part, name: Str) -> Point {
+  Piece { net, foot_size, .. } = part.piece
+  match name {
+    "Center" => Bounds.of(net).center()
+    "Base edge" | "Root" => middle_of(net[..foot_size])
+    "Mouth" | "Tip" => middle_of(net[foot_size..])
+    else => panic("the card doesn't say where that is")
+  }
+}
+
+fn middle_of(edge: [Point]) -> Point {
+  edge[(edge.size - 1) / 2].plus(edge[edge.size / 2]).times(0.5)
+}
+
+// A point of a template, and where its row says to put it.
+data Pin { on_template: Point, on_sheet: Point }
+
+fn pins_in(row: [Text], part: Part) -> List<Pin> {
+  row[3..].chunks(3)
+    .filter(cells => cells[0] != "–")
+    .map(cells => Pin { on_template: find_on(part, cells[0]), on_sheet: point_in(cells[1..]) })
+}
+
+fn bearing(from: Point, to: Point) -> F64 { (to.y - from.y).atan2(to.x - from.x) }
+
+// Puts each of a row's points on its mark in turn, with the other in line, and compares both of the
+// template's outlines with the file's. A base is the same at any angle.
+fn expect_table_places_templates(ordered: Plan, table: [List<Text>], file: Str) {
+  (parts, lines) = (ordered.parts(), file.lines())
+  for row in table {
+    part = parts.first_where(one => one.kind.label == row[1]) else panic("there's no such piece")
+    at = lines.find("<g id=\"{part.kind.name}-{row[0]}\">") else panic("it isn't in the file")
+    wanted = lines[at + 1..at + 3]
+      .flat_map(line => read_points(attribute_in(line, "points")))
+      .map(point => Point { x: point.x, y: ordered.order.sheet.width - point.y })
+    pins = pins_in(row, part)
+    angle = match pins {
+      [a, b] => bearing(a.on_sheet, b.on_sheet) - bearing(a.on_template, b.on_template)
+      else => bearing(wanted[part.piece.net.size / 2], wanted[0])
+    }
+
+    for pin in pins {
+      held = geometry.moved(part.piece.net + part.piece.blank, pin.on_template.times(-1.0))
+      for i, point in geometry.moved(geometry.turned(held, angle), pin.on_sheet) {
+        expect point.distance_to(wanted[i]) <= 0.5
+      }
+    }
+  }
+}
+
+// A first visit, with the capacity to be found, and then these entries.
+fn plan_with(entries: [(Field, Str)], has_spout: Bool = false) -> Plan {
+  var typed = examples.first_form()
+  typed.unknown = :capacity
+  typed.has_spout = has_spout
+  for (field, text) in entries { typed.texts[field] = text }
+  typed.plan()
+}
+
+fn pan(pots: Str) -> Plan {
+  plan_with([
+    (:height, "30"), (:base, "350"), (:mouth, "360"),
+    (:sheet_length, "2000"), (:sheet_width, "1000"), (:pots, pots),
+  ])
+}
+
+test "a long, low panel that's laid by its row is where the file has it" {
+  set_time_limit(120s)
+  tab = open_tab("/")
+  for ordered in [pan("1"), pan("6")] {
+    helpers.load(tab, ordered.order)
+    for shown in drawings(tab) {
+      expect_table_places_templates(ordered, shown.table, file_for(tab, shown))
+    }
+  }
+}
+
+test "the examples' tables give center lines" {
+  set_time_limit(120s)
+  tab = open_tab("/")
+  for example in Example.all {
+    tab.click(example.label)
+    for row in drawings(tab).flat_map(shown => shown.table) {
+      expect ["Base edge to Mouth", "Center to –", "Root to Tip"].has("{row[3]} to {row[6]}")
+    }
+  }
 }
