@@ -1,10 +1,14 @@
+import random
 import test_tabs { BrowserTab, css, open_tab, wait }
+import ../drawing/template
 import ../examples { Example }
 import ../helpers {
   attribute_in, corners, figures, fill, read_points, rows, setting_names, settings, warnings,
 }
+import ../rules/cutting { Spot }
 import ../rules/form { Field }
 import ../rules/geometry { Bounds, Point }
+import ../rules/helpers as orders
 import ../rules/outline
 import ../rules/piece { Piece }
 import ../rules/plan { Part }
@@ -470,5 +474,59 @@ test "the examples' tables give center lines" {
     for row in drawings(tab).flat_map(shown => shown.table) {
       expect ["Base edge to Mouth", "Center to –", "Root to Tip"].has("{row[3]} to {row[6]}")
     }
+  }
+}
+
+// A layout mostly has its pieces square to the sheet, where rounding does the least harm. So this
+// puts several of each anywhere, at any angle.
+fn expect_placed_anywhere(ordered: Plan, seed: u32, copies: Int) {
+  var rng = random.new(seed)
+  kinds = ordered.parts().size
+  spots = List.filled_by(copies * kinds, i => Spot {
+    part: i % kinds,
+    angle: 6.3 * rng.float(),
+    shift: Point { x: 100.0 * rng.float(), y: 100.0 * rng.float() },
+  })
+
+  cut = Cutting { sheets: 1, spots }
+  expect_table_places_templates(ordered, places(ordered, cut), template.sheet_svg(ordered, cut))
+}
+
+test "any template that's laid by its row is within 0.5 mm of the file, allowances and all" (
+  seed: u32,
+) {
+  set_time_limit(120s)
+  ordered = orders.plan_from(seed)
+  if ordered.division is not none { expect_placed_anywhere(ordered, seed, 4) }
+}
+
+// Its corners all but meet.
+fn ring() -> Plan {
+  plan_with([(:height, "10"), (:base, "300"), (:mouth, "400")])
+}
+
+// Its rim is far longer than its wall, and its panels are too narrow to be placed by their corners.
+fn sliver() -> Plan {
+  plan_with([
+    (:height, "10"), (:base, "40"), (:mouth, "40"), (:seam, "0"), (:flange, "0"), (:rim, "50"),
+    (:sheet_length, "50"), (:sheet_width, "50"),
+  ])
+}
+
+fn stubby_spout() -> Plan {
+  plan_with(
+    [
+      (:height, "150"), (:spout_root, "60"), (:spout_tip, "60"), (:spout_length, "10"),
+      (:cut_angle, "0"),
+    ],
+    has_spout: true,
+  )
+}
+
+test "so is a ring, a sliver or a stubby spout" {
+  set_time_limit(120s)
+  for ordered in [ring(), sliver(), stubby_spout()] {
+    expect ordered.is_whole()
+    expect_placed_anywhere(ordered, 1, 40)
   }
 }
