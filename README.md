@@ -49,6 +49,7 @@ error or never ends.
 | No layout takes more sheets than plain rows. | Its count is no more than that of the program's own plain rows. The two are compared on every call. | That those are the plain rows described below. That arcs tuck, tapers go head to tail, small pieces fill the room that's left, and the last sheet is the least used. |
 | Swapping the sheet's length and width never changes Sheets. | Both ways have the same pieces and count of panels. Both get a layout, or neither does, for the same reason. Sheets is the same, unless either falls back on plain rows. | That neither ever falls back. That a layout across the sheet has its last sheet gathered at the left, and that a batch that saves no sheet by it keeps its remnant. |
 | There's no layout just when there's a reason. | A batch is refused just when the body doesn't fit even in panels, the spout isn't fitted or a piece is listed as too large, or else when it has over 500 pieces. The count that's given is the batch's. | The figure and the card's words. |
+| A template that's laid by a sheet's table lies where the SVG has it. | Nothing. | Both outlines of each piece are laid by its row, at any angle and from either point, and compared with the file, to 0.5 mm. That the card names any points but the usual ones. |
 | The drawings, tables, files and weights describe one layout. | Nothing. | Each table and each file is read back against its drawing, and the weights are compared with the owner's. That sheets that are alike are shown once. |
 
 The proof about when the SVG is given relies on Stet's experimental model of a page.
@@ -145,6 +146,11 @@ The layout's time is only measured, by hand. In Chromium, the slowest batches th
   length is rounded up to a millimeter, and may depend on which side of the sheet is its length.
 - A table locates a base's center, a panel's center line at the base edge and the mouth, and a spout's
   at the root and the tip. Those are on the finished outline, from the sheet's lower left corner.
+- **A template that's laid by its row is within 0.5 mm of the sheet's SVG,** allowances included. Tenths
+  can't ensure that for a piece that reaches about three times its center line's length from an end of
+  it. Then every row for that piece gives the two corners of its cut outline at the base edge or the
+  root, and the card says so. Where it's steadier, as for a ring whose corners nearly meet, they give the
+  left corner and the middle of the opposite cut edge.
 - A piece's number is as large as the piece has room for. So small pieces on a very large sheet have to
   be zoomed in on, and on paper, where the whole sheet is printed, they're found from the table.
 - "To buy" is the whole sheets, and "In the pots" is Copper times Pots. So the offcuts include the

@@ -5,9 +5,9 @@ import ./number_table { NumberTable }
 import ./sheet_drawing { SheetDrawing }
 import ./take_away { download_sheet }
 import ../words { tenths }
-import ../drawing/landmarks { landmarks_of }
+import ../drawing/landmarks { Guide, guide_for, landmarks_of }
 import ../rules/cutting { Cutting, sheet_count }
-import ../rules/plan { Plan }
+import ../rules/plan { Kind, Plan }
 import ../rules/purchase { Outcome, Purchase }
 
 const title = "Sheets to buy"
@@ -25,6 +25,11 @@ pub view SheetsCard(sheets: Outcome) {
       <p class="note">
         "Place a base by its center, and a panel or a spout by the two ends of its center line, on the finished outline. Measure in millimeters, along and up from the sheet's lower left corner."
       </p>
+      for part in bought.plan.parts() key part.kind {
+        if other_points(guide_for(part, bought.plan), part.kind) is some(advice) {
+          <p class="other-points">{advice}</p>
+        }
+      }
       for drawing in 0..bought.cuttings.size { <AlikeSheets bought={bought} drawing={drawing}/> }
     </WideCard>
   }
@@ -34,6 +39,23 @@ fn what_to_buy(bought: Purchase) -> Text {
   order = bought.plan.order
   size = "{words.plain(order.sheet.length)} × {words.plain(order.sheet.width)} mm"
   "{bought.sheets().with_noun("sheet", "sheets")} of {size}, with a gap of {words.plain(order.batch.gap)} mm between pieces."
+}
+
+// Which points the tables give, if they aren't the usual ones.
+fn other_points(guide: Guide, kind: Kind) -> Text? {
+  (piece, foot, top) = if kind == :body {
+    ("panel", "base edge", "rim")
+  } else {
+    ("spout", "root", "tip")
+  }
+
+  points = match guide {
+    :center_line => return none
+    :corners => "the two corners at its {foot}"
+    :corner_and_middle => "the left corner at its {foot} and the middle of its {top}"
+  }
+
+  "This {piece}'s center line is too short to place it by. Instead, use {points}, on the cut outline, allowances included. Left is as you look along the center line from the {foot} to the {top}."
 }
 
 view Weights(bought: Purchase) {
@@ -83,11 +105,12 @@ view AlikeSheets(bought: Purchase, drawing: Int) {
 
 fn places(plan: Plan, cut: Cutting) -> List<List<Text>> {
   parts = plan.parts()
+  landmarks = parts.map(part => landmarks_of(guide_for(part, plan), part, plan))
   List.filled_by(cut.spots.size, i => {
     spot = cut.spots[i]
     part = parts[spot.part]
     var cells: List<Text> = ["{i + 1}", part.kind.label, if spot.has_hole { "Yes" } else { "No" }]
-    for mark in landmarks_of(part, plan) {
+    for mark in landmarks[spot.part] {
       place = spot.lay([mark.point])[0]
       cells.extend([mark.name, tenths(place.x), tenths(place.y)])
     }

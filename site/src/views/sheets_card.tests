@@ -390,17 +390,31 @@ test "with no snip, four ewers take one sheet and the start of another" {
 
 // Finds a point on a template by its name, as the smith would. Every template is symmetric.
 fn find_on(part: Part, name: Str) -> Point {
-  Piece { net, foot_size, .. } = part.piece
+  Piece { net, foot_size, blank } = part.piece
   match name {
     "Center" => Bounds.of(net).center()
     "Base edge" | "Root" => middle_of(net[..foot_size])
     "Mouth" | "Tip" => middle_of(net[foot_size..])
+    "Left corner" => Point { ..blank[0], x: -blank[0].x.abs() }
+    "Right corner" => Point { ..blank[0], x: blank[0].x.abs() }
+    "Rim's middle" => top_middle_of(blank)
     else => panic("the card doesn't say where that is")
   }
 }
 
 fn middle_of(edge: [Point]) -> Point {
   edge[(edge.size - 1) / 2].plus(edge[edge.size / 2]).times(0.5)
+}
+
+// The highest place where the outline crosses the center line.
+fn top_middle_of(blank: [Point]) -> Point {
+  var y = 0.0
+  for i in 1..blank.size {
+    (a, b) = (blank[i - 1], blank[i])
+    if b.x <= 0.0 < a.x { y = max(y, a.y + (b.y - a.y) * a.x / (a.x - b.x)) }
+  }
+
+  Point { x: 0.0, y }
 }
 
 // A point of a template, and where its row says to put it.
@@ -471,6 +485,7 @@ test "the examples' tables give center lines" {
   tab = open_tab("/")
   for example in Example.all {
     tab.click(example.label)
+    expect tab.count(css(".other-points")) == 0
     for row in drawings(tab).flat_map(shown => shown.table) {
       expect ["Base edge to Mouth", "Center to –", "Root to Tip"].has("{row[3]} to {row[6]}")
     }
@@ -528,5 +543,41 @@ test "so is a ring, a sliver or a stubby spout" {
   for ordered in [ring(), sliver(), stubby_spout()] {
     expect ordered.is_whole()
     expect_placed_anywhere(ordered, 1, 40)
+  }
+}
+
+test "the card says which points a table gives in place of a center line" {
+  set_time_limit(120s)
+  tab = open_tab("/")
+  panel = "This panel's center line is too short to place it by. Instead, use"
+  rest =
+    "on the cut outline, allowances included. Left is as you look along the center line from the"
+  for (ordered, kind, names, advice) in [
+    (
+      pan("1"),
+      "Body",
+      "Left corner, Right corner",
+      "{panel} the two corners at its base edge, {rest} base edge to the rim.",
+    ),
+    (
+      ring(),
+      "Body",
+      "Left corner, Rim's middle",
+      "{panel} the left corner at its base edge and the middle of its rim, {rest} base edge to the rim.",
+    ),
+    (
+      stubby_spout(),
+      "Spout",
+      "Left corner, Right corner",
+      "{panel.replace("panel", "spout")} the two corners at its root, {rest} root to the tip.",
+    ),
+  ] {
+    helpers.load(tab, ordered.order)
+    expect drawings(tab)
+        .flat_map(shown => shown.table)
+        .filter(row => row[1] == kind)
+        .map(row => "{row[3]}, {row[6]}")
+      == [names]
+    expect tab.texts(css(".other-points")) == [advice]
   }
 }
