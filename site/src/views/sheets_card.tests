@@ -581,3 +581,24 @@ test "the card says which points a table gives in place of a center line" {
     expect tab.texts(css(".other-points")) == [advice]
   }
 }
+
+fn says_may_not_be_fewest(tab: BrowserTab) -> Bool {
+  tab.texts(css("#sheets p")).has(
+    "This may not be the fewest sheets. Repeating a smaller batch, or another size of sheet, sometimes takes less copper."
+  )
+}
+
+test "more than one sheet is said not to be surely the fewest, on the page and the printout" {
+  set_time_limit(120s)
+  tab = open_tab("/")
+  tab.click("Cezve · coffee pot")
+  tab.type("Pots", "12")
+  expect sheets_shown(tab) == 1 and not says_may_not_be_fewest(tab)
+  tab.type("Pots", "36")
+  expect sheets_shown(tab) == 4 and says_may_not_be_fewest(tab)
+  tab.set_printing(true)
+  expect says_may_not_be_fewest(tab)
+  tab.set_printing(false)
+  tab.type("Sheet width", "50")
+  expect figures(tab)[3] == "No layout" and not says_may_not_be_fewest(tab)
+}
