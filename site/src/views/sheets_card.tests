@@ -602,3 +602,27 @@ test "more than one sheet is said not to be surely the fewest, on the page and t
   tab.type("Sheet width", "50")
   expect figures(tab)[3] == "No layout" and not says_may_not_be_fewest(tab)
 }
+
+test "any order gets that line just when Sheets is more than 1" {
+  set_time_limit(120s)
+  tab = open_tab("/")
+  var seen = List<Text>()
+  for seed in 0..24 {
+    helpers.load(tab, orders.plan_from(u32(seed)).order)
+    sheets = figures(tab)[3]
+    expect says_may_not_be_fewest(tab) == (sheets != "1" and sheets != "No layout")
+    seen.push(sheets)
+  }
+
+  expect ["No layout", "1", "2"].all(sheets => seen.has(sheets))
+
+  // Sheets that are alike are only drawn once.
+  helpers.load(
+    tab,
+    plan_with([
+      (:height, "100"), (:base, "100"), (:mouth, "100"), (:flange, "0"),
+      (:sheet_length, "430"), (:sheet_width, "218"), (:pots, "4"),
+    ]).order,
+  )
+  expect drawings(tab).map(shown => shown.sheets) == [2] and says_may_not_be_fewest(tab)
+}
