@@ -12,7 +12,7 @@ Give it a Snip, and the body loses its corners at the mouth, where a seam's lap 
 
 Say how many pots you're making, and it lays all their pieces out on your sheets and tells you how many
 to buy. Each sheet has a drawing, a table for placing your templates, and a full-size SVG. The layout
-isn't always the fewest sheets possible.
+isn't always the fewest sheets possible, and the card says so whenever it takes more than one.
 
 It's written in Stet, whose pages are experimental. It has no server, and has only been tried in Chromium.
 
@@ -46,7 +46,7 @@ error or never ends.
 | An arc that's too large gets offsets. | A tapered body and the base get compass settings just when all their radii are within reach. | The formula for those radii, the chord and the offsets, and that the cards use the order's own reach and allowances. |
 | Pots and Gap change no pattern. | Two plans whose orders differ only in those have the same pot, count of panels, pieces, hole and weights. | That the page's other figures, the cut list and the full-size SVG stay as they are. |
 | Every piece of every pot lies whole on exactly one sheet, at least the gap from every other. | This is checked on every call, and it's proved that no layout skips the check. It asks for the right number of each piece and of holes, holes only in panels, every blank on the sheet, and every pair measured as at least the gap apart. | That measure, against a slow one of every edge, to 0.001 mm. The turning and moving of a blank. That the nested layout, which goes by the pieces' real shapes, passes the check. If it didn't, plain rows would be checked and used instead. |
-| No layout takes more sheets than plain rows. | Its count is no more than that of the program's own plain rows. The two are compared on every call. | That those are the plain rows described below. That arcs tuck, tapers go head to tail, small pieces fill the room that's left, and the last sheet is the least used. |
+| No layout takes more sheets than plain rows. | Its count is no more than that of the program's own plain rows. The two are compared on every call. | That those are the plain rows described below. That arcs tuck, tapers go head to tail, small pieces fill the room that's left, and the last sheet is the least used. That the card warns, just when Sheets is over 1, that it may not be the fewest. |
 | Swapping the sheet's length and width never changes Sheets. | Both ways have the same pieces and count of panels. Both get a layout, or neither does, for the same reason. Sheets is the same, unless either falls back on plain rows. | That neither ever falls back. That a layout across the sheet has its last sheet gathered at the left, and that a batch that saves no sheet by it keeps its remnant. |
 | There's no layout just when there's a reason. | A batch is refused just when the body doesn't fit even in panels, the spout isn't fitted or a piece is listed as too large, or else when it has over 500 pieces. The count that's given is the batch's. | The figure and the card's words. |
 | A template that's laid by a sheet's table lies where the SVG has it. | Nothing. | Both outlines of each piece are laid by its row, at any angle and from either point, and compared with the file, to 0.5 mm. That the card names any points but the usual ones. |

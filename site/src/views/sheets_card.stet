@@ -22,6 +22,11 @@ pub view SheetsCard(sheets: Outcome) {
       <p class="remnant">
         "{words.plain(bought.last_length())} mm of the last sheet's length is used."
       </p>
+      if bought.sheets() > 1 {
+        <p>
+          "This may not be the fewest sheets. Repeating a smaller batch, or another size of sheet, sometimes takes less copper."
+        </p>
+      }
       <p class="note">
         "Place a base by its center, and a panel or a spout by the two ends of its center line, on the finished outline. Measure in millimeters, along and up from the sheet's lower left corner."
       </p>
