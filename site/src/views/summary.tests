@@ -171,3 +171,36 @@ test "a narrower seam is suggested just when the smith would find that one does"
 
   expect outcomes.count(it => it) >= 5 and outcomes.count(it => not it) >= 5
 }
+
+const lengthen = "To fill it to the brim, make the spout longer, higher or steeper."
+const raise = "The spout doesn't point upward, so a longer one won't fill it. Set it higher, or raise the cut angle until it does point upward."
+
+// Where the pot is said to run out, and the advice that follows.
+fn spill_warning(tab: BrowserTab) -> (Text, Text)? {
+  warning = try warnings(tab)
+    .filter_map(text => text.strip_prefix("It will run out of the spout at "))
+    .first()
+  (warning.cut(',').0, try warning.cut_text(" below the mouth. ").1)
+}
+
+test "a longer spout is suggested only if it points upward" {
+  set_time_limit(120s)
+  tab = open_tab("/")
+  tab.click("Kazan · cauldron")
+  tab.click("Has a spout")
+  tab.type("Cut angle", "10")
+  expect spill_warning(tab) == ("6.856 L", raise)
+
+  tab.click("Sulama kabı · watering can")
+  tab.type("Cut angle", "0")
+  expect spill_warning(tab) == ("1.438 L", raise)
+  tab.type("Cut angle", "1")
+  expect spill_warning(tab) == ("1.576 L", lengthen)
+
+  tab.click("İbrik · ewer")
+  tab.click("Find capacity")
+  fill(tab, [("Height", "100"), ("Base", "100"), ("Mouth", "300"), ("Cut angle", "45")])
+  expect spill_warning(tab)?.1 == raise
+  tab.type("Cut angle", "46")
+  expect spill_warning(tab)?.1 == lengthen
+}
