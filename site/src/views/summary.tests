@@ -1,9 +1,12 @@
 import test_tabs { BrowserTab, css, open_tab }
+import ../examples
 import ../helpers { figures, fill, load, open_can, warnings }
 import ../rules/helpers as orders
 import ../rules/piece { Allowance, Allowances }
 import ../rules/plan { Order }
+import ../rules/pot { Pot }
 import ../rules/sheet { Sheet, Side }
+import ../rules/spout { Spout }
 
 with test_tabs
 
@@ -203,4 +206,43 @@ test "a longer spout is suggested only if it points upward" {
   expect spill_warning(tab)?.1 == raise
   tab.type("Cut angle", "46")
   expect spill_warning(tab)?.1 == lengthen
+}
+
+// How far the middle of the tip is above the place where the spout's axis meets the wall.
+fn climb(drawn: Plan) -> F64? {
+  lines = (try drawn.spout).lines
+  (lines[0].tip.z + lines[lines.size / 2].tip.z) / 2.0 - (try drawn.order.spout).level
+}
+
+test "any spout that spills is told to be longer just when its tip is above its root" {
+  set_time_limit(5m)
+  tab = open_tab("/")
+  var given = List<Text>()
+  for seed in 0..80 {
+    drawn = orders.plan_from(u32(seed))
+    if drawn.spill() is none { continue }
+    advice = if (climb(drawn) else panic("it has a spout")) > 1e-9 { lengthen } else { raise }
+    load(tab, drawn.order)
+    expect spill_warning(tab)?.1 == advice
+    given.push(advice)
+  }
+
+  expect [lengthen, raise].all(advice => given.count(it => it == advice) >= 5)
+}
+
+// Each wall leans out by 45°, though floats make some a hair more and some a hair less.
+test "a spout that's exactly level is never told to be longer" {
+  set_time_limit(120s)
+  tab = open_tab("/")
+  ewer = examples.first_form().plan().order
+  for step in 0..12 {
+    (height, base) = (100.0 + 0.7 * F64(step), 100.0 + 13.1 * F64(step))
+    load(tab, Order {
+      ..ewer,
+      question: :capacity(Pot { height, base, mouth: (base + 2.0 * height).round_to(1) }),
+      spout: ewer.spout.map(wanted => Spout { ..wanted, cut_angle: 45.0 }),
+    })
+
+    expect spill_warning(tab)?.1 == raise
+  }
 }
