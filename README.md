@@ -43,6 +43,7 @@ error or never ends.
 | A piece that can't be cut is pointed out. | The base and the spout are each listed as too large just when that search finds no place for them. A spout that was ordered is fitted, or the plan has a reason why not. The page gives the full-size SVG only if the body fits the sheet, whole or in panels, and any spout is fitted. | The warnings that the page shows, which spouts are refused, that a hole is said to cross the seams just when it's wider than its panel, and to be covered just when a lap or the base's flange lies over it. |
 | A narrower seam is suggested for the body just when one would do. | The plan blames the seam just when the search above finds no way to fit the body, but finds one with a seam of 0. | The warning's words, and the size that it gives for a panel. |
 | A hole that's too near the mouth is pointed out. | The plan reports a shortfall just when a fitted spout's flange or the rim is wider than the wall that's measured over some point of the hole's outline. Its figures are the least of those measures and the wider allowance. | The measure itself, against the distance on the finished pot. That exactly enough gets no warning. The warning's words and rounding, and that it's shown and printed. |
+| A longer spout is suggested for a spill just when it points upward. | Nothing. | The advice, against the height of the finished spout's tip, and on spouts that are exactly level. |
 | An arc that's too large gets offsets. | A tapered body and the base get compass settings just when all their radii are within reach. | The formula for those radii, the chord and the offsets, and that the cards use the order's own reach and allowances. |
 | Pots and Gap change no pattern. | Two plans whose orders differ only in those have the same pot, count of panels, pieces, hole and weights. | That the page's other figures, the cut list and the full-size SVG stay as they are. |
 | Every piece of every pot lies whole on exactly one sheet, at least the gap from every other. | This is checked on every call, and it's proved that no layout skips the check. It asks for the right number of each piece and of holes, holes only in panels, every blank on the sheet, and every pair measured as at least the gap apart. | That measure, against a slow one of every edge, to 0.001 mm. The turning and moving of a blank. That the nested layout, which goes by the pieces' real shapes, passes the check. If it didn't, plain rows would be checked and used instead. |
@@ -78,6 +79,8 @@ The layout's time is only measured, by hand. In Chromium, the slowest batches th
   allow nothing for stretching under the hammer.
 - The cut angle is measured from square to the wall. A flat cut wouldn't seat on a round pot, so the
   spout's root is cut to the wall's true curve. The spout and its hole are always marked by offsets.
+- The warning of a spill suggests a longer spout just when the spout's axis points upward. One that's
+  level or points down is to be set higher, or cut at a larger angle.
 - A spout and its hole have 13 marks, 15° apart, at any size, so the smith draws a fair curve through
   them. A straight line between two of the hole's strays 0.2 mm for a bore of 38, but 3.5 mm for a bore
   of 300 cut at 65°. The body's and the base's marks are spaced to keep within 0.25 mm.

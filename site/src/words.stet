@@ -2,7 +2,7 @@
 import ./rules/form { Field, Measure, Problem }
 import ./rules/geometry { Bounds }
 import ./rules/panels { max_panels }
-import ./rules/plan { Lap, Plan, Shortfall }
+import ./rules/plan { Lap, Plan, Shortfall, Spill }
 import ./rules/pot { Pot, max_span, min_span }
 import ./rules/purchase { NoLayout, max_pieces }
 import ./rules/snip { Clash }
@@ -84,6 +84,14 @@ pub fn covered_hole(lap: Lap) -> Text {
 pub fn shortfall(found: Shortfall) -> Text {
   left = (found.left * 10.0).floor() / 10.0
   "Only {mm(left)} of wall is left between the spout's hole and the mouth, and the allowances need {mm(found.needed)}. Set the spout lower."
+}
+
+pub fn spill_remedy(spill: Spill) -> Str {
+  if spill.spout_points_upward {
+    "To fill it to the brim, make the spout longer, higher or steeper."
+  } else {
+    "The spout doesn't point upward, so a longer one won't fill it. Set it higher, or raise the cut angle until it does point upward."
+  }
 }
 
 // `size` is the snip that the pattern has instead.

@@ -244,12 +244,13 @@ pub fn Plan.oversized(self) -> List<Kind> {
 }
 
 // What the pot holds before it runs out of the spout, if that's less than it holds to the brim.
-pub data Spill { level: F64, liters: F64 }
+pub data Spill { level: F64, liters: F64, spout_points_upward: Bool }
 
 pub fn Plan.spill(self) -> Spill? {
   level = (try @spout).spill_level()
   if level >= @pot.height { return none }
-  Spill { level, liters: @pot.liters_up_to(level) }
+  spout_points_upward = (try @order.spout).points_upward(@wall)
+  Spill { level, liters: @pot.liters_up_to(level), spout_points_upward }
 }
 
 // Two edges that meet. Each is measured along its own flat outline, before allowances. `on_pot` is

@@ -36,6 +36,12 @@ pub data Spout {
   level: Level,
 }
 
+// The angle of the axis above the level, in radians.
+fn Spout.rise(self, body: Wall) -> F64 { @cut_angle.to_radians() - body.slope().atan() }
+
+// A rounding error mustn't make a level spout seem to point upward.
+pub fn Spout.points_upward(self, body: Wall) -> Bool { @rise(body) > 1e-12 }
+
 pub type Misfit = flares | too_tapered | misses_wall | too_short | below_base | above_mouth
 
 // One straight line of the spout, from the wall to the tip.
@@ -102,7 +108,7 @@ fn edge_of(band: Band, ups: [F64]) -> List<Point> {
 
 // A line of the spout as it would be if its root were cut square. `across` is 0 on the underside.
 fn uncut_line(spout: Spout, tube: Wall, body: Wall, across: F64) -> Line {
-  rise = spout.cut_angle.to_radians() - body.slope().atan()
+  rise = spout.rise(body)
   axis = Vector { x: rise.cos(), y: 0.0, z: rise.sin() }
   turn = across * tau
   outward = Vector { x: axis.z * turn.cos(), y: turn.sin(), z: -axis.x * turn.cos() }

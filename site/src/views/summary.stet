@@ -64,7 +64,7 @@ pub view Warnings(plan: Plan) {
     }
     if plan.spill() is some(spill) {
       <p class="alert warning">
-        "It will run out of the spout at {words.liters(spill.liters)}, which is {words.mm(plan.pot.height - spill.level)} below the mouth. To fill it to the brim, make the spout longer, higher or steeper."
+        "It will run out of the spout at {words.liters(spill.liters)}, which is {words.mm(plan.pot.height - spill.level)} below the mouth. {words.spill_remedy(spill)}"
       </p>
     }
   </div>
