@@ -91,3 +91,9 @@ pub fn setting_names(tab: BrowserTab, card: Str) -> List<Text> {
 }
 
 pub fn headings(tab: BrowserTab, card: Str) -> List<Text> { tab.texts(css("#{card} thead th")) }
+
+// Whether the spout or its hole is what's seen at this point of the picture of the pot.
+pub fn shows_spout_at(tab: BrowserTab, point: Point) -> Bool {
+  tab.point_at(css(".portrait svg"), point.x, point.y)
+  tab.count(css(".portrait .spout:hover, .portrait .opening:hover")) > 0
+}

@@ -1,5 +1,5 @@
-import test_tabs { css, wait }
-import ../helpers { corners, fill, open_bowl, open_can }
+import test_tabs { css, open_tab, wait }
+import ../helpers { corners, fill, open_bowl, open_can, shows_spout_at }
 
 with test_tabs
 
@@ -59,4 +59,35 @@ test "the picture says what the pot really holds" {
   expect tab.texts(css(".capacity")) == ["Holds only 1.129 L before the spout runs"]
   tab.type("Spout length", "160")
   expect tab.texts(css(".capacity")) == ["Holds 1.540 L to the brim"]
+}
+
+test "a wide bowl hides its spout's root, and its rim is unbroken" {
+  set_time_limit(120s)
+  tab = open_tab("/")
+  tab.click("Find capacity")
+  fill(tab, [("Height", "60"), ("Base", "100"), ("Mouth", "500")])
+  fill(tab, [("Above base", "30"), ("Cut angle", "0")])
+  expect tab.bounding_box(css(".portrait .spout")).height > 50.0
+
+  // The spout is on the near side, to the right.
+  rim = corners(tab, ".lip:not(.thin)")
+  middle = Bounds.of(rim).center()
+  for point in rim.filter(p => p.x > middle.x and p.y > middle.y) {
+    for inward in [0.0, 0.1] {
+      expect not shows_spout_at(tab, point.plus(middle.minus(point).times(inward)))
+    }
+  }
+
+  expect shows_spout_at(tab, Bounds.of(corners(tab, ".spout .facet:last-of-type")).center())
+}
+
+test "the ewer and the watering can show the spout's root on the wall" {
+  set_time_limit(120s)
+  tab = open_tab("/")
+  for example in ["İbrik · ewer", "Sulama kabı · watering can"] {
+    tab.click(example)
+    expect tab.bounding_box(css(".opening")).overlaps(tab.bounding_box(css(".portrait .wall")))
+    root = corners(tab, ".opening")
+    for step in 0..360 by 45 { expect shows_spout_at(tab, root[step]) }
+  }
 }
