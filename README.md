@@ -58,7 +58,8 @@ The proof about when the SVG is given relies on Stet's experimental model of a p
 The weights, the level at which the spout spills, and all that the page shows are tested against
 answers that were worked out by hand. On plans from across the form's ranges, the spout is measured
 against its order, and the file, which rounds to 0.01 mm, is read back point for point. That the
-marks' numbers are clear of the copper is measured in Chromium. No pot has been made from these
+marks' numbers are clear of the copper is measured in Chromium. So is which of the pot and its spout
+the picture has on top, against lines of sight through the solid shapes. No pot has been made from these
 patterns.
 
 The layout's time is only measured, by hand. In Chromium, the slowest batches that were found took about
@@ -105,6 +106,8 @@ The layout's time is only measured, by hand. In Chromium, the slowest batches th
   large for the sheet gets a warning but stays in the SVG, since a larger sheet wouldn't change it.
   That warning asks for a larger sheet, even where narrower allowances would do. It's on the page and
   the printout, and the file itself carries none.
+- In the picture of the pot, the pot hides whatever part of the spout is behind it. The hole is drawn
+  only on the outside of the wall, so a wide bowl shows none until it's unrolled.
 - On the diagrams of the pieces, a mark's number stands clear of the copper, allowance included, with a
   line to its mark if that's far. A number that has no room is left out. The hole's are on the wall.
 - An example, and undoing one, leave the sheet's size, the compass, the allowances, Pots and Gap alone.

@@ -34,7 +34,7 @@ test "whatever is typed, every join matches and every drawing has finite points"
   expect plan.parts().all(part => part.grams > 0.0)
 
   solid = model(plan, F64(opened) / 255.0)
-  for facet in solid.wall + solid.spout {
+  for facet in solid.wall + solid.spout_behind + solid.spout_in_front {
     expect facet.light.is_finite() and facet.corners.all(p => p.x.is_finite() and p.y.is_finite())
   }
 

@@ -62,18 +62,14 @@ view Picture(plan: Plan, opened: F64) {
   }
 
   <svg viewBox="0 0 {width} {height}" role="img" aria-label="The finished pot">
+    <Spout frame={@frame} facets={@solid.spout_behind} opacity={@solid.fittings}/>
     <polygon class="floor" points={@frame.points(@solid.base_edge)} opacity={@solid.fittings}/>
     <Facets frame={@frame} facets={@solid.wall} class="wall"/>
     <polyline class="lip" points={@frame.points(@solid.mouth_edge)}/>
-    if plan.spout is not none {
-      <polygon class="opening" points={@frame.points(@solid.hole)}/>
+    if not @solid.hole.is_empty() {
+      <polyline class="opening" points={@frame.points(@solid.hole)}/>
     }
-    if plan.spout is not none and @solid.fittings > 0.0 {
-      <g opacity={@solid.fittings}>
-        <Facets frame={@frame} facets={@solid.spout} class="spout"/>
-        <polyline class="lip thin" points={@frame.points(@solid.lip)}/>
-      </g>
-    }
+    <Spout frame={@frame} facets={@solid.spout_in_front} opacity={@solid.fittings}/>
     if opened == 0.0 { <Measures plan={plan} solid={@solid} frame={@frame}/> }
     <text class="capacity" x={width / 2.0} y={height - 16.0}>{holding(plan)}</text>
   </svg>
@@ -84,7 +80,13 @@ fn holding(plan: Plan) -> Text {
   "Holds only {words.liters(spill.liters)} before the spout runs"
 }
 
-view Facets(frame: Frame, facets: [Facet], ...g) {
+view Spout(frame: Frame, facets: [Facet], opacity: F64) {
+  if not facets.is_empty() and opacity > 0.0 {
+    <Facets frame={frame} facets={facets} has_lip={true} class="spout" opacity={opacity}/>
+  }
+}
+
+view Facets(frame: Frame, facets: [Facet], has_lip: Bool = false, ...g) {
   <g ...>
     for faces_us in [false, true] {
       for i, facet in facets key i {
@@ -100,6 +102,9 @@ view Facets(frame: Frame, facets: [Facet], ...g) {
       for i, facet in facets key i {
         if facet.faces_us == faces_us and facet.starts_panel {
           <polyline class="seam" points={frame.points(facet.corners[..2])}/>
+        }
+        if facet.faces_us == faces_us and has_lip {
+          <polyline class="lip thin" points={frame.points(facet.corners[1..3])}/>
         }
       }
     }
