@@ -1,4 +1,4 @@
-import test_tabs { css }
+import test_tabs { BoundingBox, css, open_tab, wait }
 import ../helpers { corners, fill, open_bowl, open_can }
 import ../rules/geometry { Bounds }
 
@@ -51,4 +51,30 @@ test "the hole is drawn on the center line, at the spout's level" {
 
   // The picture's y runs down, so the base edge is at `top`.
   expect ((body.top - hole.y) / body.height() * 200.0).is_near(60.0, 0.05)
+}
+
+// A browser may round an edge by a little.
+fn is_within(inner: BoundingBox, outer: BoundingBox) -> Bool {
+  outer.x - 0.5 <= inner.x
+    and inner.x + inner.width <= outer.x + outer.width + 0.5
+    and outer.y - 0.5 <= inner.y
+    and inner.y + inner.height <= outer.y + outer.height + 0.5
+}
+
+test "the pieces are printed whole, and stay zoomed in on the screen" {
+  set_time_limit(120s)
+  tab = open_tab("/")
+  for _ in 0..3 { tab.click(css(".pieces [aria-label='Zoom in']")) }
+  wait(1s)
+  (body, figure) = (css("[data-part=body]"), css(".pieces"))
+  zoomed = tab.bounding_box(body)
+  expect zoomed.width > 4.0 * tab.bounding_box(figure).width
+
+  tab.set_printing(true)
+  parts = tab.bounding_boxes(css("[data-part], .scale-bar"))
+  expect parts.size == 4 and parts.all(part => is_within(part, tab.bounding_box(figure)))
+
+  tab.set_printing(false)
+  wait(1s)
+  expect is_within(zoomed, tab.bounding_box(body)) and is_within(tab.bounding_box(body), zoomed)
 }
