@@ -1,4 +1,4 @@
-import test_tabs { css, open_tab }
+import test_tabs { BrowserTab, css, open_tab, wait }
 import ../helpers { attribute_in, fill, open_can, read_points }
 import ../rules/geometry { Bounds }
 
@@ -116,5 +116,32 @@ test "a printout has every number that the pot is made from, whatever the page w
     expect entries.filter(((_, number)) => not printed.contains(number)).is_empty()
     expect printed.contains("1.788 L")
     tab.set_printing(false)
+  }
+}
+
+// Where each drawing is on the printout, and how large, in whole pixels.
+fn printed_drawings(tab: BrowserTab) -> List<List<F64>> {
+  tab.set_printing(true)
+  page = tab.bounding_box(css(".page"))
+  boxes = tab.bounding_boxes(css("svg[role='img']"))
+  tab.set_printing(false)
+  boxes.map(
+    box => [box.x - page.x, box.y - page.y, box.width, box.height].map(size => size.round())
+  )
+}
+
+test "zooming and moving any drawing changes no drawing on the printout" {
+  set_time_limit(120s)
+  tab = open_tab("/")
+  tab.type("Pots", "6")
+  whole = printed_drawings(tab)
+  frames = [".pieces", ".alike[aria-label='Sheet 1']", ".alike[aria-label='Sheet 2']"]
+  expect tab.count(css(".zoomable-frame")) == frames.size
+  for frame in frames {
+    for key in ["+", "+", "left", "up"] { tab.press_in(css("{frame} .zoomable-frame"), key) }
+    wait(1s)
+    expect tab.bounding_box(css("{frame} svg[role='img']")).width
+      > 1.5 * tab.bounding_box(css(frame)).width
+    expect printed_drawings(tab) == whole
   }
 }
