@@ -110,6 +110,7 @@ The layout's time is only measured, by hand. In Chromium, the slowest batches th
   only on the outside of the wall, so a wide bowl shows none until it's unrolled.
 - On the diagrams of the pieces, a mark's number stands clear of the copper, allowance included, with a
   line to its mark if that's far. A number that has no room is left out. The hole's are on the wall.
+- Every drawing is printed whole, however it's zoomed, and the screen keeps its zoom.
 - An example, and undoing one, leave the sheet's size, the compass, the allowances, Pots and Gap alone.
 - The weight is that of the pieces as they're cut, less the hole, at 8.96 g/cm³.
 

@@ -165,6 +165,6 @@ polygon.sheet { fill: #ffffff14; stroke: #fff5 }
   .printed-order { display: block; margin: 0 }
   polygon:is(.blank, .hole, .sheet) { stroke: black }
 
-  /* A sheet is printed whole, even if it's zoomed in on the screen. */
-  #sheets .bench div { transform: none !important; translate: none !important; scale: none !important; transition: none }
+  /* A drawing is printed whole, even if it's zoomed in on the screen. */
+  .zoomable-frame div { transform: none !important; translate: none !important; scale: none !important; transition: none }
 }
