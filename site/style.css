@@ -134,7 +134,7 @@ polygon.sheet { fill: #ffffff14; stroke: #fff5 }
 
 /* A sheet's table has nine columns to fit in. */
 @media screen and (width < 32rem) {
-  #sheets .numbers :is(td, th) { padding-inline: 0.12rem; font-size: 0.72rem }
+  #sheets .numbers :is(td, th) { padding-inline: 0.12rem; font-size: 0.72rem; white-space: normal }
 }
 
 @media screen and (width < 52rem) {

@@ -19,7 +19,11 @@ const most_drift = 0.49
 // The center line if it will do wherever the piece lies, or else the steadier of the others.
 pub fn guide_for(part: Part, plan: Plan) -> Guide {
   if drift(:center_line, part, plan) <= most_drift { return :center_line }
-  if drift(:corners, part, plan) <= drift(:corner_and_middle, part, plan) { :corners } else { :corner_and_middle }
+  if drift(:corners, part, plan) <= drift(:corner_and_middle, part, plan) {
+    :corners
+  } else {
+    :corner_and_middle
+  }
 }
 
 // How far the rounding could move any of the blank. It shifts the piece, and also swings it about
@@ -38,7 +42,10 @@ pub fn landmarks_of(guide: Guide, part: Part, plan: Plan) -> List<Landmark> {
   left = Landmark { name: "Left corner", point: part.piece.blank[0] }
   match guide {
     :center_line => center_line(part, plan)
-    :corners => [left, Landmark { name: "Right corner", point: Point { ..left.point, x: -left.point.x } }]
+    :corners => [
+      left,
+      Landmark { name: "Right corner", point: Point { ..left.point, x: -left.point.x } },
+    ]
     :corner_and_middle if part.kind == :body => {
       top = plan.wall.slant() + plan.order.allowances.rim
       [left, Landmark { name: "Rim's middle", point: Point { x: 0.0, y: top } }]

@@ -626,3 +626,14 @@ test "any order gets that line just when Sheets is more than 1" {
   )
   expect drawings(tab).map(shown => shown.sheets) == [2] and says_may_not_be_fewest(tab)
 }
+
+test "a table that gives corners still fits a phone" {
+  set_time_limit(120s)
+  tab = open_tab("/")
+  tab.resize(360, 740)
+  for ordered in [pan("6"), ring()] {
+    helpers.load(tab, ordered.order)
+    card = tab.bounding_box(css("#sheets .details"))
+    expect tab.bounding_boxes(css("#sheets table")).all(table => table.width <= card.width + 0.5)
+  }
+}
