@@ -15,6 +15,7 @@ to buy. Each sheet has a drawing, a table for placing your templates, and a full
 isn't always the fewest sheets possible, and the card says so whenever it takes more than one.
 
 It's written in Stet, whose pages are experimental. It has no server, and has only been tried in Chromium.
+The site is plain files for any web host. **It doesn't open straight from the disk.**
 
     stet run --watch    # serves it at http://127.0.0.1:8080
     stet prove          # proves the claims
@@ -92,6 +93,7 @@ The layout's time is only measured, by hand. In Chromium, the slowest batches th
 - A panel fits if it lies on one sheet at any angle, with its allowances. A nearly flat body whose two
   seam allowances would overlap doesn't fit in one piece. Panels run from base to mouth, so a wall
   that's too tall for the sheet is reported, and not divided.
+- A body has the fewest panels that fit, even where more would save copper.
 - A body is divided into 100 panels at most. One that needs more is said not to fit, and the warning
   gives the size of one panel in a hundred, allowances included. It suggests a narrower seam just when
   the same order would fit with a seam of 0.
@@ -101,7 +103,8 @@ The layout's time is only measured, by hand. In Chromium, the slowest batches th
 - The page warns if the hole leaves less wall under the mouth than the flange or the rim, whichever is
   wider, since a rim may be folded down. That's the shortest way along the wall to the finished mouth,
   and it's shown rounded down to 0.1 mm. Exactly enough gets no warning. The warning changes no pattern
-  and doesn't block the SVG. At the base, the hole only has to clear the base's flange.
+  and doesn't block the SVG. At the base, the hole only has to clear the base's flange, and nothing
+  warns that the spout's flange overlaps that one.
 - There's no SVG while the spout can't be fitted or the body fits no sheet. A base or a spout that's too
   large for the sheet gets a warning but stays in the SVG, since a larger sheet wouldn't change it.
   That warning asks for a larger sheet, even where narrower allowances would do. It's on the page and
@@ -112,6 +115,7 @@ The layout's time is only measured, by hand. In Chromium, the slowest batches th
   line to its mark if that's far. A number that has no room is left out. The hole's are on the wall.
 - Every drawing is printed whole, however it's zoomed, and the screen keeps its zoom.
 - An example, and undoing one, leave the sheet's size, the compass, the allowances, Pots and Gap alone.
+  Undo is offered for 10 seconds.
 - The weight is that of the pieces as they're cut, less the hole, at 8.96 g/cm³.
 
 ## Snipping the corners at the mouth
@@ -173,6 +177,7 @@ drawing/ turns a plan into shapes, bench.stet has the state, and views/ has the 
 rules/snip.stet decides how large a panel's snip is, and piece.stet draws the panel with it.
 rules/flange.stet draws the cut line round the spout's root.
 rules/outline.stet has the plain geometry that claims and tests judge the outlines by.
+drawing/landmarks.stet chooses the points that a sheet's table gives.
 
 For a batch, start at rules/purchase.stet. nesting.stet proposes a layout, using strips.stet to find
 room and rows.stet for plain grids, and purchase.stet checks it, using clearance.stet for the gaps.
