@@ -50,9 +50,9 @@ pub type Plan {
     none => @spout is none and @misfit is none
     some(wanted) => match @spout {
       some(fitted) => @misfit is none
+        and spout.fit(wanted, @wall, @order.thickness, @order.allowances) returns _
         and identical(fitted, spout.fit(wanted, @wall, @order.thickness, @order.allowances))
-      none => @misfit is not none
-        and not (spout.fit(wanted, @wall, @order.thickness, @order.allowances) returns _)
+      none => @misfit is not none and not spout.can_be_fitted(wanted, @wall, @order.thickness)
     }
   }
 

@@ -67,7 +67,14 @@ const max_slope = 0.5
 // The shortest that the spout's seam can be.
 const min_line = 1.0
 
+// Whether a spout fits doesn't depend on the allowances.
+pub spec fn can_be_fitted(spout: Spout, body: Wall, thickness: Thickness) -> Bool {
+  cut(spout, body, thickness) returns _
+}
+
 pub fn fit(spout: Spout, body: Wall, thickness: Thickness, allowances: Allowances) -> Fitted {
+  claim succeeds == can_be_fitted(spout, body, thickness)
+
   Cut { band, lines, trims } = cut(spout, body, thickness)
   root_edge = edge_of(band, trims)
   tip_edge = edge_of(band, trims.map(_ => band.slant))
