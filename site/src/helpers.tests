@@ -22,12 +22,23 @@ pub fn open_can() -> BrowserTab {
   tab
 }
 
+// A first visit, with no spout and the capacity to be found.
+pub fn open_plain_pot(height: Str, base: Str, mouth: Str) -> BrowserTab {
+  tab = open_tab("/")
+  tab.click("Has a spout")
+  tab.click("Find capacity")
+  fill(tab, [("Height", height), ("Base", base), ("Mouth", mouth)])
+  tab
+}
+
+pub fn open_straight_pot(height: Str, diameter: Str) -> BrowserTab {
+  open_plain_pot(height, diameter, diameter)
+}
+
 // A pot with no spout that unrolls to radii of 100 and 250, through 216°.
 pub fn open_bowl() -> BrowserTab {
-  tab = open_tab("/")
-  tab.click("Find capacity")
-  tab.click("Has a spout")
-  fill(tab, [("Height", "120"), ("Base", "118"), ("Mouth", "298"), ("Thickness", "2.5")])
+  tab = open_plain_pot("120", "118", "298")
+  tab.type("Thickness", "2.5")
   tab
 }
 

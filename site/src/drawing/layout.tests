@@ -1,16 +1,12 @@
-import ../examples
-import ../rules/helpers { plan_from }
+import ../rules/helpers { ordered, plan_from }
 
 fn are_apart(a: Bounds, b: Bounds) -> Bool {
   a.right < b.left or b.right < a.left or a.top < b.bottom or b.top < a.bottom
 }
 
 test "every piece is laid out once, and no two touch" (length: u8, width: u8) {
-  var entries = examples.first_form()
-  entries.texts[:sheet_length] = "{170 + Int(length)}"
-  entries.texts[:sheet_width] = "{50 + Int(width)}"
-  ewer = entries.plan()
-
+  ewer =
+    ordered(:ewer, [(:sheet_length, "{170 + Int(length)}"), (:sheet_width, "{50 + Int(width)}")])
   boxes =
     lay_out(ewer, 1.5).groups.flat_map(group => group.pieces).map(laid => Bounds.of(laid.blank))
   expect boxes.size == ewer.panel_count() + 2

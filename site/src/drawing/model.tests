@@ -1,5 +1,6 @@
 import random
 import test_tabs { open_tab }
+import ../rules/helpers as orders
 import ./template
 import ../examples
 import ../helpers { corners, load, shows_spout_at }
@@ -44,7 +45,7 @@ test "whatever is typed, every join matches and every drawing has finite points"
 // A pot that's anything from a lid to a saucer, with a spout from thin and long to fat and short.
 fn spouted_pot(seed: Int) -> Plan {
   var rng = random.new(seed)
-  ewer = examples.first_form().plan().order
+  ewer = orders.ordered(:ewer, []).order
   loop {
     (height, narrow) = (60.0 + 100.0 * rng.float(), 60.0 + 100.0 * rng.float())
     wide = narrow + height * 9.0 * rng.float().powi(2)

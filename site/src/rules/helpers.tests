@@ -1,5 +1,7 @@
 import random
+import ./band { Band }
 import ./batch { Batch }
+import ./form { Field, Measure }
 import ./geometry { Point }
 import ./outline { distance_to_path }
 import ./piece { Allowances, Piece }
@@ -7,6 +9,27 @@ import ./plan { Order, Plan }
 import ./pot { Pot }
 import ./sheet { Sheet }
 import ./spout { Spout }
+import ../examples { Example }
+
+// The plan for a first visit, with this example and then these entries.
+pub fn ordered(
+  example: Example,
+  entries: [(Field, Text)],
+  has_spout: Bool = true,
+  unknown: Measure = :height,
+) -> Plan {
+  var typed = examples.first_form()
+  example.fill_in(edit typed)
+  typed.unknown = unknown
+  if not has_spout { typed.has_spout = false }
+  for (field, text) in entries { typed.texts[field] = text }
+  typed.plan()
+}
+
+// The same for a pot with no spout, whose height, base and mouth are among the entries.
+pub fn plain_pot(entries: [(Field, Text)]) -> Plan {
+  ordered(:ewer, entries, has_spout: false, unknown: :capacity)
+}
 
 // A plan from anywhere in the form's ranges. Unlike a generated Order, it often has a spout that
 // fits, and a sheet that's near the size of its pieces.
@@ -68,4 +91,8 @@ pub fn expect_flange(tube: Piece, width: F64) {
       expect distance_to_path(point, tube.foot()).is_near(width, 0.05)
     }
   }
+}
+
+pub fn straight(length: F64, slant: F64) -> Band {
+  Band { base_length: length, mouth_length: length, slant }
 }

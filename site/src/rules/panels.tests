@@ -1,16 +1,12 @@
 import random
 import ./geometry { Point }
-import ./helpers { plan_from }
+import ./helpers { plan_from, straight }
 import ./outline { crosses_itself }
 import ./sheet { Side }
 import ./wall { Wall }
 
 const no_allowances = Allowances { seam: 0.0, flange: 0.0, rim: 0.0, snip: 0.0 }
 const allowances = Allowances { seam: 5.0, flange: 6.0, rim: 8.0, snip: 0.0 }
-
-fn straight(length: F64, slant: F64) -> Band {
-  Band { base_length: length, mouth_length: length, slant }
-}
 
 fn count_for(body: Band, with_these: Allowances, length: F64, width: F64) -> Int? {
   Int((try divide(body, with_these, Sheet { length, width })).count)

@@ -2,26 +2,10 @@ import random
 import ./batch { Batch, Gap, Pots }
 import ./form { Field, Measure }
 import ./geometry { Bounds, Point }
-import ./helpers { plan_from }
+import ./helpers { ordered, plain_pot, plan_from }
 import ./outline
 import ./plan { Order }
 import ./sheet { Sheet }
-import ../examples { Example }
-
-// A first visit, with this example and then these entries.
-fn ordered(
-  example: Example,
-  entries: [(Field, Str)],
-  has_spout: Bool = true,
-  unknown: Measure = :height,
-) -> Plan {
-  var typed = examples.first_form()
-  example.fill_in(edit typed)
-  typed.unknown = unknown
-  if not has_spout { typed.has_spout = false }
-  for (field, text) in entries { typed.texts[field] = text }
-  typed.plan()
-}
 
 // A batch of any pot, on a sheet that's from barely large enough to several times as large.
 fn batch_from(seed: u32, most_pots: Pots) -> Plan {
@@ -217,7 +201,7 @@ test "any batch takes as many sheets both ways, or has no layout either way" (se
 }
 
 fn buckets(pots: Str, has_spout: Bool = false) -> Plan {
-  sizes: List<(Field, Str)> = [(:height, "220"), (:base, "185"), (:mouth, "220"), (:pots, pots)]
+  sizes: List<(Field, Text)> = [(:height, "220"), (:base, "185"), (:mouth, "220"), (:pots, pots)]
   ordered(:ewer, sizes, has_spout: has_spout, unknown: :capacity)
 }
 
@@ -236,11 +220,11 @@ test "eight buckets take four sheets, or five with spouts, both ways" {
 
 test "it's no matter whether the longer side or the shorter is the better to fill along" {
   set_time_limit(120s)
-  sizes: List<(Field, Str)> = [
+  sizes: List<(Field, Text)> = [
     (:height, "170"), (:base, "170"), (:mouth, "270"),
     (:pots, "50"), (:sheet_length, "600"), (:sheet_width, "1200"),
   ]
-  expect sheets_both_ways(ordered(:ewer, sizes, has_spout: false, unknown: :capacity)) <= 17
+  expect sheets_both_ways(plain_pot(sizes)) <= 17
 }
 
 test "a hundred ewers take 31 sheets, both ways" {
@@ -263,9 +247,9 @@ test "a bucket that's left over from sheets laid across takes no more length tha
   expect seven.sheets() == 4 and seven.last_length() <= make(buckets("1")).last_length()
 }
 
-fn pots_on(sizes: [(Field, Str)], length: Str, width: Str) -> Purchase {
+fn pots_on(sizes: [(Field, Text)], length: Str, width: Str) -> Purchase {
   entries = sizes + [(:sheet_length, length), (:sheet_width, width)]
-  bought = make(ordered(:ewer, entries, has_spout: false, unknown: :capacity))
+  bought = make(plain_pot(entries))
   expect_sound(bought)
   bought
 }
@@ -286,11 +270,11 @@ test "of sheets that are laid across, the last is the one that's used least far 
 
 // The body overhangs by just what's allowed for a rounding error, so a real one decides if it fits.
 test "a body that only just fits the sheet does so both ways" {
-  sizes: List<(Field, Str)> = [
+  sizes: List<(Field, Text)> = [
     (:height, "100.000001"), (:base, "80"), (:mouth, "80"),
     (:rim, "0"), (:sheet_length, "400"), (:sheet_width, "100"),
   ]
-  expect sheets_both_ways(ordered(:ewer, sizes, has_spout: false, unknown: :capacity)) == 2
+  expect sheets_both_ways(plain_pot(sizes)) == 2
 }
 
 // Small pots with wide allowances, whose snips run nearly to the base edge or to each other.
@@ -303,15 +287,7 @@ test "panels with as large a snip as there's room for are laid out soundly" (see
   }
 
   for field in [Field.seam, Field.rim] { entries.push((field, "{max(0, rng.below(61) - 10)}")) }
-  drawn = ordered(
-    :ewer,
-    entries.map(((field, text)) => (field, text[..])),
-    has_spout: false,
-    unknown: :capacity,
-  ) catch :refused(:rim_too_wide) {
-    return
-  }
-
+  drawn = plain_pot(entries) catch :refused(:rim_too_wide) { return }
   expect plan.blanks_hold_their_outlines(drawn.order)
   expect not outline.crosses_itself(drawn.parts()[0].piece.blank)
   expect_sound(make(drawn))

@@ -1,16 +1,12 @@
 import math { pi }
 import ./geometry { area, outline_tolerance }
-import ./helpers { plan_from }
+import ./helpers { plan_from, straight }
 import ./outline { contains }
 import ./piece { Piece, panel }
 import ./wall { Wall }
 
 fn with_snip(seam: Allowance, rim: Allowance, snip: Allowance) -> Allowances {
   Allowances { seam, flange: 0.0, rim, snip }
-}
-
-fn straight(length: F64, slant: F64) -> Band {
-  Band { base_length: length, mouth_length: length, slant }
 }
 
 test "a straight panel loses a triangle from each corner at its mouth" {

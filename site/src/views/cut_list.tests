@@ -1,6 +1,7 @@
 import test_tabs { BrowserTab, css, open_tab }
 import ../helpers {
-  attribute_in, corners, figures, fill, open_bowl, open_can, read_points, rows, step_figures,
+  attribute_in, corners, figures, fill, open_bowl, open_can, open_straight_pot, read_points, rows,
+  step_figures,
 }
 import ../rules/helpers as orders
 import ../rules/plan { Order }
@@ -85,10 +86,8 @@ fn edges_in_file(tab: BrowserTab) -> List<F64> {
 }
 
 test "a straight pot that's snipped is as large as it was, and a little lighter" {
-  tab = open_tab("/")
-  tab.click("Has a spout")
-  tab.click("Find capacity")
-  fill(tab, [("Height", "100"), ("Base", "100"), ("Mouth", "100"), ("Thickness", "2")])
+  tab = open_straight_pot("100", "100")
+  tab.type("Thickness", "2")
   expect rows(tab, "cut-list", "Pieces")[0] == "Body | 1 | 330.4 × 108.0 mm | 640 g"
   expect figures(tab)[1] == "822 g"
 

@@ -3,10 +3,10 @@ import test_tabs { BrowserTab, css, open_tab, wait }
 import ../drawing/template
 import ../examples { Example }
 import ../helpers {
-  attribute_in, corners, figures, fill, read_points, rows, setting_names, settings, warnings,
+  attribute_in, corners, figures, fill, open_straight_pot, read_points, rows, setting_names,
+  settings, warnings,
 }
 import ../rules/cutting { Spot }
-import ../rules/form { Field }
 import ../rules/geometry { Bounds, Point }
 import ../rules/helpers as orders
 import ../rules/outline
@@ -57,11 +57,8 @@ test "the kazan takes one long sheet" {
 // Two bodies and the gap between them are exactly as wide as the sheet.
 test "exactly the gap is enough, and a wider one divides no body" {
   set_time_limit(120s)
-  tab = open_tab("/")
-  tab.click("Has a spout")
-  tab.click("Find capacity")
-  fill(tab, [("Height", "100"), ("Base", "100"), ("Mouth", "100"), ("Flange", "0")])
-  fill(tab, [("Sheet length", "430"), ("Sheet width", "218"), ("Pots", "2")])
+  tab = open_straight_pot("100", "100")
+  fill(tab, [("Flange", "0"), ("Sheet length", "430"), ("Sheet width", "218"), ("Pots", "2")])
   expect rows(tab, "cut-list", "Pieces")
     == ["Body | 1 | 326.7 × 108.0 mm | 253 g", "Base | 1 | Ø 100.8 mm | 57 g"]
   expect sheets_shown(tab) == 1 and length_used(tab) == 430.0
@@ -321,10 +318,8 @@ test "the kazan takes one large sheet both ways, and it's shown as it was typed"
 
 test "exactly the gap is enough both ways" {
   set_time_limit(120s)
-  tab = open_tab("/")
-  tab.click("Has a spout")
-  tab.click("Find capacity")
-  fill(tab, [("Height", "100"), ("Base", "100"), ("Mouth", "100"), ("Flange", "0"), ("Pots", "2")])
+  tab = open_straight_pot("100", "100")
+  fill(tab, [("Flange", "0"), ("Pots", "2")])
   expect sheets_both_ways(tab, "218", "430") == "1"
   expect settings(tab, "sheets")[1] == "672 g" and length_used(tab) == 218.0
   tab.type("Gap", "2.1")
@@ -453,17 +448,8 @@ fn expect_table_places_templates(ordered: Plan, table: [List<Text>], file: Str) 
   }
 }
 
-// A first visit, with the capacity to be found, and then these entries.
-fn plan_with(entries: [(Field, Str)], has_spout: Bool = false) -> Plan {
-  var typed = examples.first_form()
-  typed.unknown = :capacity
-  typed.has_spout = has_spout
-  for (field, text) in entries { typed.texts[field] = text }
-  typed.plan()
-}
-
 fn pan(pots: Str) -> Plan {
-  plan_with([
+  orders.plain_pot([
     (:height, "30"), (:base, "350"), (:mouth, "360"),
     (:sheet_length, "2000"), (:sheet_width, "1000"), (:pots, pots),
   ])
@@ -517,24 +503,25 @@ test "any template that's laid by its row is within 0.5 mm of the file, allowanc
 
 // Its corners all but meet.
 fn ring() -> Plan {
-  plan_with([(:height, "10"), (:base, "300"), (:mouth, "400")])
+  orders.plain_pot([(:height, "10"), (:base, "300"), (:mouth, "400")])
 }
 
 // Its rim is far longer than its wall, and its panels are too narrow to be placed by their corners.
 fn sliver() -> Plan {
-  plan_with([
+  orders.plain_pot([
     (:height, "10"), (:base, "40"), (:mouth, "40"), (:seam, "0"), (:flange, "0"), (:rim, "50"),
     (:sheet_length, "50"), (:sheet_width, "50"),
   ])
 }
 
 fn stubby_spout() -> Plan {
-  plan_with(
+  orders.ordered(
+    :ewer,
     [
       (:height, "150"), (:spout_root, "60"), (:spout_tip, "60"), (:spout_length, "10"),
       (:cut_angle, "0"),
     ],
-    has_spout: true,
+    unknown: :capacity,
   )
 }
 
@@ -619,7 +606,7 @@ test "any order gets that line just when Sheets is more than 1" {
   // Sheets that are alike are only drawn once.
   helpers.load(
     tab,
-    plan_with([
+    orders.plain_pot([
       (:height, "100"), (:base, "100"), (:mouth, "100"), (:flange, "0"),
       (:sheet_length, "430"), (:sheet_width, "218"), (:pots, "4"),
     ]).order,

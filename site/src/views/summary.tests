@@ -1,6 +1,5 @@
 import test_tabs { BrowserTab, css, open_tab }
-import ../examples
-import ../helpers { figures, fill, load, open_can, warnings }
+import ../helpers { figures, fill, load, open_can, open_straight_pot, warnings }
 import ../rules/helpers as orders
 import ../rules/piece { Allowance, Allowances }
 import ../rules/plan { Order }
@@ -118,14 +117,6 @@ fn wont_fit(size: Str, remedy: Str) -> Text {
   "The body won't fit this sheet, even in 100 panels of {size} mm with their allowances. It needs {remedy}."
 }
 
-fn open_straight_pot(height: Str, diameter: Str) -> BrowserTab {
-  tab = open_tab("/")
-  tab.click("Has a spout")
-  tab.click("Find capacity")
-  fill(tab, [("Height", height), ("Base", diameter), ("Mouth", diameter)])
-  tab
-}
-
 test "a body that only its seam keeps off the sheet is said to need a narrower one" {
   tab = open_straight_pot("100", "70")
   fill(tab, [("Sheet length", "200"), ("Sheet width", "90"), ("Seam", "50")])
@@ -234,7 +225,7 @@ test "any spout that spills is told to be longer just when its tip is above its 
 test "a spout that's exactly level is never told to be longer" {
   set_time_limit(120s)
   tab = open_tab("/")
-  ewer = examples.first_form().plan().order
+  ewer = orders.ordered(:ewer, []).order
   for step in 0..12 {
     (height, base) = (100.0 + 0.7 * F64(step), 100.0 + 13.1 * F64(step))
     load(tab, Order {
