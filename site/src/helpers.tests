@@ -77,12 +77,6 @@ pub fn read_points(text: Str) -> List<Point> {
   })
 }
 
-// An attribute in one line of the downloaded file.
-pub fn attribute_in(line: Str, name: Str) -> Text {
-  (_, some(rest)) = line.cut_text(" {name}=\"") else panic("there's no such attribute")
-  rest.cut('"').0
-}
-
 pub fn number(text: Str) -> F64 { text.to_float() else panic("that isn't a number") }
 
 // The rows of the tables in a card, with their cells joined by bars.

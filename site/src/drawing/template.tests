@@ -1,34 +1,19 @@
-import ../helpers { attribute_in, number, read_points }
+import ../helpers { number }
 import ../rules/helpers as orders
 import ../rules/plan { Part }
-
-data Polygon { group: Text, color: Text, points: List<Point> }
-
-fn polygons_in(file: Str) -> List<Polygon> {
-  var polygons = List<Polygon>(), group = ""
-  for line in file.lines() {
-    if line.starts_with("<g ") { group = attribute_in(line, "id") }
-    if line.starts_with("<polygon ") {
-      points = read_points(attribute_in(line, "points"))
-      polygons.push(Polygon { group, color: attribute_in(line, "stroke"), points })
-    }
-  }
-
-  polygons
-}
+import ../svg_reader { Polygon, read_svg }
 
 // What the plan says to draw, with each line in its own piece's coordinates.
 fn lines_of(plan: Plan, part: Part, is_first: Bool) -> List<Polygon> {
-  group = part.kind.name
   var lines: List<Polygon> = [
-    Polygon { group, color: "blue", points: part.piece.net },
-    Polygon { group, color: "black", points: part.piece.blank },
+    Polygon { color: "blue", points: part.piece.net },
+    Polygon { color: "black", points: part.piece.blank },
   ]
   if plan.spout is some(fitted)
       and part.kind == :body
       and is_first
       and not plan.hole_crosses_seams() {
-    lines.push(Polygon { group, color: "black", points: fitted.hole })
+    lines.push(Polygon { color: "black", points: fitted.hole })
   }
 
   lines
@@ -37,20 +22,21 @@ fn lines_of(plan: Plan, part: Part, is_first: Bool) -> List<Polygon> {
 test "the file has the plan's own outlines, point for point, and nothing else" (seed: u32) {
   set_time_limit(120s)
   plan = orders.plan_from(seed)
-  file = svg(plan)
-  [_, _, width, height] = attribute_in(file, "viewBox").split(' ').list().map(number) else {
+  file = read_svg(svg(plan))
+  [_, _, width, height] = file.view_box.split(' ').list().map(number) else {
     panic("a view box has four numbers")
   }
 
-  var unread = polygons_in(file).reversed()
-  for part in plan.parts() {
+  parts = plan.parts()
+  expect file.groups.map(group => group.id) == parts.map(part => copy part.kind.name)
+  for position, part in parts {
+    var unread = file.groups[position].polygons.reversed()
     for i in 0..part.count {
       // A piece's lines all move together, and the file's y runs down.
       (from, to) = (part.piece.net[0], unread[unread.size - 1].points[0])
       for wanted in lines_of(plan, part, i == 0) {
         drawn = unread.pop() else panic("a line is missing")
-        expect (drawn.group, drawn.color, drawn.points.size)
-          == (wanted.group, wanted.color, wanted.points.size)
+        expect drawn.color == wanted.color and drawn.points.size == wanted.points.size
         for at, point in drawn.points {
           // The file rounds this point and the first by up to 0.005 each.
           expect (point.x - to.x).is_near(wanted.points[at].x - from.x, 0.0101)
@@ -59,7 +45,7 @@ test "the file has the plan's own outlines, point for point, and nothing else" (
         }
       }
     }
-  }
 
-  expect unread.is_empty()
+    expect unread.is_empty()
+  }
 }

@@ -1,11 +1,11 @@
 import test_tabs { BrowserTab, css, open_tab }
 import ../helpers {
-  attribute_in, corners, figures, fill, open_bowl, open_can, open_straight_pot, read_points, rows,
-  step_figures,
+  corners, figures, fill, open_bowl, open_can, open_straight_pot, rows, step_figures,
 }
 import ../rules/helpers as orders
 import ../rules/plan { Order }
 import ../rules/sheet { Side }
+import ../svg_reader { cut_lines, download_svg }
 
 with test_tabs
 
@@ -77,11 +77,8 @@ test "a panel that's turned as the cut list says is on the sheet" (
 }
 
 // The edges of the body's cut outline in the file, from the base edge's left corner.
-fn edges_in_file(tab: BrowserTab) -> List<F64> {
-  tab.click("Full-size SVG")
-  line = tab.downloads()[0].text().lines().first_where(it => it.contains("black"))
-    else panic("nothing is cut")
-  points = read_points(attribute_in(line, "points"))
+fn body_edges(tab: BrowserTab) -> List<F64> {
+  points = cut_lines(download_svg(tab), id: "body")[0]
   List.filled_by(points.size, i => points[i].distance_to(points[(i + 1) % points.size]))
 }
 
@@ -95,7 +92,7 @@ test "a straight pot that's snipped is as large as it was, and a little lighter"
   expect rows(tab, "cut-list", "Pieces")[0] == "Body | 1 | 330.4 × 108.0 mm | 638 g"
   expect figures(tab)[1] == "821 g"
   expect tab.is_visible("A true rectangle") and step_figures(tab, "body")[0] == "320.4 × 100.0 mm"
-  expect edges_in_file(tab).map(words.tenths) == ["330.4", "98.0", "14.1", "310.4", "14.1", "98.0"]
+  expect body_edges(tab).map(words.tenths) == ["330.4", "98.0", "14.1", "310.4", "14.1", "98.0"]
   for drawing in ["#body .blank", "[data-part=body] .blank", "#cut-list .net"] {
     expect corners(tab, drawing).size == 6
   }
@@ -109,7 +106,7 @@ test "a snip makes the ewer's body smaller, and leaves its base and its spout" {
 
   tab.type("Snip", "10")
   expect rows(tab, "cut-list", "Pieces") == ["Body | 1 | 481.1 × 202.5 mm | 463 g"] + before[1..]
-  expect edges_in_file(tab).count(edge => words.tenths(edge) == "14.2") == 2
+  expect body_edges(tab).count(edge => words.tenths(edge) == "14.2") == 2
 
   tab.type("Snip", "4,5")
   expect rows(tab, "cut-list", "Pieces")[0].contains("481.1 × 205.7 mm")

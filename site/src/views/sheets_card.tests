@@ -3,8 +3,7 @@ import test_tabs { BrowserTab, css, open_tab, wait }
 import ../drawing/template
 import ../examples { Example }
 import ../helpers {
-  attribute_in, corners, figures, fill, open_straight_pot, read_points, rows, setting_names,
-  settings, warnings,
+  corners, figures, fill, open_straight_pot, rows, setting_names, settings, warnings,
 }
 import ../rules/cutting { Spot }
 import ../rules/geometry { Bounds, Point }
@@ -12,6 +11,7 @@ import ../rules/helpers as orders
 import ../rules/outline
 import ../rules/piece { Piece }
 import ../rules/plan { Part }
+import ../svg_reader { Svg, cut_lines, download_svg, read_svg, scribed_lines }
 
 with test_tabs
 
@@ -208,15 +208,13 @@ test "a sheet's file is exactly as large as the sheet" {
   for (length, width) in [("1000", "500"), ("914.4", "609.65")] {
     fill(tab, [("Sheet length", length), ("Sheet width", width)])
     file = file_for(tab, drawings(tab)[0])
-    expect ["width", "height", "viewBox"].map(name => attribute_in(file, name))
+    expect [file.width, file.height, file.view_box]
       == ["{length}mm", "{width}mm", "0 0 {length} {width}"]
   }
 }
 
-fn file_for(tab: BrowserTab, shown: Shown) -> Text {
-  earlier = tab.downloads().size
-  tab.click("SVG of {shown.name.lower_ascii()}")
-  tab.downloads()[earlier].text()
+fn file_for(tab: BrowserTab, shown: Shown) -> Svg {
+  download_svg(tab, button: "SVG of {shown.name.lower_ascii()}")
 }
 
 test "each file has just its sheet's pieces, point for point as they're drawn" {
@@ -227,26 +225,24 @@ test "each file has just its sheet's pieces, point for point as they're drawn" {
 fn expect_files_match_drawings(tab: BrowserTab) {
   top = helpers.number(tab.value("Sheet width"))
   for shown in drawings(tab) {
-    var unread = file_for(tab, shown).lines()[2..].reversed()
-    for row in shown.table {
-      expect unread.pop() == "<g id=\"{row[1].lower_ascii()}-{row[0]}\">"
-      for (line, color) in [("net", "blue"), ("blank", "black"), ("hole", "black")] {
-        if line == "hole" and row[2] == "No" { continue }
-        polygon = unread.pop() else panic("a line is missing")
-        (points, wanted) =
-          (read_points(attribute_in(polygon, "points")), drawn(tab, shown, row[0], line))
-        expect attribute_in(polygon, "stroke") == color and points.size == wanted.size
+    groups = file_for(tab, shown).groups
+    expect groups.map(group => group.id)
+      == shown.table.map(row => "{row[1].lower_ascii()}-{row[0]}")
+    for position, row in shown.table {
+      var lines: List<(Str, Str)> = [("net", "blue"), ("blank", "black")]
+      if row[2] != "No" { lines.push(("hole", "black")) }
+      expect groups[position].polygons.size == lines.size
+      for at, polygon in groups[position].polygons {
+        (line, color) = lines[at]
+        wanted = drawn(tab, shown, row[0], line)
+        expect polygon.color == color and polygon.points.size == wanted.size
 
         // The file's y runs down.
-        for i, point in points {
+        for i, point in polygon.points {
           expect Point { x: point.x, y: top - point.y }.distance_to(wanted[i]) < 0.02
         }
       }
-
-      expect unread.pop() == "</g>"
     }
-
-    expect unread == ["</svg>"]
   }
 }
 
@@ -312,8 +308,8 @@ test "the kazan takes one large sheet both ways, and it's shown as it was typed"
   expect settings(tab, "sheets") == ["1", "35.84 kg", "19.13 kg", "16.71 kg · 47%"]
   shown = drawings(tab)[0]
   expect shown.table.map(row => row[1]) == ["Body", "Base"]
-  expect ["width", "height"].map(name => attribute_in(file_for(tab, shown), name))
-    == ["2000mm", "1000mm"]
+  file = file_for(tab, shown)
+  expect file.width == "2000mm" and file.height == "1000mm"
 }
 
 test "exactly the gap is enough both ways" {
@@ -425,14 +421,16 @@ fn bearing(from: Point, to: Point) -> F64 { (to.y - from.y).atan2(to.x - from.x)
 
 // Puts each of a row's points on its mark in turn, with the other in line, and compares both of the
 // template's outlines with the file's. A base is the same at any angle.
-fn expect_table_places_templates(ordered: Plan, table: [List<Text>], file: Str) {
-  (parts, lines) = (ordered.parts(), file.lines())
+fn expect_table_places_templates(ordered: Plan, table: [List<Text>], file: Svg) {
+  parts = ordered.parts()
   for row in table {
     part = parts.first_where(one => one.kind.label == row[1]) else panic("there's no such piece")
-    at = lines.find("<g id=\"{part.kind.name}-{row[0]}\">") else panic("it isn't in the file")
-    wanted = lines[at + 1..at + 3]
-      .flat_map(line => read_points(attribute_in(line, "points")))
-      .map(point => Point { x: point.x, y: ordered.order.sheet.width - point.y })
+    id = "{part.kind.name}-{row[0]}"
+    wanted = (scribed_lines(file, id: id)[0] + cut_lines(file, id: id)[0]).map(point => Point {
+      x: point.x,
+      y: ordered.order.sheet.width - point.y,
+    })
+
     pins = pins_in(row, part)
     angle = match pins {
       [a, b] => bearing(a.on_sheet, b.on_sheet) - bearing(a.on_template, b.on_template)
@@ -490,7 +488,8 @@ fn expect_placed_anywhere(ordered: Plan, seed: u32, copies: Int) {
   })
 
   cut = Cutting { sheets: 1, spots }
-  expect_table_places_templates(ordered, places(ordered, cut), template.sheet_svg(ordered, cut))
+  file = read_svg(template.sheet_svg(ordered, cut))
+  expect_table_places_templates(ordered, places(ordered, cut), file)
 }
 
 test "any template that's laid by its row is within 0.5 mm of the file, allowances and all" (

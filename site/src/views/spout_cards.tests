@@ -1,11 +1,10 @@
 import test_tabs { BrowserTab, css, open_tab }
-import ../helpers {
-  attribute_in, figures, fill, headings, open_can, read_points, rows, step_figures,
-}
+import ../helpers { figures, fill, headings, open_can, rows, step_figures }
 import ../rules/helpers as orders
 import ../rules/outline { crosses_itself }
 import ../rules/piece { Piece }
 import ../rules/spout
+import ../svg_reader { cut_lines, download_svg, scribed_lines }
 
 with test_tabs
 
@@ -59,21 +58,14 @@ test "the hole's steps say to draw the line before cutting on it" {
   }
 }
 
-// The spout as the full-size SVG has it.
-fn downloaded_spout(tab: BrowserTab) -> Piece {
-  earlier = tab.downloads().size
-  tab.click("Full-size SVG")
-  lines = tab.downloads()[earlier].text().lines()
-  at = lines.find(`<g id="spout">`) else panic("the file has no spout")
-  Piece {
-    net: read_points(attribute_in(lines[at + 1], "points")),
-    foot_size: spout.steps + 1,
-    blank: read_points(attribute_in(lines[at + 2], "points")),
-  }
-}
-
 fn expect_spout(tab: BrowserTab, flange: F64, size_and_weight: Str) {
-  tube = downloaded_spout(tab)
+  file = download_svg(tab)
+  tube = Piece {
+    net: scribed_lines(file, id: "spout")[0],
+    foot_size: spout.steps + 1,
+    blank: cut_lines(file, id: "spout")[0],
+  }
+
   orders.expect_flange(tube, flange)
   expect not crosses_itself(tube.blank)
   expect rows(tab, "cut-list", "Pieces")[2] == "Spout | 1 | {size_and_weight}"

@@ -1,43 +1,30 @@
 import test_tabs { BrowserTab, css, open_tab, wait }
-import ../helpers { attribute_in, fill, open_can, read_points }
+import ../helpers { fill, open_can }
 import ../rules/geometry { Bounds }
+import ../svg_reader { cut_lines, download_svg, scribed_lines }
 
 with test_tabs
 
 test "the file has every line to cut, in true millimeters" {
   tab = open_can()
   fill(tab, [("Sheet length", "210"), ("Sheet width", "200")])
-  tab.click("Full-size SVG")
-  file = tab.downloads()[0].text()
-  lines = file.lines()
-  (width, height) = (
-    attribute_in(lines[0], "width").replace("mm", ""),
-    attribute_in(lines[0], "height").replace("mm", ""),
-  )
-  expect lines[0].contains(`width="` + width + `mm"`)
-  expect attribute_in(lines[0], "height") == "{height}mm"
-    and attribute_in(lines[0], "fill") == "none"
-  expect attribute_in(lines[0], "viewBox") == "0 0 {width} {height}"
+  file = download_svg(tab)
+  (width, height) = (file.width.replace("mm", ""), file.height.replace("mm", ""))
+  expect file.width == "{width}mm" and file.height == "{height}mm"
+  expect file.view_box == "0 0 {width} {height}" and file.fill == "none"
 
-  cuts = lines
-    .filter(line => line.contains("black"))
-    .map(line => Bounds.of(read_points(attribute_in(line, "points"))))
-  expect cuts.map(cut => words.size(cut.width(), cut.height())) == [
+  boxes = cut_lines(file).map(Bounds.of)
+  expect boxes.map(box => words.size(box.width(), box.height())) == [
     "167.1 × 208.0 mm", "28.4 × 39.6 mm", "167.1 × 208.0 mm", "112.0 × 112.0 mm", "98.0 × 100.0 mm",
   ]
-  expect cuts.all(cut => cut.left > 0.0 and cut.right < helpers.number(width))
-  expect cuts.all(cut => cut.bottom > 0.0 and cut.top < helpers.number(height))
+  expect boxes.all(box => box.left > 0.0 and box.right < helpers.number(width))
+  expect boxes.all(box => box.bottom > 0.0 and box.top < helpers.number(height))
 }
 
 test "the file has each finished outline to scribe, and a straight pot's is a rectangle" {
   tab = open_can()
   fill(tab, [("Sheet length", "210"), ("Sheet width", "200")])
-  tab.click("Full-size SVG")
-  scribed = tab.downloads()[0]
-    .text()
-    .lines()
-    .filter(line => line.contains("blue"))
-    .map(line => read_points(attribute_in(line, "points")))
+  scribed = scribed_lines(download_svg(tab))
   expect scribed.map(Bounds.of).map(box => words.size(box.width(), box.height()))
     == ["157.1 × 200.0 mm", "157.1 × 200.0 mm", "100.0 × 100.0 mm", "88.0 × 94.0 mm"]
   for panel in scribed[..2] {
@@ -65,8 +52,7 @@ test "a base that needs a larger sheet is still in the file" {
   tab = open_can()
   fill(tab, [("Sheet length", "208"), ("Sheet width", "110")])
   expect helpers.warnings(tab)[0] == "The base won't fit this sheet, so it needs a larger one."
-  tab.click("Full-size SVG")
-  expect tab.downloads()[0].text().contains(`<g id="base">`)
+  expect cut_lines(download_svg(tab), id: "base").size == 1
 }
 
 test "a printout has the order in words, in place of the form" {
