@@ -1,10 +1,10 @@
 // How many sheets the batch takes, and where its pieces lie on them.
 import icons { Icon }
 import ./card { WideCard }
-import ./number_table { NumberTable }
 import ./sheet_drawing { SheetDrawing }
+import ./sheet_table { SheetTable }
 import ./take_away { download_sheet }
-import ../words { tenths }
+import ../words
 import ../drawing/landmarks { Guide, guide_for, landmarks_of }
 import ../rules/cutting { Cutting, sheet_count }
 import ../rules/plan { Kind, Plan }
@@ -100,27 +100,6 @@ view AlikeSheets(bought: Purchase, drawing: Int) {
       </div>
     </div>
     <SheetDrawing name={@name} plan={bought.plan} cut={@cut}/>
-    <NumberTable
-      label="Places: {@name}"
-      headings={["No.", "Piece", "Hole", "Point", "Along", "Up", "Other end", "Along", "Up"]}
-      rows={places(bought.plan, @cut)}
-    />
+    <SheetTable name={@name} plan={bought.plan} cut={@cut}/>
   </div>
-}
-
-fn places(plan: Plan, cut: Cutting) -> List<List<Text>> {
-  parts = plan.parts()
-  landmarks = parts.map(part => landmarks_of(guide_for(part, plan), part, plan))
-  List.filled_by(cut.spots.size, i => {
-    spot = cut.spots[i]
-    part = parts[spot.part]
-    var cells: List<Text> = ["{i + 1}", part.kind.label, if spot.has_hole { "Yes" } else { "No" }]
-    for mark in landmarks[spot.part] {
-      place = spot.lay([mark.point])[0]
-      cells.extend([mark.name, tenths(place.x), tenths(place.y)])
-    }
-
-    if part.kind == :base { cells.extend(["–", "–", "–"]) }
-    cells
-  })
 }

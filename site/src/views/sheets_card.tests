@@ -1,27 +1,9 @@
-import random
 import test_tabs { BrowserTab, css, open_tab, wait }
-import ../drawing/template
-import ../examples { Example }
-import ../helpers {
-  corners, figures, fill, open_straight_pot, rows, setting_names, settings, warnings,
-}
-import ../rules/cutting { Spot }
-import ../rules/geometry { Bounds, Point }
+import ./sheet_helpers { drawings, file_for, length_used, open_small_sheets, sheets_shown }
+import ../helpers { figures, fill, open_straight_pot, rows, setting_names, settings, warnings }
 import ../rules/helpers as orders
-import ../rules/outline
-import ../rules/piece { Piece }
-import ../rules/plan { Part }
-import ../svg_reader { Svg, cut_lines, download_svg, read_svg, scribed_lines }
 
 with test_tabs
-
-fn sheets_shown(tab: BrowserTab) -> Int { figures(tab)[3].to_int() else panic("there's no layout") }
-
-fn length_used(tab: BrowserTab) -> F64 {
-  helpers.number(
-    tab.texts(css(".remnant"))[0].replace(" mm of the last sheet's length is used.", "")
-  )
-}
 
 test "the ewer takes part of one sheet" {
   tab = open_tab("/")
@@ -103,51 +85,6 @@ test "there's no layout while a piece can't be cut" {
   expect_no_layout(tab, reason)
 }
 
-// What the card shows for some sheets that are alike. `at` is its selector.
-data Shown { name: Text, at: Text, sheets: Int, table: List<List<Text>> }
-
-fn drawings(tab: BrowserTab) -> List<Shown> {
-  tab.texts(css(".alike h3")).map(name => {
-    at = ".alike[aria-label='{name}']"
-    count = tab.texts(css("{at} .count"))[0].replace("Cut ", "").replace(" alike", "")
-    table = tab.texts(css("{at} tbody td")).filter(cell => not cell.is_empty()).chunks(9)
-    Shown {
-      name,
-      at,
-      sheets: count.to_int() else panic("it has no count"),
-      table: table.map(row => row.map(cell => cell)),
-    }
-  })
-}
-
-// Points of a drawing, in millimeters from its sheet's lower left corner.
-fn on_sheet(tab: BrowserTab, shown: Shown, points: [Point]) -> List<Point> {
-  stock = Bounds.of(corners(tab, "{shown.at} .sheet"))
-  scale = helpers.number(tab.value("Sheet length")) / stock.width()
-  points.map(p => Point { x: p.x - stock.left, y: stock.top - p.y }.times(scale))
-}
-
-fn drawn(tab: BrowserTab, shown: Shown, number: Str, line: Str) -> List<Point> {
-  on_sheet(tab, shown, corners(tab, "{shown.at} [data-number='{number}'] .{line}"))
-}
-
-fn point_in(cells: [Text]) -> Point {
-  Point { x: helpers.number(cells[0]), y: helpers.number(cells[1]) }
-}
-
-test "the ewer's table has a body with the hole, a base and a spout" {
-  table = drawings(open_tab("/"))[0].table
-  expect table.map(row => "{row[..4].join(" ")} {row[6]}")
-    == ["1 Body Yes Base edge Mouth", "2 Base No Center –", "3 Spout No Root Tip"]
-  expect point_in(table[0][4..]).distance_to(point_in(table[0][7..])).is_near(151.1, 0.15)
-}
-
-fn open_small_sheets() -> BrowserTab {
-  tab = open_tab("/")
-  fill(tab, [("Sheet length", "250"), ("Sheet width", "200"), ("Pots", "3")])
-  tab
-}
-
 test "the tables have every piece of the batch, if each counts as often as it's cut" {
   tab = open_small_sheets()
   all = drawings(tab)
@@ -168,82 +105,6 @@ test "sheets that are alike are shown once" {
   expect drawings(tab)
       .map(shown => "{shown.name}: {shown.sheets} of {shown.table.map(row => row[1]).join(", ")}")
     == ["Sheets 1 to 83: 83 of Body, Base", "Sheets 84 to 415: 332 of Body"]
-}
-
-test "each row of a table locates the piece that's drawn with its number" {
-  set_time_limit(120s)
-  tab = open_tab("/")
-  fill(tab, [("Sheet length", "450"), ("Sheet width", "330"), ("Pots", "3")])
-  expect_tables_match_drawings(tab)
-}
-
-// A finished outline starts with its base edge or its root, and the two sides of it match.
-fn expect_tables_match_drawings(tab: BrowserTab) {
-  var reach = 0.0
-  for shown in drawings(tab) {
-    reach = 0.0
-    for row in shown.table {
-      (net, first) = (drawn(tab, shown, row[0], "net"), point_in(row[4..]))
-      if row[1] == "Base" {
-        expect Bounds.of(net).center().distance_to(first) < 0.1
-      } else {
-        foot = net.find_where(point => point.distance_to(first) < 0.09)
-          else panic("it's off the outline")
-        expect net[(2 * foot + net.size) / 2].distance_to(point_in(row[7..])) < 0.2
-      }
-
-      label = css("{shown.at} text.number", text: row[0])
-      place = point_in(["x", "y"].map(name => tab.attribute(label, name) else ""))
-      expect outline.contains(net, on_sheet(tab, shown, [place])[0], 0.0)
-      expect (tab.count(css("{shown.at} [data-number='{row[0]}'] .hole")) == 1) == (row[2] == "Yes")
-      reach = max(reach, Bounds.of(drawn(tab, shown, row[0], "blank")).right)
-    }
-  }
-
-  expect reach - 0.01 <= length_used(tab) < reach + 1.01
-}
-
-test "a sheet's file is exactly as large as the sheet" {
-  tab = open_tab("/")
-  for (length, width) in [("1000", "500"), ("914.4", "609.65")] {
-    fill(tab, [("Sheet length", length), ("Sheet width", width)])
-    file = file_for(tab, drawings(tab)[0])
-    expect [file.width, file.height, file.view_box]
-      == ["{length}mm", "{width}mm", "0 0 {length} {width}"]
-  }
-}
-
-fn file_for(tab: BrowserTab, shown: Shown) -> Svg {
-  download_svg(tab, button: "SVG of {shown.name.lower_ascii()}")
-}
-
-test "each file has just its sheet's pieces, point for point as they're drawn" {
-  set_time_limit(120s)
-  expect_files_match_drawings(open_small_sheets())
-}
-
-fn expect_files_match_drawings(tab: BrowserTab) {
-  top = helpers.number(tab.value("Sheet width"))
-  for shown in drawings(tab) {
-    groups = file_for(tab, shown).groups
-    expect groups.map(group => group.id)
-      == shown.table.map(row => "{row[1].lower_ascii()}-{row[0]}")
-    for position, row in shown.table {
-      var lines: List<(Str, Str)> = [("net", "blue"), ("blank", "black")]
-      if row[2] != "No" { lines.push(("hole", "black")) }
-      expect groups[position].polygons.size == lines.size
-      for at, polygon in groups[position].polygons {
-        (line, color) = lines[at]
-        wanted = drawn(tab, shown, row[0], line)
-        expect polygon.color == color and polygon.points.size == wanted.size
-
-        // The file's y runs down.
-        for i, point in polygon.points {
-          expect Point { x: point.x, y: top - point.y }.distance_to(wanted[i]) < 0.02
-        }
-      }
-    }
-  }
 }
 
 test "the card follows an order that loses its spout, and then some sheets" {
@@ -330,242 +191,10 @@ test "the kazan takes one long sheet both ways, and has no layout on a narrow on
   expect sheets_both_ways(tab, "450", "1000") == "No layout"
 }
 
-// Filled along their length, these sheets would hold one bucket each.
-test "the tables and the files match the drawings of sheets that are laid across" {
-  set_time_limit(120s)
-  tab = open_tab("/")
-  tab.click("Find capacity")
-  fill(tab, [("Height", "220"), ("Base", "185"), ("Mouth", "220"), ("Pots", "8")])
-  expect sheets_shown(tab) <= 5
-  expect drawings(tab).sum(shown => shown.sheets * shown.table.count(row => row[2] == "Yes")) == 8
-  expect_tables_match_drawings(tab)
-  expect_files_match_drawings(tab)
-}
-
-// The kazan's arcs are drawn in steps of under 8 mm, and a snip of 20 is about 20√2 long.
-fn snips_in(blank: [Point]) -> Int {
-  List
-    .filled_by(blank.size, i => blank[i].distance_to(blank[(i + 1) % blank.size]))
-    .count(edge => edge.is_near(28.3, 0.2))
-}
-
-test "every panel of a batch is snipped, in the weights, the drawings and the files" {
-  set_time_limit(120s)
-  tab = open_tab("/")
-  tab.click("Kazan · cauldron")
-  fill(tab, [("Seam", "10"), ("Rim", "15")])
-  expect rows(tab, "cut-list", "Pieces")[0].starts_with("Body | 5 | 438.4 × 517.9 mm")
-  tab.type("Snip", "20")
-  expect rows(tab, "cut-list", "Pieces")[0] == "Body | 5 | 433.4 × 517.9 mm | 17.01 kg"
-  expect figures(tab)[1] == "20.17 kg"
-
-  tab.type("Pots", "3")
-  expect settings(tab, "sheets")[2] == "60.52 kg"
-  var panels = 0
-  for shown in drawings(tab) {
-    for row in shown.table {
-      expect snips_in(drawn(tab, shown, row[0], "blank")) == if row[1] == "Body" { 2 } else { 0 }
-      if row[1] == "Body" { panels += shown.sheets }
-    }
-  }
-
-  expect panels == 15
-  expect_files_match_drawings(tab)
-}
-
 test "with no snip, four ewers take one sheet and the start of another" {
   tab = open_tab("/")
   fill(tab, [("Snip", "0"), ("Pots", "4")])
   expect sheets_shown(tab) == 2 and length_used(tab) == 188.0
-}
-
-// Finds a point on a template by its name, as the smith would. Every template is symmetric.
-fn find_on(part: Part, name: Str) -> Point {
-  Piece { net, foot_size, blank } = part.piece
-  match name {
-    "Center" => Bounds.of(net).center()
-    "Base edge" | "Root" => middle_of(net[..foot_size])
-    "Mouth" | "Tip" => middle_of(net[foot_size..])
-    "Left corner" => Point { ..blank[0], x: -blank[0].x.abs() }
-    "Right corner" => Point { ..blank[0], x: blank[0].x.abs() }
-    "Rim's middle" => top_middle_of(blank)
-    else => panic("the card doesn't say where that is")
-  }
-}
-
-fn middle_of(edge: [Point]) -> Point {
-  edge[(edge.size - 1) / 2].plus(edge[edge.size / 2]).times(0.5)
-}
-
-// The highest place where the outline crosses the center line.
-fn top_middle_of(blank: [Point]) -> Point {
-  var y = 0.0
-  for i in 1..blank.size {
-    (a, b) = (blank[i - 1], blank[i])
-    if b.x <= 0.0 < a.x { y = max(y, a.y + (b.y - a.y) * a.x / (a.x - b.x)) }
-  }
-
-  Point { x: 0.0, y }
-}
-
-// A point of a template, and where its row says to put it.
-data Pin { on_template: Point, on_sheet: Point }
-
-fn pins_in(row: [Text], part: Part) -> List<Pin> {
-  row[3..].chunks(3)
-    .filter(cells => cells[0] != "–")
-    .map(cells => Pin { on_template: find_on(part, cells[0]), on_sheet: point_in(cells[1..]) })
-}
-
-fn bearing(from: Point, to: Point) -> F64 { (to.y - from.y).atan2(to.x - from.x) }
-
-// Puts each of a row's points on its mark in turn, with the other in line, and compares both of the
-// template's outlines with the file's. A base is the same at any angle.
-fn expect_table_places_templates(ordered: Plan, table: [List<Text>], file: Svg) {
-  parts = ordered.parts()
-  for row in table {
-    part = parts.first_where(one => one.kind.label == row[1]) else panic("there's no such piece")
-    id = "{part.kind.name}-{row[0]}"
-    wanted = (scribed_lines(file, id: id)[0] + cut_lines(file, id: id)[0]).map(point => Point {
-      x: point.x,
-      y: ordered.order.sheet.width - point.y,
-    })
-
-    pins = pins_in(row, part)
-    angle = match pins {
-      [a, b] => bearing(a.on_sheet, b.on_sheet) - bearing(a.on_template, b.on_template)
-      else => bearing(wanted[part.piece.net.size / 2], wanted[0])
-    }
-
-    for pin in pins {
-      held = geometry.moved(part.piece.net + part.piece.blank, pin.on_template.times(-1.0))
-      for i, point in geometry.moved(geometry.turned(held, angle), pin.on_sheet) {
-        expect point.distance_to(wanted[i]) <= 0.5
-      }
-    }
-  }
-}
-
-fn pan(pots: Str) -> Plan {
-  orders.plain_pot([
-    (:height, "30"), (:base, "350"), (:mouth, "360"),
-    (:sheet_length, "2000"), (:sheet_width, "1000"), (:pots, pots),
-  ])
-}
-
-test "a long, low panel that's laid by its row is where the file has it" {
-  set_time_limit(120s)
-  tab = open_tab("/")
-  for ordered in [pan("1"), pan("6")] {
-    helpers.load(tab, ordered.order)
-    for shown in drawings(tab) {
-      expect_table_places_templates(ordered, shown.table, file_for(tab, shown))
-    }
-  }
-}
-
-test "the examples' tables give center lines" {
-  set_time_limit(120s)
-  tab = open_tab("/")
-  for example in Example.all {
-    tab.click(example.label)
-    expect tab.count(css(".other-points")) == 0
-    for row in drawings(tab).flat_map(shown => shown.table) {
-      expect ["Base edge to Mouth", "Center to –", "Root to Tip"].has("{row[3]} to {row[6]}")
-    }
-  }
-}
-
-// A layout mostly has its pieces square to the sheet, where rounding does the least harm. So this
-// puts several of each anywhere, at any angle.
-fn expect_placed_anywhere(ordered: Plan, seed: u32, copies: Int) {
-  var rng = random.new(seed)
-  kinds = ordered.parts().size
-  spots = List.filled_by(copies * kinds, i => Spot {
-    part: i % kinds,
-    angle: 6.3 * rng.float(),
-    shift: Point { x: 100.0 * rng.float(), y: 100.0 * rng.float() },
-  })
-
-  cut = Cutting { sheets: 1, spots }
-  file = read_svg(template.sheet_svg(ordered, cut))
-  expect_table_places_templates(ordered, places(ordered, cut), file)
-}
-
-test "any template that's laid by its row is within 0.5 mm of the file, allowances and all" (
-  seed: u32,
-) {
-  set_time_limit(120s)
-  ordered = orders.plan_from(seed)
-  if ordered.division is not none { expect_placed_anywhere(ordered, seed, 4) }
-}
-
-// Its corners all but meet.
-fn ring() -> Plan {
-  orders.plain_pot([(:height, "10"), (:base, "300"), (:mouth, "400")])
-}
-
-// Its rim is far longer than its wall, and its panels are too narrow to be placed by their corners.
-fn sliver() -> Plan {
-  orders.plain_pot([
-    (:height, "10"), (:base, "40"), (:mouth, "40"), (:seam, "0"), (:flange, "0"), (:rim, "50"),
-    (:sheet_length, "50"), (:sheet_width, "50"),
-  ])
-}
-
-fn stubby_spout() -> Plan {
-  orders.ordered(
-    :ewer,
-    [
-      (:height, "150"), (:spout_root, "60"), (:spout_tip, "60"), (:spout_length, "10"),
-      (:cut_angle, "0"),
-    ],
-    unknown: :capacity,
-  )
-}
-
-test "so is a ring, a sliver or a stubby spout" {
-  set_time_limit(120s)
-  for ordered in [ring(), sliver(), stubby_spout()] {
-    expect ordered.is_whole()
-    expect_placed_anywhere(ordered, 1, 40)
-  }
-}
-
-test "the card says which points a table gives in place of a center line" {
-  set_time_limit(120s)
-  tab = open_tab("/")
-  panel = "This panel's center line is too short to place it by. Instead, use"
-  rest =
-    "on the cut outline, allowances included. Left is as you look along the center line from the"
-  for (ordered, kind, names, advice) in [
-    (
-      pan("1"),
-      "Body",
-      "Left corner, Right corner",
-      "{panel} the two corners at its base edge, {rest} base edge to the rim.",
-    ),
-    (
-      ring(),
-      "Body",
-      "Left corner, Rim's middle",
-      "{panel} the left corner at its base edge and the middle of its rim, {rest} base edge to the rim.",
-    ),
-    (
-      stubby_spout(),
-      "Spout",
-      "Left corner, Right corner",
-      "{panel.replace("panel", "spout")} the two corners at its root, {rest} root to the tip.",
-    ),
-  ] {
-    helpers.load(tab, ordered.order)
-    expect drawings(tab)
-        .flat_map(shown => shown.table)
-        .filter(row => row[1] == kind)
-        .map(row => "{row[3]}, {row[6]}")
-      == [names]
-    expect tab.texts(css(".other-points")) == [advice]
-  }
 }
 
 fn says_may_not_be_fewest(tab: BrowserTab) -> Bool {
@@ -611,15 +240,4 @@ test "any order gets that line just when Sheets is more than 1" {
     ]).order,
   )
   expect drawings(tab).map(shown => shown.sheets) == [2] and says_may_not_be_fewest(tab)
-}
-
-test "a table that gives corners still fits a phone" {
-  set_time_limit(120s)
-  tab = open_tab("/")
-  tab.resize(360, 740)
-  for ordered in [pan("6"), ring()] {
-    helpers.load(tab, ordered.order)
-    card = tab.bounding_box(css("#sheets .details"))
-    expect tab.bounding_boxes(css("#sheets table")).all(table => table.width <= card.width + 0.5)
-  }
 }
