@@ -14,8 +14,9 @@ import ./views/pieces { Pieces }
 import ./views/portrait { Portrait }
 import ./views/sheets_card { SheetsCard }
 import ./views/spout_cards { HoleCard, SpoutCard }
-import ./views/summary { Figures, Warnings }
+import ./views/summary { Figures }
 import ./views/take_away { PrintedOrder, TakeAway, download, download_sheet }
+import ./views/warnings { Warnings }
 
 const config = site.Config { base: "./" }
 

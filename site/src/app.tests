@@ -101,111 +101,6 @@ test "an order that no pot can fill says what to change" {
   expect tab.has_text(role(:alert), "the mouth would have to be under 10 mm")
 }
 
-test "a spout that would spill, or can't be fitted, is pointed out" {
-  tab = open_can()
-  expect warnings(tab)[0]
-    .starts_with("It will run out of the spout at 1.129 L, which is 53.3 mm below the mouth.")
-  tab.type("Spout length", "160")
-  expect warnings(tab).is_empty()
-  tab.type("Above base", "10")
-  expect warnings(tab)[0]
-    .starts_with("The spout can't be fitted. Its hole would run into the base.")
-  expect tab.is_visible("Copper, without the spout") and figures(tab)[1] == "692 g"
-}
-
-test "each way that a spout can fail to fit gets its own advice" {
-  tab = open_can()
-  for (label, wrong, advice) in [
-    ("Bore at tip", "28", "Its tip is wider than its root."),
-    (
-      "Spout length",
-      "14",
-      "The cut would run off its tip. Make it longer, or lessen the cut angle.",
-    ),
-    ("Bore at root", "120", "It tapers too sharply. Make it longer, or widen its tip."),
-    (
-      "Bore at root",
-      "100",
-      "Part of it would miss the pot. Narrow its root, or lessen the cut angle.",
-    ),
-    (
-      "Above base",
-      "181",
-      "Its hole would run into the mouth. Set it lower, or lessen the cut angle.",
-    ),
-    (
-      "Above base",
-      "19",
-      "Its hole would run into the base. Set it higher, or lessen the cut angle.",
-    ),
-  ] {
-    right = tab.value(label)
-    tab.type(label, wrong)
-    expect warnings(tab) == ["The spout can't be fitted. {advice}"]
-    tab.type(label, right)
-  }
-}
-
-// These figures are worked out in rules/plan.tests.
-test "a tapered pot's spill is measured straight down from its mouth" {
-  tab = open_can()
-  fill(tab, [("Base", "399.2"), ("Mouth", "99.2"), ("Cut angle", "0")])
-  expect warnings(tab)[0]
-    .starts_with("It will run out of the spout at 9.829 L, which is 63.2 mm below the mouth.")
-}
-
-// A hundredth of the bowl reaches 1.08° each way, between radii of 100 and 258. So it's
-// 2(258 sin + 5 cos) = 19.72 wide, and 258 - 100 cos + 5 sin = 158.11 high.
-test "a sheet that's too small is pointed out" {
-  tab = open_bowl()
-  fill(tab, [("Sheet length", "100"), ("Sheet width", "100")])
-  expect figures(tab)[2] == "Won't fit"
-  expect warnings(tab)[0]
-    == "The body won't fit this sheet, even in 100 panels of 19.7 × 158.1 mm with their allowances. It needs a larger sheet."
-  expect warnings(tab)[1] == "The base won't fit this sheet, so it needs a larger one."
-}
-
-test "a spout that's too long for the sheet is pointed out" {
-  tab = open_can()
-  fill(tab, [("Sheet length", "400"), ("Sheet width", "210"), ("Spout length", "500")])
-  expect warnings(tab) == ["The spout won't fit this sheet, so it needs a larger one."]
-}
-
-// Each of six panels reaches 26.18 round the wall from its middle. The hole for a bore of 45
-// reaches 50 asin(23 / 50) = 23.90, which leaves 2.28.
-test "a hole that the next panel's seam allowance would cover is pointed out" {
-  tab = open_can()
-  fill(tab, [("Bore at root", "45"), ("Bore at tip", "45"), ("Spout length", "180")])
-  fill(tab, [("Sheet length", "208"), ("Sheet width", "63"), ("Seam", "2.2")])
-  others = warnings(tab)
-  tab.type("Seam", "2.4")
-  expect figures(tab)[2] == "6 panels"
-  expect warnings(tab)
-    == others + [
-      "A seam's lap will cover part of the spout's hole. Trim it back to the hole's edge once it's joined, or make the seam or the spout narrower.",
-    ]
-}
-
-// The hole reaches 14√2 = 19.8 below the spout's axis, and the flange is 6 high.
-test "a hole that the base's flange would cover is pointed out" {
-  tab = open_can()
-  fill(tab, [("Spout length", "300"), ("Above base", "25.9")])
-  expect warnings(tab).is_empty()
-  tab.type("Above base", "25.7")
-  expect warnings(tab) == [
-    "The base's flange will cover part of the spout's hole. Trim it back to the hole's edge once it's joined, or set the spout higher.",
-  ]
-}
-
-test "a body that's divided for its overlapping seams says so" {
-  tab = open_bowl()
-  fill(tab, [("Base", "358"), ("Mouth", "118"), ("Height", "50"), ("Seam", "13")])
-  expect figures(tab)[2] == "One piece" and warnings(tab).is_empty()
-  tab.type("Seam", "15")
-  expect figures(tab)[2] == "2 panels"
-  expect warnings(tab).size == 1 and warnings(tab)[0].contains("seam allowances would overlap")
-}
-
 test "the slider and the field set the same cut angle" {
   tab = open_tab("/")
   tab.type("Cut angle slider", "20")

@@ -3,10 +3,6 @@ dt { color: var(--muted-foreground); font-size: 0.85rem }
 dd { margin: 0; font: 600 1.75rem/1.15 var(--font-heading); font-variant-numeric: lining-nums }
 .solved dd { color: var(--primary-text) }
 
-.warnings { display: grid; gap: 0.5rem }
-.warnings p { margin: 0 }
-.warnings:empty { display: none }
-
 @media (width < 30rem) {
   .figures { column-gap: 1.4rem }
   dd { font-size: 1.45rem }
