@@ -2,32 +2,35 @@ import random
 import test_tabs { open_tab }
 import ../rules/helpers as orders
 import ./template
-import ../examples
 import ../helpers { corners, load, shows_spout_at }
 import ../rules/form { Field, Form }
 import ../rules/plan { Order }
 import ../rules/pot { Pot }
 import ../rules/spout { Spout }
 
-// Spreads the seeds over each field's whole range, with small numbers as likely as large ones.
-fn form_from(seeds: [u8]) -> Form {
-  var entries = examples.first_form()
-  entries.unknown = :capacity
-  for i, seed in seeds[..min(seeds.size, Field.all.size)] {
+// Spreads a seed over each field's whole range, with small numbers as likely as large ones.
+fn entries_from(seeds: [u8]) -> List<(Field, Text)> {
+  expect seeds.size == Field.all.size
+  List.filled_by(seeds.size, i => {
     field = Field.all[i]
-    number = field.low + (field.high - field.low + 1.0).pow(F64(seed) / 255.0) - 1.0
-    entries.texts[field] = number.to_fixed(2)
-  }
-
-  entries
+    number = field.low + (field.high - field.low + 1.0).pow(F64(seeds[i]) / 255.0) - 1.0
+    (field, number.to_fixed(if field.is_count() { 0 } else { 2 }))
+  })
 }
 
 test "whatever is typed, every join matches and every drawing has finite points" (
-  seeds: [u8; 16],
+  seeds: [u8; 19],
   opened: u8,
 ) {
   set_time_limit(120s)
-  plan = form_from(seeds).plan() catch :refused(:rim_too_wide) { return }
+  plan = orders.ordered(
+    :ewer,
+    entries_from(seeds),
+    unknown: :capacity,
+  ) catch :refused(:rim_too_wide) {
+    return
+  }
+
   for join in plan.joins() {
     expect join.first.is_near(join.second, 0.05) and join.mismatch() <= 0.05
   }

@@ -109,7 +109,7 @@ fn extent(blank: [Point], x: F64, y: F64) -> F64 {
   most - least
 }
 
-test "the panel that's placed is the real one, and trying every angle finds no fewer" (
+test "the panel that's placed is the real one, and trying every angle finds no fewer panels" (
   base: u8,
   mouth: u8,
   height: u8,
@@ -122,7 +122,9 @@ test "the panel that's placed is the real one, and trying every angle finds no f
   expect_fewest(body, allowances, sheet)
 }
 
-test "trying every angle finds no fewer, for pots, allowances and sheets of any size" (seed: u32) {
+test "trying every angle finds no fewer panels, for pots, allowances and sheets of any size" (
+  seed: u32,
+) {
   set_time_limit(120s)
   plan = plan_from(seed)
   expect_fewest(plan.wall.unrolled(), plan.order.allowances, plan.order.sheet)

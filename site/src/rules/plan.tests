@@ -30,7 +30,7 @@ test "the weight counts every panel and its allowances, but not the hole" {
 }
 
 // The body is 0.6π(258² - 100²) + 10 × 158 and the base 66²π, which make 121,885 mm².
-test "a tapered pot of thicker copper is weighed too" {
+test "a tapered pot's weight follows its slice of a ring and its thickness" {
   bowl = Pot { height: 120.0, base: 118.0, mouth: 298.0 }
   plan = make(Order { ..can, question: :capacity(bowl), thickness: 2.5, spout: none })
   expect plan.grams().is_near(2730.2, 0.2)
@@ -182,7 +182,7 @@ test "a lap doesn't cover the hole with a corner that's snipped off" {
   }
 }
 
-test "the plans that these tests draw are of every kind" {
+test "plan_from draws plans of every kind" {
   set_time_limit(120s)
   plans = List.filled_by(100, seed => plan_from(u32(seed)))
   expect plans.count(plan => plan.spout is not none) > 50

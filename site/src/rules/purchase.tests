@@ -23,7 +23,8 @@ fn batch_from(seed: u32, most_pots: Pots) -> Plan {
   })
 }
 
-// The ticket's plain rows, found by stepping along the sheet.
+// The sheets that a batch takes with each kind of piece on sheets of its own, in a grid. This steps
+// along the sheet, and shares nothing with rows.stet, so that it can judge it.
 fn sheets_in_rows(drawn: Plan) -> Int {
   Order { sheet: stock, batch: wanted, .. } = drawn.order
   drawn.parts().sum(part => {
@@ -218,7 +219,7 @@ test "eight buckets take four sheets, or five with spouts, both ways" {
   expect sheets_both_ways(spouted) <= 5 and holes_in(make(spouted).cuttings) == 8
 }
 
-test "it's no matter whether the longer side or the shorter is the better to fill along" {
+test "fifty flared pots take 17 sheets, whether the longer side or the shorter is the length" {
   set_time_limit(120s)
   sizes: List<(Field, Text)> = [
     (:height, "170"), (:base, "170"), (:mouth, "270"),

@@ -17,7 +17,7 @@ fn counts(parts: [Part], batch: Batch) -> List<(Int, Int)> {
   lay_out(parts, stock, batch).map(cut => (cut.sheets, cut.spots.size))
 }
 
-test "exactly the gap is enough" {
+test "exactly the gap is enough between plain rows" {
   expect counts([plate(326.7, 108.0)], Batch { pots: 5, gap: 2.0 }) == [(2, 2), (1, 1)]
   expect counts([plate(326.7, 108.0)], Batch { pots: 5, gap: 2.1 }) == [(5, 1)]
 }

@@ -44,7 +44,7 @@ test "a blank's slices take in every point that's in it, or within reach of it" 
   expect_covered(seed)
 }
 
-test "that includes the part of a ring where its seam allowances overlap" {
+test "a ring's slices take in the part where its seam allowances overlap" {
   expect_covered(2503876780)
 }
 

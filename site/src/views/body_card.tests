@@ -19,7 +19,7 @@ test "equal diameters are marked as a rectangle" {
   expect (drawn.width() / drawn.height() * 200.0).is_near(157.08, 0.05)
 }
 
-test "a mouth that's solved to the base's size is a rectangle too" {
+test "a mouth that's solved to the base's size gives a rectangle" {
   tab = open_can()
   tab.click("Find mouth")
   expect tab.value("Capacity") == "1.540" and tab.is_visible("A true rectangle")
@@ -53,7 +53,7 @@ test "a dish's chord is stepped three times" {
   expect step_figures(tab, "body") == ["three times", "332.3°", "5.0 mm", "8.0 mm"]
 }
 
-test "the settings are for one panel" {
+test "a divided body's compass settings are for one panel" {
   tab = open_bowl()
   fill(tab, [("Sheet length", "450"), ("Sheet width", "220")])
   expect settings(tab, "body") == ["100.0 mm", "250.0 mm", "258.0 mm", "227.0 mm"]
@@ -131,7 +131,7 @@ test "a snip that would cut into the finished body is made smaller, and the page
   expect not steps(tab).any(step => step.contains("Snip"))
 }
 
-test "so is a snip that's longer than the side" {
+test "a snip that's longer than the panel's side is made smaller, and the page says so" {
   tab = open_can()
   tab.click("Has a spout")
   fill(tab, [("Height", "12"), ("Seam", "30"), ("Snip", "25")])

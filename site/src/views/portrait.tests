@@ -47,7 +47,7 @@ test "taking the slider stops the unrolling" {
   expect tab.value("How far it's unrolled") == "20"
 }
 
-test "with reduced motion, it unrolls at once" {
+test "with reduced motion, the pot unrolls at once" {
   tab = open_can()
   tab.set_reduced_motion(true)
   tab.click("Unroll")

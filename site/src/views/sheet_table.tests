@@ -165,7 +165,7 @@ fn stubby_spout() -> Plan {
   )
 }
 
-test "so is a ring, a sliver or a stubby spout" {
+test "a ring, a sliver or a stubby spout that's laid by its row is within 0.5 mm of the file" {
   set_time_limit(120s)
   for ordered in [ring(), sliver(), stubby_spout()] {
     expect ordered.is_whole()

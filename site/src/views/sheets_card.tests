@@ -173,7 +173,7 @@ test "the kazan takes one large sheet both ways, and it's shown as it was typed"
   expect file.width == "2000mm" and file.height == "1000mm"
 }
 
-test "exactly the gap is enough both ways" {
+test "exactly the gap is enough, whichever side of the sheet is its length" {
   set_time_limit(120s)
   tab = open_straight_pot("100", "100")
   fill(tab, [("Flange", "0"), ("Pots", "2")])
@@ -218,7 +218,7 @@ test "more than one sheet is said not to be surely the fewest, on the page and t
   expect figures(tab)[3] == "No layout" and not says_may_not_be_fewest(tab)
 }
 
-test "any order gets that line just when Sheets is more than 1" {
+test "the card says that it may not have the fewest sheets just when any order takes over one" {
   set_time_limit(120s)
   tab = open_tab("/")
   var seen = List<Text>()
