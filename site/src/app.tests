@@ -1,5 +1,5 @@
 import test_tabs { css, open_tab, role }
-import ./helpers { figures, fill, open_bowl, open_can, warnings }
+import ./helpers { figures, fill, open_bowl, open_can, open_plain_pot, warnings }
 
 with test_tabs
 
@@ -99,6 +99,16 @@ test "an order that no pot can fill says what to change" {
   tab.click("Find mouth")
   tab.type("Capacity", "0.5")
   expect tab.has_text(role(:alert), "the mouth would have to be under 10 mm")
+}
+
+test "a rim that would close up the mouth is refused, and a tenth less isn't" {
+  tab = open_plain_pot("10", "200", "10")
+  tab.type("Rim", "5")
+  expect figures(tab)[0] == "0.110 L" and figures(tab)[2] == "2 panels"
+  expect tab.count(role(:alert)) == 0
+  tab.type("Rim", "5.1")
+  expect tab.texts(role(:alert))
+    == ["The rim's allowance would close up so small a mouth. Make the rim narrower."]
 }
 
 test "the slider and the field set the same cut angle" {

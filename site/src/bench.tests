@@ -1,4 +1,4 @@
-import test_tabs { BrowserTab, css, open_tab, role }
+import test_tabs { BrowserTab, css, open_tab, role, wait }
 import ./helpers { figures, fill, open_bowl, warnings }
 
 with test_tabs
@@ -23,6 +23,15 @@ test "an example keeps the smith's own sheet, and can be undone" {
   tab.click("Kazan · cauldron")
   tab.click("Undo")
   expect tab.value("Capacity") == "3" and tab.is_checked("Has a spout")
+}
+
+test "Undo is still offered after 9 seconds, and is gone after 11" {
+  tab = open_tab("/")
+  tab.click("Kazan · cauldron")
+  wait(9s)
+  expect tab.is_visible("Undo")
+  wait(2s)
+  expect not tab.is_visible("Undo")
 }
 
 test "undoing an example keeps a sheet that was typed since" {

@@ -219,3 +219,23 @@ test "a table that gives corners still fits a phone" {
     expect tab.bounding_boxes(css("#sheets table")).all(table => table.width <= card.width + 0.5)
   }
 }
+
+test "a spout that's mostly flange is placed by a corner and its tip, and the body as usual" {
+  set_time_limit(120s)
+  ordered = orders.ordered(:ewer, [
+    (:spout_root, "4"), (:spout_tip, "4"), (:spout_length, "10"), (:cut_angle, "0"),
+    (:flange, "30"), (:seam, "0"),
+  ])
+  tab = open_tab("/")
+  helpers.fill(tab, [("Bore at root", "4"), ("Bore at tip", "4"), ("Spout length", "10")])
+  helpers.fill(tab, [("Cut angle", "0"), ("Flange", "30"), ("Seam", "0")])
+  expect helpers.rows(tab, "cut-list", "Pieces")[2].starts_with("Spout | 1 | 15.1 × 40.0 mm")
+
+  [shown] = drawings(tab) else panic("it takes one sheet")
+  expect shown.table.map(row => "{row[1]}: {row[3]}, {row[6]}").sorted()
+    == ["Base: Center, –", "Body: Base edge, Mouth", "Spout: Left corner, Tip"]
+  expect tab.texts(css(".other-points")) == [
+    "This spout's center line is too short to place it by. Instead, use the left corner at its root and the middle of its tip, on the cut outline, allowances included. Left is as you look along the center line from the root to the tip.",
+  ]
+  expect_table_places_templates(ordered, shown.table, file_for(tab, shown))
+}

@@ -55,6 +55,23 @@ test "a base that needs a larger sheet is still in the file" {
   expect cut_lines(download_svg(tab), id: "base").size == 1
 }
 
+test "a spout that needs a larger sheet has no layout, but is still in the file" {
+  tab = open_tab("/")
+  fill(tab, [("Spout length", "900"), ("Sheet length", "500")])
+  expect helpers.warnings(tab) == ["The spout won't fit this sheet, so it needs a larger one."]
+  expect helpers.figures(tab)[3] == "No layout"
+  [blank] = cut_lines(download_svg(tab), id: "spout") else panic("the file has one spout")
+  expect Bounds.of(blank).height() > 900.0
+}
+
+test "each file is named for what it has" {
+  tab = open_tab("/")
+  tab.click("Kazan · cauldron")
+  for button in ["Full-size SVG", "SVG of sheet 1", "SVG of sheets 2 to 5"] { tab.click(button) }
+  expect tab.downloads().map(file => copy file.name)
+    == ["pot-pattern.svg", "sheet-1.svg", "sheets-2-to-5.svg"]
+}
+
 test "a printout has the order in words, in place of the form" {
   set_time_limit(120s)
   tab = open_can()

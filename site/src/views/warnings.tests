@@ -1,5 +1,7 @@
 import test_tabs { BrowserTab, css, open_tab }
-import ../helpers { figures, fill, load, open_bowl, open_can, open_straight_pot, warnings }
+import ../helpers {
+  figures, fill, load, open_bowl, open_can, open_plain_pot, open_straight_pot, warnings,
+}
 import ../rules/helpers as orders
 import ../rules/piece { Allowance, Allowances }
 import ../rules/plan { Order }
@@ -112,6 +114,52 @@ test "a body that's divided for its overlapping seams says so" {
   tab.type("Seam", "15")
   expect figures(tab)[2] == "2 panels"
   expect warnings(tab).size == 1 and warnings(tab)[0].contains("seam allowances would overlap")
+}
+
+test "a body is divided once its seams would meet at the snips' marks on the mouth" {
+  tab = open_plain_pot("100", "200", "20")
+  fill(tab, [("Sheet length", "2000"), ("Sheet width", "1000"), ("Rim", "0"), ("Snip", "10")])
+  tab.type("Seam", "36")
+  expect figures(tab)[1..3] == ["658 g", "One piece"] and warnings(tab).is_empty()
+  tab.type("Seam", "37")
+  expect figures(tab)[1..3] == ["731 g", "2 panels"]
+  expect warnings(tab) == [
+    "This body is so nearly a whole ring that, in one piece, its seam allowances would overlap.",
+  ]
+  expect tones(tab) == ["alert"]
+}
+
+fn tones(tab: BrowserTab) -> List<Text> {
+  List.filled_by(warnings(tab).size, i => {
+    tab.attribute(css(".warnings p:nth-child({i + 1})"), "class") else panic("it has no class")
+  })
+}
+
+test "five warnings at once come in order, each with its own tone" {
+  tab = open_tab("/")
+  tab.click("Find capacity")
+  fill(tab, [("Height", "50"), ("Base", "160"), ("Mouth", "160"), ("Above base", "25")])
+  fill(tab, [("Cut angle", "0"), ("Snip", "20"), ("Sheet width", "170")])
+  expect warnings(tab) == [
+    "So large a snip would cut into the finished body, so the pattern has one of 13.0 mm. A wider seam or rim leaves more room.",
+    "The base won't fit this sheet, so it needs a larger one.",
+    "The base's flange will cover part of the spout's hole. Trim it back to the hole's edge once it's joined, or set the spout higher.",
+    little_wall("5.6", "8.0"),
+    "It will run out of the spout at 0.354 L, which is 32.4 mm below the mouth. {raise}",
+  ]
+  expect tones(tab)
+    == ["alert warning", "alert danger", "alert warning", "alert warning", "alert warning"]
+}
+
+test "a spout that can't be fitted comes before a body that won't fit, and both are dangers" {
+  tab = open_straight_pot("1200", "200")
+  tab.click("Has a spout")
+  tab.type("Above base", "1")
+  expect warnings(tab) == [
+    "The spout can't be fitted. Its hole would run into the base. Set it higher, or lessen the cut angle.",
+    wont_fit("16.3 × 1208.0", "a larger sheet"),
+  ]
+  expect tones(tab) == ["alert danger", "alert danger"]
 }
 
 fn little_wall(left: Str, needed: Str) -> Text {
