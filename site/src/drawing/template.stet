@@ -1,7 +1,8 @@
 // The pieces as an SVG file at their full size, for a plotter or a cutter.
 import markup
 import ./frame { Frame }
-import ./layout { Laid, lay_at, lay_out }
+import ./laid { Laid, lay_at }
+import ./spread { Spread }
 import ../rules/cutting { Cutting }
 import ../rules/geometry { Point }
 import ../rules/plan { Plan }
@@ -10,15 +11,15 @@ const margin = 15.0
 
 // The pieces of one pot, side by side.
 pub fn svg(plan: Plan) -> Text {
-  laid = lay_out(plan, 1.4)
-  width = (laid.bounds.width() + 2.0 * margin).ceil()
-  height = (laid.bounds.height() + 2.0 * margin).ceil()
+  spread = Spread.of(plan, 1.4)
+  width = (spread.bounds.width() + 2.0 * margin).ceil()
+  height = (spread.bounds.height() + 2.0 * margin).ceil()
   frame = Frame {
     scale: 1.0,
-    origin: Point { x: margin - laid.bounds.left, y: margin + laid.bounds.top },
+    origin: Point { x: margin - spread.bounds.left, y: margin + spread.bounds.top },
   }
 
-  groups = laid.groups.map(group => draw(group.kind.name, group.pieces, frame))
+  groups = spread.groups.map(group => draw(group.kind.name, group.pieces, frame))
   file_of("Flat pattern for a pot", width, height, groups)
 }
 

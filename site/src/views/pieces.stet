@@ -3,7 +3,7 @@ import extra/zoomable { Zoomable }
 import ./shapes { Copper }
 import ../words
 import ../drawing/frame { Frame }
-import ../drawing/layout { lay_out }
+import ../drawing/spread { Spread }
 import ../rules/geometry { Point }
 import ../rules/plan { Plan }
 
@@ -11,8 +11,8 @@ const width = 640.0
 const height = 480.0
 
 pub view Pieces(plan: Plan) {
-  live laid = lay_out(plan, width / height)
-  live frame = Frame.around(@laid.bounds, width, height, 34.0, 42.0)
+  live spread = Spread.of(plan, width / height)
+  live frame = Frame.around(@spread.bounds, width, height, 34.0, 42.0)
 
   <figure class="pieces">
     <Zoomable label="The flat pieces">
@@ -21,7 +21,7 @@ pub view Pieces(plan: Plan) {
         role="img"
         aria-label="Every piece, unrolled, at one scale"
       >
-        for group in @laid.groups key group.kind {
+        for group in @spread.groups key group.kind {
           foot = @frame.at(Point { x: group.bounds.center().x, y: group.bounds.bottom })
           <g data-part={group.kind}>
             for i, piece in group.pieces key i {

@@ -4,7 +4,7 @@ import ./cut_list { SheetOutline }
 import ./shapes { Copper }
 import ../drawing/frame { Frame }
 import ../drawing/landmarks { number_room }
-import ../drawing/layout { hole_of, lay_at }
+import ../drawing/laid { hole_of, lay_at }
 import ../rules/cutting { Cutting }
 import ../rules/geometry { Bounds }
 import ../rules/plan { Plan }

@@ -1,35 +1,19 @@
-// Lays all of a plan's pieces side by side, at their true sizes.
-import ../rules/cutting { Spot }
+// One pot's pieces, spread out side by side at their true sizes. No sheet comes into it.
+import ./laid { Laid }
 import ../rules/geometry { Bounds, Point, moved }
 import ../rules/plan { Kind, Part, Plan }
-
-// `hole` is empty unless this is the panel that has the spout.
-pub data Laid { net: List<Point>, blank: List<Point>, hole: List<Point> }
-
-// One piece of a batch, as it lies on its sheet.
-pub fn lay_at(spot: Spot, parts: [Part], plan: Plan) -> Laid {
-  Laid {
-    net: spot.lay(parts[spot.part].piece.net),
-    blank: spot.blank(parts),
-    hole: spot.lay(hole_of(spot, plan)),
-  }
-}
-
-pub fn hole_of(spot: Spot, plan: Plan) -> List<Point> {
-  if spot.has_hole and plan.spout is some(fitted) { fitted.hole } else { [] }
-}
 
 // All the pieces of one kind.
 pub data Group { kind: Kind, pieces: List<Laid>, bounds: Bounds }
 
-pub data Layout { groups: List<Group>, bounds: Bounds }
+pub data Spread { groups: List<Group>, bounds: Bounds }
 
 pub fn Group.label(self) -> Text {
   if @pieces.size > 1 { "{@kind.label} × {@pieces.size}" } else { @kind.label }
 }
 
 // `shape` is the width of the space to be filled, over its height.
-pub fn lay_out(plan: Plan, shape: F64) -> Layout {
+pub fn Spread.of(plan: Plan, shape: F64) -> Spread {
   parts = plan.parts()
   sizes = parts.map(part => Bounds.of(part.piece.blank))
   var choices = List<List<Block>>()
@@ -43,7 +27,7 @@ pub fn lay_out(plan: Plan, shape: F64) -> Layout {
   blocks = choices.min_by(choice => room_needed(choice, shape)) else panic("there's always a panel")
   hole: List<Point> = if plan.hole_crosses_seams() { [] } else { plan.spout?.hole else [] }
   groups = List.filled_by(parts.size, i => fill(blocks[i], parts[i], hole))
-  Layout { groups, bounds: bounds_of(blocks) }
+  Spread { groups, bounds: bounds_of(blocks) }
 }
 
 // A grid of equal pieces, whose bottom left corner is at `corner`.
