@@ -55,11 +55,11 @@ view Results() {
 }
 
 view PlanResults(plan: Plan) {
-  live sheets = purchase.outcome_for(plan)
+  live outcome = purchase.outcome_for(plan)
 
   <div class="results" inert={bench.problem is not none}>
     <div class="headline">
-      <Figures plan={plan} sheets={@sheets}/>
+      <Figures plan={plan} outcome={@outcome}/>
       <TakeAway plan={plan}/>
     </div>
     <PrintedOrder plan={plan}/>
@@ -69,7 +69,7 @@ view PlanResults(plan: Plan) {
     </section>
     <Warnings plan={plan}/>
     <CutList plan={plan}/>
-    <SheetsCard sheets={@sheets}/>
+    <SheetsCard outcome={@outcome}/>
     <BodyCard plan={plan}/>
     <BaseCard plan={plan}/>
     if plan.spout is some(fitted) {

@@ -5,7 +5,7 @@ import ./examples { Example }
 import ./rules/form { Field, Form, Measure, Problem }
 import ./rules/plan { Plan }
 
-type Outcome = ready(Plan) | stuck(Problem)
+type Reading = ready(Plan) | stuck(Problem)
 
 live saved = storage.slot("order", examples.first_form())
 live saved_by_tab = storage.slot("tab-order", examples.first_form(), area: :session)
@@ -24,13 +24,13 @@ task keep_for_reload {
 // as out of date, so that it doesn't jump about.
 var earlier_plan: Plan? = none
 
-live outcome = outcome_of(@entries)
+live reading = reading_of(@entries)
 
-pub live problem: Problem? = if @outcome is :stuck(found) { found } else { none }
-pub live current_plan: Plan? = if @outcome is :ready(ready) { ready } else { none }
-pub live shown_plan: Plan? = if @outcome is :ready(ready) { ready } else { @earlier_plan }
+pub live problem: Problem? = if @reading is :stuck(found) { found } else { none }
+pub live current_plan: Plan? = if @reading is :ready(ready) { ready } else { none }
+pub live shown_plan: Plan? = if @reading is :ready(ready) { ready } else { @earlier_plan }
 
-fn outcome_of(typed: Form) -> Outcome {
+fn reading_of(typed: Form) -> Reading {
   :ready(typed.plan() catch found { return :stuck(found) })
 }
 

@@ -24,11 +24,11 @@ pub fn svg(plan: Plan) -> Text {
 }
 
 // The pieces of one sheet, in a file that's exactly as large as it is.
-pub fn sheet_svg(plan: Plan, cut: Cutting) -> Text {
+pub fn sheet_svg(plan: Plan, cutting: Cutting) -> Text {
   (parts, sheet) = (plan.parts(), plan.order.sheet)
   frame = Frame { scale: 1.0, origin: Point { x: 0.0, y: sheet.width } }
   var groups = List<Html>()
-  for i, spot in cut.spots {
+  for i, spot in cutting.spots {
     groups.push(draw("{parts[spot.part].kind.name}-{i + 1}", [lay_at(spot, parts, plan)], frame))
   }
 

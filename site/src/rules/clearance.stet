@@ -64,15 +64,15 @@ fn shrunk(outline: [Point]) -> List<Point> {
   })
 }
 
-// A stretch of an outline, which strays no more than `bulge` from the line between its ends. Only a
-// single edge has no halves.
+// A stretch of an outline, which strays no more than `bulge` from the chord between its ends. Only
+// a single edge has no halves.
 type Run { start: Point, end: Point, bulge: F64, halves: List<Run> }
 
 fn Run.along(path: [Point]) -> Run {
   (start, end) = (path[0], path[path.size - 1])
   if path.size == 2 { return Run { start, end, bulge: 0.0, halves: [] } }
   var bulge = 0.0
-  for point in path { bulge = max(bulge, distance_to_line(point, start, end)) }
+  for point in path { bulge = max(bulge, distance_to_edge(point, start, end)) }
   middle = path.size / 2
   Run { start, end, bulge, halves: [Run.along(path[..middle + 1]), Run.along(path[middle..])] }
 }
@@ -89,7 +89,7 @@ fn Run.is_clear_of(self, other: Run, gap: F64) -> Bool {
   not other.halves.is_empty() and other.halves.all(half => @is_clear_of(half, gap))
 }
 
-// Between the line from a to b, and the one from c to d.
+// Between the edge from a to b, and the one from c to d.
 fn distance_between(a: Point, b: Point, c: Point, d: Point) -> F64 {
   // Without the boxes, a rounding error could make two parts of one straight line seem to cross.
   if is_left_of(c, a, b) != is_left_of(d, a, b)
@@ -99,8 +99,8 @@ fn distance_between(a: Point, b: Point, c: Point, d: Point) -> F64 {
   }
 
   min(
-    min(distance_to_line(a, c, d), distance_to_line(b, c, d)),
-    min(distance_to_line(c, a, b), distance_to_line(d, a, b)),
+    min(distance_to_edge(a, c, d), distance_to_edge(b, c, d)),
+    min(distance_to_edge(c, a, b), distance_to_edge(d, a, b)),
   )
 }
 
@@ -108,7 +108,7 @@ fn is_left_of(point: Point, start: Point, end: Point) -> Bool {
   (end.x - start.x) * (point.y - start.y) > (end.y - start.y) * (point.x - start.x)
 }
 
-fn distance_to_line(point: Point, start: Point, end: Point) -> F64 {
+fn distance_to_edge(point: Point, start: Point, end: Point) -> F64 {
   run = end.x - start.x
   rise = end.y - start.y
   squared = run * run + rise * rise

@@ -30,7 +30,7 @@ pub fn Cutting.used_length(self, parts: [Part]) -> F64 {
   @spots.map(spot => (Bounds.of(spot.blank(parts)).right - 1e-6).ceil()).max() else 0.0
 }
 
-pub fn sheet_count(cuttings: [Cutting]) -> Int { cuttings.sum(cut => cut.sheets) }
+pub fn sheet_count(cuttings: [Cutting]) -> Int { cuttings.sum(cutting => cutting.sheets) }
 
 // A piece that has exactly enough room mustn't be refused for a rounding error.
 pub const hair = 4e-7

@@ -85,9 +85,9 @@ pub fn flange_of(tube: Piece) -> [Point] { tube.blank[1..tube.blank.size - tube.
 
 // Measures from each corner of that line, and from between them, to the nearest point of the root.
 pub fn expect_flange(tube: Piece, width: F64) {
-  cut = flange_of(tube)
-  for i in 1..cut.size {
-    for point in [cut[i], cut[i].plus(cut[i - 1]).times(0.5)] {
+  edge = flange_of(tube)
+  for i in 1..edge.size {
+    for point in [edge[i], edge[i].plus(edge[i - 1]).times(0.5)] {
       expect distance_to_path(point, tube.foot()).is_near(width, 0.05)
     }
   }

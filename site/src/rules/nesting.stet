@@ -69,20 +69,22 @@ pub proof fn either_side_may_be_the_length(parts: [Part], sheet: Sheet, batch: B
 }
 
 // This is sheet_count, for claims, whose sums can't overflow.
-pub spec fn total(cuttings: [Cutting]) -> Int { cuttings.sum(cut => cut.sheets) }
+pub spec fn total(cuttings: [Cutting]) -> Int { cuttings.sum(cutting => cutting.sheets) }
 
 // Brings a layout of the swapped sheet onto the sheet itself.
 fn turned_back(across: [Cutting], parts: [Part], sheet: Sheet, gap: Gap) -> List<Cutting> {
   claim total(result) == total(across)
 
-  var cuttings =
-    across.map(cut => Cutting { ..cut, spots: cut.spots.map(spot => spot.turned_onto(sheet)) })
+  var cuttings = across.map(cutting => Cutting {
+    ..cutting,
+    spots: cutting.spots.map(spot => spot.turned_onto(sheet)),
+  })
 
   // The emptiest is gathered first. If another is shorter even then, that one is the last.
   last = cuttings.size - 1
   emptiest = gathered(squeezed(cuttings[last], parts, sheet, gap), parts, sheet, gap)
   cuttings[last] = emptiest
-  cuttings.sort_by(cut => -cut.used_length(parts))
+  cuttings.sort_by(cutting => -cutting.used_length(parts))
   if cuttings[last] != emptiest {
     cuttings[last] = gathered(squeezed(cuttings[last], parts, sheet, gap), parts, sheet, gap)
   }
@@ -91,27 +93,27 @@ fn turned_back(across: [Cutting], parts: [Part], sheet: Sheet, gap: Gap) -> List
 }
 
 // The style that's best for the full sheets may not leave the best remnant.
-fn gathered(cut: Cutting, parts: [Part], sheet: Sheet, gap: Gap) -> Cutting {
-  claim result.sheets == cut.sheets
+fn gathered(cutting: Cutting, parts: [Part], sheet: Sheet, gap: Gap) -> Cutting {
+  claim result.sheets == cutting.sheets
 
-  again = search(parts, counts_in(cut.spots, parts.size), sheet, gap)
-  is_better = cost(again, parts) < cost([Cutting { ..cut, sheets: 1 }], parts)
-  Cutting { ..cut, spots: if is_better { again[0].spots } else { cut.spots } }
+  again = search(parts, counts_in(cutting.spots, parts.size), sheet, gap)
+  is_better = cost(again, parts) < cost([Cutting { ..cutting, sheets: 1 }], parts)
+  Cutting { ..cutting, spots: if is_better { again[0].spots } else { cutting.spots } }
 }
 
 // Some pieces only share a sheet if it's filled across, which spreads them along its whole length.
 // So this fills shorter sheets that way, and finds by halving how short one can be.
-fn squeezed(cut: Cutting, parts: [Part], sheet: Sheet, gap: Gap) -> Cutting {
-  claim result.sheets == cut.sheets
+fn squeezed(cutting: Cutting, parts: [Part], sheet: Sheet, gap: Gap) -> Cutting {
+  claim result.sheets == cutting.sheets
 
-  height = strip_height(parts, counts_in(cut.spots, parts.size), sheet.swapped(), gap)
-  var spots = cut.spots, enough = cut.used_length(parts), too_short = min_side, steps = 0
+  height = strip_height(parts, counts_in(cutting.spots, parts.size), sheet.swapped(), gap)
+  var spots = cutting.spots, enough = cutting.used_length(parts), too_short = min_side, steps = 0
   while enough - too_short > 1.0 and steps <= max_steps {
     length = ((too_short + enough) / 2.0).floor()
     var board = Board(Sheet { ..sheet, length }.swapped(), gap, height)
-    laid = lay_again(edit board, cut.spots, parts)
+    laid = lay_again(edit board, cutting.spots, parts)
     steps += board.steps
-    if laid.size == cut.spots.size {
+    if laid.size == cutting.spots.size {
       spots = laid.map(spot => spot.turned_onto(sheet))
       enough = length
     } else {
@@ -119,7 +121,7 @@ fn squeezed(cut: Cutting, parts: [Part], sheet: Sheet, gap: Gap) -> Cutting {
     }
   }
 
-  Cutting { ..cut, spots }
+  Cutting { ..cutting, spots }
 }
 
 // Lays as many of these pieces as fit on a swapped sheet, each kind at the angles that it has now.
@@ -149,7 +151,7 @@ fn search(parts: [Part], wanted: [Int], sheet: Sheet, gap: Gap) -> Layout {
   var found = List<List<Cutting>>()
   for attempt in attempts(parts, wanted, sheet, gap) {
     if job.steps > max_steps { break }
-    found.push(job.lay_out(wanted, attempt).sorted_by(cut => -cut.used_length(parts)))
+    found.push(job.lay_out(wanted, attempt).sorted_by(cutting => -cutting.used_length(parts)))
   }
 
   found.min_by(cuttings => cost(cuttings, parts)) else panic("the first attempt is always made")

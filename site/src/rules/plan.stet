@@ -8,7 +8,7 @@ import ./panels { Division }
 import ./piece { Allowances, Piece }
 import ./pot { Pot, Question }
 import ./sheet { Sheet }
-import ./snip { Clash, Cut }
+import ./snip { Clash, SnipLine }
 import ./spout { Fitted, Misfit, Spout }
 import ./wall { Thickness, Wall, panels_go_once_round, top_edge_is_open }
 
@@ -89,9 +89,9 @@ pub fn make(order: Order) -> Plan {
 
 // Whether every piece has a pattern to cut. A base or a spout that's too large for the sheet still
 // has one, since it would be the same on a larger sheet.
-pub fn Plan.is_whole(self) -> Bool { @division is not none and @misfit is none }
+pub fn Plan.has_every_pattern(self) -> Bool { @division is not none and @misfit is none }
 
-// A body that can't be divided is shown whole.
+// A body that can't be divided is shown in one piece.
 pub fn Plan.panel_count(self) -> Int { @division?.count else 1 }
 
 pub fn Plan.panel_band(self) -> Band { @wall.unrolled().divided(@panel_count()) }
@@ -133,7 +133,7 @@ pub fn Plan.hole_is_under(self, lap: Lap) -> Bool {
   fitted = @spout else return false
   Allowances { seam, flange, rim, .. } = @order.allowances
   band = @panel_band()
-  cut = Cut.of(band, @order.allowances, @snip())
+  snip_line = SnipLine.of(band, @order.allowances, @snip())
   match lap {
     // The next panel's lap is the mirror image of this one's own.
     :seam => not @hole_crosses_seams()
@@ -142,7 +142,7 @@ pub fn Plan.hole_is_under(self, lap: Lap) -> Bool {
         .any(
           point => 0.0 <= point.x < seam
             and 0.0 <= point.y <= band.slant + rim
-            and not cut.takes(band.past_right_side(point.x, point.y))
+            and not snip_line.takes(band.past_right_side(point.x, point.y))
         )
     :flange => fitted.lines.any(line => line.root.z / @wall.height * band.slant < flange)
   }

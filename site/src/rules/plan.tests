@@ -288,7 +288,7 @@ test "each edge gets the allowance that was asked for it, and the base edge none
     Piece { net, foot_size, blank } = part.piece
     match part.kind {
       :body => {
-        // A body that's shown whole may have seams that overlap.
+        // A body that's shown in one piece may have seams that overlap.
         if plan.division is none { continue }
         top = Point { x: 0.0, y: plan.pot.slant() }
         expect_allowance(blank, origin, top, rim)
@@ -332,10 +332,10 @@ test "the base's and the spout's flanges are as wide as they were typed, all alo
   expect_flange(tube, flange)
 
   // The flange ends in line with each of the spout's sides, and the seam goes on from there.
-  (cut, size) = (flange_of(tube), tube.net.size)
+  (edge, size) = (flange_of(tube), tube.net.size)
   for (end, corner, root, tip) in [
-    (cut[0], tube.blank[0], tube.net[0], tube.net[size - 1]),
-    (cut[cut.size - 1], tube.blank[cut.size + 1], tube.net[size / 2 - 1], tube.net[size / 2]),
+    (edge[0], tube.blank[0], tube.net[0], tube.net[size - 1]),
+    (edge[edge.size - 1], tube.blank[edge.size + 1], tube.net[size / 2 - 1], tube.net[size / 2]),
   ] {
     expect distance_to_path(root, [end, tip]) < 1e-6
     expect corner.distance_to(end).is_near(plan.order.allowances.seam, 1e-6)

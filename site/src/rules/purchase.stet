@@ -21,18 +21,18 @@ pub type Purchase { pub readonly plan: Plan, pub readonly cuttings: List<Cutting
   // One panel of each pot has the hole, unless that's cut after they're joined.
   claim holes_in(@cuttings)
     == if @plan.spout is none or @plan.hole_crosses_seams() { 0 } else { @plan.order.batch.pots }
-  claim every cut in @cuttings { is_sound(@plan, cut) }
+  claim every cutting in @cuttings { is_sound(@plan, cutting) }
 
 // Each blank lies whole on the sheet, and clear of every other by the order's own gap.
-spec fn is_sound(plan: Plan, cut: Cutting) -> Bool {
+spec fn is_sound(plan: Plan, cutting: Cutting) -> Bool {
   parts = plan.parts()
-  cut.sheets >= 1 and cut.spots.size >= 1 and every i, spot in cut.spots {
+  cutting.sheets >= 1 and cutting.spots.size >= 1 and every i, spot in cutting.spots {
     0 <= spot.part < parts.size
       and (not spot.has_hole or parts[spot.part].kind == :body)
       and (every point in spot.blank(parts) { plan.order.sheet.covers(point) })
       and every j in 0..i {
         Border.of(spot.blank(parts))
-          .is_clear_of(Border.of(cut.spots[j].blank(parts)), plan.order.batch.gap)
+          .is_clear_of(Border.of(cutting.spots[j].blank(parts)), plan.order.batch.gap)
       }
   }
 }
@@ -102,7 +102,7 @@ pub proof fn swapping_the_sides_keeps_the_count(typed: Plan, swapped: Plan) {
 }
 
 pub fn make(plan: Plan) -> Purchase {
-  if not plan.is_whole() or not plan.oversized().is_empty() { fail NoLayout.uncuttable }
+  if not plan.has_every_pattern() or not plan.oversized().is_empty() { fail NoLayout.uncuttable }
   pieces = plan.parts().sum(part => part.count) * plan.order.batch.pots
   if pieces > max_pieces { fail NoLayout.too_many(pieces) }
 
@@ -139,25 +139,25 @@ fn checked(plan: Plan, cuttings: [Cutting]) -> Purchase? {
   }
 
   if holes_in(cuttings) != holes_wanted(plan) { return none }
-  if not cuttings.all(cut => can_be_cut(plan, cut)) { return none }
+  if not cuttings.all(cutting => can_be_cut(plan, cutting)) { return none }
   Purchase { plan, cuttings }
 }
 
 fn pieces_of(part: Int, cuttings: [Cutting]) -> Int {
-  cuttings.sum(cut => cut.sheets * cut.spots.count(spot => spot.part == part))
+  cuttings.sum(cutting => cutting.sheets * cutting.spots.count(spot => spot.part == part))
 }
 
 fn holes_in(cuttings: [Cutting]) -> Int {
-  cuttings.sum(cut => cut.sheets * cut.spots.count(spot => spot.has_hole))
+  cuttings.sum(cutting => cutting.sheets * cutting.spots.count(spot => spot.has_hole))
 }
 
-fn can_be_cut(plan: Plan, cut: Cutting) -> Bool {
-  claim if result { is_sound(plan, cut) }
+fn can_be_cut(plan: Plan, cutting: Cutting) -> Bool {
+  claim if result { is_sound(plan, cutting) }
 
-  if cut.sheets < 1 or cut.spots.is_empty() { return false }
-  if cut.spots.any(spot => spot.has_hole and not is_panel(spot)) { return false }
+  if cutting.sheets < 1 or cutting.spots.is_empty() { return false }
+  if cutting.spots.any(spot => spot.has_hole and not is_panel(spot)) { return false }
   parts = plan.parts()
-  blanks = cut.spots.map(spot => spot.blank(parts))
+  blanks = cutting.spots.map(spot => spot.blank(parts))
   if not blanks.all(blank => blank.all(point => plan.order.sheet.covers(point))) { return false }
 
   borders = blanks.map(blank => Border.of(blank))
@@ -180,26 +180,29 @@ fn holes_wanted(plan: Plan) -> Int {
 // Each sheet gets a hole for each whole pot's worth of its panels, so that sheets stay alike. The
 // holes that are left go one each to the first sheets that have panels over.
 fn with_holes(plan: Plan, cuttings: [Cutting]) -> List<Cutting> {
-  claim result.sum(cut => cut.sheets) == cuttings.sum(cut => cut.sheets)
+  claim result.sum(cutting => cutting.sheets) == cuttings.sum(cutting => cutting.sheets)
 
   if holes_wanted(plan) == 0 { return cuttings }
   per_pot = plan.panel_count()
-  var left =
-    holes_wanted(plan) - cuttings.sum(cut => cut.sheets * (cut.spots.count(is_panel) / per_pot))
+  var left = holes_wanted(plan)
+    - cuttings.sum(cutting => cutting.sheets * (cutting.spots.count(is_panel) / per_pot))
   var holed = List<Cutting>()
-  for at, cut in cuttings {
+  for at, cutting in cuttings {
     invariant holed.sum(done => done.sheets) == cuttings[..at].sum(done => done.sheets)
 
-    panels = cut.spots.count(is_panel)
-    with_extra = if panels % per_pot == 0 { 0 } else { min(left, cut.sheets) }
+    panels = cutting.spots.count(is_panel)
+    with_extra = if panels % per_pot == 0 { 0 } else { min(left, cutting.sheets) }
     left -= with_extra
     holes = panels / per_pot
     if with_extra != 0 {
-      holed.push(Cutting { sheets: with_extra, spots: pierced(cut.spots, holes + 1) })
+      holed.push(Cutting { sheets: with_extra, spots: pierced(cutting.spots, holes + 1) })
     }
 
-    if with_extra != cut.sheets {
-      holed.push(Cutting { sheets: cut.sheets - with_extra, spots: pierced(cut.spots, holes) })
+    if with_extra != cutting.sheets {
+      holed.push(Cutting {
+        sheets: cutting.sheets - with_extra,
+        spots: pierced(cutting.spots, holes),
+      })
     }
   }
 

@@ -50,12 +50,12 @@ fn expect_sound(bought: Purchase) {
   Order { sheet: stock, batch: wanted, .. } = bought.plan.order
   parts = bought.plan.parts()
   var counts = parts.map(_ => 0), holes = 0
-  for cut in bought.cuttings {
-    blanks = cut.spots.map(spot => spot.blank(parts))
+  for cutting in bought.cuttings {
+    blanks = cutting.spots.map(spot => spot.blank(parts))
     boxes = blanks.map(Bounds.of)
-    for i, spot in cut.spots {
-      counts[spot.part] += cut.sheets
-      if spot.has_hole and parts[spot.part].kind == :body { holes += cut.sheets }
+    for i, spot in cutting.spots {
+      counts[spot.part] += cutting.sheets
+      if spot.has_hole and parts[spot.part].kind == :body { holes += cutting.sheets }
       expect boxes[i].left >= -0.001 and boxes[i].right <= stock.length + 0.001
       expect boxes[i].bottom >= -0.001 and boxes[i].top <= stock.width + 0.001
       for j in 0..i {
@@ -71,10 +71,10 @@ fn expect_sound(bought: Purchase) {
 
   // Plain rows are only a safety net, which would hide a fault in the search.
   expect bought.cuttings == with_holes(bought.plan, nesting.lay_out(parts, stock, wanted))
-  for cut in bought.cuttings {
-    expect bought.cuttings.count(other => other.spots == cut.spots) == 1
-    expect bought.last_length() <= cut.used_length(parts)
-    expect cut.spots.any(spot => Bounds.of(spot.blank(parts)).left < 0.001)
+  for cutting in bought.cuttings {
+    expect bought.cuttings.count(other => other.spots == cutting.spots) == 1
+    expect bought.last_length() <= cutting.used_length(parts)
+    expect cutting.spots.any(spot => Bounds.of(spot.blank(parts)).left < 0.001)
   }
 }
 
@@ -162,7 +162,7 @@ test "small pieces go in the room that's left" {
 
   kazan = make(ordered(:cauldron, []))
   expect kazan.sheets() <= 5
-  expect kazan.cuttings.all(cut => cut.spots.any(is_panel))
+  expect kazan.cuttings.all(cutting => cutting.spots.any(is_panel))
   expect sheets_for(ordered(:cauldron, [(:pots, "6")])) <= 30
 }
 

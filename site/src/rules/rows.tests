@@ -14,7 +14,7 @@ const stock = Sheet { length: 430.0, width: 218.0 }
 
 // How many sheets are cut each way, and how many pieces those have.
 fn counts(parts: [Part], batch: Batch) -> List<(Int, Int)> {
-  lay_out(parts, stock, batch).map(cut => (cut.sheets, cut.spots.size))
+  lay_out(parts, stock, batch).map(cutting => (cutting.sheets, cutting.spots.size))
 }
 
 test "exactly the gap is enough between plain rows" {

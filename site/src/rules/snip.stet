@@ -21,7 +21,7 @@ pub fn clash(band: Band, allowances: Allowances, size: F64) -> Clash? {
   cuts_body = if band.is_straight() {
     size > seam + rim + slack
   } else {
-    Cut.of(band, allowances, size).takes(band.point(0.5, band.slant))
+    SnipLine.of(band, allowances, size).takes(band.point(0.5, band.slant))
   }
 
   if cuts_body { :cuts_body } else { none }
@@ -67,12 +67,12 @@ spec fn will_do(band: Band, allowances: Allowances, tenths: Int) -> Bool {
 }
 
 // The straight cut between a snip's two marks.
-pub data Cut { on_side: Point, on_mouth: Point }
+pub data SnipLine { on_side: Point, on_mouth: Point }
 
-pub fn Cut.of(band: Band, allowances: Allowances, size: F64) -> Cut {
+pub fn SnipLine.of(band: Band, allowances: Allowances, size: F64) -> SnipLine {
   Allowances { seam, rim, .. } = allowances
   top = band.slant + rim
-  Cut {
+  SnipLine {
     on_side: band.past_right_side(seam, top - size),
     // The mouth's edge runs straight across the seam's allowance, and then round the rim's arc.
     on_mouth: if size <= seam {
@@ -84,10 +84,10 @@ pub fn Cut.of(band: Band, allowances: Allowances, size: F64) -> Cut {
 }
 
 // Whether this point of the corner comes off with it.
-pub fn Cut.takes(self, point: Point) -> Bool { @outwardness(point) > slack }
+pub fn SnipLine.takes(self, point: Point) -> Bool { @outwardness(point) > slack }
 
 // This is positive on the corner's side of the cut, and grows with the distance from it.
-fn Cut.outwardness(self, point: Point) -> F64 {
+fn SnipLine.outwardness(self, point: Point) -> F64 {
   (along, aside) = (@on_mouth.minus(@on_side), point.minus(@on_side))
   aside.x * along.y - aside.y * along.x
 }
@@ -105,21 +105,21 @@ pub fn top_edge(band: Band, allowances: Allowances) -> List<Point> {
   var passed = 1
   while passed < middle and allowances.seam + F64(passed - 1) * step <= size { passed += 1 }
 
-  right = cut_across(Cut.of(band, allowances, size), edge[..passed]) + edge[passed..middle]
+  right = cut_across(SnipLine.of(band, allowances, size), edge[..passed]) + edge[passed..middle]
   right + [edge[middle]] + right.reversed().map(point => Point { x: -point.x, y: point.y })
 }
 
 // The outline from one mark to the other. `edge` is the mouth's, from the corner up to its mark.
 // Round a very small mouth it curls back across the cut, which then ends where it leaves the
 // copper.
-fn cut_across(cut: Cut, edge: [Point]) -> List<Point> {
+fn cut_across(line: SnipLine, edge: [Point]) -> List<Point> {
   for i in 1..edge.size {
-    (before, after) = (cut.outwardness(edge[i - 1]), cut.outwardness(edge[i]))
+    (before, after) = (line.outwardness(edge[i - 1]), line.outwardness(edge[i]))
     if before >= 0.0 > after {
       end = edge[i - 1].plus(edge[i].minus(edge[i - 1]).times(before / (before - after)))
-      return [cut.on_side, end] + edge[i..] + [cut.on_mouth]
+      return [line.on_side, end] + edge[i..] + [line.on_mouth]
     }
   }
 
-  [cut.on_side, cut.on_mouth]
+  [line.on_side, line.on_mouth]
 }

@@ -86,8 +86,8 @@ test "any panel is cut between the marks that a tape gives, and loses nothing el
   expect snipped.blank[corner].distance_to(on_side) < 1e-6
 
   // The cut goes straight towards the other mark, which is on the outline too.
-  (cut, aim) = (snipped.blank[corner + 1].minus(on_side), on_mouth.minus(on_side))
-  expect (cut.x * aim.y - cut.y * aim.x).abs() <= 0.05 * cut.x.hypot(cut.y)
+  (run, aim) = (snipped.blank[corner + 1].minus(on_side), on_mouth.minus(on_side))
+  expect (run.x * aim.y - run.y * aim.x).abs() <= 0.05 * run.x.hypot(run.y)
   expect snipped.blank.any(point => point.distance_to(on_mouth) < 0.05)
   for i, point in snipped.blank[corner..] {
     twin = snipped.blank[snipped.blank.size - 1 - i]

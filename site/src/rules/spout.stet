@@ -69,13 +69,13 @@ const min_line = 1.0
 
 // Whether a spout fits doesn't depend on the allowances.
 pub spec fn can_be_fitted(spout: Spout, body: Wall, thickness: Thickness) -> Bool {
-  cut(spout, body, thickness) returns _
+  finish(spout, body, thickness) returns _
 }
 
 pub fn fit(spout: Spout, body: Wall, thickness: Thickness, allowances: Allowances) -> Fitted {
   claim succeeds == can_be_fitted(spout, body, thickness)
 
-  Cut { band, lines, trims } = cut(spout, body, thickness)
+  Finished { band, lines, trims } = finish(spout, body, thickness)
   root_edge = edge_of(band, trims)
   tip_edge = edge_of(band, trims.map(_ => band.slant))
   flange_edge = flange.cut_line(band, root_edge, allowances.flange)
@@ -87,9 +87,9 @@ pub fn fit(spout: Spout, body: Wall, thickness: Thickness, allowances: Allowance
 
 // The finished spout, which the allowances have no say in. `band` is the spout with its root cut
 // square, and `trims` has how much shorter than that each line is.
-data Cut { band: Band, lines: List<Line>, trims: List<F64> }
+data Finished { band: Band, lines: List<Line>, trims: List<F64> }
 
-fn cut(spout: Spout, body: Wall, thickness: Thickness) -> Cut {
+fn finish(spout: Spout, body: Wall, thickness: Thickness) -> Finished {
   if spout.tip > spout.root { fail Misfit.flares }
   if spout.level >= body.height { fail Misfit.above_mouth }
   tube = Wall.around(spout.root, spout.tip, spout.length, thickness)
@@ -103,7 +103,7 @@ fn cut(spout: Spout, body: Wall, thickness: Thickness) -> Cut {
     trims.push(trimmed)
   }
 
-  Cut { band: tube.unrolled(), lines, trims }
+  Finished { band: tube.unrolled(), lines, trims }
 }
 
 fn across_at(step: Int) -> F64 { F64(step) / F64(steps) - 0.5 }

@@ -99,8 +99,8 @@ test "a snip adds one step after the cut, and changes no setting or offset" {
     var wanted = steps(tab)
     (compass, offsets) = (settings(tab, "body"), tab.texts(css("#body td")))
     expect not wanted.any(step => step.contains("Snip"))
-    cut = wanted.find_where(step => step.starts_with("Cut")) else panic("there's no cut")
-    wanted.insert(cut + 1, snip_step("10.0"))
+    at = wanted.find_where(step => step.starts_with("Cut")) else panic("there's no cut")
+    wanted.insert(at + 1, snip_step("10.0"))
 
     tab.type("Snip", "10")
     expect steps(tab) == wanted and warnings(tab).is_empty()

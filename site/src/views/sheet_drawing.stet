@@ -12,7 +12,7 @@ import ../rules/plan { Plan }
 const width = 840.0
 const margin = 44.0
 
-pub view SheetDrawing(name: Str, plan: Plan, cut: Cutting) {
+pub view SheetDrawing(name: Str, plan: Plan, cutting: Cutting) {
   live sheet = plan.order.sheet
   live parts = plan.parts()
   live height = min(600.0, (width - 2.0 * margin) * @sheet.width / @sheet.length) + 2.0 * margin
@@ -24,13 +24,13 @@ pub view SheetDrawing(name: Str, plan: Plan, cut: Cutting) {
     <Zoomable label={name} most={max(8.0, 12.0 / @frame.scale)}>
       <svg viewBox="0 0 {width} {@height}" role="img" aria-label="Drawing: {name}">
         <SheetOutline frame={@frame} sheet={@sheet}/>
-        for i, spot in cut.spots key i {
+        for i, spot in cutting.spots key i {
           laid = lay_at(spot, @parts, plan)
           <g data-number={i + 1}>
             <Copper frame={@frame} net={laid.net} blank={laid.blank} hole={laid.hole}/>
           </g>
         }
-        for i, spot in cut.spots key i {
+        for i, spot in cutting.spots key i {
           room = number_room(@parts[spot.part], plan, hole_of(spot, plan))
           center = @frame.at(spot.lay([room.center])[0])
           <text

@@ -5,19 +5,19 @@ import ../drawing/landmarks { Guide, guide_for, landmarks_of }
 import ../rules/cutting { Cutting }
 import ../rules/plan { Kind, Plan }
 
-pub view SheetTable(name: Str, plan: Plan, cut: Cutting) {
+pub view SheetTable(name: Str, plan: Plan, cutting: Cutting) {
   <NumberTable
     label="Places: {name}"
     headings={["No.", "Piece", "Hole", "Point", "Along", "Up", "Other end", "Along", "Up"]}
-    rows={places(plan, cut)}
+    rows={places(plan, cutting)}
   />
 }
 
-fn places(plan: Plan, cut: Cutting) -> List<List<Text>> {
+fn places(plan: Plan, cutting: Cutting) -> List<List<Text>> {
   parts = plan.parts()
   landmarks = parts.map(part => landmarks_of(guide_for(part, plan), part, plan))
-  List.filled_by(cut.spots.size, i => {
-    spot = cut.spots[i]
+  List.filled_by(cutting.spots.size, i => {
+    spot = cutting.spots[i]
     part = parts[spot.part]
     var cells: List<Text> = ["{i + 1}", part.kind.label, if spot.has_hole { "Yes" } else { "No" }]
     for mark in landmarks[spot.part] {

@@ -128,9 +128,9 @@ fn expect_placed_anywhere(ordered: Plan, seed: u32, copies: Int) {
     shift: Point { x: 100.0 * rng.float(), y: 100.0 * rng.float() },
   })
 
-  cut = Cutting { sheets: 1, spots }
-  file = read_svg(template.sheet_svg(ordered, cut))
-  expect_table_places_templates(ordered, places(ordered, cut), file)
+  cutting = Cutting { sheets: 1, spots }
+  file = read_svg(template.sheet_svg(ordered, cutting))
+  expect_table_places_templates(ordered, places(ordered, cutting), file)
 }
 
 test "any template that's laid by its row is within 0.5 mm of the file, allowances and all" (
@@ -168,7 +168,7 @@ fn stubby_spout() -> Plan {
 test "a ring, a sliver or a stubby spout that's laid by its row is within 0.5 mm of the file" {
   set_time_limit(120s)
   for ordered in [ring(), sliver(), stubby_spout()] {
-    expect ordered.is_whole()
+    expect ordered.has_every_pattern()
     expect_placed_anywhere(ordered, 1, 40)
   }
 }

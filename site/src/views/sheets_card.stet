@@ -12,8 +12,8 @@ import ../rules/purchase { Outcome, Purchase }
 
 const title = "Sheets to buy"
 
-pub view SheetsCard(sheets: Outcome) {
-  match sheets {
+pub view SheetsCard(outcome: Outcome) {
+  match outcome {
     :no_layout(why) => <WideCard title={title} id="sheets">
       <p>{words.no_layout(why)}</p>
     </WideCard>
@@ -76,19 +76,19 @@ view Weights(bought: Purchase) {
 }
 
 view AlikeSheets(bought: Purchase, drawing: Int) {
-  live cut = bought.cuttings[drawing]
+  live cutting = bought.cuttings[drawing]
   live first = sheet_count(bought.cuttings[..drawing]) + 1
-  live name = if @cut.sheets == 1 {
+  live name = if @cutting.sheets == 1 {
     "Sheet {@first}"
   } else {
-    "Sheets {@first} to {@first + @cut.sheets - 1}"
+    "Sheets {@first} to {@first + @cutting.sheets - 1}"
   }
 
   <div class="alike" role="group" aria-label={@name}>
     <div class="caption">
       <h3>{@name}</h3>
       <span class="count">
-        if @cut.sheets == 1 { "Cut 1" } else { "Cut {@cut.sheets} alike" }
+        if @cutting.sheets == 1 { "Cut 1" } else { "Cut {@cutting.sheets} alike" }
       </span>
       <div class="take-away">
         <button
@@ -99,7 +99,7 @@ view AlikeSheets(bought: Purchase, drawing: Int) {
         </button>
       </div>
     </div>
-    <SheetDrawing name={@name} plan={bought.plan} cut={@cut}/>
-    <SheetTable name={@name} plan={bought.plan} cut={@cut}/>
+    <SheetDrawing name={@name} plan={bought.plan} cutting={@cutting}/>
+    <SheetTable name={@name} plan={bought.plan} cutting={@cutting}/>
   </div>
 }

@@ -5,7 +5,7 @@ import ../rules/panels { seams_collide }
 import ../rules/plan { Lap, Plan }
 import ../rules/purchase { Outcome }
 
-pub view Figures(plan: Plan, sheets: Outcome) {
+pub view Figures(plan: Plan, outcome: Outcome) {
   live unknown = unknown_in(plan.order.question)
 
   <dl class="figures">
@@ -32,7 +32,7 @@ pub view Figures(plan: Plan, sheets: Outcome) {
     <div>
       <dt>"Sheets"</dt>
       <dd>
-        if sheets is :laid_out(bought) { {bought.sheets()} } else { "No layout" }
+        if outcome is :laid_out(bought) { {bought.sheets()} } else { "No layout" }
       </dd>
     </div>
   </dl>

@@ -9,7 +9,7 @@ import ../rules/purchase { Purchase }
 pub view TakeAway(plan: Plan) {
   <div class="take-away">
     <button on.click={Window.print()}><Icon name={icons.printer}/>"Print"</button>
-    <button class="primary" disabled={not plan.is_whole()} on.click={download(plan)}>
+    <button class="primary" disabled={not plan.has_every_pattern()} on.click={download(plan)}>
       <Icon name={icons.download}/>"Full-size SVG"
     </button>
   </div>
@@ -20,7 +20,7 @@ pub fn download(plan: Plan) {
   claim Files.download.calls.size
     == if plan.division is none or plan.misfit is not none { 0 } else { 1 }
 
-  if plan.is_whole() {
+  if plan.has_every_pattern() {
     Files.download(File([template.svg(plan)], "pot-pattern.svg"))
   }
 }
