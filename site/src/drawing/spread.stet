@@ -25,7 +25,7 @@ pub fn Spread.of(plan: Plan, shape: F64) -> Spread {
   }
 
   blocks = choices.min_by(choice => room_needed(choice, shape)) else panic("there's always a panel")
-  hole: List<Point> = if plan.hole_crosses_seams() { [] } else { plan.spout?.hole else [] }
+  hole = plan.panel_hole()
   groups = List.filled_by(parts.size, i => fill(blocks[i], parts[i], hole))
   Spread { groups, bounds: bounds_of(blocks) }
 }

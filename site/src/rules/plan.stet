@@ -124,6 +124,14 @@ pub fn Plan.hole_crosses_seams(self) -> Bool {
   fitted.lines.any(line => line.root.y.atan2(line.root.x).abs() >= pi / F64(@panel_count()))
 }
 
+// The hole that one panel of each pot is cut with. It's empty if there's no spout, or if the hole is
+// cut after they're joined.
+pub fn Plan.panel_hole(self) -> [Point] {
+  if @has_hole_in_panel() and @spout is some(fitted) { fitted.hole } else { [] }
+}
+
+pub fn Plan.has_hole_in_panel(self) -> Bool { @spout is not none and not @hole_crosses_seams() }
+
 // An allowance that lies over the body once the pot is joined.
 pub type Lap = seam | flange
 

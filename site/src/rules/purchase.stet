@@ -174,7 +174,7 @@ fn can_be_cut(plan: Plan, cutting: Cutting) -> Bool {
 fn is_panel(spot: Spot) -> Bool { spot.part == 0 }
 
 fn holes_wanted(plan: Plan) -> Int {
-  if plan.spout is none or plan.hole_crosses_seams() { 0 } else { plan.order.batch.pots }
+  if plan.has_hole_in_panel() { plan.order.batch.pots } else { 0 }
 }
 
 // Each sheet gets a hole for each whole pot's worth of its panels, so that sheets stay alike. The
