@@ -1,7 +1,8 @@
 // A piece's outlines, once it's been put in its place in a drawing or a file.
 import ../rules/cutting { Spot }
 import ../rules/geometry { Point }
-import ../rules/plan { Part, Plan }
+import ../rules/parts { Part }
+import ../rules/plan { Plan }
 
 // `hole` is empty unless this is the panel that has the spout.
 pub data Laid { net: List<Point>, blank: List<Point>, hole: List<Point> }

@@ -1,6 +1,7 @@
 // The points of a pattern by which it's placed on a sheet, and where its number goes.
 import ../rules/geometry { Bounds, Point }
-import ../rules/plan { Part, Plan }
+import ../rules/parts { Part }
+import ../rules/plan { Plan }
 import ../rules/spout
 
 pub data Landmark { name: Text, point: Point }

@@ -7,6 +7,7 @@ import ../rules/form { Field, Form }
 import ../rules/plan { Order }
 import ../rules/pot { Pot }
 import ../rules/spout { Spout }
+import ../rules/weight
 
 // Spreads a seed over each field's whole range, with small numbers as likely as large ones.
 fn entries_from(seeds: [u8]) -> List<(Field, Text)> {
@@ -35,7 +36,7 @@ test "whatever is typed, every join matches and every drawing has finite points"
     expect join.first.is_near(join.second, 0.05) and join.mismatch() <= 0.05
   }
 
-  expect plan.parts().all(part => part.grams > 0.0)
+  expect plan.parts().all(part => weight.of_part(part, plan) > 0.0)
 
   solid = model(plan, F64(opened) / 255.0)
   for facet in solid.wall + solid.spout_behind + solid.spout_in_front {

@@ -1,7 +1,8 @@
 // One pot's pieces, spread out side by side at their true sizes. No sheet comes into it.
 import ./laid { Laid }
 import ../rules/geometry { Bounds, Point, moved }
-import ../rules/plan { Kind, Part, Plan }
+import ../rules/parts { Kind, Part }
+import ../rules/plan { Plan }
 
 // All the pieces of one kind.
 pub data Group { kind: Kind, pieces: List<Laid>, bounds: Bounds }

@@ -1,6 +1,6 @@
 import ../helpers { number }
 import ../rules/helpers as orders
-import ../rules/plan { Part }
+import ../rules/parts { Part }
 import ../svg_reader { Polygon, read_svg }
 
 // What the plan says to draw, with each line in its own piece's coordinates.

@@ -1,7 +1,7 @@
 // Where pieces lie on a sheet.
 import math { pi }
 import ./geometry { Bounds, Point }
-import ./plan { Part }
+import ./parts { Part }
 import ./sheet { Sheet }
 
 // A piece is turned by `angle` radians about its own origin, and then moved by `shift`. `part` is

@@ -4,6 +4,7 @@ import ./batch { Batch }
 import ./form { Field, Measure }
 import ./geometry { Point }
 import ./outline { distance_to_path }
+import ./parts { Kind, part_of }
 import ./piece { Allowances, Piece }
 import ./plan { Order, Plan }
 import ./pot { Pot }
@@ -79,6 +80,8 @@ fn between(low: F64, high: F64, share: F64) -> F64 {
   (low * (high / low).pow(1.2 * share - 0.1)).clamp(low, high)
 }
 
+pub fn piece_in(drawn: Plan, kind: Kind) -> Piece { part_of(drawn.parts(), kind).piece }
+
 // The part of a spout's cut line that's beyond its root. The seams add a corner to each end of that
 // and of the tip.
 pub fn flange_of(tube: Piece) -> [Point] { tube.blank[1..tube.blank.size - tube.foot_size - 3] }
@@ -95,4 +98,17 @@ pub fn expect_flange(tube: Piece, width: F64) {
 
 pub fn straight(length: F64, slant: F64) -> Band {
   Band { base_length: length, mouth_length: length, slant }
+}
+
+pub const pipe = Spout { root: 27.0, tip: 27.0, length: 80.0, cut_angle: 45.0, level: 100.0 }
+
+// The middle of this pot's wall is 100 across, and that of its spout is 28.
+pub const can = Order {
+  question: :capacity(Pot { height: 200.0, base: 99.0, mouth: 99.0 }),
+  thickness: 1.0,
+  spout: pipe,
+  allowances: Allowances { seam: 5.0, flange: 6.0, rim: 8.0, snip: 0.0 },
+  sheet: Sheet { length: 1000.0, width: 500.0 },
+  compass_reach: 300.0,
+  batch: Batch { pots: 1, gap: 2.0 },
 }

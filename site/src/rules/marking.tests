@@ -1,4 +1,4 @@
-import ./helpers { plan_from }
+import ./helpers { piece_in, plan_from }
 import ./pot { Span }
 import ./wall { Wall }
 
@@ -79,7 +79,7 @@ test "a panel's offsets run from its center line to the corners that are drawn" 
   // It takes five marks to bend a lath along even the flattest arc.
   Offsets { baseline, stations } = offsets
   expect stations.size >= 5
-  panel = plan.parts()[0].piece
+  panel = piece_in(plan, :body)
   corner = stations[stations.size - 1]
   expect is_mark_of(Point { x: 0.0, y: 0.0 }, stations[0].low, baseline)
   expect is_mark_of(Point { x: 0.0, y: plan.pot.slant() }, stations[0].high, baseline)

@@ -8,7 +8,7 @@ import ./batch { Batch, Gap }
 import ./cutting { Cutting, Spot, sheet_count }
 import ./geometry { Bounds }
 import ./piece { Piece }
-import ./plan { Part }
+import ./parts { Part }
 import ./rows
 import ./sheet { Sheet, min_side }
 import ./strips { Board, Pose }

@@ -1,6 +1,6 @@
 import random
 import ./geometry { Point }
-import ./helpers { plan_from, straight }
+import ./helpers { piece_in, plan_from, straight }
 import ./outline { crosses_itself }
 import ./sheet { Side }
 import ./wall { Wall }
@@ -177,7 +177,7 @@ test "a body can be divided into as many as 100 panels, and no more" {
 // Halving finds the narrowest sheet that takes the blank, to the last bit.
 test "a blank that only just fits one way round fits the other way too" (seed: u32) {
   set_time_limit(120s)
-  blank = plan_from(seed).parts()[0].piece.blank
+  blank = piece_in(plan_from(seed), :body).blank
   length = Side.of(extent(blank, 1.0, 0.0) * [0.95, 1.5][seed % 2]) else return
   var too_narrow = 50.0, enough = 6000.0
   for _ in 0..60 {

@@ -2,18 +2,17 @@
 import math { pi, tau }
 import ./band { Band }
 import ./batch { Batch }
-import ./geometry { Point, area, path_length }
+import ./geometry { Point, path_length }
 import ./outline
 import ./panels { Division }
+import ./parts { Kind, Part, part_of }
 import ./piece { Allowances, Piece }
 import ./pot { Pot, Question }
 import ./sheet { Sheet }
 import ./snip { Clash, SnipLine }
 import ./spout { Fitted, Misfit, Spout }
 import ./wall { Thickness, Wall, panels_go_once_round, top_edge_is_open }
-
-// Copper's density is 8.96 g/cm³.
-const grams_per_cubic_mm = 0.00896
+import ./weight
 
 pub data Order {
   question: Question,
@@ -124,8 +123,8 @@ pub fn Plan.hole_crosses_seams(self) -> Bool {
   fitted.lines.any(line => line.root.y.atan2(line.root.x).abs() >= pi / F64(@panel_count()))
 }
 
-// The hole that one panel of each pot is cut with. It's empty if there's no spout, or if the hole is
-// cut after they're joined.
+// The hole that one panel of each pot is cut with. It's empty if there's no spout, or if the hole
+// is cut after they're joined.
 pub fn Plan.panel_hole(self) -> [Point] {
   if @has_hole_in_panel() and @spout is some(fitted) { fitted.hole } else { [] }
 }
@@ -189,15 +188,7 @@ fn Plan.wall_above(self, level: F64) -> F64 {
   (@wall.height - level) / @wall.height * @wall.slant() + 1e-6
 }
 
-pub table Kind | label: Str {
-  body         | "Body"
-  base         | "Base"
-  spout        | "Spout"
-}
-
-// `grams` is for all `count` of them, with their allowances and without the spout's hole.
-pub data Part { kind: Kind, count: Int, piece: Piece, grams: F64 }
-
+// In the order that they're listed and drawn in.
 pub fn Plan.parts(self) -> List<Part> {
   claim result.size == if @spout is none { 2 } else { 3 }
   claim result[0].kind == :body and result[0].count == @panel_count()
@@ -218,24 +209,16 @@ pub fn Plan.parts(self) -> List<Part> {
   }
 
   allowances = @order.allowances
-  hole_area = @spout.map(fitted => area(fitted.hole)) else 0.0
-  var parts: List<Part> = [
-    @part(:body, @panel_count(), piece.panel(@panel_band(), allowances), hole_area),
-    @part(:base, 1, piece.disc(@wall.base_radius, allowances.flange), 0.0),
+  var found: List<Part> = [
+    Part { kind: :body, count: @panel_count(), piece: piece.panel(@panel_band(), allowances) },
+    Part { kind: :base, count: 1, piece: piece.disc(@wall.base_radius, allowances.flange) },
   ]
-  if @spout is some(fitted) { parts.push(@part(:spout, 1, fitted.piece, 0.0)) }
-  parts
-}
+  if @spout is some(fitted) {
+    found.push(Part { kind: :spout, count: 1, piece: fitted.piece })
+  }
 
-fn Plan.part(self, kind: Kind, count: Int, shape: Piece, cut_away: F64) -> Part {
-  Part { kind, count, piece: shape, grams: @grams_of(area(shape.blank) * F64(count) - cut_away) }
+  found
 }
-
-pub fn Plan.grams_of(self, square_mm: F64) -> F64 {
-  square_mm * @order.thickness * grams_per_cubic_mm
-}
-
-pub fn Plan.grams(self) -> F64 { @parts().sum(part => part.grams) }
 
 // The base and the spout aren't divided, so the sheet may be too small for them.
 pub fn Plan.oversized(self) -> List<Kind> {
@@ -273,7 +256,7 @@ pub fn Join.mismatch(self) -> F64 {
 pub fn Plan.joins(self) -> List<Join> { @joins_between(@parts()) }
 
 fn Plan.joins_between(self, parts: [Part]) -> List<Join> {
-  (body, base) = (parts[0], parts[1])
+  (body, base) = (part_of(parts, :body), part_of(parts, :base))
   var joins: List<Join> = [
     Join {
       name: "Body to base",
@@ -284,7 +267,7 @@ fn Plan.joins_between(self, parts: [Part]) -> List<Join> {
     side_seam("Body seam", body.piece, @pot.slant()),
   ]
   if @spout is some(fitted) {
-    tube = parts[2].piece
+    tube = part_of(parts, :spout).piece
     joins.push(Join {
       name: "Spout to hole",
       first: path_length(tube.foot()),
@@ -350,6 +333,7 @@ pub proof fn the_batch_leaves_the_patterns_alone(before: Plan, after: Plan) {
 
   claim identical(before.pot, after.pot) and identical(before.division, after.division)
   claim identical(before.spout, after.spout) and identical(before.parts(), after.parts())
+  claim weight.are_weighed_alike(before, after)
 }
 
 // The seam is blamed just when a smith who then types a seam of 0 gets a body that fits.

@@ -1,40 +1,5 @@
-import ./helpers { expect_flange, flange_of, plan_from }
+import ./helpers { can, expect_flange, flange_of, piece_in, pipe, plan_from }
 import ./outline { contains, distance_to_path }
-
-const pipe = Spout { root: 27.0, tip: 27.0, length: 80.0, cut_angle: 45.0, level: 100.0 }
-
-// The middle of this pot's wall is 100 across, and that of its spout is 28.
-const can = Order {
-  question: :capacity(Pot { height: 200.0, base: 99.0, mouth: 99.0 }),
-  thickness: 1.0,
-  spout: pipe,
-  allowances: Allowances { seam: 5.0, flange: 6.0, rim: 8.0, snip: 0.0 },
-  sheet: Sheet { length: 1000.0, width: 500.0 },
-  compass_reach: 300.0,
-  batch: Batch { pots: 1, gap: 2.0 },
-}
-
-test "the weight counts every panel and its allowances, but not the hole" {
-  // The body is (100π + 10) × 208 and the base 56²π, which make 77,277 mm².
-  expect make(Order { ..can, spout: none }).grams().is_near(692.40, 0.02)
-
-  // A second seam adds 10 × 208.
-  halved = make(Order { ..can, spout: none, sheet: Sheet { length: 210.0, width: 200.0 } })
-  expect halved.panel_count() == 2 and halved.grams().is_near(711.04, 0.02)
-
-  // The hole is about an ellipse of 14.1 by 19.8, or 879 mm².
-  expect make(can).parts()[0].grams.is_near(604.13 - 7.88, 0.05)
-
-  // The spout's lines average 81.4 over 28π. Its flange adds 6 × 107.5, and its seams 10 × 72.
-  expect make(can).parts()[2].grams.is_near(76.39, 0.05)
-}
-
-// The body is 0.6π(258² - 100²) + 10 × 158 and the base 66²π, which make 121,885 mm².
-test "a tapered pot's weight follows its slice of a ring and its thickness" {
-  bowl = Pot { height: 120.0, base: 118.0, mouth: 298.0 }
-  plan = make(Order { ..can, question: :capacity(bowl), thickness: 2.5, spout: none })
-  expect plan.grams().is_near(2730.2, 0.2)
-}
 
 // This wall is 400 across at its base and 100 at its mouth. The lip is 136.8 up, where the inside
 // is 194 across, so it holds π × 13.68 × (39.92² + 39.92 × 19.4 + 19.4²) / 12 = 9829 cm³.
@@ -112,7 +77,7 @@ test "a hole is said to cross the seams just when it doesn't lie within its pane
   set_time_limit(120s)
   plan = plan_from(seed)
   fitted = plan.spout else return
-  panel = plan.parts()[0].piece.net
+  panel = piece_in(plan, :body).net
   if plan.hole_crosses_seams() {
     expect fitted.hole.any(point => not contains(panel, point, 0.0))
   } else {
@@ -137,7 +102,7 @@ fn is_lapped(plan: Plan, hole: [Point]) -> Bool {
   Piece { net, blank, .. } =
     piece.panel(plan.panel_band(), Allowances { ..plan.order.allowances, snip: 0.0 })
   (low, high) = (blank[0], blank[blank.size - 1])
-  panel = plan.parts()[0].piece
+  panel = piece_in(plan, :body)
   lap = laid_next(panel, [net[0], low, high, net[0].plus(high.minus(low))])
   copper = laid_next(panel, panel.blank)
   hole.any(point => contains(lap, point, 0.0) and contains(copper, point, 0.0))
@@ -230,7 +195,7 @@ test "every join's edges match, for any pot and spout" (
     expect join.first.is_near(join.second, 0.05) and join.mismatch() <= 0.05
   }
 
-  expect plan.grams() > 0.0
+  expect weight.of_pot(plan) > 0.0
 }
 
 test "every join's edges match each other and the pot, across the form's ranges" (seed: u32) {
@@ -325,7 +290,7 @@ test "the base's and the spout's flanges are as wide as they were typed, all alo
   set_time_limit(120s)
   plan = plan_from(seed)
   flange = plan.order.allowances.flange
-  base = plan.parts()[1].piece
+  base = piece_in(plan, :base)
   expect base.blank.all(point => distance_to_path(point, base.foot()).is_near(flange, 0.05))
 
   tube = plan.spout?.piece else return

@@ -6,6 +6,7 @@ import ./panels
 import ./plan { Order, Plan }
 import ./rows
 import ./sheet { Sheet }
+import ./weight
 
 pub const max_pieces = 500
 
@@ -78,7 +79,7 @@ pub proof fn swapping_the_sides_keeps_the_count(typed: Plan, swapped: Plan) {
     swapped.order.sheet,
   ) returns _
 
-  claim identical(typed.parts(), swapped.parts())
+  claim identical(typed.parts(), swapped.parts()) and weight.are_weighed_alike(typed, swapped)
   claim typed.oversized().is_empty() == swapped.oversized().is_empty()
   claim if nested(typed) returns some(one) and nested(swapped) returns some(other) {
     one.sheets() == other.sheets()
@@ -219,10 +220,10 @@ fn pierced(spots: [Spot], holes: Int) -> List<Spot> {
 pub fn Purchase.sheets(self) -> Int { sheet_count(@cuttings) }
 
 pub fn Purchase.grams_to_buy(self) -> F64 {
-  @plan.grams_of(F64(@sheets()) * @plan.order.sheet.length * @plan.order.sheet.width)
+  weight.of_area(F64(@sheets()) * @plan.order.sheet.length * @plan.order.sheet.width, @plan)
 }
 
-pub fn Purchase.grams_in_pots(self) -> F64 { F64(@plan.order.batch.pots) * @plan.grams() }
+pub fn Purchase.grams_in_pots(self) -> F64 { F64(@plan.order.batch.pots) * weight.of_pot(@plan) }
 pub fn Purchase.grams_of_offcuts(self) -> F64 { @grams_to_buy() - @grams_in_pots() }
 pub fn Purchase.percent_offcuts(self) -> F64 { 100.0 * @grams_of_offcuts() / @grams_to_buy() }
 

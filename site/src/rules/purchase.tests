@@ -2,7 +2,7 @@ import random
 import ./batch { Batch, Gap, Pots }
 import ./form { Field, Measure }
 import ./geometry { Bounds, Point }
-import ./helpers { ordered, plain_pot, plan_from }
+import ./helpers { ordered, piece_in, plain_pot, plan_from }
 import ./outline
 import ./plan { Order }
 import ./sheet { Sheet }
@@ -290,6 +290,6 @@ test "panels with as large a snip as there's room for are laid out soundly" (see
   for field in [Field.seam, Field.rim] { entries.push((field, "{max(0, rng.below(61) - 10)}")) }
   drawn = plain_pot(entries) catch :refused(:rim_too_wide) { return }
   expect plan.blanks_hold_their_outlines(drawn.order)
-  expect not outline.crosses_itself(drawn.parts()[0].piece.blank)
+  expect not outline.crosses_itself(piece_in(drawn, :body).blank)
   expect_sound(make(drawn))
 }

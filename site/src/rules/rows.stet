@@ -3,7 +3,7 @@ import math { pi }
 import ./batch { Batch, Gap }
 import ./cutting { Cutting, Spot, hair }
 import ./geometry { Bounds, Point }
-import ./plan { Part }
+import ./parts { Part }
 import ./sheet { Sheet }
 
 // Every part has to fit the sheet.

@@ -2,12 +2,7 @@ import ./piece { Piece }
 
 fn plate(width: F64, height: F64) -> Part {
   outline = piece.rectangle(width, height)
-  Part {
-    kind: :body,
-    count: 1,
-    piece: Piece { net: outline, foot_size: 2, blank: outline },
-    grams: 0.0,
-  }
+  Part { kind: :body, count: 1, piece: Piece { net: outline, foot_size: 2, blank: outline } }
 }
 
 const stock = Sheet { length: 430.0, width: 218.0 }

@@ -7,8 +7,10 @@ import ../words
 import ../drawing/frame { Frame }
 import ../rules/geometry { Bounds, Point }
 import ../rules/piece
-import ../rules/plan { Join, Part, Plan }
+import ../rules/parts { Part }
+import ../rules/plan { Join, Plan }
 import ../rules/sheet { Sheet }
+import ../rules/weight
 
 pub view CutList(plan: Plan) {
   live frame = frame_for(corners_of(plan.order.sheet))
@@ -23,7 +25,7 @@ pub view CutList(plan: Plan) {
     <NumberTable
       label="Pieces"
       headings={["Piece", "Count", "Size with allowances", "Weight"]}
-      rows={plan.parts().map(part_row)}
+      rows={plan.parts().map(part => part_row(part, plan))}
     />
     <NumberTable
       label="Joins"
@@ -74,7 +76,7 @@ fn how_it_lies(plan: Plan) -> Text {
   "{subject} fits the sheet when it's turned by {degrees}°."
 }
 
-fn part_row(part: Part) -> List<Text> {
+fn part_row(part: Part, plan: Plan) -> List<Text> {
   bounds = Bounds.of(part.piece.blank)
   size = if part.kind == :base {
     "Ø {words.mm(bounds.width())}"
@@ -82,7 +84,7 @@ fn part_row(part: Part) -> List<Text> {
     words.size(bounds.width(), bounds.height())
   }
 
-  [part.kind.label, "{part.count}", size, words.weight(part.grams)]
+  [part.kind.label, "{part.count}", size, words.weight(weight.of_part(part, plan))]
 }
 
 fn join_row(join: Join) -> List<Text> {

@@ -63,14 +63,14 @@ test "a panel that's turned as the cut list says is on the sheet" (
 ) {
   set_time_limit(120s)
   drawn = orders.plan_from(seed)
-  box = Bounds.of(geometry.turned(drawn.parts()[0].piece.blank, F64(turn)))
+  box = Bounds.of(geometry.turned(orders.piece_in(drawn, :body).blank, F64(turn)))
   length = Side.of(box.width() + F64(spare % 4)) else return
   width = Side.of(box.height() + F64(spare % 4)) else return
   tight = plan.make(Order { ..drawn.order, spout: none, sheet: Sheet { length, width } })
 
   (_, some(figure)) = how_it_lies(tight).cut_text("turned by ") else return
   angle = helpers.number(figure.replace("°.", "")).to_radians()
-  laid = Bounds.of(geometry.turned(tight.parts()[0].piece.blank, angle))
+  laid = Bounds.of(geometry.turned(orders.piece_in(tight, :body).blank, angle))
 
   // The page gives its lengths to a tenth of a millimeter.
   expect laid.width() < length + 0.1 and laid.height() < width + 0.1

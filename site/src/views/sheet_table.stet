@@ -3,7 +3,8 @@ import ./number_table { NumberTable }
 import ../words { tenths }
 import ../drawing/landmarks { Guide, guide_for, landmarks_of }
 import ../rules/cutting { Cutting }
-import ../rules/plan { Kind, Plan }
+import ../rules/parts { Kind }
+import ../rules/plan { Plan }
 
 pub view SheetTable(name: Str, plan: Plan, cutting: Cutting) {
   <NumberTable

@@ -8,7 +8,7 @@ import ../rules/cutting { Spot }
 import ../rules/geometry { Bounds, Point }
 import ../rules/helpers as orders
 import ../rules/piece { Piece }
-import ../rules/plan { Part }
+import ../rules/parts { Part }
 import ../svg_reader { Svg, cut_lines, read_svg, scribed_lines }
 
 with test_tabs

@@ -7,7 +7,8 @@ import ./take_away { download_sheet }
 import ../words
 import ../drawing/landmarks { Guide, guide_for, landmarks_of }
 import ../rules/cutting { Cutting, sheet_count }
-import ../rules/plan { Kind, Plan }
+import ../rules/parts { Kind }
+import ../rules/plan { Plan }
 import ../rules/purchase { Outcome, Purchase }
 
 const title = "Sheets to buy"

@@ -4,6 +4,7 @@ import ../rules/form { unknown_in }
 import ../rules/panels { seams_collide }
 import ../rules/plan { Lap, Plan }
 import ../rules/purchase { Outcome }
+import ../rules/weight
 
 pub view Figures(plan: Plan, outcome: Outcome) {
   live unknown = unknown_in(plan.order.question)
@@ -17,7 +18,7 @@ pub view Figures(plan: Plan, outcome: Outcome) {
       <dt>
         if plan.misfit is none { "Copper" } else { "Copper, without the spout" }
       </dt>
-      <dd>{words.weight(plan.grams())}</dd>
+      <dd>{words.weight(weight.of_pot(plan))}</dd>
     </div>
     <div>
       <dt>"Body"</dt>
