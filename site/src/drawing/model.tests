@@ -4,6 +4,7 @@ import ../rules/helpers as orders
 import ./template
 import ../helpers { corners, load, shows_spout_at }
 import ../rules/form { Field, Form }
+import ../rules/joins { joins_of }
 import ../rules/plan { Order }
 import ../rules/pot { Pot }
 import ../rules/spout { Spout }
@@ -32,7 +33,7 @@ test "whatever is typed, every join matches and every drawing has finite points"
     return
   }
 
-  for join in plan.joins() {
+  for join in joins_of(plan) {
     expect join.first.is_near(join.second, 0.05) and join.mismatch() <= 0.05
   }
 

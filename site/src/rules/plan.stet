@@ -3,6 +3,7 @@ import math { pi, tau }
 import ./band { Band }
 import ./batch { Batch }
 import ./geometry { Point, path_length }
+import ./joins { joins_of }
 import ./outline
 import ./panels { Division }
 import ./parts { Kind, Part, part_of }
@@ -66,7 +67,7 @@ pub fn make(order: Order) -> Plan {
 
   // The prover can't follow the sines that the curved outlines are drawn with.
   tested claim if succeeds {
-    every join in result.joins() { join.mismatch() <= 0.05 }
+    every join in joins_of(result) { join.mismatch() <= 0.05 }
   }
 
   solved = pot.solve(order.question) catch why { fail Refusal.unsolvable(why) }
@@ -244,47 +245,6 @@ pub fn Plan.spill(self) -> Spill? {
   Spill { level, liters: @pot.liters_up_to(level), spout_points_upward }
 }
 
-// Two edges that meet. Each is measured along its own flat outline, before allowances. `on_pot` is
-// how long the join is on the finished pot, which shows up two edges that are wrong alike.
-pub data Join { name: Text, first: F64, second: F64, on_pot: F64 }
-
-pub fn Join.mismatch(self) -> F64 {
-  max(max(@first, @second), @on_pot) - min(min(@first, @second), @on_pot)
-}
-
-// These are measured on the very outlines that are drawn and downloaded.
-pub fn Plan.joins(self) -> List<Join> { @joins_between(@parts()) }
-
-fn Plan.joins_between(self, parts: [Part]) -> List<Join> {
-  (body, base) = (part_of(parts, :body), part_of(parts, :base))
-  var joins: List<Join> = [
-    Join {
-      name: "Body to base",
-      first: path_length(body.piece.foot()) * F64(body.count),
-      second: path_length(base.piece.foot()),
-      on_pot: tau * @wall.base_radius,
-    },
-    side_seam("Body seam", body.piece, @pot.slant()),
-  ]
-  if @spout is some(fitted) {
-    tube = part_of(parts, :spout).piece
-    joins.push(Join {
-      name: "Spout to hole",
-      first: path_length(tube.foot()),
-      second: path_length(fitted.hole),
-      on_pot: fitted.root_length(),
-    })
-
-    joins.push(side_seam("Spout seam", tube, fitted.lines[0].length()))
-  }
-
-  joins
-}
-
-fn side_seam(name: Str, shape: Piece, on_pot: F64) -> Join {
-  Join { name, first: shape.left_side(), second: shape.right_side(), on_pot }
-}
-
 // Whichever measure was solved, equal diameters give the smith a true rectangle.
 pub proof fn equal_diameters_give_a_rectangle(plan: Plan) {
   require plan.pot.base == plan.pot.mouth
@@ -324,7 +284,7 @@ pub proof fn allowances_leave_the_joins_alone(before: Plan, after: Plan) {
     }
   }
 
-  claim if is_divided_alike { identical(before.joins(), after.joins()) }
+  claim if is_divided_alike { identical(joins_of(before), joins_of(after)) }
 }
 
 // Pots and Gap change no pattern, and no count of panels.

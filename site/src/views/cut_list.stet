@@ -7,8 +7,9 @@ import ../words
 import ../drawing/frame { Frame }
 import ../rules/geometry { Bounds, Point }
 import ../rules/piece
+import ../rules/joins { Join, joins_of }
 import ../rules/parts { Part }
-import ../rules/plan { Join, Plan }
+import ../rules/plan { Plan }
 import ../rules/sheet { Sheet }
 import ../rules/weight
 
@@ -30,7 +31,7 @@ pub view CutList(plan: Plan) {
     <NumberTable
       label="Joins"
       headings={["Join", "Edge length", "Mismatch"]}
-      rows={plan.joins().map(join_row)}
+      rows={joins_of(plan).map(join_row)}
     />
     <p class="note">
       "Both edges of each join are measured on the flat patterns, before allowances, and checked against each other and the finished pot. The weight counts the allowances, but not the spout's hole or the offcuts."
