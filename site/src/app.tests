@@ -1,5 +1,5 @@
 import test_tabs { css, open_tab, role }
-import ./helpers { figures, fill, open_bowl, open_can, open_plain_pot, warnings }
+import ./helpers { figures, fill, open_can, open_plain_pot, warnings }
 
 with test_tabs
 

@@ -2,11 +2,11 @@
 import ./rules/form { Field, Measure, Problem }
 import ./rules/geometry { Bounds }
 import ./rules/panels { max_panels }
-import ./rules/plan { Lap, Plan, Shortfall, Spill }
 import ./rules/pot { Pot, max_span, min_span }
 import ./rules/purchase { NoLayout, max_pieces }
 import ./rules/snip { Clash }
 import ./rules/spout { Misfit }
+import ./rules/warnings { Lap, Shortfall, Spill, Warning }
 
 // A length to a tenth of a millimeter, without its unit. Adding zero turns -0.0 into 0.0.
 pub fn tenths(length: F64) -> Text { (length.round_to(1) + 0.0).to_fixed(1) }
@@ -52,7 +52,21 @@ pub fn problem(found: Problem, unknown: Measure) -> Text {
   }
 }
 
-pub table misfit(found: Misfit) -> Str {
+pub fn warning(found: Warning) -> Text {
+  match found {
+    :misfit(why) => "The spout can't be fitted. {misfit(why)}"
+    :body_too_large(narrowest, seam_is_to_blame) => body_too_large(narrowest, seam_is_to_blame)
+    :seams_collide =>
+      "This body is so nearly a whole ring that, in one piece, its seam allowances would overlap."
+    :smaller_snip(clash, size) => smaller_snip(clash, size)
+    :oversized(kind) => "The {kind.name} won't fit this sheet, so it needs a larger one."
+    :covered_hole(lap) => covered_hole(lap)
+    :shortfall(short) => shortfall(short)
+    :spill(early) => spill(early)
+  }
+}
+
+table misfit(found: Misfit) -> Str {
   :flares      => "Its tip is wider than its root."
   :too_tapered => "It tapers too sharply. Make it longer, or widen its tip."
   :misses_wall => "Part of it would miss the pot. Narrow its root, or lessen the cut angle."
@@ -61,18 +75,12 @@ pub table misfit(found: Misfit) -> Str {
   :above_mouth => "Its hole would run into the mouth. Set it lower, or lessen the cut angle."
 }
 
-pub fn body_too_large(plan: Plan) -> Text {
-  panel = Bounds.of(plan.narrowest_panel())
-  remedy = if plan.seam_is_to_blame() {
-    "a larger sheet or a narrower seam"
-  } else {
-    "a larger sheet"
-  }
-
+fn body_too_large(panel: Bounds, seam_is_to_blame: Bool) -> Text {
+  remedy = if seam_is_to_blame { "a larger sheet or a narrower seam" } else { "a larger sheet" }
   "The body won't fit this sheet, even in {max_panels} panels of {size(panel.width(), panel.height())} with their allowances. It needs {remedy}."
 }
 
-pub fn covered_hole(lap: Lap) -> Text {
+fn covered_hole(lap: Lap) -> Text {
   (cover, remedy) = match lap {
     :seam => ("A seam's lap", "make the seam or the spout narrower")
     :flange => ("The base's flange", "set the spout higher")
@@ -81,21 +89,22 @@ pub fn covered_hole(lap: Lap) -> Text {
   "{cover} will cover part of the spout's hole. Trim it back to the hole's edge once it's joined, or {remedy}."
 }
 
-pub fn shortfall(found: Shortfall) -> Text {
+fn shortfall(found: Shortfall) -> Text {
   left = (found.left * 10.0).floor() / 10.0
   "Only {mm(left)} of wall is left between the spout's hole and the mouth, and the allowances need {mm(found.needed)}. Set the spout lower."
 }
 
-pub fn spill_remedy(spill: Spill) -> Str {
-  if spill.spout_points_upward {
+fn spill(found: Spill) -> Text {
+  remedy = if found.spout_points_upward {
     "To fill it to the brim, make the spout longer, higher or steeper."
   } else {
     "The spout doesn't point upward, so a longer one won't fill it. Set it higher, or raise the cut angle until it does point upward."
   }
+
+  "It will run out of the spout at {liters(found.liters)}, which is {mm(found.below_mouth)} below the mouth. {remedy}"
 }
 
-// `size` is the snip that the pattern has instead.
-pub fn smaller_snip(clash: Clash, size: F64) -> Text {
+fn smaller_snip(clash: Clash, size: F64) -> Text {
   instead = if size == 0.0 { "none" } else { "one of {mm(size)}" }
   match clash {
     :cuts_body => "So large a snip would cut into the finished body, so the pattern has {instead}. A wider seam or rim leaves more room."

@@ -3,7 +3,7 @@ import test_tabs { open_tab }
 import ../rules/helpers as orders
 import ./template
 import ../helpers { corners, load, shows_spout_at }
-import ../rules/form { Field, Form }
+import ../rules/form { Field }
 import ../rules/joins { joins_of }
 import ../rules/plan { Order }
 import ../rules/pot { Pot }

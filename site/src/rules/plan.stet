@@ -2,15 +2,15 @@
 import math { pi, tau }
 import ./band { Band }
 import ./batch { Batch }
-import ./geometry { Point, path_length }
+import ./geometry { Point }
 import ./joins { joins_of }
 import ./outline
 import ./panels { Division }
-import ./parts { Kind, Part, part_of }
-import ./piece { Allowances, Piece }
+import ./parts { Kind, Part }
+import ./piece { Allowances }
 import ./pot { Pot, Question }
 import ./sheet { Sheet }
-import ./snip { Clash, SnipLine }
+import ./snip
 import ./spout { Fitted, Misfit, Spout }
 import ./wall { Thickness, Wall, panels_go_once_round, top_edge_is_open }
 import ./weight
@@ -99,25 +99,6 @@ pub fn Plan.panel_band(self) -> Band { @wall.unrolled().divided(@panel_count()) 
 // The snip that each panel has, which is less than the order's if there's no room for that.
 pub fn Plan.snip(self) -> F64 { snip.size_for(@panel_band(), @order.allowances) }
 
-// Why the panels don't have the order's snip.
-pub fn Plan.snip_clash(self) -> Clash? {
-  // The smith is told just when the pattern's snip isn't the one that they typed.
-  claim (result is none) == (@snip() == @order.allowances.snip)
-
-  snip.clash(@panel_band(), @order.allowances, @order.allowances.snip)
-}
-
-// Whether the body doesn't fit the sheet, and would with no seam allowance.
-pub fn Plan.seam_is_to_blame(self) -> Bool {
-  seamless = Allowances { ..@order.allowances, seam: 0.0 }
-  @division is none and panels.divide(@wall.unrolled(), seamless, @order.sheet) is not none
-}
-
-// The blank of a panel, if the body were divided into as many as it can be.
-pub fn Plan.narrowest_panel(self) -> List<Point> {
-  piece.panel(@wall.unrolled().divided(panels.max_panels), @order.allowances).blank
-}
-
 // The hole is in the middle of one panel. If it's wider than that, it's cut after they're joined.
 pub fn Plan.hole_crosses_seams(self) -> Bool {
   fitted = @spout else return false
@@ -131,63 +112,6 @@ pub fn Plan.panel_hole(self) -> [Point] {
 }
 
 pub fn Plan.has_hole_in_panel(self) -> Bool { @spout is not none and not @hole_crosses_seams() }
-
-// An allowance that lies over the body once the pot is joined.
-pub type Lap = seam | flange
-
-// Whether that allowance will cover some of the hole, and so has to be trimmed. A hole that crosses
-// the seams is cut after they're joined, and through their laps.
-pub fn Plan.hole_is_under(self, lap: Lap) -> Bool {
-  fitted = @spout else return false
-  Allowances { seam, flange, rim, .. } = @order.allowances
-  band = @panel_band()
-  snip_line = SnipLine.of(band, @order.allowances, @snip())
-  match lap {
-    // The next panel's lap is the mirror image of this one's own.
-    :seam => not @hole_crosses_seams()
-      and fitted.hole
-        .map(point => band.from_right_side(point))
-        .any(
-          point => 0.0 <= point.x < seam
-            and 0.0 <= point.y <= band.slant + rim
-            and not snip_line.takes(band.past_right_side(point.x, point.y))
-        )
-    :flange => fitted.lines.any(line => line.root.z / @wall.height * band.slant < flange)
-  }
-}
-
-// The hole leaves less wall under the mouth than the allowances need.
-pub data Shortfall { left: F64, needed: F64 }
-
-// The spout's flange has to lie on that wall, and the rim may be folded down over it.
-pub fn Plan.shortfall_at_mouth(self) -> Shortfall? {
-  spec allowances = @order.allowances
-
-  // The smith is told just when one of the two is wider than the wall over some part of the hole.
-  claim (result is not none)
-    == (@spout is some(fitted) and any line in fitted.lines {
-      @wall_above(line.root.z) < allowances.flange or @wall_above(line.root.z) < allowances.rim
-    })
-
-  // The figures are the wider of the two, and the wall where there's least of it.
-  claim if result is some(short) and @spout is some(fitted) {
-    short.needed == max(allowances.flange, allowances.rim)
-      and short.left < short.needed
-      and (any line in fitted.lines { @wall_above(line.root.z) == short.left })
-      and not (any line in fitted.lines { @wall_above(line.root.z) < short.left })
-  }
-
-  fitted = try @spout
-  needed = max(@order.allowances.flange, @order.allowances.rim)
-  too_little = fitted.lines.map(line => @wall_above(line.root.z)).filter(left => left < needed)
-  Shortfall { left: try too_little.min(), needed }
-}
-
-// How far it is along the wall from `level` to the mouth. The millionth keeps a rounding error from
-// making exactly enough look like too little, or an exact 7.1 be rounded down to 7.0.
-fn Plan.wall_above(self, level: F64) -> F64 {
-  (@wall.height - level) / @wall.height * @wall.slant() + 1e-6
-}
 
 // In the order that they're listed and drawn in.
 pub fn Plan.parts(self) -> List<Part> {
@@ -233,16 +157,6 @@ pub fn Plan.oversized(self) -> List<Kind> {
   @parts()
     .filter(part => part.kind != :body and @order.sheet.place(part.piece.blank) is none)
     .map(part => part.kind)
-}
-
-// What the pot holds before it runs out of the spout, if that's less than it holds to the brim.
-pub data Spill { level: F64, liters: F64, spout_points_upward: Bool }
-
-pub fn Plan.spill(self) -> Spill? {
-  level = (try @spout).spill_level()
-  if level >= @pot.height { return none }
-  spout_points_upward = (try @order.spout).points_upward(@wall)
-  Spill { level, liters: @pot.liters_up_to(level), spout_points_upward }
 }
 
 // Whichever measure was solved, equal diameters give the smith a true rectangle.
@@ -294,19 +208,6 @@ pub proof fn the_batch_leaves_the_patterns_alone(before: Plan, after: Plan) {
   claim identical(before.pot, after.pot) and identical(before.division, after.division)
   claim identical(before.spout, after.spout) and identical(before.parts(), after.parts())
   claim weight.are_weighed_alike(before, after)
-}
-
-// The seam is blamed just when a smith who then types a seam of 0 gets a body that fits.
-pub proof fn the_seam_is_blamed_fairly(plan: Plan, retried: Plan) {
-  require identical(retried.order, Order {
-    ..plan.order,
-    allowances: Allowances { ..plan.order.allowances, seam: 0.0 },
-  })
-
-  claim plan.seam_is_to_blame() == (plan.division is none and retried.division is not none)
-
-  // Nobody is told to narrow a seam that they haven't got.
-  claim not retried.seam_is_to_blame()
 }
 
 // Each blank holds the whole of its finished outline, to within the 0.005 mm that arcs are drawn

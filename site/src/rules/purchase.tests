@@ -1,6 +1,6 @@
 import random
 import ./batch { Batch, Gap, Pots }
-import ./form { Field, Measure }
+import ./form { Field }
 import ./geometry { Bounds, Point }
 import ./helpers { ordered, piece_in, plain_pot, plan_from }
 import ./outline

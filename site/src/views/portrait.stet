@@ -5,6 +5,7 @@ import ../drawing/frame { Frame }
 import ../drawing/model { Facet, Model }
 import ../rules/geometry { Bounds, Point }
 import ../rules/plan { Plan }
+import ../rules/warnings { spill_of }
 
 const width = 400.0
 const height = 480.0
@@ -76,7 +77,7 @@ view Picture(plan: Plan, opened: F64) {
 }
 
 fn holding(plan: Plan) -> Text {
-  spill = plan.spill() else return "Holds {words.liters(plan.pot.liters())} to the brim"
+  spill = spill_of(plan) else return "Holds {words.liters(plan.pot.liters())} to the brim"
   "Holds only {words.liters(spill.liters)} before the spout runs"
 }
 

@@ -1,9 +1,9 @@
 // The table that says where each piece's template goes on a sheet.
 import ./number_table { NumberTable }
 import ../words { tenths }
-import ../drawing/landmarks { Guide, guide_for, landmarks_of }
+import ../drawing/landmarks { guide_for, landmarks_of }
 import ../rules/cutting { Cutting }
-import ../rules/parts { Kind }
+import ../rules/parts
 import ../rules/plan { Plan }
 
 pub view SheetTable(name: Str, plan: Plan, cutting: Cutting) {

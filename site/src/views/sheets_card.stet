@@ -5,10 +5,9 @@ import ./sheet_drawing { SheetDrawing }
 import ./sheet_table { SheetTable }
 import ./take_away { download_sheet }
 import ../words
-import ../drawing/landmarks { Guide, guide_for, landmarks_of }
-import ../rules/cutting { Cutting, sheet_count }
+import ../drawing/landmarks { Guide, guide_for }
+import ../rules/cutting { sheet_count }
 import ../rules/parts { Kind }
-import ../rules/plan { Plan }
 import ../rules/purchase { Outcome, Purchase }
 
 const title = "Sheets to buy"

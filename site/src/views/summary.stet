@@ -1,8 +1,7 @@
 // The plan's main figures.
 import ../words
 import ../rules/form { unknown_in }
-import ../rules/panels { seams_collide }
-import ../rules/plan { Lap, Plan }
+import ../rules/plan { Plan }
 import ../rules/purchase { Outcome }
 import ../rules/weight
 

@@ -56,7 +56,7 @@ test "each way that a spout can fail to fit gets its own advice" {
   }
 }
 
-// These figures are worked out in rules/plan.tests.
+// These figures are worked out in rules/warnings.tests.
 test "a tapered pot's spill is measured straight down from its mouth" {
   tab = open_can()
   fill(tab, [("Base", "399.2"), ("Mouth", "99.2"), ("Cut angle", "0")])
@@ -364,7 +364,7 @@ test "any spout that spills is told to be longer just when its tip is above its 
   var given = List<Text>()
   for seed in 0..80 {
     drawn = orders.plan_from(u32(seed))
-    if drawn.spill() is none { continue }
+    if warnings.spill_of(drawn) is none { continue }
     advice = if (climb(drawn) else panic("it has a spout")) > 1e-9 { lengthen } else { raise }
     load(tab, drawn.order)
     expect spill_warning(tab)?.1 == advice
