@@ -1,19 +1,17 @@
-// Everything that's worked out from an order: the pot, its pieces, their weight and their joins.
-import math { pi, tau }
+// What's worked out from an order: the pot, and the pieces that it's made of.
+import math { pi }
 import ./band { Band }
 import ./batch { Batch }
 import ./geometry { Point }
 import ./joins { joins_of }
-import ./outline
 import ./panels { Division }
-import ./parts { Kind, Part }
+import ./parts { Kind, Part, part_of }
 import ./piece { Allowances }
 import ./pot { Pot, Question }
 import ./sheet { Sheet }
 import ./snip
 import ./spout { Fitted, Misfit, Spout }
-import ./wall { Thickness, Wall, panels_go_once_round, top_edge_is_open }
-import ./weight
+import ./wall { Thickness, Wall, top_edge_is_open }
 
 pub data Order {
   question: Question,
@@ -116,21 +114,26 @@ pub fn Plan.has_hole_in_panel(self) -> Bool { @spout is not none and not @hole_c
 // In the order that they're listed and drawn in.
 pub fn Plan.parts(self) -> List<Part> {
   claim result.size == if @spout is none { 2 } else { 3 }
-  claim result[0].kind == :body and result[0].count == @panel_count()
-  claim result[1].kind == :base and result[1].count == 1
-  claim identical(
-    result[0].piece,
-    piece.panel(@wall.unrolled().divided(result[0].count), @order.allowances),
-  )
-  claim identical(result[1].piece, piece.disc(@wall.base_radius, @order.allowances.flange))
-  claim if @spout is some(fitted) {
-    result[2].kind == :spout and result[2].count == 1 and identical(result[2].piece, fitted.piece)
+  claim result[0].kind == :body and result[1].kind == :base
+  claim if @spout is not none { result[2].kind == :spout }
+
+  claim every part in result {
+    match part.kind {
+      :body => part.count == @panel_count()
+        and identical(
+          part.piece,
+          piece.panel(@wall.unrolled().divided(part.count), @order.allowances),
+        )
+      :base => part.count == 1
+        and identical(part.piece, piece.disc(@wall.base_radius, @order.allowances.flange))
+      :spout => part.count == 1 and @spout is some(fitted) and identical(part.piece, fitted.piece)
+    }
   }
 
   // The panel that the smith is told to cut is the one that was found to fit their sheet.
   claim if @division is some(division) {
-    result[0].count == division.count
-      and @order.sheet.holds(result[0].piece.blank, division.placement)
+    part_of(result, :body).count == division.count
+      and @order.sheet.holds(part_of(result, :body).piece.blank, division.placement)
   }
 
   allowances = @order.allowances
@@ -157,65 +160,4 @@ pub fn Plan.oversized(self) -> List<Kind> {
   @parts()
     .filter(part => part.kind != :body and @order.sheet.place(part.piece.blank) is none)
     .map(part => part.kind)
-}
-
-// Whichever measure was solved, equal diameters give the smith a true rectangle.
-pub proof fn equal_diameters_give_a_rectangle(plan: Plan) {
-  require plan.pot.base == plan.pot.mouth
-
-  spec body = plan.parts()[0].piece
-  claim piece.is_rectangle(body.net) and piece.is_squared_off(body.blank, plan.order.allowances)
-
-  piece.equal_ends_give_rectangles(
-    plan.pot.base,
-    plan.pot.height,
-    plan.order.thickness,
-    plan.panel_count(),
-    plan.order.allowances,
-  )
-}
-
-// The lengths that the panels are drawn from add up to the base's circle, and to the mouth's.
-pub proof fn panels_close_the_pot(plan: Plan) {
-  spec count = F64(plan.panel_count())
-  claim (plan.panel_band().base_length * count - tau * plan.wall.base_radius).abs() <= 1e-9
-  claim (plan.panel_band().mouth_length * count - tau * plan.wall.mouth_radius).abs() <= 1e-9
-
-  panels_go_once_round(plan.wall, plan.panel_count())
-}
-
-// Changing the allowances changes no finished outline and no join, unless it changes the number of
-// panels. The wall that they share is the same even then.
-pub proof fn allowances_leave_the_joins_alone(before: Plan, after: Plan) {
-  require identical(after.order, Order { ..before.order, allowances: after.order.allowances })
-
-  spec is_divided_alike = before.panel_count() == after.panel_count()
-  claim identical(before.pot, after.pot) and identical(before.wall, after.wall)
-  claim identical(before.spout?.hole, after.spout?.hole)
-  claim every i, part in before.parts() {
-    if part.kind != :body or is_divided_alike {
-      identical(part.piece.net, after.parts()[i].piece.net)
-    }
-  }
-
-  claim if is_divided_alike { identical(joins_of(before), joins_of(after)) }
-}
-
-// Pots and Gap change no pattern, and no count of panels.
-pub proof fn the_batch_leaves_the_patterns_alone(before: Plan, after: Plan) {
-  require identical(after.order, Order { ..before.order, batch: after.order.batch })
-
-  claim identical(before.pot, after.pot) and identical(before.division, after.division)
-  claim identical(before.spout, after.spout) and identical(before.parts(), after.parts())
-  claim weight.are_weighed_alike(before, after)
-}
-
-// Each blank holds the whole of its finished outline, to within the 0.005 mm that arcs are drawn
-// to. This is too slow to be a claim on `make`, which would try it on every plan.
-pub fn blanks_hold_their_outlines(order: Order) -> Bool {
-  tested claim result
-
-  plan = make(order) catch _ { return true }
-  plan.parts()
-    .all(part => part.piece.net.all(point => outline.contains(part.piece.blank, point, 0.005)))
 }

@@ -1,6 +1,7 @@
 import ./helpers { can, expect_flange, flange_of, piece_in, pipe, plan_from }
 import ./outline { contains, distance_to_path }
 import ./piece { Piece }
+import ./promises { blanks_hold_their_outlines }
 
 test "a spout that doesn't fit leaves the rest of the plan" {
   plan = make(Order { ..can, spout: Spout { ..pipe, level: 5.0 } })

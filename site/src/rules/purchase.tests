@@ -5,6 +5,7 @@ import ./geometry { Bounds, Point }
 import ./helpers { ordered, piece_in, plain_pot, plan_from }
 import ./outline
 import ./plan { Order }
+import ./promises { blanks_hold_their_outlines }
 import ./sheet { Sheet }
 
 // A batch of any pot, on a sheet that's from barely large enough to several times as large.
@@ -289,7 +290,7 @@ test "panels with as large a snip as there's room for are laid out soundly" (see
 
   for field in [Field.seam, Field.rim] { entries.push((field, "{max(0, rng.below(61) - 10)}")) }
   drawn = plain_pot(entries) catch :refused(:rim_too_wide) { return }
-  expect plan.blanks_hold_their_outlines(drawn.order)
+  expect blanks_hold_their_outlines(drawn.order)
   expect not outline.crosses_itself(piece_in(drawn, :body).blank)
   expect_sound(make(drawn))
 }
