@@ -1,7 +1,7 @@
 // One pot's pieces, spread out side by side at their true sizes. No sheet comes into it.
 import ./laid { Laid }
 import ../rules/geometry { Bounds, Point, moved }
-import ../rules/parts { Kind, Part }
+import ../rules/parts { Kind, Part, part_of }
 import ../rules/plan { Plan }
 
 // All the pieces of one kind.
@@ -16,30 +16,40 @@ pub fn Group.label(self) -> Text {
 // `shape` is the width of the space to be filled, over its height.
 pub fn Spread.of(plan: Plan, shape: F64) -> Spread {
   parts = plan.parts()
-  sizes = parts.map(part => Bounds.of(part.piece.blank))
+  panel = Bounds.of(part_of(parts, :body).piece.blank)
+  small = parts
+    .filter(part => part.kind != :body)
+    .map(part => Block.of(part.kind, Bounds.of(part.piece.blank), 1, 1))
   var choices = List<List<Block>>()
   for columns in 1..=plan.panel_count() {
-    body = Block.of(sizes[0], plan.panel_count(), columns)
-    small = sizes[1..].map(size => Block.of(size, 1, 1))
+    body = Block.of(:body, panel, plan.panel_count(), columns)
     choices.push(small_below(body, small))
     choices.push(small_beside(body, small))
   }
 
   blocks = choices.min_by(choice => room_needed(choice, shape)) else panic("there's always a panel")
   hole = plan.panel_hole()
-  groups = List.filled_by(parts.size, i => fill(blocks[i], parts[i], hole))
+  groups = blocks.map(block => fill(block, part_of(parts, block.kind), hole))
   Spread { groups, bounds: bounds_of(blocks) }
 }
 
 // A grid of equal pieces, whose bottom left corner is at `corner`.
-type Block { corner: Point, columns: Int, rows: Int, width: F64, height: F64, pitch: Point }
+type Block {
+  kind: Kind,
+  corner: Point,
+  columns: Int,
+  rows: Int,
+  width: F64,
+  height: F64,
+  pitch: Point,
+}
 
-fn Block.of(size: Bounds, count: Int, columns: Int) -> Block {
+fn Block.of(kind: Kind, size: Bounds, count: Int, columns: Int) -> Block {
   gap = 0.08 * min(size.width(), size.height())
   pitch = Point { x: size.width() + gap, y: size.height() + gap }
   rows = count.ceil_div(columns)
   (width, height) = (pitch.x * F64(columns) - gap, pitch.y * F64(rows) - gap)
-  Block { corner: Point { x: 0.0, y: 0.0 }, columns, rows, width, height, pitch }
+  Block { kind, corner: Point { x: 0.0, y: 0.0 }, columns, rows, width, height, pitch }
 }
 
 fn Block.at(self, x: F64, y: F64) -> Block { Block { ..self, corner: Point { x, y } } }

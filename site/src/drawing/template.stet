@@ -29,7 +29,7 @@ pub fn sheet_svg(plan: Plan, cutting: Cutting) -> Text {
   frame = Frame { scale: 1.0, origin: Point { x: 0.0, y: sheet.width } }
   var groups = List<Html>()
   for i, spot in cutting.spots {
-    groups.push(draw("{parts[spot.part].kind.name}-{i + 1}", [lay_at(spot, parts, plan)], frame))
+    groups.push(draw("{spot.kind.name}-{i + 1}", [lay_at(spot, parts, plan)], frame))
   }
 
   file_of("A sheet of pieces", sheet.length, sheet.width, groups)

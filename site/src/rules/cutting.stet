@@ -1,19 +1,20 @@
 // Where pieces lie on a sheet.
 import math { pi }
 import ./geometry { Bounds, Point }
-import ./parts { Part }
+import ./parts { Kind, Part, part_of }
 import ./sheet { Sheet }
 
-// A piece is turned by `angle` radians about its own origin, and then moved by `shift`. `part` is
-// its place among the plan's parts.
-pub data Spot { part: Int, angle: F64, shift: Point, has_hole: Bool = false }
+// A piece is turned by `angle` radians about its own origin, and then moved by `shift`.
+pub data Spot { kind: Kind, angle: F64, shift: Point, has_hole: Bool = false }
+
+pub fn Spot.is_panel(self) -> Bool { @kind == :body }
 
 // Where these points of the piece's pattern lie on the sheet.
 pub fn Spot.lay(self, points: [Point]) -> List<Point> {
   geometry.moved(geometry.turned(points, @angle), @shift)
 }
 
-pub fn Spot.blank(self, parts: [Part]) -> List<Point> { @lay(parts[@part].piece.blank) }
+pub fn Spot.blank(self, parts: [Part]) -> List<Point> { @lay(part_of(parts, @kind).piece.blank) }
 
 // A quarter turn clockwise takes a place on the swapped sheet to one on this sheet, and the lower
 // edge to the left one.

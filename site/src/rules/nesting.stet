@@ -8,7 +8,7 @@ import ./batch { Batch, Gap }
 import ./cutting { Cutting, Spot, sheet_count }
 import ./geometry { Bounds }
 import ./piece { Piece }
-import ./parts { Part }
+import ./parts { Kind, Part, part_of }
 import ./rows
 import ./sheet { Sheet, min_side }
 import ./strips { Board, Pose }
@@ -24,7 +24,10 @@ const turned_styles: List<Style> = [
 ]
 
 // `order` has the parts as they take their turns on each sheet.
-data Attempt { order: List<Int>, style: Style }
+data Attempt { order: List<Kind>, style: Style }
+
+// So many pieces of each part.
+type Counts = Map<Kind, Int>
 
 // No layout beats one of a single sheet.
 type Layout = List<Cutting> where sheet_count(it) >= 1
@@ -55,8 +58,8 @@ pub fn lay_out(parts: [Part], sheet: Sheet, batch: Batch) -> List<Cutting> {
   along + [gathered(last, parts, sheet, batch.gap)]
 }
 
-fn wanted_of(parts: [Part], batch: Batch) -> List<Int> {
-  parts.map(part => part.count * batch.pots)
+fn wanted_of(parts: [Part], batch: Batch) -> Counts {
+  Map.of(parts, part => (part.kind, part.count * batch.pots))
 }
 
 // Which side of the sheet is called its length doesn't change how many are taken.
@@ -96,7 +99,7 @@ fn turned_back(across: [Cutting], parts: [Part], sheet: Sheet, gap: Gap) -> List
 fn gathered(cutting: Cutting, parts: [Part], sheet: Sheet, gap: Gap) -> Cutting {
   claim result.sheets == cutting.sheets
 
-  again = search(parts, counts_in(cutting.spots, parts.size), sheet, gap)
+  again = search(parts, counts_in(cutting.spots, parts), sheet, gap)
   is_better = cost(again, parts) < cost([Cutting { ..cutting, sheets: 1 }], parts)
   Cutting { ..cutting, spots: if is_better { again[0].spots } else { cutting.spots } }
 }
@@ -106,7 +109,7 @@ fn gathered(cutting: Cutting, parts: [Part], sheet: Sheet, gap: Gap) -> Cutting 
 fn squeezed(cutting: Cutting, parts: [Part], sheet: Sheet, gap: Gap) -> Cutting {
   claim result.sheets == cutting.sheets
 
-  height = strip_height(parts, counts_in(cutting.spots, parts.size), sheet.swapped(), gap)
+  height = strip_height(parts, counts_in(cutting.spots, parts), sheet.swapped(), gap)
   var spots = cutting.spots, enough = cutting.used_length(parts), too_short = min_side, steps = 0
   while enough - too_short > 1.0 and steps <= max_steps {
     length = ((too_short + enough) / 2.0).floor()
@@ -127,24 +130,25 @@ fn squeezed(cutting: Cutting, parts: [Part], sheet: Sheet, gap: Gap) -> Cutting 
 // Lays as many of these pieces as fit on a swapped sheet, each kind at the angles that it has now.
 fn lay_again(edit board: Board, spots: [Spot], parts: [Part]) -> List<Spot> {
   var laid = List<Spot>()
-  for part, alike in spots.group_by(spot => spot.part) {
+  for kind, alike in spots.group_by(spot => spot.kind) {
     var angles = List<F64>()
     for spot in alike {
       if not angles.has(spot.angle) { angles.push(spot.angle) }
     }
 
-    poses = angles.filter_map(angle => board.pose(parts[part].piece.blank, angle + pi / 2.0))
-    top_up(edit laid, edit board, part, poses, alike.size)
+    poses =
+      angles.filter_map(angle => board.pose(part_of(parts, kind).piece.blank, angle + pi / 2.0))
+    top_up(edit laid, edit board, kind, poses, alike.size)
   }
 
   laid
 }
 
-fn search(parts: [Part], wanted: [Int], sheet: Sheet, gap: Gap) -> Layout {
+fn search(parts: [Part], wanted: Counts, sheet: Sheet, gap: Gap) -> Layout {
   empty = Board(sheet, gap, strip_height(parts, wanted, sheet, gap))
-  poses = List.filled_by(parts.size, i => {
-    angles: List<F64> = if wanted[i] == 0 { [] } else { usual_angles(parts[i], sheet) }
-    angles.filter_map(angle => empty.pose(parts[i].piece.blank, angle))
+  poses = Map.of(parts, part => {
+    angles: List<F64> = if wanted[part.kind] == 0 { [] } else { usual_angles(part, sheet) }
+    (part.kind, angles.filter_map(angle => empty.pose(part.piece.blank, angle)))
   })
 
   var job = Job { parts, sheet, gap, empty, poses }
@@ -158,15 +162,15 @@ fn search(parts: [Part], wanted: [Int], sheet: Sheet, gap: Gap) -> Layout {
 }
 
 // The likeliest come first, and win a tie. The very first is never worse than plain rows.
-fn attempts(parts: [Part], wanted: [Int], sheet: Sheet, gap: Gap) -> List<Attempt> {
-  bulkiest_first = List.filled_by(parts.size, i => i).filter(i => wanted[i] > 0).sorted_by(i => {
-    box = Bounds.of(parts[i].piece.blank)
+fn attempts(parts: [Part], wanted: Counts, sheet: Sheet, gap: Gap) -> List<Attempt> {
+  bulkiest_first = parts.map(part => part.kind).filter(kind => wanted[kind] > 0).sorted_by(kind => {
+    box = Bounds.of(part_of(parts, kind).piece.blank)
     (rows.to_a_sheet(box, sheet, gap), -box.width() * box.height())
   })
 
   var plain = List<Attempt>()
   for first in bulkiest_first {
-    order = [first] + bulkiest_first.filter(part => part != first)
+    order = [first] + bulkiest_first.filter(kind => kind != first)
     plain.extend([Attempt { order, style: :in_rows }, Attempt { order, style: :any_way }])
   }
 
@@ -178,8 +182,8 @@ fn cost(cuttings: [Cutting], parts: [Part]) -> (Int, F64) {
   (sheet_count(cuttings), cuttings[cuttings.size - 1].used_length(parts))
 }
 
-fn counts_in(spots: [Spot], parts: Int) -> List<Int> {
-  List.filled_by(parts, part => spots.count(spot => spot.part == part))
+fn counts_in(spots: [Spot], parts: [Part]) -> Counts {
+  Map.of(parts, part => (part.kind, spots.count(spot => spot.kind == part.kind)))
 }
 
 // The most strips that are worth ruling across the largest piece, and across a sheet.
@@ -188,15 +192,15 @@ const strips_to_a_sheet = 1000.0
 
 // The work for a piece grows with the square of the strips that it crosses. So the more pieces a
 // sheet will have, the higher its strips are.
-fn strip_height(parts: [Part], wanted: [Int], sheet: Sheet, gap: Gap) -> F64 {
+fn strip_height(parts: [Part], wanted: Counts, sheet: Sheet, gap: Gap) -> F64 {
   var largest = 0.0, squares = 0.0, copper = 0.0
-  for i, part in parts {
-    if wanted[i] == 0 { continue }
+  for part in parts {
+    if wanted[part.kind] == 0 { continue }
     box = Bounds.of(part.piece.blank)
     size = min(max(box.width(), box.height()), sheet.width) + 2.0 * gap
     largest = max(largest, size)
-    squares += F64(wanted[i]) * size * size
-    copper += F64(wanted[i]) * geometry.area(part.piece.blank)
+    squares += F64(wanted[part.kind]) * size * size
+    copper += F64(wanted[part.kind]) * geometry.area(part.piece.blank)
   }
 
   crowd = (squares * min(1.0, sheet.length * sheet.width / copper)).sqrt()
@@ -217,46 +221,46 @@ type Job {
   sheet: Sheet,
   gap: Gap,
   empty: Board,
-  poses: List<List<Pose>>,
+  poses: Map<Kind, List<Pose>>,
   steps: Int = 0,
 }
 
-fn Job.lay_out(edit self, wanted: [Int], attempt: Attempt) -> List<Cutting> {
-  var left: List<Int> = wanted
+fn Job.lay_out(edit self, wanted: Counts, attempt: Attempt) -> List<Cutting> {
+  var left = wanted
   var cuttings = List<Cutting>()
-  while left.any(count => count > 0) {
-    spots = @fill_sheet(attempt.order.filter(part => left[part] > 0), left, attempt.style)
-    counts = counts_in(spots, left.size)
-    sheets = spots.map(spot => left[spot.part] / counts[spot.part]).min()
+  while left.any((_, count) => count > 0) {
+    spots = @fill_sheet(attempt.order.filter(kind => left[kind] > 0), left, attempt.style)
+    counts = counts_in(spots, @parts)
+    sheets = spots.map(spot => left[spot.kind] / counts[spot.kind]).min()
       else panic("no sheet is left empty")
-    for part, count in counts { left[part] -= sheets * count }
+    for kind, count in counts { left[kind] -= sheets * count }
     cuttings.push(Cutting { sheets, spots })
   }
 
   cuttings
 }
 
-fn Job.fill_sheet(edit self, order: [Int], wanted: [Int], style: Style) -> List<Spot> {
+fn Job.fill_sheet(edit self, order: [Kind], wanted: Counts, style: Style) -> List<Spot> {
   var board = copy @empty
   var spots = List<Spot>()
   first = order[0]
 
   // A piece that only just fits the sheet may have no pose, and then it has the sheet to itself.
   if style == :in_rows or @poses[first].is_empty() {
-    spots = rows.grid(@parts, first, wanted[first], @sheet, @gap)
-    pose = board.pose(@parts[first].piece.blank, spots[0].angle) else return spots
+    spots = rows.grid(part_of(@parts, first), wanted[first], @sheet, @gap)
+    pose = board.pose(part_of(@parts, first).piece.blank, spots[0].angle) else return spots
     for spot in spots { board.occupy(pose, spot.shift.plus(pose.box.corner())) }
   }
 
-  styled = order.first_where(part => @parts[part].kind != :base)
-  for part in order {
-    if part == styled {
-      shape = @parts[part].piece
+  styled = order.first_where(kind => kind != :base)
+  for kind in order {
+    if kind == styled {
+      shape = part_of(@parts, kind).piece
       poses = style.angles(shape).filter_map(angle => board.pose(shape.blank, angle))
-      top_up(edit spots, edit board, part, poses, wanted[part])
+      top_up(edit spots, edit board, kind, poses, wanted[kind])
     }
 
-    top_up(edit spots, edit board, part, @poses[part], wanted[part])
+    top_up(edit spots, edit board, kind, @poses[kind], wanted[kind])
   }
 
   @steps += board.steps
@@ -274,7 +278,7 @@ fn Style.angles(self, shape: Piece) -> List<F64> {
   [angle, angle + pi]
 }
 
-fn top_up(edit spots: List<Spot>, edit board: Board, part: Int, poses: [Pose], wanted: Int) {
-  more = wanted - spots.count(spot => spot.part == part)
-  for (angle, shift) in board.fill(poses, more) { spots.push(Spot { part, angle, shift }) }
+fn top_up(edit spots: List<Spot>, edit board: Board, kind: Kind, poses: [Pose], wanted: Int) {
+  more = wanted - spots.count(spot => spot.kind == kind)
+  for (angle, shift) in board.fill(poses, more) { spots.push(Spot { kind, angle, shift }) }
 }

@@ -3,6 +3,7 @@ import ./clearance { Border }
 import ./cutting { Cutting, Spot, sheet_count }
 import ./nesting
 import ./panels
+import ./parts { Kind }
 import ./plan { Order, Plan }
 import ./rows
 import ./sheet { Sheet }
@@ -15,8 +16,8 @@ pub type NoLayout = uncuttable | too_many(pieces: Int)
 // Nothing else can make one of these, so whatever is drawn or downloaded has been checked.
 pub type Purchase { pub readonly plan: Plan, pub readonly cuttings: List<Cutting> }
   // Every piece of every pot is on exactly one sheet.
-  claim every i, part in @plan.parts() {
-    pieces_of(i, @cuttings) == part.count * @plan.order.batch.pots
+  claim every part in @plan.parts() {
+    pieces_of(part.kind, @cuttings) == part.count * @plan.order.batch.pots
   }
 
   // One panel of each pot has the hole, unless that's cut after they're joined.
@@ -28,8 +29,8 @@ pub type Purchase { pub readonly plan: Plan, pub readonly cuttings: List<Cutting
 spec fn is_sound(plan: Plan, cutting: Cutting) -> Bool {
   parts = plan.parts()
   cutting.sheets >= 1 and cutting.spots.size >= 1 and every i, spot in cutting.spots {
-    0 <= spot.part < parts.size
-      and (not spot.has_hole or parts[spot.part].kind == :body)
+    (any part in parts { part.kind == spot.kind })
+      and (not spot.has_hole or spot.kind == :body)
       and (every point in spot.blank(parts) { plan.order.sheet.covers(point) })
       and every j in 0..i {
         Border.of(spot.blank(parts))
@@ -135,8 +136,8 @@ fn checked(plan: Plan, cuttings: [Cutting]) -> Purchase? {
   }
 
   parts = plan.parts()
-  for i, part in parts {
-    if pieces_of(i, cuttings) != part.count * plan.order.batch.pots { return none }
+  for part in parts {
+    if pieces_of(part.kind, cuttings) != part.count * plan.order.batch.pots { return none }
   }
 
   if holes_in(cuttings) != holes_wanted(plan) { return none }
@@ -144,8 +145,8 @@ fn checked(plan: Plan, cuttings: [Cutting]) -> Purchase? {
   Purchase { plan, cuttings }
 }
 
-fn pieces_of(part: Int, cuttings: [Cutting]) -> Int {
-  cuttings.sum(cutting => cutting.sheets * cutting.spots.count(spot => spot.part == part))
+fn pieces_of(kind: Kind, cuttings: [Cutting]) -> Int {
+  cuttings.sum(cutting => cutting.sheets * cutting.spots.count(spot => spot.kind == kind))
 }
 
 fn holes_in(cuttings: [Cutting]) -> Int {
@@ -156,7 +157,7 @@ fn can_be_cut(plan: Plan, cutting: Cutting) -> Bool {
   claim if result { is_sound(plan, cutting) }
 
   if cutting.sheets < 1 or cutting.spots.is_empty() { return false }
-  if cutting.spots.any(spot => spot.has_hole and not is_panel(spot)) { return false }
+  if cutting.spots.any(spot => spot.has_hole and not spot.is_panel()) { return false }
   parts = plan.parts()
   blanks = cutting.spots.map(spot => spot.blank(parts))
   if not blanks.all(blank => blank.all(point => plan.order.sheet.covers(point))) { return false }
@@ -171,9 +172,6 @@ fn can_be_cut(plan: Plan, cutting: Cutting) -> Bool {
   true
 }
 
-// The body is the first of a plan's parts.
-fn is_panel(spot: Spot) -> Bool { spot.part == 0 }
-
 fn holes_wanted(plan: Plan) -> Int {
   if plan.has_hole_in_panel() { plan.order.batch.pots } else { 0 }
 }
@@ -186,12 +184,12 @@ fn with_holes(plan: Plan, cuttings: [Cutting]) -> List<Cutting> {
   if holes_wanted(plan) == 0 { return cuttings }
   per_pot = plan.panel_count()
   var left = holes_wanted(plan)
-    - cuttings.sum(cutting => cutting.sheets * (cutting.spots.count(is_panel) / per_pot))
+    - cuttings.sum(cutting => cutting.sheets * (cutting.spots.count(Spot.is_panel) / per_pot))
   var holed = List<Cutting>()
   for at, cutting in cuttings {
     invariant holed.sum(done => done.sheets) == cuttings[..at].sum(done => done.sheets)
 
-    panels = cutting.spots.count(is_panel)
+    panels = cutting.spots.count(Spot.is_panel)
     with_extra = if panels % per_pot == 0 { 0 } else { min(left, cutting.sheets) }
     left -= with_extra
     holes = panels / per_pot
@@ -213,7 +211,7 @@ fn with_holes(plan: Plan, cuttings: [Cutting]) -> List<Cutting> {
 fn pierced(spots: [Spot], holes: Int) -> List<Spot> {
   List.filled_by(spots.size, i => Spot {
     ..spots[i],
-    has_hole: is_panel(spots[i]) and spots[..i].count(is_panel) < holes,
+    has_hole: spots[i].is_panel() and spots[..i].count(Spot.is_panel) < holes,
   })
 }
 

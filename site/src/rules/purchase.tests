@@ -50,13 +50,13 @@ fn in_a_row(size: F64, room: F64, gap: Gap) -> Int {
 fn expect_sound(bought: Purchase) {
   Order { sheet: stock, batch: wanted, .. } = bought.plan.order
   parts = bought.plan.parts()
-  var counts = parts.map(_ => 0), holes = 0
+  var counts = Map<Kind, Int>(), holes = 0
   for cutting in bought.cuttings {
     blanks = cutting.spots.map(spot => spot.blank(parts))
     boxes = blanks.map(Bounds.of)
     for i, spot in cutting.spots {
-      counts[spot.part] += cutting.sheets
-      if spot.has_hole and parts[spot.part].kind == :body { holes += cutting.sheets }
+      counts.get_or_insert(spot.kind, 0) += cutting.sheets
+      if spot.has_hole and spot.kind == :body { holes += cutting.sheets }
       expect boxes[i].left >= -0.001 and boxes[i].right <= stock.length + 0.001
       expect boxes[i].bottom >= -0.001 and boxes[i].top <= stock.width + 0.001
       for j in 0..i {
@@ -66,7 +66,7 @@ fn expect_sound(bought: Purchase) {
   }
 
   has_hole = bought.plan.spout is not none and not bought.plan.hole_crosses_seams()
-  expect counts == parts.map(part => part.count * wanted.pots)
+  expect counts == Map.of(parts, part => (part.kind, part.count * wanted.pots))
   expect holes == if has_hole { wanted.pots } else { 0 }
   expect bought.sheets() <= sheets_in_rows(bought.plan) and bought.grams_of_offcuts() > 0.0
 
@@ -124,7 +124,7 @@ test "the check refuses a layout with anything wrong in it" {
 test "one panel of each pot has the hole, where panels only fit aslant" {
   bought = make(ordered(:ewer, [(:sheet_length, "250"), (:sheet_width, "200"), (:pots, "3")]))
   expect bought.plan.panel_count() == 2 and bought.sheets() <= 12
-  expect pieces_of(0, bought.cuttings) == 6 and holes_in(bought.cuttings) == 3
+  expect pieces_of(:body, bought.cuttings) == 6 and holes_in(bought.cuttings) == 3
   expect_sound(bought)
 }
 
@@ -163,7 +163,7 @@ test "small pieces go in the room that's left" {
 
   kazan = make(ordered(:cauldron, []))
   expect kazan.sheets() <= 5
-  expect kazan.cuttings.all(cutting => cutting.spots.any(is_panel))
+  expect kazan.cuttings.all(cutting => cutting.spots.any(Spot.is_panel))
   expect sheets_for(ordered(:cauldron, [(:pots, "6")])) <= 30
 }
 

@@ -9,10 +9,10 @@ import ./sheet { Sheet }
 // Every part has to fit the sheet.
 pub fn lay_out(parts: [Part], sheet: Sheet, batch: Batch) -> List<Cutting> {
   var cuttings = List<Cutting>()
-  for part in 0..parts.size {
-    var wanted = parts[part].count * batch.pots
+  for part in parts {
+    var wanted = part.count * batch.pots
     while wanted > 0 {
-      spots = grid(parts, part, wanted, sheet, batch.gap)
+      spots = grid(part, wanted, sheet, batch.gap)
       cuttings.push(Cutting { sheets: wanted / spots.size, spots })
       wanted %= spots.size
     }
@@ -23,8 +23,8 @@ pub fn lay_out(parts: [Part], sheet: Sheet, batch: Batch) -> List<Cutting> {
 
 // Up to `wanted` of one part on one sheet, whichever way round holds more, or else is shorter. A
 // piece that only fits aslant has the sheet to itself.
-pub fn grid(parts: [Part], part: Int, wanted: Int, sheet: Sheet, gap: Gap) -> List<Spot> {
-  blank = parts[part].piece.blank
+pub fn grid(part: Part, wanted: Int, sheet: Sheet, gap: Gap) -> List<Spot> {
+  blank = part.piece.blank
   var ways = List<(List<Spot>, F64)>()
   for angle in [0.0, pi / 2.0] {
     box = Bounds.of(geometry.turned(blank, angle))
@@ -34,7 +34,7 @@ pub fn grid(parts: [Part], part: Int, wanted: Int, sheet: Sheet, gap: Gap) -> Li
     if count == 0 { continue }
     spots = List.filled_by(count, i => {
       corner = Point { x: F64(i / rows) * pitch.x, y: F64(i % rows) * pitch.y }
-      Spot { part, angle, shift: corner.minus(box.corner()) }
+      Spot { kind: part.kind, angle, shift: corner.minus(box.corner()) }
     })
 
     ways.push((spots, F64(count.ceil_div(rows)) * pitch.x))
@@ -42,7 +42,7 @@ pub fn grid(parts: [Part], part: Int, wanted: Int, sheet: Sheet, gap: Gap) -> Li
 
   if ways.min_by(((spots, length)) => (-spots.size, length)) is some(best) { return best.0 }
   aslant = sheet.place(blank) else panic("every part fits the sheet")
-  [Spot { part, angle: aslant.angle, shift: aslant.shift }]
+  [Spot { kind: part.kind, angle: aslant.angle, shift: aslant.shift }]
 }
 
 // How many pieces of this size a grid holds, whichever way round holds more.

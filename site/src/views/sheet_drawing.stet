@@ -7,6 +7,7 @@ import ../drawing/landmarks { number_room }
 import ../drawing/laid { hole_of, lay_at }
 import ../rules/cutting { Cutting }
 import ../rules/geometry { Bounds }
+import ../rules/parts { part_of }
 import ../rules/plan { Plan }
 
 const width = 840.0
@@ -31,7 +32,7 @@ pub view SheetDrawing(name: Str, plan: Plan, cutting: Cutting) {
           </g>
         }
         for i, spot in cutting.spots key i {
-          room = number_room(@parts[spot.part], plan, hole_of(spot, plan))
+          room = number_room(part_of(@parts, spot.kind), plan, hole_of(spot, plan))
           center = @frame.at(spot.lay([room.center])[0])
           <text
             class="number"

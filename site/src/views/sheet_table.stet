@@ -15,18 +15,17 @@ pub view SheetTable(name: Str, plan: Plan, cutting: Cutting) {
 }
 
 fn places(plan: Plan, cutting: Cutting) -> List<List<Text>> {
-  parts = plan.parts()
-  landmarks = parts.map(part => landmarks_of(guide_for(part, plan), part, plan))
+  landmarks =
+    Map.of(plan.parts(), part => (part.kind, landmarks_of(guide_for(part, plan), part, plan)))
   List.filled_by(cutting.spots.size, i => {
     spot = cutting.spots[i]
-    part = parts[spot.part]
-    var cells: List<Text> = ["{i + 1}", part.kind.label, if spot.has_hole { "Yes" } else { "No" }]
-    for mark in landmarks[spot.part] {
+    var cells: List<Text> = ["{i + 1}", spot.kind.label, if spot.has_hole { "Yes" } else { "No" }]
+    for mark in landmarks[spot.kind] {
       place = spot.lay([mark.point])[0]
       cells.extend([mark.name, tenths(place.x), tenths(place.y)])
     }
 
-    if part.kind == :base { cells.extend(["–", "–", "–"]) }
+    if spot.kind == :base { cells.extend(["–", "–", "–"]) }
     cells
   })
 }

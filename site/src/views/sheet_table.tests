@@ -121,9 +121,9 @@ test "a long, low panel that's laid by its row is where the file has it" {
 // puts several of each anywhere, at any angle.
 fn expect_placed_anywhere(ordered: Plan, seed: u32, copies: Int) {
   var rng = random.new(seed)
-  kinds = ordered.parts().size
-  spots = List.filled_by(copies * kinds, i => Spot {
-    part: i % kinds,
+  kinds = ordered.parts().map(part => part.kind)
+  spots = List.filled_by(copies * kinds.size, i => Spot {
+    kind: kinds[i % kinds.size],
     angle: 6.3 * rng.float(),
     shift: Point { x: 100.0 * rng.float(), y: 100.0 * rng.float() },
   })
