@@ -28,9 +28,8 @@ pub fn grid(part: Part, wanted: Int, sheet: Sheet, gap: Gap) -> List<Spot> {
   var ways = List<(List<Spot>, F64)>()
   for angle in [0.0, pi / 2.0] {
     box = Bounds.of(geometry.turned(blank, angle))
-    pitch = Point { x: box.width() + gap, y: box.height() + gap }
-    rows = how_many(pitch.y, sheet.width + gap)
-    count = min(wanted, rows * how_many(pitch.x, sheet.length + gap))
+    Grid { pitch, rows, holds } = Grid.of(box.width(), box.height(), sheet, gap)
+    count = min(wanted, holds)
     if count == 0 { continue }
     spots = List.filled_by(count, i => {
       corner = Point { x: F64(i / rows) * pitch.x, y: F64(i % rows) * pitch.y }
@@ -47,9 +46,17 @@ pub fn grid(part: Part, wanted: Int, sheet: Sheet, gap: Gap) -> List<Spot> {
 
 // How many pieces of this size a grid holds, whichever way round holds more.
 pub fn to_a_sheet(box: Bounds, sheet: Sheet, gap: Gap) -> Int {
-  (width, height) = (box.width() + gap, box.height() + gap)
-  (along, up) = (sheet.length + gap, sheet.width + gap)
-  max(how_many(width, along) * how_many(height, up), how_many(height, along) * how_many(width, up))
+  (width, height) = (box.width(), box.height())
+  max(Grid.of(width, height, sheet, gap).holds, Grid.of(height, width, sheet, gap).holds)
+}
+
+// A sheet that's full of pieces of one size, all the same way round. `pitch` includes the gap.
+type Grid { pitch: Point, rows: Int, holds: Int }
+
+fn Grid.of(along: F64, up: F64, sheet: Sheet, gap: Gap) -> Grid {
+  pitch = Point { x: along + gap, y: up + gap }
+  rows = how_many(pitch.y, sheet.width + gap)
+  Grid { pitch, rows, holds: rows * how_many(pitch.x, sheet.length + gap) }
 }
 
 fn how_many(pitch: F64, room: F64) -> Int {
