@@ -28,6 +28,14 @@ pub data Station { low: Point, high: Point }
 // The baseline touches the lowest point of the piece, whose y is `baseline`.
 pub data Offsets { baseline: F64, stations: List<Station> }
 
+// Where the marks of each edge are on the piece, which isn't measured from the baseline.
+pub fn Offsets.low_marks(self) -> List<Point> { @on_piece(@stations.map(station => station.low)) }
+pub fn Offsets.high_marks(self) -> List<Point> { @on_piece(@stations.map(station => station.high)) }
+
+fn Offsets.on_piece(self, offsets: [Point]) -> List<Point> {
+  geometry.moved(offsets, Point { x: 0.0, y: @baseline })
+}
+
 pub type PanelMarking = rectangle | compass(Compass) | offsets(Offsets)
 
 pub fn mark_panel(band: Band, rim: F64, reach: F64) -> PanelMarking {

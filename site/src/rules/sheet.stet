@@ -13,6 +13,14 @@ pub data Sheet { length: Side, width: Side }
 // The same sheet, with its other side called its length.
 pub fn Sheet.swapped(self) -> Sheet { Sheet { length: @width, width: @length } }
 
+// Counterclockwise from the origin.
+pub fn Sheet.corners(self) -> List<Point> {
+  [
+    Point { x: 0.0, y: 0.0 }, Point { x: @length, y: 0.0 },
+    Point { x: @length, y: @width }, Point { x: 0.0, y: @width },
+  ]
+}
+
 // A blank as it lies on the sheet, after being turned by `angle` radians and moved by `shift`.
 pub data Placement { angle: F64, shift: Point, outline: List<Point> }
 

@@ -166,13 +166,6 @@ pub fn Fitted.root_length(self) -> F64 {
   length
 }
 
-// How much further than its own width the flange can reach along one of the spout's lines. It's no
-// further from the tip than it is past the longest of them.
-pub fn Fitted.overhang(self) -> F64 {
-  lengths = @lines.map(line => line.length())
-  (lengths.max() else panic("a spout has lines")) - (lengths.min() else panic("a spout has lines"))
-}
-
 // The level at which water starts to run out. It has to get over both the hole's edge and the lip.
 pub fn Fitted.spill_level(self) -> F64 {
   lowest_root = @lines.map(line => line.root.z).min() else panic("a spout has lines")

@@ -110,9 +110,7 @@ view ByCompass(title: Str, plan: Plan, band: Band, panel: Piece, compass: Compas
 
 view ByOffsets(title: Str, plan: Plan, band: Band, panel: Piece, offsets: Offsets) {
   live frame = frame_for(panel.blank)
-  live origin = Point { x: 0.0, y: offsets.baseline }
-  live lows = offsets.stations.map(station => station.low.plus(@origin))
-  live highs = offsets.stations.map(station => station.high.plus(@origin))
+  live (lows, highs) = (offsets.low_marks(), offsets.high_marks())
   live radius = max(band.radius_at(0.0), band.radius_at(band.slant + plan.order.allowances.rim))
   live diagonal = band.point(-0.5, 0.0).distance_to(band.point(0.5, band.slant))
 

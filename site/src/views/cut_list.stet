@@ -2,19 +2,16 @@
 import math { pi }
 import ./card { Card, frame_for }
 import ./number_table { NumberTable }
-import ./shapes { Dimension }
+import ./shapes { SheetOutline }
 import ../words
-import ../drawing/frame { Frame }
-import ../rules/geometry { Bounds, Point }
-import ../rules/piece
+import ../rules/geometry { Bounds }
 import ../rules/joins { Join, joins_of }
 import ../rules/parts { Part }
 import ../rules/plan { Plan }
-import ../rules/sheet { Sheet }
 import ../rules/weight
 
 pub view CutList(plan: Plan) {
-  live frame = frame_for(corners_of(plan.order.sheet))
+  live frame = frame_for(plan.order.sheet.corners())
 
   <Card title="Cut list" method={how_it_lies(plan)} id="cut-list">
     view diagram() {
@@ -37,32 +34,6 @@ pub view CutList(plan: Plan) {
       "Both edges of each join are measured on the flat patterns, before allowances, and checked against each other and the finished pot. The weight counts the allowances, but not the spout's hole or the offcuts."
     </p>
   </Card>
-}
-
-pub view SheetOutline(frame: Frame, sheet: Sheet) {
-  live corners = corners_of(sheet).map(corner => frame.at(corner))
-  live (down, left) = (Point { x: 0.0, y: 12.0 }, Point { x: -12.0, y: 0.0 })
-
-  <polygon class="sheet" points={frame.points(corners_of(sheet))}/>
-  <Dimension
-    from={@corners[0].plus(@down)}
-    to={@corners[1].plus(@down)}
-    label={words.plain(sheet.length)}
-    beside={13.0}
-  />
-  <Dimension
-    from={@corners[0].plus(@left)}
-    to={@corners[3].plus(@left)}
-    label={words.plain(sheet.width)}
-    beside={-13.0}
-  />
-}
-
-fn corners_of(sheet: Sheet) -> List<Point> {
-  geometry.moved(piece.rectangle(sheet.length, sheet.width), Point {
-    x: sheet.length / 2.0,
-    y: 0.0,
-  })
 }
 
 fn how_it_lies(plan: Plan) -> Text {

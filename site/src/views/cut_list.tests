@@ -4,7 +4,7 @@ import ../helpers {
 }
 import ../rules/helpers as orders
 import ../rules/plan { Order }
-import ../rules/sheet { Side }
+import ../rules/sheet { Sheet, Side }
 import ../svg_reader { cut_lines, download_svg }
 
 with test_tabs

@@ -1,6 +1,7 @@
 // The parts of a diagram that show where offsets are measured from, and where they land.
 import ../drawing/frame { Frame }
 import ../rules/geometry { Bounds, Point }
+import ../rules/spout { Fitted }
 
 // A center line up the y axis, and a baseline across it, a little longer than the outline.
 pub view Axes(frame: Frame, outline: [Point], baseline: F64) {
@@ -58,6 +59,13 @@ pub view Marks(
       <text x={label.center().x} y={label.center().y}>{label.number}</text>
     }
   </g>
+}
+
+// How much further than its own width a spout's flange can reach along one of its lines. It's no
+// further from the tip than it is past the longest of them.
+pub fn flange_overhang(fitted: Fitted) -> F64 {
+  lengths = fitted.lines.map(line => line.length())
+  (lengths.max() else panic("a spout has lines")) - (lengths.min() else panic("a spout has lines"))
 }
 
 fn heading(beside: Beside, number: Int, dot: Point, frame: Frame) -> Point {

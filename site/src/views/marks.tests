@@ -115,7 +115,8 @@ test "there's room off the copper for the first and last numbers of any spout's 
     dot = frame.at(fitted.root_edge[step])
     outward = heading(:away_from(fitted.tip_edge[step]), 0, dot, frame)
     flange = plan.order.allowances.flange * frame.scale
-    expect label_for(0, dot, outward, flange, fitted.overhang() * frame.scale, copper) is not none
+    expect label_for(0, dot, outward, flange, flange_overhang(fitted) * frame.scale, copper)
+      is not none
   }
 }
 

@@ -1,7 +1,6 @@
 // The drawing of one sheet, with its pieces numbered.
 import extra/zoomable { Zoomable }
-import ./cut_list { SheetOutline }
-import ./shapes { Copper }
+import ./shapes { Copper, SheetOutline }
 import ../drawing/frame { Frame }
 import ../drawing/landmarks { number_room }
 import ../drawing/laid { hole_of, lay_at }
@@ -17,8 +16,7 @@ pub view SheetDrawing(name: Str, plan: Plan, cutting: Cutting) {
   live sheet = plan.order.sheet
   live parts = plan.parts()
   live height = min(600.0, (width - 2.0 * margin) * @sheet.width / @sheet.length) + 2.0 * margin
-  live bounds = Bounds { left: 0.0, bottom: 0.0, right: @sheet.length, top: @sheet.width }
-  live frame = Frame.around(@bounds, width, @height, margin, margin)
+  live frame = Frame.around(Bounds.of(@sheet.corners()), width, @height, margin, margin)
 
   // On a large sheet, it takes more zooming to read the smallest piece's number.
   <div class="bench">

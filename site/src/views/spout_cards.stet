@@ -1,6 +1,6 @@
 // How to mark out the spout, and its hole in the body.
 import ./card { Card, frame_for }
-import ./marks { Axes, Marks }
+import ./marks { Axes, Marks, flange_overhang }
 import ./offset_tables { OffsetSteps, PointTable, StationTable }
 import ./shapes { Copper }
 import ../words { mm }
@@ -11,9 +11,7 @@ import ../rules/spout { Fitted }
 
 pub view SpoutCard(plan: Plan, fitted: Fitted) {
   live offsets = mark_spout(fitted)
-  live origin = Point { x: 0.0, y: @offsets.baseline }
-  live roots = @offsets.stations.map(station => station.low.plus(@origin))
-  live tips = @offsets.stations.map(station => station.high.plus(@origin))
+  live (roots, tips) = (@offsets.low_marks(), @offsets.high_marks())
   live frame = frame_for(fitted.piece.blank)
 
   <Card title="Spout" method="By offsets, as its root follows the curve of the wall" id="spout">
@@ -29,7 +27,7 @@ pub view SpoutCard(plan: Plan, fitted: Fitted) {
         beside={:away_from_each(@tips)}
         blank={fitted.piece.blank}
         allowance={plan.order.allowances.flange}
-        overhang={fitted.overhang()}
+        overhang={flange_overhang(fitted)}
       />
       <Marks frame={@frame} points={@tips} beside={:above} blank={fitted.piece.blank}/>
     }
