@@ -10,6 +10,15 @@ pub data Band { base_length: F64, mouth_length: F64, slant: F64 }
 
 pub fn Band.is_straight(self) -> Bool { @base_length == @mouth_length }
 
+// The claims about a straight panel are for bands of these sizes. Floats lose digits as they grow,
+// so a longer band couldn't be drawn to those claims' billionths, and a far shorter one could round
+// away beside its allowances. Any bounds would do that leave room round the real ones, which are
+// about 0.3 to 6300 along the base edge and 10 to 2240 up the side. Every plan's panel is within
+// them, as promises.stet proves.
+pub spec fn Band.is_within_bounds(self) -> Bool {
+  0.01 <= @base_length <= 1e4 and 1.0 <= @slant <= 1e4
+}
+
 // The angle between the two sides, in radians. It's positive if the mouth is the longer edge.
 pub fn Band.sweep(self) -> F64 { (@mouth_length - @base_length) / @slant }
 

@@ -37,7 +37,7 @@ pub fn rectangle(width: F64, height: F64) -> List<Point> {
 fn straight_blank(band: Band, allowances: Allowances) -> List<Point> {
   require band.is_straight()
   spec snipped = snip.size_for(band, allowances)
-  claim if 0.01 <= band.base_length <= 1e4 and 1.0 <= band.slant <= 1e4 {
+  claim if band.is_within_bounds() {
     (if snipped == 0.0 { is_rectangle(result) } else { is_snipped_rectangle(result) })
       and result[0].y == 0.0
       and result[0].x == -result[2].x
@@ -45,7 +45,7 @@ fn straight_blank(band: Band, allowances: Allowances) -> List<Point> {
       and result[3].y >= band.slant
   }
 
-  claim if 0.01 <= band.base_length <= 1e4 and 1.0 <= band.slant <= 1e4 and snipped > 0.0 {
+  claim if band.is_within_bounds() and snipped > 0.0 {
     (result[3].y - result[2].y - snipped).abs() <= 1e-9
       and (result[2].x - result[3].x - snipped).abs() <= 1e-9
       and band.base_length / 2.0 + band.slant <= result[2].x + result[2].y + 5e-7
@@ -66,7 +66,7 @@ fn straight_blank(band: Band, allowances: Allowances) -> List<Point> {
 
 pub fn panel(band: Band, allowances: Allowances) -> Piece {
   // A straight panel is as large as its band, and its blank goes all round it.
-  claim if band.is_straight() and 0.01 <= band.base_length <= 1e4 and 1.0 <= band.slant <= 1e4 {
+  claim if band.is_straight() and band.is_within_bounds() {
     is_rectangle(result.net)
       and is_squared_off(result.blank, allowances)
       and (result.net[2].x - result.net[0].x - band.base_length).abs() <= 1e-9
@@ -78,8 +78,7 @@ pub fn panel(band: Band, allowances: Allowances) -> Piece {
   // Where there's room for the snip that was asked for, that's how far its marks are from the
   // corner.
   claim if band.is_straight()
-      and 0.01 <= band.base_length <= 1e4
-      and 1.0 <= band.slant <= 1e4
+      and band.is_within_bounds()
       and 0.0 < allowances.snip <= allowances.seam + allowances.rim
       and allowances.snip + 0.001 <= band.slant + allowances.rim
       and allowances.snip + 0.001 <= band.base_length / 2.0 + allowances.seam {

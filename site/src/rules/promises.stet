@@ -8,6 +8,9 @@ import ./plan { Order, Plan }
 import ./wall { panels_go_once_round }
 import ./weight
 
+// So the claims about a straight panel, in piece.stet and snip.stet, leave out no real one.
+pub proof fn every_panel_is_within_bounds(plan: Plan) { claim plan.panel_band().is_within_bounds() }
+
 // Whichever measure was solved, equal diameters give the smith a true rectangle.
 pub proof fn equal_diameters_give_a_rectangle(plan: Plan) {
   require plan.pot.base == plan.pot.mouth

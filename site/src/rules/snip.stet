@@ -39,10 +39,7 @@ pub fn size_for(band: Band, allowances: Allowances) -> Allowance {
   }
 
   // On a straight panel, it takes only allowance, and leaves some of the side and of the mouth.
-  claim if band.is_straight()
-      and 0.01 <= band.base_length <= 1e4
-      and 1.0 <= band.slant <= 1e4
-      and result > 0.0 {
+  claim if band.is_straight() and band.is_within_bounds() and result > 0.0 {
     result <= allowances.seam + allowances.rim + 2e-7
       and result + 9e-8 <= band.slant + allowances.rim
       and result + 9e-8 <= band.base_length / 2.0 + allowances.seam
