@@ -1,10 +1,7 @@
 // Whether two pieces are far enough apart. This judges every layout before it's shown, so it shares
 // nothing with the code that finds one.
 import ./geometry { Bounds, Point }
-
-// An outline is judged as if it were this much smaller all round. So exactly the gap is enough, and
-// with no gap, pieces that touch can be told from pieces that overlap.
-const inset = 1e-5
+import ./leeway { inset }
 
 // An outline that's ready to be compared with many others.
 pub type Border { corners: List<Point>, box: Bounds, run: Run }

@@ -32,6 +32,3 @@ pub fn Cutting.used_length(self, parts: [Part]) -> F64 {
 }
 
 pub fn sheet_count(cuttings: [Cutting]) -> Int { cuttings.sum(cutting => cutting.sheets) }
-
-// A piece that has exactly enough room mustn't be refused for a rounding error.
-pub const hair = 4e-7

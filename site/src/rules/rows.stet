@@ -1,8 +1,9 @@
 // Plain rows: each kind of piece on sheets of its own, in a grid. No layout may take more sheets.
 import math { pi }
 import ./batch { Batch, Gap }
-import ./cutting { Cutting, Spot, hair }
+import ./cutting { Cutting, Spot }
 import ./geometry { Bounds, Point }
+import ./leeway { hair }
 import ./parts { Part }
 import ./sheet { Sheet }
 

@@ -1,6 +1,7 @@
 // Whether a blank can be cut from a sheet, at any angle.
 import math { pi }
 import ./geometry { Bounds, Point }
+import ./leeway { margin, slack }
 
 pub const min_side = 50.0
 pub const max_side = 6000.0
@@ -33,12 +34,6 @@ pub spec fn Sheet.holds(self, blank: [Point], placed: Placement) -> Bool {
       and @covers(point)
   }
 }
-
-// A blank that's exactly the sheet's size mustn't be refused for a rounding error.
-const slack = 1e-6
-
-// A blank that was found to fit gets another rounding error when it's turned along with its sheet.
-const margin = 2.0 * slack
 
 pub fn Sheet.covers(self, point: Point) -> Bool {
   claim if 0.0 <= point.x <= @length and 0.0 <= point.y <= @width { result }

@@ -2,8 +2,8 @@
 //
 // The sheet is ruled into thin strips along its length, and a piece counts as covering a strip
 // wherever it reaches into it. So a little room is lost across the sheet, and none along it.
-import ./cutting { hair }
 import ./geometry { Bounds, Point }
+import ./leeway { hair }
 import ./sheet { Sheet }
 
 data Span { from: F64, to: F64 }
