@@ -5,11 +5,15 @@ import ./outline
 import ./parts { part_of }
 import ./piece
 import ./plan { Order, Plan }
-import ./wall { panels_go_once_round }
+import ./wall { panels_are_within_bounds, panels_go_once_round }
 import ./weight
 
 // So the claims about a straight panel, in piece.stet and snip.stet, leave out no real one.
-pub proof fn every_panel_is_within_bounds(plan: Plan) { claim plan.panel_band().is_within_bounds() }
+pub proof fn every_panel_is_within_bounds(plan: Plan) {
+  claim plan.panel_band().is_within_bounds()
+
+  panels_are_within_bounds(plan.wall, plan.panel_count())
+}
 
 // Whichever measure was solved, equal diameters give the smith a true rectangle.
 pub proof fn equal_diameters_give_a_rectangle(plan: Plan) {
@@ -51,6 +55,16 @@ pub proof fn allowances_leave_the_joins_alone(before: Plan, after: Plan) {
   }
 
   claim if is_divided_alike { identical(joins_of(before), joins_of(after)) }
+
+  // A part of each kind is found at the same place in both lists.
+  prove identical(part_of(before.parts(), :body), before.parts()[0])
+  prove identical(part_of(after.parts(), :body), after.parts()[0])
+  prove identical(part_of(before.parts(), :base), before.parts()[1])
+  prove identical(part_of(after.parts(), :base), after.parts()[1])
+  if before.spout is not none {
+    prove identical(part_of(before.parts(), :spout), before.parts()[2])
+    prove identical(part_of(after.parts(), :spout), after.parts()[2])
+  }
 }
 
 // Pots and Gap change no pattern, and no count of panels.

@@ -62,6 +62,14 @@ pub proof fn panels_go_once_round(wall: Wall, count: Int) {
   claim (panel.mouth_length * F64(count) - tau * wall.mouth_radius).abs() <= 1e-9
 }
 
+// No wall that goes round a pot gives a panel that the claims about a band leave out.
+pub proof fn panels_are_within_bounds(wall: Wall, count: Int) {
+  require 5.0 <= wall.base_radius <= 1010.0, 5.0 <= wall.mouth_radius <= 1010.0
+  require 10.0 <= wall.height <= 2000.0, 1 <= count <= 100
+
+  claim wall.unrolled().divided(count).is_within_bounds()
+}
+
 // A rim can close up the mouth only if the wall leans in, and the rim is about as wide as the
 // radius. `mouth` is the inside diameter.
 pub proof fn top_edge_is_open(wall: Wall, mouth: F64, rim: F64) {
