@@ -1,5 +1,5 @@
 import test_tabs { css, open_tab, role }
-import ./helpers { figures, fill, open_can, open_plain_pot, warnings }
+import ./helpers { figures, fill, open_can, open_plain_pot, rows, settings, step_figures, warnings }
 
 with test_tabs
 
@@ -8,6 +8,29 @@ test "the page opens on a pot that's ready to make" {
   expect tab.texts(css("output")) == ["148.1"]
   expect figures(tab)[0] == "148.1 mm" and figures(tab)[2] == "One piece"
   expect warnings(tab).is_empty()
+}
+
+test "the order that README.md works through gives the figures that it shows" {
+  tab = open_tab("/")
+  fill(tab, [("Capacity", "3"), ("Base", "190"), ("Mouth", "110")])
+  expect figures(tab)[0] == "165.8 mm"
+  expect warnings(tab).size == 1 and warnings(tab)[0].contains("out of the spout at 2.879 L")
+  tab.type("Spout length", "180")
+  expect warnings(tab).is_empty() and figures(tab)[1] == "961 g"
+
+  expect rows(tab, "cut-list", "Pieces") == [
+    "Body | 1 | 554.0 × 241.1 mm | 601 g",
+    "Base | 1 | Ø 202.8 mm | 231 g",
+    "Spout | 1 | 127.7 × 204.7 mm | 129 g",
+  ]
+  expect settings(tab, "body") == ["406.7 mm", "236.2 mm", "228.2 mm", "292.9 mm"]
+  expect step_figures(tab, "body")[0] == "once"
+  expect settings(tab, "base") == ["95.4 mm", "101.4 mm"]
+
+  tab.type("Pots", "5")
+  expect figures(tab)[3] == "3" and settings(tab, "sheets")[1] == "10.75 kg"
+  expect tab.is_visible("125 mm of the last sheet's length is used.")
+  expect ["Print", "Full-size SVG", "SVG of sheet 1"].all(button => not tab.is_disabled(button))
 }
 
 test "any measure can be the one that's found, and the last answer becomes an entry" {
