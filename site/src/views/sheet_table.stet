@@ -3,7 +3,6 @@ import ./number_table { NumberTable }
 import ../words { tenths }
 import ../drawing/landmarks { guide_for, landmarks_of }
 import ../rules/cutting { Cutting }
-import ../rules/parts
 import ../rules/plan { Plan }
 
 pub view SheetTable(name: Str, plan: Plan, cutting: Cutting) {
